@@ -1,5 +1,6 @@
 // A donated block, and what happens to it when it's turned.
 import json { Json }
+import ./fabric { Fabric }
 
 pub const shortest_side = 3 * 8
 pub const longest_side = 36 * 8
@@ -91,9 +92,19 @@ pub proof fn turns_add_up(outline: Outline, first: Turn, second: Turn) {
   claim outline.turned(:right).edges.right == outline.edges.top
 }
 
-pub fn Block.fabrics(self) -> List<FabricId> {
-  edges = @outline.edges
-  [edges.top, edges.right, edges.bottom, edges.left, @center, @accent]
+pub fn Block.uses(self, fabric: FabricId) -> Bool {
+  Edges { top, right, bottom, left } = @outline.edges
+  [top, right, bottom, left, @center, @accent].has(fabric)
+}
+
+pub fn Block.is_made_of(self, fabrics: Map<FabricId, Fabric>) -> Bool {
+  Edges { top, right, bottom, left } = @outline.edges
+  fabrics.has(top)
+    and fabrics.has(right)
+    and fabrics.has(bottom)
+    and fabrics.has(left)
+    and fabrics.has(@center)
+    and fabrics.has(@accent)
 }
 
 // The number is the one that's pinned to the real block, as in "#4 Housetop".

@@ -1,0 +1,44 @@
+import ./block { Block, Edges, FabricId, Length, Outline }
+import ./fabric { Color, Fabric }
+import ./layout { Lines }
+import ./quilt { Quilt }
+
+const gray = Color { red: 128, green: 128, blue: 128 }
+
+// Fabric 1 is the filler, and fabrics 2 to 9 are named by their colors.
+pub fn empty_quilt(rows: Lines, columns: Lines) -> Quilt {
+  var quilt = Quilt("Test", Fabric { name: "Muslin", color: gray })
+  for name in ["Red", "Blue", "Green", "Gold", "Pink", "Brown", "Plum", "Teal"] {
+    quilt.add_fabric(Fabric { name, color: gray })
+  }
+
+  quilt.resize(rows, columns)
+  quilt
+}
+
+// The edges are given clockwise from the top.
+pub fn block_by(
+  maker: Str,
+  width: Length = 100,
+  height: Length = 100,
+  edges: [FabricId] = [2, 2, 2, 2],
+) -> Block {
+  outline = Outline {
+    width,
+    height,
+    edges: Edges { top: edges[0], right: edges[1], bottom: edges[2], left: edges[3] },
+  }
+
+  Block { id: 1, maker, pattern: :housetop, outline, center: 2, accent: 3 }
+}
+
+// The blocks are numbered from 1, and laid in reading order for as long as there's room.
+pub fn quilt_of(rows: Lines, columns: Lines, blocks: [Block]) -> Quilt {
+  var quilt = empty_quilt(rows, columns)
+  for block in blocks {
+    id = quilt.add_block(block) else panic("the block has an unknown fabric")
+    if quilt.layout.empty_spots().first() is some(spot) { quilt.place(id, spot) }
+  }
+
+  quilt
+}

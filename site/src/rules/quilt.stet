@@ -1,0 +1,185 @@
+// Everything that's saved about one quilt.
+import json { Json }
+import unicode
+import ./block { Block, BlockId, FabricId, Turn }
+import ./fabric { Fabric }
+import ./layout { Layout, Lines, Spot }
+
+// What the circle has agreed to watch for. Each can be switched off.
+pub data Rules {
+  fabrics_apart: Bool = true,
+  // Whether two edges still count as touching when a filler strip runs between them.
+  across_strips: Bool = true,
+  makers_inside: Bool = true,
+  makers_apart: Bool = true,
+}
+
+pub type Seam = Int where 1 <= it <= 4
+pub type StripWidth = Int where 1 <= it <= 8
+
+// `narrowest_strip` is the least that a strip may show once it's sewn in. Both are in eighths.
+pub data Sewing { seam: Seam = 2, narrowest_strip: StripWidth = 4 }
+
+pub type Quilt {
+  pub title: Text,
+  pub rules: Rules,
+  pub sewing: Sewing,
+  pub readonly layout: Layout,
+  pub readonly blocks: Map<BlockId, Block>,
+  pub readonly fabrics: Map<FabricId, Fabric>,
+  pub readonly filler: FabricId,
+  // Numbers are never used again, since the old one may still be pinned to a real block.
+  pub readonly next_block: BlockId,
+  pub readonly next_fabric: FabricId,
+}
+  // Nothing refers to a block or a fabric that's gone.
+  claim every _, placed in @layout.placed { @blocks.has(placed.block) }
+  claim every id, block in @blocks { block.id == id and id < @next_block }
+  claim every _, block in @blocks { block.is_made_of(@fabrics) }
+  claim @fabrics.has(@filler)
+  claim every id, _ in @fabrics { id < @next_fabric }
+
+pub Quilt is Json
+
+// The filler becomes fabric 1.
+pub fn Quilt.new(title: Str, filler: Fabric) -> Quilt {
+  var fabrics = Map<FabricId, Fabric>()
+  fabrics[1] = filler
+  Quilt {
+    title,
+    rules: Rules {},
+    sewing: Sewing {},
+    layout: Layout(4, 5),
+    blocks: Map(),
+    fabrics,
+    filler: 1,
+    next_block: 1,
+    next_fabric: 2,
+  }
+}
+
+pub fn Quilt.block(self, id: BlockId) -> read Block { @blocks.get(id) else panic("no such block") }
+
+pub fn Quilt.fabric(self, id: FabricId) -> read Fabric {
+  @fabrics.get(id) else panic("no such fabric")
+}
+
+// The blocks that aren't on the quilt.
+pub fn Quilt.basket(self) -> List<Block> {
+  @blocks.values().filter(block => @layout.spot_of(block.id) is none)
+}
+
+// Each maker once, in the order that their blocks came in.
+pub fn Quilt.makers(self) -> List<Text> {
+  claim every _, block in @blocks { result.has(block.maker) }
+
+  var makers = List<Text>()
+  for _, block in @blocks {
+    if not makers.has(block.maker) { makers.push(block.maker) }
+  }
+
+  makers
+}
+
+// Gives the block the next number, and returns that. It's refused if one of its fabrics is gone.
+pub fn Quilt.add_block(edit self, block: Block) -> ignorable BlockId? {
+  if not block.is_made_of(@fabrics) { return none }
+  id = @next_block
+  @blocks[id] = Block { ..block, id, maker: @known_spelling(block.maker) }
+  @next_block += 1
+  id
+}
+
+// Replaces the block that has this one's number. Returns false if it or one of its fabrics is gone.
+pub fn Quilt.update_block(edit self, block: Block) -> ignorable Bool {
+  before = copy (@blocks.get(block.id) else return false).maker
+  if not block.is_made_of(@fabrics) { return false }
+
+  // Changing only the capitals of a name corrects it everywhere.
+  maker = if is_same_name(before, block.maker) {
+    copy block.maker
+  } else {
+    @known_spelling(block.maker)
+  }
+
+  @blocks[block.id] = Block { ..block, maker }
+  for id in @blocks.keys() {
+    if edit @blocks.get(id) is some(other) and is_same_name(other.maker, maker) {
+      other.maker = maker
+    }
+  }
+
+  true
+}
+
+pub fn Quilt.remove_block(edit self, id: BlockId) {
+  @layout.remove(id)
+  @blocks.retain((other, _) => other != id)
+}
+
+// "ruth ann" is the Ruth Ann who already has a block, and not a second maker.
+fn Quilt.known_spelling(self, name: Str) -> Text {
+  @makers().first_where(maker => is_same_name(maker, name)) else name
+}
+
+fn is_same_name(a: Str, b: Str) -> Bool { name_key(a) == name_key(b) }
+
+fn name_key(name: Str) -> Text { unicode.name_key(name.words().list().join(" ")) }
+
+pub fn Quilt.add_fabric(edit self, fabric: Fabric) -> ignorable FabricId {
+  id = @next_fabric
+  @fabrics[id] = fabric
+  @next_fabric += 1
+  id
+}
+
+pub fn Quilt.update_fabric(edit self, id: FabricId, fabric: Fabric) {
+  if @fabrics.has(id) { @fabrics[id] = fabric }
+}
+
+pub fn Quilt.fabric_named(self, name: Str) -> FabricId? {
+  for id, fabric in @fabrics {
+    if is_same_name(fabric.name, name) { return id }
+  }
+
+  none
+}
+
+pub fn Quilt.is_fabric_used(self, id: FabricId) -> Bool {
+  id == @filler or @blocks.any((_, block) => block.uses(id))
+}
+
+// A fabric that's in use stays.
+pub fn Quilt.remove_fabric(edit self, id: FabricId) {
+  if not @is_fabric_used(id) { @fabrics.retain((other, _) => other != id) }
+}
+
+pub fn Quilt.choose_filler(edit self, id: FabricId) {
+  if @fabrics.has(id) { @filler = id }
+}
+
+// The same fabrics and settings, with no blocks.
+pub fn Quilt.emptied(self, title: Str) -> Quilt {
+  Quilt {
+    ..self,
+    title,
+    layout: Layout(@layout.rows, @layout.columns),
+    blocks: Map(),
+    next_block: 1,
+  }
+}
+
+// The layout is changed through these, so that it only ever names blocks that the quilt has.
+pub fn Quilt.place(edit self, id: BlockId, spot: Spot) -> ignorable Bool {
+  @blocks.has(id) and @layout.place(id, spot)
+}
+
+pub fn Quilt.swap(edit self, a: Spot, b: Spot) -> ignorable Bool { @layout.swap(a, b) }
+pub fn Quilt.turn(edit self, spot: Spot, turn: Turn) { @layout.turn(spot, turn) }
+pub fn Quilt.toggle_pin(edit self, spot: Spot) { @layout.toggle_pin(spot) }
+pub fn Quilt.take_off(edit self, id: BlockId) { @layout.remove(id) }
+pub fn Quilt.clear_unpinned(edit self) { @layout.clear_unpinned() }
+
+pub fn Quilt.resize(edit self, rows: Lines, columns: Lines) -> ignorable Bool {
+  @layout.resize(rows, columns)
+}

@@ -1,0 +1,37 @@
+import json
+import ./helpers { block_by, quilt_of }
+
+test "a maker's name takes the spelling that's already known" {
+  quilt = quilt_of(2, 2, [block_by("Ruth Ann"), block_by("Odessa"), block_by("ruth  ann")])
+  expect quilt.makers() == ["Ruth Ann", "Odessa"]
+}
+
+test "correcting a name's capitals corrects all of that maker's blocks" {
+  var quilt = quilt_of(2, 2, [block_by("ruth"), block_by("ruth"), block_by("Odessa")])
+  quilt.update_block(Block { ..quilt.block(2), maker: "Ruth" })
+  expect quilt.makers() == ["Ruth", "Odessa"]
+  quilt.update_block(Block { ..quilt.block(2), maker: "ODESSA" })
+  expect quilt.blocks.values().map(block => block.maker) == ["Ruth", "Odessa", "Odessa"]
+}
+
+test "a deleted block leaves the layout, and its number isn't used again" {
+  var quilt = quilt_of(2, 2, [block_by("Ruth"), block_by("Odessa")])
+  quilt.remove_block(2)
+  expect quilt.layout.placed.size == 1 and not quilt.place(2, Spot { row: 1, column: 1 })
+  expect quilt.add_block(block_by("Pearl")) == 3
+  expect quilt.basket().map(block => block.title()) == ["#3 Housetop"]
+}
+
+test "only a fabric that nothing uses can be removed" {
+  var quilt = quilt_of(2, 2, [block_by("Ruth", edges: [2, 2, 2, 4])])
+  for id in 1..=5 { quilt.remove_fabric(id) }
+  expect quilt.fabrics.keys() == [1, 2, 3, 4, 6, 7, 8, 9]
+  expect quilt.add_block(block_by("Pearl", edges: [5, 2, 2, 2])) is none
+}
+
+test "a saved quilt reads back, unless it names a fabric that it lacks" {
+  quilt = quilt_of(2, 2, [block_by("Ruth")])
+  saved = json.encode(quilt)
+  expect json.try_decode<Quilt>(saved) == quilt
+  expect json.try_decode<Quilt>(saved.replace(`"accent":3`, `"accent":30`)) is none
+}
