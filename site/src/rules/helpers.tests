@@ -1,7 +1,7 @@
-import ./block { Block, Edges, FabricId, Length, Outline }
+import ./block { Block, Edges, FabricId, Length, Outline, Turn }
 import ./fabric { Color, Fabric }
 import ./layout { Lines }
-import ./quilt { Quilt }
+import ./quilt { Quilt, Sewing }
 
 const gray = Color { red: 128, green: 128, blue: 128 }
 
@@ -38,6 +38,41 @@ pub fn quilt_of(rows: Lines, columns: Lines, blocks: [Block]) -> Quilt {
   for block in blocks {
     id = quilt.add_block(block) else panic("the block has an unknown fabric")
     if quilt.layout.empty_spots().first() is some(spot) { quilt.place(id, spot) }
+  }
+
+  quilt
+}
+
+// These are narrow, so that generated quilts have matches and near misses.
+pub type SmallSide = Int where 24 <= it <= 44
+pub type FewFabrics = Int where 2 <= it <= 4
+pub type FewLines = Int where 2 <= it <= 4
+pub type Someone = ruth | odessa | pearl | june
+
+pub data Recipe {
+  maker: Someone,
+  width: SmallSide,
+  height: SmallSide,
+  edges: (FewFabrics, FewFabrics, FewFabrics, FewFabrics),
+  turn: Turn,
+  is_pinned: Bool,
+}
+
+pub data Sample { rows: FewLines, columns: FewLines, recipes: List<Recipe>, sewing: Sewing }
+
+pub fn Sample.quilt(self) -> Quilt {
+  blocks = @recipes.map(it => block_by(it.maker.name, width: it.width, height: it.height, edges: [
+    it.edges.0,
+    it.edges.1,
+    it.edges.2,
+    it.edges.3,
+  ]))
+  var quilt = quilt_of(@rows, @columns, blocks)
+  quilt.sewing = @sewing
+  for i, recipe in @recipes {
+    spot = quilt.layout.spot_of(i + 1) else continue
+    quilt.turn(spot, recipe.turn)
+    if recipe.is_pinned { quilt.toggle_pin(spot) }
   }
 
   quilt

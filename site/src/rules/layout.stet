@@ -44,6 +44,8 @@ pub fn Layout.is_inside(self, spot: Spot) -> Bool {
 
 pub fn Layout.is_pinned(self, spot: Spot) -> Bool { @placed.get(spot)?.is_pinned else false }
 
+pub fn Layout.is_full(self) -> Bool { @placed.size == @rows * @columns }
+
 // These are in reading order.
 pub fn Layout.spots(self) -> List<Spot> {
   List.filled_by(@rows * @columns, i => Spot { row: i / @columns, column: i % @columns })

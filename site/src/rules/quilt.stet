@@ -64,6 +64,14 @@ pub fn Quilt.fabric(self, id: FabricId) -> read Fabric {
   @fabrics.get(id) else panic("no such fabric")
 }
 
+pub fn Quilt.block_at(self, spot: Spot) -> read Block? {
+  @block((try @layout.placed.get(spot)).block)
+}
+
+pub fn Quilt.is_on_quilt(self, maker: Str) -> Bool {
+  @layout.placed.any((_, placed) => @block(placed.block).maker == maker)
+}
+
 // The blocks that aren't on the quilt.
 pub fn Quilt.basket(self) -> List<Block> {
   @blocks.values().filter(block => @layout.spot_of(block.id) is none)

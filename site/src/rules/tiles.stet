@@ -1,0 +1,89 @@
+// Where each piece lies in the finished top, and which blocks meet. The drawing and the flags both
+// come from here, so they agree.
+import ./block { BlockId, Side }
+import ./layout { Placed, Spot }
+import ./plan { Cut, Plan, Row, Unit, finished }
+import ./quilt { Sewing }
+
+// This is measured from the top left corner of the finished top.
+pub data Area { x: Int, y: Int, width: Int, height: Int }
+
+pub data Tile { key spot: Spot, placed: Placed?, area: Area, below: Area?, beside: Area? }
+
+// Two blocks that face each other. `side` is the first one's, and is its right or its bottom.
+// `along` is the stretch of the second one's edge that they share, so it has no thickness.
+pub data Meeting { first: Spot, second: Spot, side: Side, along: Area, has_strip_between: Bool }
+
+pub fn Area.right(self) -> Int { @x + @width }
+pub fn Area.bottom(self) -> Int { @y + @height }
+
+// These are in reading order.
+pub fn tiles(plan: Plan) -> List<Tile> {
+  var laid = List<Tile>(), y = 0
+  for r, row in plan.rows {
+    var x = 0
+    for column, unit in row.units {
+      laid.push(tile(Spot { row: r, column }, unit, x, y, plan.sewing))
+      x += unit.finished_width(plan.sewing)
+    }
+
+    y += row.height
+  }
+
+  laid
+}
+
+fn tile(spot: Spot, unit: Unit, x: Int, y: Int, sewing: Sewing) -> Tile {
+  area = sewn_at(unit.size, x, y, sewing)
+  Tile {
+    spot,
+    placed: unit.placed,
+    area,
+    below: unit.below.map(strip => sewn_at(strip, x, area.bottom(), sewing)),
+    beside: unit.beside.map(strip => sewn_at(strip, area.right(), y, sewing)),
+  }
+}
+
+fn sewn_at(cut: Cut, x: Int, y: Int, sewing: Sewing) -> Area {
+  Area { x, y, width: finished(cut.width, sewing), height: finished(cut.height, sewing) }
+}
+
+// Uneven blocks don't line up in columns, so a block may lie over parts of several in the next row.
+pub fn meetings(laid: [Tile]) -> List<Meeting> {
+  var found = List<Meeting>()
+  for i, first in laid {
+    if first.placed is none { continue }
+    for second in laid[i + 1..] {
+      if second.spot.row > first.spot.row + 1 { break }
+      if second.placed is not none and meeting(first, second) is some(met) { found.push(met) }
+    }
+  }
+
+  found
+}
+
+fn meeting(first: Tile, second: Tile) -> Meeting? {
+  (a, b) = (first.area, second.area)
+  if first.spot.row == second.spot.row {
+    if second.spot.column != first.spot.column + 1 { return none }
+    along = Area { x: b.x, y: b.y, width: 0, height: min(a.height, b.height) }
+    return Meeting {
+      first: first.spot,
+      second: second.spot,
+      side: :right,
+      along,
+      has_strip_between: first.beside is not none,
+    }
+  }
+
+  (from, to) = (max(a.x, b.x), min(a.right(), b.right()))
+  if from >= to { return none }
+  along = Area { x: from, y: b.y, width: to - from, height: 0 }
+  Meeting {
+    first: first.spot,
+    second: second.spot,
+    side: :bottom,
+    along,
+    has_strip_between: first.below is not none,
+  }
+}
