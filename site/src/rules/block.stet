@@ -54,6 +54,8 @@ pub fn Side.after(self, turn: Turn) -> Side { Side.all[(Int(self) + turn.quarter
 
 pub fn Turn.then(self, next: Turn) -> Turn { Turn.all[(@quarters + next.quarters) % 4] }
 
+pub fn Turn.undone(self) -> Turn { Turn.all[(4 - @quarters) % 4] }
+
 pub fn Edges.at(self, side: Side) -> FabricId {
   match side {
     :top => @top

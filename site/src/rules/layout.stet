@@ -34,6 +34,13 @@ pub spec fn keeps_pins(before: Layout, after: Layout) -> Bool {
   every spot, placed in before.placed { not placed.is_pinned or after.placed.get(spot) == placed }
 }
 
+// Every block that's on the quilt in `before` is somewhere on it in `after`.
+pub spec fn keeps_blocks(before: Layout, after: Layout) -> Bool {
+  every _, placed in before.placed {
+    any _, other in after.placed { other.block == placed.block }
+  }
+}
+
 pub fn Layout.has(self, spot: Spot) -> Bool {
   0 <= spot.row < @rows and 0 <= spot.column < @columns
 }
@@ -71,6 +78,7 @@ pub fn Layout.spot_of(self, block: BlockId) -> Spot? {
 // way.
 pub fn Layout.place(edit self, block: BlockId, spot: Spot) -> ignorable Bool {
   claim keeps_pins(old self, self)
+  claim if not (old @placed).has(spot) { keeps_blocks(old self, self) }
   claim if result { @placed.get(spot)?.block == block } else { identical(self, old self) }
 
   if @spot_of(block) is some(from) { return @swap(from, spot) }
@@ -81,7 +89,7 @@ pub fn Layout.place(edit self, block: BlockId, spot: Spot) -> ignorable Bool {
 
 // Either spot may be empty.
 pub fn Layout.swap(edit self, a: Spot, b: Spot) -> ignorable Bool {
-  claim keeps_pins(old self, self)
+  claim keeps_pins(old self, self) and keeps_blocks(old self, self)
   claim result == old (@has(a) and @has(b) and not @is_pinned(a) and not @is_pinned(b))
   claim if not result { identical(self, old self) }
   claim if result {
@@ -101,7 +109,7 @@ pub fn Layout.swap(edit self, a: Spot, b: Spot) -> ignorable Bool {
 }
 
 pub fn Layout.turn(edit self, spot: Spot, turn: Turn) {
-  claim keeps_pins(old self, self)
+  claim keeps_pins(old self, self) and keeps_blocks(old self, self)
 
   if edit @placed.get(spot) is some(placed) and not placed.is_pinned {
     placed.turn = placed.turn.then(turn)

@@ -72,6 +72,10 @@ pub fn Quilt.is_on_quilt(self, maker: Str) -> Bool {
   @layout.placed.any((_, placed) => @block(placed.block).maker == maker)
 }
 
+pub fn Quilt.placed_count(self, maker: Str) -> Int {
+  @layout.placed.count((_, placed) => @block(placed.block).maker == maker)
+}
+
 // The blocks that aren't on the quilt.
 pub fn Quilt.basket(self) -> List<Block> {
   @blocks.values().filter(block => @layout.spot_of(block.id) is none)

@@ -1,0 +1,129 @@
+// Looks for a better arrangement by simulated annealing. The search can be run a little at a time,
+// so that the page stays awake while it works.
+import random
+import ./block { Turn }
+import ./flags
+import ./layout { Spot, keeps_blocks, keeps_pins }
+import ./plan
+import ./quilt { Quilt }
+import ./tiles
+
+// Lower is better, and each field only breaks a tie in the one before it.
+pub data Score { flags: Int, strips: Int, filler_area: Int }
+pub Score is Ordered
+
+pub fn score(quilt: Quilt) -> Score {
+  laid = tiles.tiles(plan.plan(quilt))
+  var strips = 0, filler_area = 0
+  for tile in laid {
+    for strip in [tile.below, tile.beside] {
+      area = strip else continue
+      strips += 1
+      filler_area += area.width * area.height
+    }
+  }
+
+  Score { flags: flags.flags(quilt, tiles.meetings(laid)).size, strips, filler_area }
+}
+
+// The search itself trades these off smoothly, with a flag worth about five strips.
+fn Score.energy(self) -> F64 {
+  F64(@flags) + F64(@strips) / 5.0 + F64(@filler_area) / 20_000.0
+}
+
+const first_heat = 0.5
+const last_heat = 0.03
+
+// What a suggestion promises about the quilt that it started from.
+spec fn respects(start: Quilt, other: Quilt) -> Bool {
+  keeps_pins(start.layout, other.layout)
+    and keeps_blocks(start.layout, other.layout)
+    and identical(other.blocks, start.blocks)
+}
+
+pub type Search {
+  pub readonly start: Quilt,
+  pub readonly best: Quilt,
+  pub readonly best_score: Score,
+  current: Quilt,
+  energy: F64,
+  free_spots: List<Spot>,
+  rng: random.Rng,
+}
+  // A suggestion never moves, turns or unpins a pinned block. It never takes a block off the quilt,
+  // and never changes a block's size.
+  claim respects(@start, @best) and respects(@start, @current)
+
+pub fn Search.new(quilt: Quilt, seed: Int) -> Search {
+  claim identical(result.start, quilt)
+
+  full = filled(quilt)
+  first_score = score(full)
+  Search {
+    start: quilt,
+    best: full,
+    best_score: first_score,
+    current: full,
+    energy: first_score.energy(),
+    free_spots: quilt.layout.spots().filter(spot => not quilt.layout.is_pinned(spot)),
+    rng: random.new(seed),
+  }
+}
+
+// Fills the empty spots from the basket, each time for the maker who has fewest on the quilt.
+fn filled(start: Quilt) -> Quilt {
+  claim respects(start, result)
+
+  var quilt = start
+  for spot in start.layout.spots() {
+    invariant respects(start, quilt)
+
+    if quilt.layout.placed.has(spot) { continue }
+    id = (quilt.basket().min_by(block => quilt.placed_count(block.maker)) else break).id
+    quilt.place(id, spot)
+  }
+
+  quilt
+}
+
+// Tries one change. `progress` runs from 0 to 1 over the whole search, and the further along it is,
+// the less often a change for the worse is kept.
+pub fn Search.step(edit self, progress: F64) {
+  claim identical(@start, old @start)
+  claim @best_score.flags <= old @best_score.flags
+
+  here = @rng.choice(@free_spots) else return
+  there = if @rng.chance(0.25) { here } else { @rng.choice(@free_spots) else return }
+  move = Move {
+    here,
+    there,
+    turn_here: Turn.all[@rng.below(4)],
+    turn_there: Turn.all[@rng.below(4)],
+  }
+
+  move.make(edit @current)
+
+  tried = score(@current)
+  if tried < @best_score { (@best, @best_score) = (@current, tried) }
+  heat = first_heat * (last_heat / first_heat).pow(progress)
+  if @rng.float() < ((@energy - tried.energy()) / heat).exp() {
+    @energy = tried.energy()
+  } else {
+    move.undone().make(edit @current)
+  }
+}
+
+// Swaps what's on two spots, which may be the same one, and then turns what has landed on each.
+data Move { here: Spot, there: Spot, turn_here: Turn, turn_there: Turn }
+
+fn Move.make(self, edit quilt: Quilt) {
+  claim respects(old quilt, quilt)
+
+  quilt.swap(@here, @there)
+  quilt.turn(@here, @turn_here)
+  quilt.turn(@there, @turn_there)
+}
+
+fn Move.undone(self) -> Move {
+  Move { ..self, turn_here: @turn_there.undone(), turn_there: @turn_here.undone() }
+}

@@ -1,0 +1,73 @@
+import ./helpers { Sample, block_by, quilt_of }
+
+fn suggested(quilt: Quilt, steps: Int = 400) -> Quilt {
+  var search = Search(quilt, 7)
+  for step in 0..steps { search.step(F64(step) / F64(steps)) }
+  search.best
+}
+
+test "a suggestion keeps every pin and every placed block, and fills what it can" (sample: Sample) {
+  before = sample.quilt()
+  after = suggested(before, steps: 30)
+  for spot, placed in before.layout.placed {
+    expect after.layout.spot_of(placed.block) is not none
+    if placed.is_pinned { expect after.layout.placed.get(spot) == placed }
+  }
+
+  expect score(after) <= score(before)
+}
+
+test "a suggestion turns and sorts the blocks until nothing is flagged or needs filler" {
+  // Every block has one red edge, and they'd all fit with the short ones in one row.
+  quilt = quilt_of(2, 2, [
+    block_by("Ruth", edges: [3, 2, 4, 5]),
+    block_by("June", height: 92, edges: [3, 5, 4, 2]),
+    block_by("Pearl", width: 92, edges: [4, 2, 3, 5]),
+    block_by("Ida", edges: [4, 5, 3, 2]),
+  ])
+  expect score(quilt).flags > 4
+
+  // With no inside spots, all four makers stay flagged.
+  expect score(suggested(quilt)) == Score { flags: 4, strips: 0, filler_area: 0 }
+}
+
+test "empty spots go first to makers who aren't on the quilt yet" {
+  var quilt = quilt_of(
+    2,
+    2,
+    ["Ruth", "Ruth", "Ruth", "Ruth", "June", "June", "Pearl"].map(maker => block_by(maker)),
+  )
+  quilt.take_off(3)
+  quilt.take_off(4)
+  expect suggested(quilt).basket().map(block => block.id) == [3, 4, 6]
+}
+
+test "a quilt that's all pinned is left as it is" {
+  var quilt = quilt_of(2, 2, List.filled(4, block_by("Ruth")))
+  for spot in quilt.layout.spots() { quilt.toggle_pin(spot) }
+  expect suggested(quilt) == quilt
+}
+
+test "a move can be taken back" (
+  sample: Sample,
+  turn_here: Turn,
+  turn_there: Turn,
+  is_one_spot: Bool,
+) {
+  var quilt = sample.quilt()
+  for spot in quilt.layout.spots() {
+    if quilt.layout.is_pinned(spot) { quilt.toggle_pin(spot) }
+  }
+
+  before = copy quilt
+  move = Move {
+    here: Spot { row: 0, column: 0 },
+    there: Spot { row: 0, column: if is_one_spot { 0 } else { 1 } },
+    turn_here,
+    turn_there,
+  }
+
+  move.make(edit quilt)
+  move.undone().make(edit quilt)
+  expect quilt == before
+}
