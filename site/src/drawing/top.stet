@@ -1,0 +1,45 @@
+// Draws the quilt top to scale. One unit is an eighth of an inch.
+import ../rules/block { Block, Turn }
+import ../rules/plan { Plan }
+import ../rules/quilt { Quilt }
+import ../rules/tiles { Area, Tile }
+import ./cloth { Patchwork }
+
+pub view QuiltTop(quilt: Quilt, plan: Plan, children: view()) {
+  live laid = tiles.tiles(plan)
+
+  <svg class="top" viewBox="0 0 {plan.width} {plan.height()}" role="img" aria-label="The quilt top">
+    <rect width={plan.width} height={plan.height()} fill="url(#fabric-{quilt.filler})"/>
+    for tile in @laid {
+      if tile.placed is none { <Filler class="plain-patch" area={tile.area}/> }
+      if tile.below is some(area) { <Filler class="strip" area={area}/> }
+      if tile.beside is some(area) { <Filler class="strip" area={area}/> }
+    }
+    // Blocks are drawn in the order of their numbers, so that each keeps its element and can glide.
+    for id, block in quilt.blocks key id {
+      tile = @laid.first_where(tile => tile.placed?.block == id) else continue
+      placed = tile.placed else continue
+      <SewnBlock block={block} turn={placed.turn} area={tile.area}/>
+    }
+    children()
+  </svg>
+}
+
+view Filler(area: Area, ...rect) {
+  <rect x={area.x} y={area.y} width={area.width} height={area.height} .../>
+}
+
+// A browser animates between two matrices the short way round, as it doesn't between 270° and 0°.
+view SewnBlock(block: Block, turn: Turn, area: Area) {
+  (cos, sin) = [(1, 0), (0, 1), (-1, 0), (0, -1)][turn.quarters]
+  (x, y) = (F64(area.x + area.right()) / 2.0, F64(area.y + area.bottom()) / 2.0)
+  (width, height) = if cos == 0 { (area.height, area.width) } else { (area.width, area.height) }
+
+  <g
+    class="sewn"
+    data-block={block.id}
+    style.transform="matrix({cos}, {sin}, {-sin}, {cos}, {x}, {y})"
+  >
+    <Patchwork block={block} width={width} height={height}/>
+  </g>
+}
