@@ -1,13 +1,60 @@
+// A page for arranging a quilting circle's blocks into one quilt.
+import icons { Icon }
+import widgets/toasts
+import widgets/tooltips
+import ./arrange/arrange { Arrange }
 import ./drawing/cloth { Paints }
-import ./drawing/top { QuiltTop }
-import ./rules/plan
-import ./rules/sample
+import ./state/document
 
 view Page() {
-  live quilt = sample.sample()
+  <div class="app light">
+    <Paints fabrics={document.quilt.fabrics}/>
+    <Masthead/>
+    <main>
+      if document.is_unreadable {
+        <p class="alert warning" role="alert">
+          "The quilt that this browser had saved couldn't be read, so this is the sample."
+        </p>
+      }
+      <Arrange/>
+    </main>
+    <toasts.ToastList/>
+    <tooltips.Tooltips/>
+  </div>
+}
 
-  <main>
-    <Paints fabrics={@quilt.fabrics}/>
-    <QuiltTop quilt={@quilt} plan={plan.plan(@quilt)}/>
-  </main>
+view Masthead() {
+  <header class="masthead">
+    <img src="/icon.svg" alt="" width="36" height="36"/>
+    <div class="titles">
+      <h1>"Design Wall"</h1>
+      <input
+        aria-label="Quilt's name"
+        placeholder="Name this quilt"
+        maxlength="80"
+        value={document.quilt.title}
+        on.change={document.change(quilt => quilt.title = value.trim())}
+      />
+    </div>
+    <div class="buttons">
+      <button
+        class="ghost icon"
+        aria-label="Undo"
+        data-tip="Undo"
+        disabled={not document.can_undo}
+        on.click={document.go_back()}
+      >
+        <Icon name={icons.undo_2}/>
+      </button>
+      <button
+        class="ghost icon"
+        aria-label="Redo"
+        data-tip="Redo"
+        disabled={not document.can_redo}
+        on.click={document.go_forward()}
+      >
+        <Icon name={icons.redo_2}/>
+      </button>
+    </div>
+  </header>
 }

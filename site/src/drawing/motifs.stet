@@ -61,7 +61,7 @@ fn Patch.turned(self, quarters: Int) -> Patch {
 }
 
 fn all_round(part: Part, corners: List<(Int, Int)>) -> List<Patch> {
-  List.filled_by(4, quarters => Patch { part, corners }.turned(quarters))
+  List.filled_by(4, quarters => Patch { part, corners: copy corners }.turned(quarters))
 }
 
 // Four triangles that meet in the middle, each in its edge's fabric.

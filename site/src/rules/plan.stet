@@ -101,6 +101,11 @@ pub fn Row.length(self, sewing: Sewing) -> Int {
   total
 }
 
+// How much longer the strips between its blocks make a row.
+pub fn Row.added_length(self, sewing: Sewing) -> Int {
+  @units.filter_map(unit => unit.beside).sum(strip => finished(strip.width, sewing))
+}
+
 // The middle one of all the blocks' sides, which is what an empty spot starts from.
 fn usual_side(quilt: Quilt) -> Int {
   var sides = List<Int>()

@@ -1,0 +1,32 @@
+.app { min-height: 100dvh; background: var(--paper); }
+main { padding: 0; max-width: none; }
+main > .alert { margin: 0.75rem; }
+
+.masthead {
+  display: flex;
+  align-items: center;
+  gap: 0.75rem;
+  height: 4rem;
+  padding: 0 1rem;
+  border-bottom: 2px dashed var(--thread);
+}
+
+.titles { flex: 1; min-width: 0; }
+h1 { font: 600 0.68rem var(--font-sans); letter-spacing: 0.14em; text-transform: uppercase; color: var(--primary-text); }
+
+.titles input {
+  width: 100%;
+  max-width: 26rem;
+  height: 1.9rem;
+  min-height: 0;
+  margin-left: -0.3rem;
+  padding: 0 0.25rem;
+  border-color: transparent;
+  background: none;
+  box-shadow: none;
+  font: 600 1.35rem var(--font-heading);
+  text-overflow: ellipsis;
+}
+
+.titles input:hover { border-color: var(--thread); }
+.buttons { display: flex; flex: 1; justify-content: end; gap: 0.15rem; }

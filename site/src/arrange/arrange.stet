@@ -1,0 +1,17 @@
+// The screen where blocks are placed and turned.
+import ./basket { Basket }
+import ./tools { Tools }
+import ./wall { Wall }
+
+var shows_names = true
+
+pub view Arrange() {
+  <div class="arrange">
+    <Basket/>
+    <section class="middle" aria-label="Design wall">
+      <Tools/>
+      <Wall shows_names={@shows_names}/>
+    </section>
+    <aside class="side"></aside>
+  </div>
+}

@@ -1,0 +1,34 @@
+// The blocks that are waiting for a place.
+import ../drawing/cloth { Thumbnail }
+import ../rules/inches
+import ../state/document
+import ../state/hand
+
+pub view Basket() {
+  live waiting = document.quilt.basket()
+
+  <section class="basket" id="basket" aria-label="Basket">
+    <h2>"Basket " <small>"{@waiting.size}"</small></h2>
+    if document.quilt.blocks.is_empty() {
+      <p class="muted">"Add each block as it's brought in, and it will wait here for its place."</p>
+    } else if @waiting.is_empty() {
+      <p class="muted">"Every block is on the quilt."</p>
+    }
+    <ul>
+      for block in @waiting {
+        <li>
+          <button
+            class="waiting plain"
+            aria-label="{block.title()} by {block.maker}"
+            aria-pressed={hand.chosen?.id == block.id}
+            on.click={hand.toggle_choice(block.id)}
+          >
+            <span class="picture"><Thumbnail block={block}/></span>
+            <strong>"#{block.id} {block.maker}"</strong>
+            <small>{inches.show_size(block.outline.width, block.outline.height)}</small>
+          </button>
+        </li>
+      }
+    </ul>
+  </section>
+}

@@ -1,0 +1,77 @@
+// The design wall: the quilt top, with a button over each of its spots.
+import icons { Icon }
+import ../drawing/top { QuiltTop }
+import ../rules/inches
+import ../rules/layout
+import ../rules/plan { Row, finished }
+import ../rules/tiles { Tile }
+import ../state/document
+import ../state/hand
+
+pub view Wall(shows_names: Bool) {
+  top = document.top
+
+  <div class="wall" style.--shape={F64(top.width) / F64(top.height())}>
+    <div class="row-names" aria-hidden="true">
+      for r, row in top.rows key r {
+        <span style.flex-grow={row.height}>{layout.row_name(r)}</span>
+      }
+    </div>
+    <div class="quilt" class.is-carrying={hand.is_carrying}>
+      <QuiltTop quilt={document.quilt} plan={top}/>
+      for tile in document.laid { <SpotButton tile={tile} shows_name={shows_names}/> }
+    </div>
+    <div class="row-fillers">
+      for r, row in top.rows key r { <RowFiller row={row}/> }
+    </div>
+    <p class="ruler">
+      <span>"Every row finishes at " <strong>{inches.show(top.width)}</strong></span>
+    </p>
+  </div>
+}
+
+view RowFiller(row: Row) {
+  added = row.added_length(document.top.sewing)
+
+  <span class="row-filler" style.flex-grow={row.height}>
+    if added > 0 {
+      <span><strong>"+{inches.show(added)}"</strong> " " <small>"filler"</small></span>
+    }
+  </span>
+}
+
+pub fn percent(part: Int, whole: Int) -> F64 { F64(part) * 100.0 / F64(whole) }
+
+view SpotButton(tile: Tile, shows_name: Bool) {
+  (area, top) = (tile.area, document.top)
+  block = document.quilt.block_at(tile.spot)
+
+  <button
+    id="spot-{tile.spot.name()}"
+    class="spot plain"
+    class.is-empty={block is none}
+    style.left="{percent(area.x, top.width)}%"
+    style.top="{percent(area.y, top.height())}%"
+    style.width="{percent(area.width, top.width)}%"
+    style.height="{percent(area.height, top.height())}%"
+    aria-label={describe(tile)}
+    aria-pressed={hand.spot == tile.spot}
+    on.click={hand.press(tile.spot)}
+  >
+    if block is some(shown) {
+      if shows_name {
+        <span class="tag"><b>"{shown.id}"</b> " " <span>{shown.maker}</span></span>
+      }
+      if tile.placed?.is_pinned == true { <span class="pin"><Icon name={icons.pin}/></span> }
+    } else {
+      <span>{tile.spot.name()}</span>
+    }
+  </button>
+}
+
+fn describe(tile: Tile) -> Text {
+  placed = tile.placed else return "{tile.spot.name()}: empty"
+  block = document.quilt.blocks.get(placed.block) else return "{tile.spot.name()}: empty"
+  pin = if placed.is_pinned { ", pinned" } else { "" }
+  "{tile.spot.name()}: {block.title()} by {block.maker}, {placed.turn.label}{pin}"
+}

@@ -1,0 +1,35 @@
+// What the page tests share.
+import json
+import test_tabs { BrowserTab, css, open_blank_tab }
+import ./rules/helpers { block_by, quilt_of }
+import ./rules/quilt { Quilt }
+
+pub fn open_with(quilt: Quilt) -> BrowserTab {
+  tab = open_blank_tab()
+  tab.store(:local, "quilt", json.encode(quilt))
+  tab.visit("/")
+  tab
+}
+
+// Two rows of two, and one block in the basket. With ¼" seams, the blocks finish at:
+//
+//     #1 12 × 12     #2 12 × 11
+//     #3 11¾ × 12    #4 11½ × 12      #5 13 × 12
+//
+// The red right edge of #1 meets the red left edge of #2.
+pub fn small_quilt() -> Quilt {
+  var quilt = quilt_of(2, 2, [
+    block_by("Ruth", edges: [3, 2, 4, 5]),
+    block_by("June", height: 92, edges: [3, 5, 6, 2]),
+    block_by("Pearl", width: 98, edges: [7, 8, 7, 7]),
+    block_by("Ida", width: 96, edges: [9, 9, 9, 9]),
+    block_by("Ruth", width: 108, edges: [8, 8, 8, 3]),
+  ])
+  quilt.rules.makers_inside = false
+  quilt
+}
+
+pub fn spot(name: Str) -> Text { css("#spot-{name}") }
+
+// The tag on each spot in reading order, or the spot's name if it's empty.
+pub fn wall(tab: BrowserTab) -> List<Text> { tab.texts(css(".spot")) }
