@@ -11,11 +11,19 @@
   --thread: #cdbfa4;
   --indigo: #24365e;
   --cheddar: #f3b53f;
+  --flag-fabric: #d10f5b;
+  --flag-maker: #6236c9;
 }
 
 body { background: var(--paper); }
-h2 { font-size: 1.25rem; }
+h2, h3 { margin: 0; font-family: var(--font-heading); letter-spacing: 0; }
+h2 { font-size: 1.3rem; }
+p { margin: 0; }
 h2 small { font: 500 0.85rem var(--font-sans); color: var(--muted-foreground); }
+
+/* A flag's number looks the same in the list and on the quilt. Its shape tells its kind too. */
+.flag-number { display: grid; flex: none; place-content: center; min-width: 1.3rem; height: 1.3rem; border-radius: 1rem; background: var(--flag-fabric); color: #fff; font-size: 0.72rem; font-weight: 700; }
+.flag-number.is-maker { border-radius: 4px; background: var(--flag-maker); }
 
 @media print {
   body { background: none; }

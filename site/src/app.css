@@ -12,7 +12,7 @@ main > .alert { margin: 0.75rem; }
 }
 
 .titles { flex: 1; min-width: 0; }
-h1 { font: 600 0.68rem var(--font-sans); letter-spacing: 0.14em; text-transform: uppercase; color: var(--primary-text); }
+h1 { margin: 0.2rem 0 0; font: 600 0.68rem var(--font-sans); letter-spacing: 0.14em; text-transform: uppercase; color: var(--primary-text); }
 
 .titles input {
   width: 100%;

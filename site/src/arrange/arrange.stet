@@ -1,5 +1,6 @@
 // The screen where blocks are placed and turned.
 import ./basket { Basket }
+import ./checks { Flags, RuleSwitches }
 import ./tools { Tools }
 import ./wall { Wall }
 
@@ -12,6 +13,9 @@ pub view Arrange() {
       <Tools/>
       <Wall shows_names={@shows_names}/>
     </section>
-    <aside class="side"></aside>
+    <aside class="side">
+      <Flags/>
+      <RuleSwitches/>
+    </aside>
   </div>
 }

@@ -31,12 +31,11 @@
 .spot.is-empty::before { content: ""; position: absolute; inset: 7%; border: 1.5px dashed #a3936f; border-radius: 4px; background: rgb(255 252 244 / 0.75); }
 .spot.is-empty > * { position: relative; }
 
-.tag { position: absolute; left: 4px; bottom: 4px; max-width: calc(100% - 8px); padding: 0 0.35em; overflow: hidden; border-radius: 2px; background: rgb(255 252 244 / 0.94); box-shadow: 0 1px 2px rgb(0 0 0 / 0.4); color: #2b2018; font-size: clamp(0.58rem, 10cqw, 0.78rem); font-weight: 400; line-height: 1.45; white-space: nowrap; text-overflow: ellipsis; }
+.tag { position: absolute; left: 50%; bottom: 10%; translate: -50%; max-width: calc(100% - 4px); padding: 0 0.35em; overflow: hidden; border-radius: 2px; background: rgb(255 252 244 / 0.94); box-shadow: 0 1px 2px rgb(0 0 0 / 0.4); color: #2b2018; font-size: clamp(0.58rem, 10cqw, 0.78rem); font-weight: 400; line-height: 1.45; white-space: nowrap; text-overflow: ellipsis; }
 .pin { position: absolute; top: 4px; right: 4px; display: grid; place-content: center; width: 1.5rem; height: 1.5rem; border-radius: 50%; background: var(--indigo); box-shadow: 0 0 0 1.5px #fff; color: #fff; font-size: 0.8rem; rotate: 35deg; }
 
 @media (max-width: 40rem) {
   .wall { --margins: 4.1rem; grid-template-columns: 1.4rem minmax(0, 1fr) 2.7rem; }
   .row-names { padding-left: 0; font-size: 0.9rem; }
   .row-filler { padding-left: 0.5rem; font-size: 0.7rem; }
-  .tag { left: 2px; bottom: 2px; max-width: calc(100% - 4px); }
 }

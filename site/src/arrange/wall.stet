@@ -7,6 +7,7 @@ import ../rules/plan { Row, finished }
 import ../rules/tiles { Tile }
 import ../state/document
 import ../state/hand
+import ./marks { Marks }
 
 pub view Wall(shows_names: Bool) {
   top = document.top
@@ -20,6 +21,7 @@ pub view Wall(shows_names: Bool) {
     <div class="quilt" class.is-carrying={hand.is_carrying}>
       <QuiltTop quilt={document.quilt} plan={top}/>
       for tile in document.laid { <SpotButton tile={tile} shows_name={shows_names}/> }
+      <Marks/>
     </div>
     <div class="row-fillers">
       for r, row in top.rows key r { <RowFiller row={row}/> }

@@ -34,6 +34,7 @@ pub fn edge_at(quilt: Quilt, spot: Spot, side: Side) -> FabricId? {
 fn neighbor_flags(quilt: Quilt, meetings: [Meeting]) -> List<Flag> {
   if not quilt.rules.makers_apart { return [] }
   meetings.filter_map(meeting => {
+    if meeting.is_at_corner() { return none }
     maker = (try quilt.block_at(meeting.first)).maker
     if (try quilt.block_at(meeting.second)).maker != maker { return none }
     some(Flag.same_maker(meeting, maker))

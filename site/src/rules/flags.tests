@@ -32,7 +32,13 @@ test "a wide block meets both blocks under it, and corners alone don't meet" {
     block_by("Ruth", edges: [4, 2, 2, 8]),
   ])
   quilt.rules.makers_inside = false
+  expect found(quilt) == ["Green A1 B2"]
+
+  // A maker's two blocks have to share two inches before they count as neighbors.
+  quilt.update_block(block_by("Ruth", width: 116, edges: [2, 3, 4, 2]))
+  quilt.update_block(Block { ..block_by("June", width: 84, edges: [2, 2, 5, 6]), id: 2 })
   expect found(quilt) == ["Green A1 B2", "Ruth A1 B2"]
+
   quilt.update_block(block_by("Ruth", width: 100, edges: [2, 3, 4, 2]))
   quilt.update_block(Block { ..block_by("June", edges: [2, 2, 5, 6]), id: 2 })
   expect found(quilt).is_empty()

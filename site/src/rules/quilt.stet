@@ -76,6 +76,11 @@ pub fn Quilt.placed_count(self, maker: Str) -> Int {
   @layout.placed.count((_, placed) => @block(placed.block).maker == maker)
 }
 
+// These are in reading order.
+pub fn Quilt.spots_of(self, maker: Str) -> List<Spot> {
+  @layout.spots().filter(spot => @block_at(spot) is some(block) and block.maker == maker)
+}
+
 // The blocks that aren't on the quilt.
 pub fn Quilt.basket(self) -> List<Block> {
   @blocks.values().filter(block => @layout.spot_of(block.id) is none)

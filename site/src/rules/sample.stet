@@ -1,5 +1,5 @@
 // The quilt that a first visit shows. The circle and its members are made up.
-import ./block { Block, Edges, FabricId, Length, Outline, Pattern }
+import ./block { Block, BlockId, Edges, FabricId, Length, Outline, Pattern }
 import ./fabric { Color, Fabric, Print }
 import ./inches
 import ./layout { Spot }
@@ -50,11 +50,16 @@ const blocks = [
   made("Geneva", :bars, "12¾", "12¼", [:rose, :rose, :denim, :denim, :muslin, :pecan]),
 ]
 
+// This is a first try, with a few flags left to clear.
+const laid_out: List<BlockId> = [
+  20, 9, 18, 1, 8, 16, 7, 12, 4, 15, 3, 14, 5, 2, 6, 11, 10, 17, 19, 13,
+]
+
 pub fn sample() -> Quilt {
   var quilt = Quilt("Pine Hill Homecoming Quilt", Stock.muslin.fabric())
   for stock in Stock.all[1..] { quilt.add_fabric(stock.fabric()) }
   for block in blocks { quilt.add_block(block) }
-  for i, spot in quilt.layout.spots() { quilt.place(i + 1, spot) }
+  for i, spot in quilt.layout.spots() { quilt.place(laid_out[i], spot) }
   quilt.toggle_pin(Spot { row: 1, column: 1 })
   quilt
 }

@@ -17,6 +17,11 @@ pub data Meeting { first: Spot, second: Spot, side: Side, along: Area, has_strip
 pub fn Area.right(self) -> Int { @x + @width }
 pub fn Area.bottom(self) -> Int { @y + @height }
 
+pub fn Meeting.length(self) -> Int { @along.width + @along.height }
+
+// Blocks that share less than two inches look like diagonal neighbors.
+pub fn Meeting.is_at_corner(self) -> Bool { @length() < 2 * 8 }
+
 // These are in reading order.
 pub fn tiles(plan: Plan) -> List<Tile> {
   var laid = List<Tile>(), y = 0

@@ -1,0 +1,57 @@
+import test_tabs { BrowserTab, css }
+import ../pages { open_with, small_quilt, spot }
+import ../rules/helpers { block_by, quilt_of }
+import ../rules/quilt { Rules }
+
+with test_tabs
+
+fn listed(tab: BrowserTab) -> List<Text> { tab.texts(css(".flag")) }
+fn headlines(tab: BrowserTab) -> List<Text> { tab.texts(css(".flag strong")) }
+
+test "matching edges are listed and marked, until a turn parts them" {
+  tab = open_with(small_quilt())
+  expect listed(tab) == [`1 Red meets itself A1 and A2, for 11"`]
+  expect tab.attribute(css(".mark"), "style") == "left: 50%; top: 0%; width: 0%; height: 45.8333%;"
+  tab.click(css(".flag"))
+  expect tab.texts(css(".chosen strong")) == ["#1 Housetop by Ruth"]
+  tab.click("Turn right")
+  expect listed(tab).is_empty() and tab.count(css(".mark")) == 0
+  expect tab.is_visible("This layout keeps the circle's rules.")
+}
+
+test "each switch silences only its own flags" {
+  quilt = quilt_of(2, 2, [
+    block_by("Ruth", height: 92, edges: [2, 3, 4, 2]),
+    block_by("Ruth", edges: [2, 2, 5, 3]),
+    block_by("Pearl", edges: [4, 7, 2, 2]),
+  ])
+  tab = open_with(quilt)
+  expect listed(tab) == [
+    `1 Blue meets itself A1 and A2, for 11"`,
+    `2 Green meets itself A1 and B1, for 12", across a strip`,
+    `3 Two of Ruth's blocks meet A1 and A2, for 11"`,
+    "4 Ruth is only at the edges At A1, A2",
+    "5 Pearl is only at the edges At B1",
+  ]
+  expect tab.texts(css(".mark")) == ["1", "2", "3", "4", "4", "5"]
+  expect tab.has_text(css(".no-room"), "has 0 inside spots for 2 makers")
+
+  tab.click("Give every maker an inside spot")
+  expect headlines(tab) == ["Blue meets itself", "Green meets itself", "Two of Ruth's blocks meet"]
+  tab.click("Even with a filler strip between")
+  expect headlines(tab) == ["Blue meets itself", "Two of Ruth's blocks meet"]
+  tab.click("Keep a maker's blocks apart")
+  expect headlines(tab) == ["Blue meets itself"]
+  tab.click("Keep matching fabrics apart")
+  expect listed(tab).is_empty() and tab.is_visible("Every rule is switched off.")
+}
+
+test "the flag for a maker who's left out picks up their block" {
+  var quilt = quilt_of(3, 3, List.filled(9, block_by("Ruth")) + [block_by("Pearl")])
+  quilt.rules = Rules { fabrics_apart: false, makers_apart: false }
+  tab = open_with(quilt)
+  expect headlines(tab) == ["Pearl isn't on the quilt"]
+  tab.click(css(".flag"))
+  tab.click(spot("B2"))
+  expect listed(tab) == ["1 Ruth is only at the edges At A1, A2, A3, B1, B3, C1, C2, C3"]
+}
