@@ -3,11 +3,12 @@ import icons { Icon }
 import widgets/toasts
 import widgets/tooltips
 import ./arrange/arrange { Arrange }
+import ./arrange/drag
 import ./drawing/cloth { Paints }
 import ./state/document
 
 view Page() {
-  <div class="app light">
+  <div class="app light" on.keydown.escape={drag.cancel()}>
     <Paints fabrics={document.quilt.fabrics}/>
     <Masthead/>
     <main>

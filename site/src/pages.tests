@@ -4,8 +4,9 @@ import test_tabs { BrowserTab, css, open_blank_tab }
 import ./rules/helpers { block_by, quilt_of }
 import ./rules/quilt { Quilt }
 
-pub fn open_with(quilt: Quilt) -> BrowserTab {
+pub fn open_with(quilt: Quilt, has_touch: Bool = false) -> BrowserTab {
   tab = open_blank_tab()
+  if has_touch { tab.add_touch_screen() }
   tab.store(:local, "quilt", json.encode(quilt))
   tab.visit("/")
   tab

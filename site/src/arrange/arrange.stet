@@ -1,13 +1,15 @@
 // The screen where blocks are placed and turned.
 import ./basket { Basket }
 import ./checks { Flags, RuleSwitches }
+import ./drag
 import ./tools { Tools }
 import ./wall { Wall }
 
 var shows_names = true
 
 pub view Arrange() {
-  <div class="arrange">
+  <div class="arrange" on.touchmove={if drag.held is not none { event.prevent_default() }}>
+    <drag.HeldBlock/>
     <Basket/>
     <section class="middle" aria-label="Design wall">
       <Tools/>

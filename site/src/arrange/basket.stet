@@ -3,11 +3,17 @@ import ../drawing/cloth { Thumbnail }
 import ../rules/inches
 import ../state/document
 import ../state/hand
+import ./drag
 
 pub view Basket() {
   live waiting = document.quilt.basket()
 
-  <section class="basket" id="basket" aria-label="Basket">
+  <section
+    class="basket"
+    id="basket"
+    class.is-landing={drag.landing == some(:basket)}
+    aria-label="Basket"
+  >
     <h2>"Basket " <small>"{@waiting.size}"</small></h2>
     if document.quilt.blocks.is_empty() {
       <p class="muted">"Add each block as it's brought in, and it will wait here for its place."</p>
@@ -21,7 +27,8 @@ pub view Basket() {
             class="waiting plain"
             aria-label="{block.title()} by {block.maker}"
             aria-pressed={hand.chosen?.id == block.id}
-            on.click={hand.toggle_choice(block.id)}
+            on.pointerdown={drag.begin(block.id, event.handle)}
+            on.click={if not drag.caused(event) { hand.toggle_choice(block.id) }}
           >
             <span class="picture"><Thumbnail block={block}/></span>
             <strong>"#{block.id} {block.maker}"</strong>

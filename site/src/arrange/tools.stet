@@ -1,7 +1,7 @@
 // The bar that says which block is chosen, and has its buttons.
 import icons { Icon }
 import ../drawing/cloth { Thumbnail }
-import ../rules/block { Block }
+import ../rules/block { Block, BlockId }
 import ../rules/inches
 import ../state/hand
 
@@ -10,7 +10,7 @@ pub view Tools() {
     if hand.chosen is some(block) {
       <Chosen block={block}/>
       <div class="buttons">
-        if hand.spot is not none { <PlacedButtons/> }
+        if hand.spot is not none { <PlacedButtons id={block.id}/> }
         <button
           class="ghost icon"
           aria-label="Put down"
@@ -42,7 +42,7 @@ view Chosen(block: Block) {
   </p>
 }
 
-view PlacedButtons() {
+view PlacedButtons(id: BlockId) {
   <button
     class="ghost icon"
     aria-label="Turn left"
@@ -82,7 +82,7 @@ view PlacedButtons() {
     aria-label="Back to the basket"
     data-tip="Back to the basket"
     disabled={hand.is_pinned}
-    on.click={hand.take_off()}
+    on.click={hand.take_off(id)}
   >
     <Icon name={icons.shopping_basket}/>
   </button>

@@ -26,6 +26,8 @@
 .spot:focus-visible { z-index: 2; outline: 3px solid var(--cheddar); outline-offset: -3px; }
 .is-carrying .spot { cursor: pointer; }
 .is-carrying .spot:hover { box-shadow: inset 0 0 0 4px var(--cheddar); }
+.spot.is-lifted { background: rgb(251 247 238 / 0.7); }
+.spot.is-landing { box-shadow: inset 0 0 0 4px var(--cheddar), inset 0 0 0 6px #1c1410; }
 
 .spot.is-empty { display: grid; place-content: center; color: #6d6049; font: 600 1.1rem var(--font-heading); cursor: pointer; }
 .spot.is-empty::before { content: ""; position: absolute; inset: 7%; border: 1.5px dashed #a3936f; border-radius: 4px; background: rgb(255 252 244 / 0.75); }

@@ -7,6 +7,7 @@ import ../rules/plan { Row, finished }
 import ../rules/tiles { Tile }
 import ../state/document
 import ../state/hand
+import ./drag
 import ./marks { Marks }
 
 pub view Wall(shows_names: Bool) {
@@ -18,7 +19,7 @@ pub view Wall(shows_names: Bool) {
         <span style.flex-grow={row.height}>{layout.row_name(r)}</span>
       }
     </div>
-    <div class="quilt" class.is-carrying={hand.is_carrying}>
+    <div id="quilt" class="quilt" class.is-carrying={hand.is_carrying}>
       <QuiltTop quilt={document.quilt} plan={top}/>
       for tile in document.laid { <SpotButton tile={tile} shows_name={shows_names}/> }
       <Marks/>
@@ -52,13 +53,16 @@ view SpotButton(tile: Tile, shows_name: Bool) {
     id="spot-{tile.spot.name()}"
     class="spot plain"
     class.is-empty={block is none}
+    class.is-lifted={drag.held is some(id) and tile.placed?.block == id}
+    class.is-landing={drag.landing == some(:spot(tile.spot))}
     style.left="{percent(area.x, top.width)}%"
     style.top="{percent(area.y, top.height())}%"
     style.width="{percent(area.width, top.width)}%"
     style.height="{percent(area.height, top.height())}%"
     aria-label={describe(tile)}
     aria-pressed={hand.spot == tile.spot}
-    on.click={hand.press(tile.spot)}
+    on.pointerdown={drag.begin(tile.placed?.block, event.handle)}
+    on.click={if not drag.caused(event) { hand.press(tile.spot) }}
   >
     if block is some(shown) {
       if shows_name {

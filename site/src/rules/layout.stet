@@ -73,6 +73,11 @@ pub fn Layout.spot_of(self, block: BlockId) -> Spot? {
   none
 }
 
+// A block that's in the basket is upright.
+pub fn Layout.turn_of(self, block: BlockId) -> Turn {
+  @placed.get(@spot_of(block) else return :upright)?.turn else :upright
+}
+
 // Lays a block on a spot. If it was already on the quilt, it trades places with whatever is there,
 // and otherwise that goes back to the basket. Returns false if a pin or the quilt's edge is in the
 // way.

@@ -1,4 +1,4 @@
-// The block that the organizer has chosen, and what she can do with it.
+// The block that the organizer has chosen, and what can be done with it.
 import widgets/toasts
 import ../rules/block { Block, BlockId, Turn }
 import ../rules/layout { Placed, Spot }
@@ -23,31 +23,24 @@ pub fn toggle_choice(id: BlockId) {
 }
 
 pub fn toggle_moving() {
-  if is_free() { @wants_to_move = not @wants_to_move }
+  if can_move(@chosen?.id else return) { @wants_to_move = not @wants_to_move }
 }
 
 pub fn press(target: Spot) {
   there = document.quilt.layout.placed.get(target)?.block
   if @chosen?.id is some(id) and (@is_carrying or there is none) { return put(id, target) }
-  if there is some(id) {
-    toggle_choice(id)
-  } else {
-    toasts.show("Choose a block first, and then its spot.")
-  }
+  toggle_choice(there else return toasts.show("Choose a block first, and then its spot."))
 }
 
 pub fn put(id: BlockId, target: Spot) {
-  if document.change(quilt => quilt.place(id, target)) { return choose(id) }
-  if document.quilt.layout.is_pinned(target) and document.quilt.block_at(target) is some(block) {
-    explain_pin(block)
-  } else if document.quilt.blocks.get(id) is some(block) {
-    explain_pin(block)
-  }
+  there = document.quilt.layout.placed.get(target)?.block
+  if not can_move(id) or (there is some(other) and not can_move(other)) { return }
+  if document.change(quilt => quilt.place(id, target)) { choose(id) }
 }
 
 pub fn turn(by: Turn) {
   at = copy (@spot else return)
-  if is_free() { document.change(quilt => quilt.turn(at, by)) }
+  if can_move(@chosen?.id else return) { document.change(quilt => quilt.turn(at, by)) }
 }
 
 pub fn toggle_pin() {
@@ -56,19 +49,16 @@ pub fn toggle_pin() {
   document.change(quilt => quilt.toggle_pin(at))
 }
 
-pub fn take_off() {
-  id = @chosen?.id else return
-  if not is_free() { return }
+pub fn take_off(id: BlockId) {
+  if not can_move(id) { return }
   document.change(quilt => quilt.take_off(id))
   choose(none)
 }
 
-// If the chosen block is pinned, this says so.
-pub fn is_free() -> Bool {
-  if @is_pinned and @chosen is some(block) { explain_pin(block) }
-  not @is_pinned
-}
-
-fn explain_pin(block: Block) {
-  toasts.show("{block.title()} is pinned. Unpin it first.", kind: :warning)
+// If the block is pinned, this also tells the organizer so.
+pub fn can_move(id: BlockId) -> Bool {
+  quilt = document.quilt
+  if not quilt.layout.is_pinned(quilt.layout.spot_of(id) else return true) { return true }
+  toasts.show("{quilt.block(id).title()} is pinned. Unpin it first.", kind: :warning)
+  false
 }
