@@ -2,6 +2,7 @@
 import ./basket { Basket }
 import ./checks { Flags, RuleSwitches }
 import ./drag
+import ./suggestion { Suggestion }
 import ./tools { Tools }
 import ./wall { Wall }
 
@@ -16,6 +17,7 @@ pub view Arrange() {
       <Wall shows_names={@shows_names}/>
     </section>
     <aside class="side">
+      <Suggestion/>
       <Flags/>
       <RuleSwitches/>
     </aside>

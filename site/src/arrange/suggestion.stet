@@ -1,0 +1,60 @@
+// The button that asks for a better arrangement.
+import icons { Icon }
+import widgets/toasts
+import ../rules/suggest { Score, Search }
+import ../state/document
+import ../state/hand
+
+const rounds = 90
+const steps_in_round = 200
+
+var rounds_done = 0
+
+pub action find() {
+  skip if running
+
+  var search = Search(document.quilt, Random.below(1 << 30))
+  for round in 0..rounds {
+    @rounds_done = round
+    _ = await Window.next_frame()
+
+    // An answer for the quilt as it was could move a block that has been pinned since.
+    if document.quilt != search.start {
+      return toasts.show("The quilt changed, so the search was stopped.")
+    }
+
+    for _ in 0..steps_in_round { search.step(F64(round) / F64(rounds)) }
+  }
+
+  if search.best == search.start {
+    return toasts.show("No better layout turned up. Unpinning a block may help.")
+  }
+
+  hand.choose(none)
+  document.replace_with(search.best)
+  toasts.show(compare(suggest.score(search.start), search.best_score), kind: :success)
+}
+
+fn compare(before: Score, after: Score) -> Text {
+  "Rearranged. Flags: {before.flags} → {after.flags}. Filler strips: {before.strips} → {after.strips}."
+}
+
+pub view Suggestion() {
+  <section aria-label="Suggestion">
+    <button
+      class="primary"
+      disabled={document.quilt.blocks.is_empty()}
+      on.click={if find.running { find.stop() } else { find() }}
+    >
+      <Icon name={icons.sparkles}/>
+      if find.running { "Stop looking" } else { "Suggest a layout" }
+    </button>
+    <div class="note">
+      if find.running {
+        <progress aria-label="Looking for a layout" value={@rounds_done} max={rounds}></progress>
+      } else {
+        <small>"Pinned blocks stay put, and nothing is trimmed."</small>
+      }
+    </div>
+  </section>
+}

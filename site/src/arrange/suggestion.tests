@@ -1,0 +1,47 @@
+import test_tabs { css, open_tab, wait }
+import ../pages { open_with, small_quilt, spot, wall }
+
+with test_tabs
+
+test "a suggestion clears the sample's flags round its pinned block, and can be undone" {
+  set_time_limit(120s)
+  tab = open_tab("/")
+  before = wall(tab)
+  expect tab.count(css(".flag")) == 4
+  tab.click("Suggest a layout")
+  wait(2s)
+  expect tab.count(css(".flag")) == 0 and tab.has_text(css(".toasts"), "Flags: 4 → 0.")
+  expect tab.has_text(css(".toasts"), "→ {tab.count(css(".strip"))}.")
+  expect tab.attribute(spot("B2"), "aria-label") == "B2: #7 Pine Burr by Odessa, upright, pinned"
+  expect wall(tab).sorted() == before.sorted()
+  tab.click("Undo")
+  expect wall(tab) == before and tab.is_disabled("Undo")
+}
+
+test "a block that's pinned during the search isn't moved by it" {
+  tab = open_with(small_quilt())
+  tab.click(spot("A2"))
+  tab.click("Suggest a layout")
+  tab.click("Pin")
+  wait(2s)
+  expect tab.is_visible("The quilt changed, so the search was stopped.")
+  expect wall(tab) == ["1 Ruth", "2 June", "3 Pearl", "4 Ida"]
+}
+
+test "a search that's stopped changes nothing" {
+  tab = open_with(small_quilt())
+  tab.click("Suggest a layout")
+  tab.click("Stop looking")
+  wait(2s)
+  expect tab.is_disabled("Undo") and tab.is_visible("Suggest a layout")
+}
+
+test "the page says so when it finds nothing better" {
+  set_time_limit(120s)
+  var quilt = small_quilt()
+  for pinned in quilt.layout.spots() { quilt.toggle_pin(pinned) }
+  tab = open_with(quilt)
+  tab.click("Suggest a layout")
+  wait(2s)
+  expect tab.has_text(css(".toasts"), "No better layout turned up.") and tab.is_disabled("Undo")
+}
