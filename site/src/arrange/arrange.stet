@@ -2,6 +2,7 @@
 import ./basket { Basket }
 import ./checks { Flags, RuleSwitches }
 import ./drag
+import ./setup { Setup }
 import ./suggestion { Suggestion }
 import ./tools { Tools }
 import ./wall { Wall }
@@ -11,7 +12,10 @@ var shows_names = true
 pub view Arrange() {
   <div class="arrange" on.touchmove={if drag.held is not none { event.prevent_default() }}>
     <drag.HeldBlock/>
-    <Basket/>
+    <div class="supplies">
+      <Basket/>
+      <Setup shows_names={edit @shows_names}/>
+    </div>
     <section class="middle" aria-label="Design wall">
       <Tools/>
       <Wall shows_names={@shows_names}/>
