@@ -19,6 +19,7 @@ body { background: var(--paper); }
 h2, h3 { margin: 0; font-family: var(--font-heading); letter-spacing: 0; }
 h2 { font-size: 1.3rem; }
 p { margin: 0; }
+.problem { margin-top: 0.25rem; color: var(--primary-text); font-size: 0.8rem; line-height: 1.25; }
 h2 small { font: 500 0.85rem var(--font-sans); color: var(--muted-foreground); }
 
 /* A flag's number looks the same in the list and on the quilt. Its shape tells its kind too. */

@@ -5,6 +5,7 @@ import widgets/tooltips
 import ./arrange/arrange { Arrange }
 import ./arrange/drag
 import ./drawing/cloth { Paints }
+import ./records/block_form { BlockDialog }
 import ./state/document
 
 view Page() {
@@ -19,6 +20,7 @@ view Page() {
       }
       <Arrange/>
     </main>
+    <BlockDialog/>
     <toasts.ToastList/>
     <tooltips.Tooltips/>
   </div>

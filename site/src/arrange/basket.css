@@ -1,4 +1,5 @@
 .basket { display: flex; flex-direction: column; gap: 0.75rem; padding: 1rem; overflow-y: auto; }
+.heading { display: flex; align-items: center; justify-content: space-between; white-space: nowrap; }
 .is-landing { box-shadow: inset 0 0 0 4px var(--cheddar); }
 .basket > p { font-size: 0.875rem; }
 ul { display: grid; grid-template-columns: repeat(auto-fill, minmax(5rem, 1fr)); gap: 0.75rem; margin: 0; padding: 0; list-style: none; }

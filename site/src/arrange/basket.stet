@@ -1,5 +1,7 @@
 // The blocks that are waiting for a place.
+import icons { Icon }
 import ../drawing/cloth { Thumbnail }
+import ../records/block_form
 import ../rules/inches
 import ../state/document
 import ../state/hand
@@ -14,7 +16,12 @@ pub view Basket() {
     class.is-landing={drag.landing == some(:basket)}
     aria-label="Basket"
   >
-    <h2>"Basket " <small>"{@waiting.size}"</small></h2>
+    <div class="heading">
+      <h2>"Basket " <small>"{@waiting.size}"</small></h2>
+      <button class="small" on.click={block_form.open_new()}>
+        <Icon name={icons.plus}/>"Add block"
+      </button>
+    </div>
     if document.quilt.blocks.is_empty() {
       <p class="muted">"Add each block as it's brought in, and it will wait here for its place."</p>
     } else if @waiting.is_empty() {

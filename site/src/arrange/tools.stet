@@ -1,6 +1,7 @@
 // The bar that says which block is chosen, and has its buttons.
 import icons { Icon }
 import ../drawing/cloth { Thumbnail }
+import ../records/block_form
 import ../rules/block { Block, BlockId }
 import ../rules/inches
 import ../state/hand
@@ -11,6 +12,14 @@ pub view Tools() {
       <Chosen block={block}/>
       <div class="buttons">
         if hand.spot is not none { <PlacedButtons id={block.id}/> }
+        <button
+          class="ghost icon"
+          aria-label="Edit block"
+          data-tip="Edit block"
+          on.click={block_form.open(block.id)}
+        >
+          <Icon name={icons.pencil}/>
+        </button>
         <button
           class="ghost icon"
           aria-label="Put down"

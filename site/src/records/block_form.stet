@@ -1,0 +1,151 @@
+// The dialog in which a block is recorded or corrected.
+import text_search
+import widgets/combobox { Combobox }
+import widgets/dialog
+import widgets/toasts
+import ../drawing/cloth { Thumbnail }
+import ../rules/block { Block, BlockId }
+import ../rules/inches
+import ../rules/plan
+import ../state/document
+import ./entry { Entry, length_problem, maker_problem }
+import ./painter { Painter, Patterns }
+
+data Opened { first: Entry, is_new: Bool }
+
+var opened: Opened? = none
+
+pub fn open_new() {
+  @opened = Opened { first: Entry.blank(document.quilt), is_new: true }
+}
+
+pub fn open(id: BlockId) {
+  @opened = Opened { first: Entry.of(document.quilt.blocks.get(id) else return), is_new: false }
+}
+
+pub view BlockDialog() {
+  if @opened is some(it) {
+    <BlockForm first={it.first} is_new={it.is_new} on.close={@opened = none}/>
+  }
+}
+
+view BlockForm(first: Entry, is_new: Bool, on.close) {
+  var entry = first
+
+  // Problems aren't pointed out until the first try at saving.
+  var was_tried = false
+  live makers = document.quilt.makers().filter(maker => text_search.contains(maker, @entry.maker))
+
+  fn save() -> Bool {
+    @was_tried = true
+    store(@entry.block() else return false, is_new)
+  }
+
+  fn save_and_go_on() {
+    if not save() { return }
+    @entry = Entry { ..@entry, width: "", height: "" }
+    @was_tried = false
+    Window.focus("maker")
+  }
+
+  fn delete() {
+    id = first.look.id
+    document.change(quilt => quilt.remove_block(id))
+    toasts.show("Deleted {first.look.title()}. Undo brings it back.")
+    on.close()
+  }
+
+  <dialog.AlertDialog class="block-form" aria-labelledby="block-title" on.close={on.close()}>
+    <form on.submit={if save() { on.close() }}>
+      <h2 id="block-title">
+        if is_new {
+          "Add block #{document.quilt.next_block}"
+        } else {
+          "Edit block #{first.look.id}"
+        }
+      </h2>
+      <Preview entry={@entry}/>
+      <div class="fields">
+        <div class="facts">
+          <Field
+            label="Maker"
+            problem={if @was_tried { maker_problem(@entry.maker) } else { none }}
+          >
+            <Combobox
+              id="maker"
+              autofocus
+              maxlength="40"
+              text={@entry.maker}
+              options={@makers}
+              on.input={@entry.maker = value}
+              on.pick={@entry.maker = value}
+            >
+              view row(maker) { {maker} }
+            </Combobox>
+          </Field>
+          <LengthField label="Width" typed={edit @entry.width} was_tried={@was_tried}/>
+          <LengthField label="Height" typed={edit @entry.height} was_tried={@was_tried}/>
+        </div>
+        <Patterns entry={edit @entry}/>
+        <Painter entry={edit @entry}/>
+      </div>
+      <footer>
+        if not is_new {
+          <button type="button" class="ghost delete" on.click={delete()}>"Delete"</button>
+        }
+        <button type="button" class="ghost" on.click={on.close()}>"Cancel"</button>
+        if is_new {
+          <button type="button" on.click={save_and_go_on()}>"Save and add another"</button>
+        }
+        <button class="primary">"Save block"</button>
+      </footer>
+    </form>
+  </dialog.AlertDialog>
+}
+
+fn store(block: Block, is_new: Bool) -> Bool {
+  if not is_new {
+    if document.change(quilt => quilt.update_block(block)) { return true }
+  } else if document.change(quilt => quilt.add_block(block)) is some(id) {
+    toasts.show("Block #{id} is in the basket. Pin that number to its top edge.", kind: :success)
+    return true
+  }
+
+  toasts.show("This block, or one of its fabrics, has been deleted in another tab.", kind: :error)
+  false
+}
+
+view Preview(entry: Entry) {
+  <figure>
+    <div class="picture"><Thumbnail block={entry.preview()}/></div>
+    <figcaption>
+      if entry.block() is some(block) {
+        sewing = document.quilt.sewing
+        "It finishes at {inches.show_size(plan.finished(block.outline.width, sewing), plan.finished(block.outline.height, sewing))}."
+      } else {
+        "Measure in inches, from raw edge to raw edge."
+      }
+    </figcaption>
+  </figure>
+}
+
+view LengthField(label: Str, edit typed: Text, was_tried: Bool) {
+  problem = if was_tried { length_problem(@typed) } else { none }
+
+  <Field label={label} problem={problem}>
+    <input
+      aria-label={label}
+      aria-invalid={problem is not none}
+      autocomplete="off"
+      placeholder="e.g. 12 3/8"
+      value={edit @typed}
+    />
+  </Field>
+}
+
+view Field(label: Str, problem: Text?, children: view()) {
+  <div>
+    <label>{label} children()</label>
+    if problem is some(message) { <p class="problem" role="alert">{message}</p> }
+  </div>
+}

@@ -1,0 +1,85 @@
+import test_tabs { BrowserTab, css, open_tab }
+import ../pages { open_with, small_quilt, spot, wall }
+
+with test_tabs
+
+fn fill(tab: BrowserTab, maker: Str, width: Str, height: Str) {
+  tab.type("Maker", maker)
+  tab.type("Width", width)
+  tab.type("Height", height)
+}
+
+fn basket(tab: BrowserTab) -> List<Text> { tab.texts(css(".waiting")) }
+
+test "a block is recorded with its maker, size, pattern and colors" {
+  tab = open_with(small_quilt())
+  tab.click("Add block")
+  fill(tab, " june ", "12 3/8", "11.75")
+  expect tab.texts(css("figcaption")) == [`It finishes at 11⅞" × 11¼".`]
+  for choice in ["Pine Burr", "Teal", "Left edge", "Gold", "Accent", "Plum"] { tab.click(choice) }
+  tab.click("Save block")
+  expect basket(tab)[1] == `#6 June 12⅜" × 11¾"`
+
+  tab.click("#6 Pine Burr by June")
+  tab.click("Edit block")
+  expect tab.texts(css(".part small")) == ["Teal", "Teal", "Teal", "Gold", "Green", "Plum"]
+  expect tab.value("Width") == "12⅜" and tab.value("Height") == "11¾"
+}
+
+test "a half-filled form says what's wrong, and saves nothing" {
+  tab = open_with(small_quilt())
+  tab.click("Add block")
+  expect tab.count(css(".problem")) == 0
+  fill(tab, " ", "12.3", "40")
+  tab.click("Save block")
+  expect tab.texts(css(".problem")) == [
+    "Say who made it.",
+    "Give inches to the eighth, such as 12 3/8.",
+    `It has to be from 3" to 36".`,
+  ]
+  tab.click("Cancel")
+  expect basket(tab).size == 1 and tab.is_disabled("Undo")
+  tab.click("Add block")
+  expect tab.value("Width") == "" and tab.count(css(".problem")) == 0
+}
+
+test "adding another keeps the maker, and a second press doesn't add the same block twice" {
+  tab = open_with(small_quilt())
+  tab.click("Add block")
+  fill(tab, "Willa", "12", "12")
+  tab.click("Save and add another")
+  tab.click("Save and add another")
+  expect tab.is_visible("Add block #7") and tab.value("Maker") == "Willa" and basket(tab).size == 2
+}
+
+test "correcting a placed block's size changes its row's filler" {
+  tab = open_with(small_quilt())
+  tab.click(spot("B2"))
+  tab.click("Edit block")
+  tab.type("Width", "12¾")
+  tab.click("Save block")
+  expect tab.texts(css(".row-filler")) == ["", ""] and wall(tab)[3] == "4 Ida"
+}
+
+test "a deleted block leaves the quilt, until Undo" {
+  tab = open_with(small_quilt())
+  tab.click(spot("A1"))
+  tab.click("Edit block")
+  tab.click("Delete")
+  expect wall(tab)[0] == "A1" and basket(tab).size == 1 and tab.count(css(".chosen")) == 0
+  tab.click("Undo")
+  expect wall(tab)[0] == "1 Ruth"
+}
+
+test "a block that another tab has deleted isn't brought back by saving it" {
+  first = open_with(small_quilt())
+  second = open_tab("/")
+  for tab in [first, second] {
+    tab.click(spot("A1"))
+    tab.click("Edit block")
+  }
+
+  second.click("Delete")
+  first.click("Save block")
+  expect first.has_text(css(".toasts"), "deleted in another tab") and wall(second)[0] == "A1"
+}
