@@ -11,7 +11,7 @@ main > .alert { margin: 0.75rem; }
   border-bottom: 2px dashed var(--thread);
 }
 
-.titles { flex: 1; min-width: 0; }
+.titles { flex: 1 1 12rem; min-width: 0; }
 h1 { margin: 0.2rem 0 0; font: 600 0.68rem var(--font-sans); letter-spacing: 0.14em; text-transform: uppercase; color: var(--primary-text); }
 
 .titles input {
@@ -29,4 +29,14 @@ h1 { margin: 0.2rem 0 0; font: 600 0.68rem var(--font-sans); letter-spacing: 0.1
 }
 
 .titles input:hover { border-color: var(--thread); }
-.buttons { display: flex; flex: 1; justify-content: end; gap: 0.15rem; }
+.buttons { display: flex; flex: 1 1 12rem; justify-content: end; gap: 0.15rem; }
+.screens { flex: none; border: 0; box-shadow: none; }
+.screen { margin: 0; padding: 0; outline: none; }
+
+@media (max-width: 52rem) {
+  .masthead { flex-wrap: wrap; gap: 0.25rem 0.6rem; height: auto; padding-top: 0.4rem; }
+  .titles { flex-basis: 0; }
+  .titles input { font-size: 1.05rem; }
+  .buttons { flex: none; gap: 0; }
+  .screens { order: 1; width: 100%; justify-content: center; }
+}

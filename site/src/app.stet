@@ -1,12 +1,21 @@
 // A page for arranging a quilting circle's blocks into one quilt.
 import icons { Icon }
+import widgets/tabs
 import widgets/toasts
 import widgets/tooltips
 import ./arrange/arrange { Arrange }
 import ./arrange/drag
 import ./drawing/cloth { Paints }
 import ./records/block_form { BlockDialog }
+import ./records/records { Records }
 import ./state/document
+
+table Screen | label: Str {
+  arrange    | "Arrange"
+  records    | "Blocks & fabrics"
+}
+
+var screen = Screen.arrange
 
 view Page() {
   <div class="app light" on.keydown.escape={drag.cancel()}>
@@ -18,7 +27,12 @@ view Page() {
           "The quilt that this browser had saved couldn't be read, so this is the sample."
         </p>
       }
-      <Arrange/>
+      <tabs.Panel id="screens" class="screen">
+        match @screen {
+          :arrange => <Arrange/>
+          :records => <Records/>
+        }
+      </tabs.Panel>
     </main>
     <BlockDialog/>
     <toasts.ToastList/>
@@ -39,6 +53,16 @@ view Masthead() {
         on.change={document.change(quilt => quilt.title = value.trim())}
       />
     </div>
+    <tabs.Tabs
+      id="screens"
+      class="screens"
+      aria-label="Screens"
+      items={Screen.all}
+      selected={@screen}
+      on.select={@screen = value}
+    >
+      view label(it) { {it.label} }
+    </tabs.Tabs>
     <div class="buttons">
       <button
         class="ghost icon"
