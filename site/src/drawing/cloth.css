@@ -4,6 +4,7 @@
 .ink.on-light { fill: rgb(40 55 90 / 0.55); }
 
 .swatch { width: 1.5rem; height: 1.5rem; flex: none; border-radius: 4px; box-shadow: 0 0 0 1px rgb(0 0 0 / 0.22); }
+.trial { width: 100%; border-radius: var(--radius); }
 .thumbnail { display: block; width: 100%; height: auto; }
 
 .patchwork polygon { stroke: rgb(40 22 10 / 0.2); stroke-width: 0.5; stroke-linejoin: round; }

@@ -7,7 +7,7 @@ import ./motifs
 pub view Paints(fabrics: Map<FabricId, Fabric>) {
   <svg class="paints" aria-hidden="true">
     <defs>
-      for id, fabric in fabrics key id { <Paint id={id} fabric={fabric}/> }
+      for id, fabric in fabrics key id { <Paint id="fabric-{id}" fabric={fabric}/> }
       <radialGradient id="loft" r="0.75">
         <stop offset="0.55" stop-color="#2b1a0c" stop-opacity="0"/>
         <stop offset="1" stop-color="#2b1a0c" stop-opacity="0.2"/>
@@ -16,10 +16,10 @@ pub view Paints(fabrics: Map<FabricId, Fabric>) {
   </svg>
 }
 
-view Paint(id: FabricId, fabric: Fabric) {
+view Paint(id: HtmlName, fabric: Fabric) {
   color = fabric.color
 
-  <pattern id="fabric-{id}" width="10" height="10" patternUnits="userSpaceOnUse">
+  <pattern id={id} width="10" height="10" patternUnits="userSpaceOnUse">
     <rect x="-1" y="-1" width="12" height="12" fill="rgb({color.red} {color.green} {color.blue})"/>
     <g class="ink" class.on-light={color.is_light()}>
       match fabric.print {
@@ -42,6 +42,14 @@ view Paint(id: FabricId, fabric: Fabric) {
 pub view Swatch(fabric: FabricId) {
   <svg class="swatch" viewBox="0 0 24 24" aria-hidden="true">
     <rect width="24" height="24" fill="url(#fabric-{fabric})"/>
+  </svg>
+}
+
+// A length of a fabric that hasn't been saved yet.
+pub view Trial(fabric: Fabric) {
+  <svg class="trial" viewBox="0 0 160 30" aria-hidden="true">
+    <Paint id="trial" fabric={fabric}/>
+    <rect width="160" height="30" fill="url(#trial)"/>
   </svg>
 }
 

@@ -1,9 +1,11 @@
 // The controls for a block's pattern and fabrics.
+import icons { Icon }
 import ../drawing/cloth { Swatch, Thumbnail }
 import ../drawing/motifs { Part }
 import ../rules/block { Block, FabricId, Pattern }
 import ../state/document
 import ./entry { Entry }
+import ./fabric_form { FabricForm }
 
 const all_edges: List<Part> = [:top, :right, :bottom, :left]
 
@@ -29,6 +31,7 @@ pub view Patterns(edit entry: Entry) {
 
 pub view Painter(edit entry: Entry) {
   var parts = all_edges
+  var is_adding = false
 
   fn paint(fabric: FabricId) {
     for part in copy @parts { @entry.paint(part, fabric) }
@@ -74,6 +77,12 @@ pub view Painter(edit entry: Entry) {
           <Swatch fabric={id}/>
         </button>
       }
+      <button type="button" class="small" on.click={@is_adding = true}>
+        <Icon name={icons.plus}/>"New fabric"
+      </button>
     </div>
+    if @is_adding {
+      <FabricForm id={none} on.save={paint(value)} on.close={@is_adding = false}/>
+    }
   </fieldset>
 }

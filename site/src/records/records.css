@@ -7,6 +7,12 @@ ul { margin: 0; padding: 0; list-style: none; }
 .maker strong { min-width: 0; overflow-wrap: anywhere; }
 .maker small { flex: none; color: var(--muted-foreground); }
 
+.heading { display: flex; align-items: center; justify-content: space-between; }
+.fabric { display: flex; align-items: center; gap: 0.6rem; width: calc(100% + 0.8rem); margin-inline: -0.4rem; padding: 0.3rem 0.4rem; font-size: 0.9rem; text-align: left; }
+.fabric:hover { background: var(--flannel); }
+.fabric strong { flex: 1; min-width: 0; font-weight: 500; overflow-wrap: anywhere; }
+.fabric small { color: var(--muted-foreground); }
+
 @media (max-width: 62rem) {
   .records { grid-template-columns: minmax(0, 1fr); }
 }

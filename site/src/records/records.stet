@@ -1,5 +1,9 @@
-// The screen that lists the circle's blocks and makers.
+// The screen that lists the circle's blocks, makers and fabrics.
+import icons { Icon }
+import ../drawing/cloth { Swatch }
+import ../rules/block { FabricId }
 import ../state/document
+import ./fabric_form { FabricForm }
 import ./register { Register }
 
 pub view Records() {
@@ -10,6 +14,7 @@ pub view Records() {
     </section>
     <aside>
       <Makers/>
+      <Fabrics/>
     </aside>
   </div>
 }
@@ -34,5 +39,37 @@ view Makers() {
         </li>
       }
     </ul>
+  </section>
+}
+
+view Fabrics() {
+  var is_adding = false
+  var editing: FabricId? = none
+
+  quilt = document.quilt
+
+  <section aria-label="Fabrics">
+    <div class="heading">
+      <h2>"Fabrics " <small>"{quilt.fabrics.size}"</small></h2>
+      <button class="small" on.click={@is_adding = true}>
+        <Icon name={icons.plus}/>"Add fabric"
+      </button>
+    </div>
+    <ul>
+      for id, fabric in quilt.fabrics key id {
+        uses = quilt.blocks.count((_, block) => block.uses(id)).with_noun("block", "blocks")
+        <li>
+          <button class="fabric plain" aria-label="Edit {fabric.name}" on.click={@editing = id}>
+            <Swatch fabric={id}/>
+            <strong>{fabric.name}</strong>
+            <small>
+              if id == quilt.filler { "filler, {uses}" } else { "{uses}" }
+            </small>
+          </button>
+        </li>
+      }
+    </ul>
+    if @is_adding { <FabricForm id={none} on.close={@is_adding = false}/> }
+    if @editing is not none { <FabricForm id={@editing} on.close={@editing = none}/> }
   </section>
 }

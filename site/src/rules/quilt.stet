@@ -150,8 +150,14 @@ pub fn Quilt.add_fabric(edit self, fabric: Fabric) -> ignorable FabricId {
   id
 }
 
-pub fn Quilt.update_fabric(edit self, id: FabricId, fabric: Fabric) {
-  if @fabrics.has(id) { @fabrics[id] = fabric }
+// Replaces the fabric that has this id, or adds it if there's no such fabric.
+pub fn Quilt.store_fabric(edit self, id: FabricId?, fabric: Fabric) -> FabricId {
+  if id is some(known) and @fabrics.has(known) {
+    @fabrics[known] = fabric
+    return known
+  }
+
+  @add_fabric(fabric)
 }
 
 pub fn Quilt.fabric_named(self, name: Str) -> FabricId? {

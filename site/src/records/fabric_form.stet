@@ -1,0 +1,83 @@
+// The dialog in which a fabric is added or changed.
+import unicode
+import widgets/dialog
+import ../drawing/cloth { Trial }
+import ../rules/block { FabricId }
+import ../rules/fabric { Color, Fabric, Print }
+import ../state/document
+
+const new_fabric = Fabric { name: "", color: Color { red: 122, green: 59, blue: 105 } }
+
+// `id` is none for a new fabric.
+pub view FabricForm(id: FabricId?, on.save: FabricId, on.close) {
+  var fabric = saved_or_new(id)
+  var problem: Text? = none
+
+  fn save() {
+    named = Fabric { ..@fabric, name: unicode.trim(@fabric.name) }
+    @problem = name_problem(named.name, id)
+    if @problem is not none { return }
+    on.save(document.change(quilt => quilt.store_fabric(id, named)))
+    on.close()
+  }
+
+  fn delete(old_id: FabricId) {
+    document.change(quilt => quilt.remove_fabric(old_id))
+    on.close()
+  }
+
+  <dialog.AlertDialog aria-labelledby="fabric-title" on.close={on.close()}>
+    <form on.submit={save()}>
+      <h2 id="fabric-title">
+        if id is none { "Add a fabric" } else { "Edit fabric" }
+      </h2>
+      <Trial fabric={@fabric}/>
+      <div>
+        <label>
+          "Name" <input autofocus maxlength="40" autocomplete="off" value={edit @fabric.name}/>
+        </label>
+        if @problem is some(message) { <p class="problem" role="alert">{message}</p> }
+      </div>
+      <div class="pair">
+        <label>
+          "Color"
+          <input
+            type="color"
+            value={@fabric.color.hex()}
+            on.input={@fabric.color = Color.from_hex(value) else return}
+          />
+        </label>
+        <label>
+          "Print"
+          <select value={edit @fabric.print}>
+            for print in Print.all { <option value={print.name}>{print.label}</option> }
+          </select>
+        </label>
+      </div>
+      <footer>
+        if id is some(old_id) {
+          if document.quilt.is_fabric_used(old_id) {
+            <small class="delete muted">"It's in use, so it can't be deleted."</small>
+          } else {
+            <button type="button" class="ghost delete" on.click={delete(old_id)}>"Delete"</button>
+          }
+        }
+        <button type="button" class="ghost" aria-label="Cancel fabric" on.click={on.close()}>
+          "Cancel"
+        </button>
+        <button class="primary">"Save fabric"</button>
+      </footer>
+    </form>
+  </dialog.AlertDialog>
+}
+
+fn saved_or_new(id: FabricId?) -> Fabric {
+  document.quilt.fabrics.get(id else return new_fabric) else new_fabric
+}
+
+// One fabric that was entered twice would never be flagged for meeting itself.
+fn name_problem(name: Str, id: FabricId?) -> Text? {
+  if name.is_empty() { return "Give the fabric a name." }
+  other = try document.quilt.fabric_named(name)
+  if id == other { none } else { "There's already a fabric by that name." }
+}
