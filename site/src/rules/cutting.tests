@@ -1,0 +1,35 @@
+import ./helpers { Sample }
+import ./plan { plan }
+
+fn batch(count: Size, short_side: Int, long_side: Int) -> Batch {
+  Batch { short_side, long_side, spots: List.filled(count, Spot { row: 0, column: 0 }) }
+}
+
+test "three strips of 12½ inches share a band, and a narrower one uses what's left" {
+  expect fabric_length([batch(3, 12, 100)]) == 12
+  expect fabric_length([batch(4, 12, 100), batch(2, 8, 100)]) == 24
+  expect fabric_length([batch(4, 12, 100), batch(3, 8, 100)]) == 32
+}
+
+test "a piece that's longer than the bolt is wide is cut along it" {
+  expect fabric_length([batch(2, 100, 400)]) == 400
+}
+
+test "yardage is rounded up" {
+  expect eighths_of_a_yard([]) == 0
+  expect eighths_of_a_yard([batch(1, 20, 100)]) == 1
+  expect eighths_of_a_yard([batch(1, 21, 100)]) == 2
+}
+
+test "the pieces that are cut, and the blocks, make exactly the finished top" (sample: Sample) {
+  quilt = sample.quilt()
+  top = plan(quilt)
+  lost = 2 * quilt.sewing.seam
+  to_cut = batches(top)
+  filler = to_cut.sum(it => it.spots.size * (it.short_side - lost) * (it.long_side - lost))
+  outlines = quilt.layout.placed.values().map(placed => quilt.block(placed.block).outline)
+  expect filler + outlines.sum(it => (it.width - lost) * (it.height - lost))
+    == top.width * top.height()
+  expect fabric_length(to_cut) * fabric_width
+    >= to_cut.sum(it => it.spots.size * it.short_side * it.long_side)
+}
