@@ -40,3 +40,8 @@ h1 { margin: 0.2rem 0 0; font: 600 0.68rem var(--font-sans); letter-spacing: 0.1
   .buttons { flex: none; gap: 0; }
   .screens { order: 1; width: 100%; justify-content: center; }
 }
+
+@media print {
+  .app { min-height: 0; background: none; }
+  .masthead { display: none; }
+}

@@ -8,11 +8,13 @@ import ./arrange/drag
 import ./drawing/cloth { Paints }
 import ./records/block_form { BlockDialog }
 import ./records/records { Records }
+import ./sewing/sheet { Sheet }
 import ./state/document
 
 table Screen | label: Str {
   arrange    | "Arrange"
   records    | "Blocks & fabrics"
+  sewing     | "Sewing order"
 }
 
 var screen = Screen.arrange
@@ -31,6 +33,7 @@ view Page() {
         match @screen {
           :arrange => <Arrange/>
           :records => <Records/>
+          :sewing => <Sheet/>
         }
       </tabs.Panel>
     </main>

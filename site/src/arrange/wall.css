@@ -3,7 +3,7 @@
   --margins: 5.5rem;
   display: grid;
   grid-template-columns: 1.9rem minmax(0, 1fr) 3.6rem;
-  width: min(100%, max(100dvh - 13.5rem, 20rem) * var(--shape) + var(--margins));
+  width: min(100%, max(100dvh - 13.75rem, 20rem) * var(--shape) + var(--margins));
   margin: auto;
 }
 
@@ -11,7 +11,10 @@
 
 .row-names, .row-fillers { display: flex; flex-direction: column; }
 .row-names span, .row-filler { display: flex; flex-basis: 0; min-height: 0; align-items: center; }
-.row-names { font: 600 1.05rem var(--font-heading); color: var(--muted-foreground); padding-left: 0.3rem; }
+.row-names, .column-names { font: 600 1.05rem var(--font-heading); color: var(--muted-foreground); }
+.row-names { grid-column: 1; padding-left: 0.3rem; }
+.column-names { grid-column: 2; display: flex; margin-bottom: 0.5rem; text-align: center; }
+.column-names span { flex-basis: 0; min-width: 0; }
 .row-filler { padding-left: 0.85rem; font-size: 0.85rem; line-height: 1.1; }
 .row-filler small { display: block; }
 

@@ -3,7 +3,7 @@ import icons { Icon }
 import ../drawing/top { QuiltTop }
 import ../rules/inches
 import ../rules/layout
-import ../rules/plan { Row, finished }
+import ../rules/plan { Row }
 import ../rules/tiles { Tile }
 import ../state/document
 import ../state/hand
@@ -14,6 +14,11 @@ pub view Wall(shows_names: Bool) {
   top = document.top
 
   <div class="wall" style.--shape={F64(top.width) / F64(top.height())}>
+    <div class="column-names" aria-hidden="true">
+      for column, unit in top.rows[0].units key column {
+        <span style.flex-grow={unit.finished_width(top.sewing)}>"{column + 1}"</span>
+      }
+    </div>
     <div class="row-names" aria-hidden="true">
       for r, row in top.rows key r {
         <span style.flex-grow={row.height}>{layout.row_name(r)}</span>

@@ -5,7 +5,7 @@ import ../rules/quilt { Quilt }
 import ../rules/tiles { Area, Tile }
 import ./cloth { Patchwork }
 
-pub view QuiltTop(quilt: Quilt, plan: Plan, children: view()) {
+pub view QuiltTop(quilt: Quilt, plan: Plan) {
   live laid = tiles.tiles(plan)
 
   <svg class="top" viewBox="0 0 {plan.width} {plan.height()}" role="img" aria-label="The quilt top">
@@ -21,7 +21,6 @@ pub view QuiltTop(quilt: Quilt, plan: Plan, children: view()) {
       placed = tile.placed else continue
       <SewnBlock block={block} turn={placed.turn} area={tile.area}/>
     }
-    children()
   </svg>
 }
 

@@ -9,9 +9,7 @@ pub fn row_steps(plan: Plan, index: Size) -> List<Text> {
   var steps = List<Text>(), pieces = List<Text>()
   for unit in row.units {
     pieces.push(name_of(unit))
-    if unit.below is some(cut) {
-      steps.push("Sew a {strip(cut)} to the bottom of {name_of(unit)}.")
-    }
+    if unit.below is some(cut) { steps.push("Sew a {strip(cut)} below {name_of(unit)}.") }
 
     if unit.beside is some(cut) { pieces.push(strip(cut)) }
   }

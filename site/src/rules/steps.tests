@@ -10,7 +10,7 @@ test "the steps give every piece in order, and the sizes to check with their sea
     block_by("Ruth", width: 96, height: 104),
   ]))
   expect row_steps(top, 0) == [
-    `Sew a 1½" × 12½" strip to the bottom of #2.`,
+    `Sew a 1½" × 12½" strip below #2.`,
     "Join from left to right: #1, #2.",
     `Press the seams to the left. The row should measure 24½" × 12½".`,
   ]

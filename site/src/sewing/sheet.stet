@@ -1,0 +1,116 @@
+// The sewing order, laid out to be printed and taken to the machine.
+import icons { Icon }
+import ../drawing/cloth { Swatch }
+import ../drawing/top { QuiltTop }
+import ../rules/cutting
+import ../rules/inches
+import ../rules/layout { row_name }
+import ../rules/steps
+import ../state/document
+import ./row_pieces { RowPieces }
+
+pub view Sheet() {
+  <div class="desk">
+    if document.quilt.layout.placed.is_empty() {
+      <p class="empty">"Place some blocks under Arrange, and their sewing order will be here."</p>
+    } else {
+      <article class="sheet">
+        <Overview/>
+        <CuttingList/>
+        for r, row in document.top.rows key r {
+          <section class="part" id="row-{row_name(r)}">
+            <h3>"Row {row_name(r)}"</h3>
+            <RowPieces row={row} index={r}/>
+            <Steps texts={steps.row_steps(document.top, r)}/>
+          </section>
+        }
+        <section class="part" id="joining">
+          <h3>"Join the rows"</h3>
+          <Steps texts={steps.joining_steps(document.top)}/>
+        </section>
+      </article>
+    }
+  </div>
+}
+
+view Overview() {
+  (quilt, top) = (document.quilt, document.top)
+  makers = quilt.makers().filter(maker => quilt.is_on_quilt(maker))
+
+  <div class="overview">
+    <div class="facts">
+      <p class="kicker">"Sewing order"</p>
+      <h2>
+        if quilt.title.is_empty() { "Group quilt" } else { "{quilt.title}" }
+      </h2>
+      <p class="makers">"Pieced by {makers.join(", ")}"</p>
+      <dl>
+        <dt>"Finished size"</dt><dd>{inches.show_size(top.width, top.height())}</dd>
+        <dt>"Blocks"</dt><dd>"{quilt.layout.placed.size}, in {quilt.layout.rows} rows"</dd>
+        <dt>"Seams"</dt><dd>"{inches.show(quilt.sewing.seam)} throughout"</dd>
+      </dl>
+      <p class="how">
+        "Lay each row out as it's pictured before you sew. A block is upright when its numbered edge is at the top."
+      </p>
+      <Cautions/>
+      <button class="primary" on.click={Window.print()}><Icon name={icons.printer}/>"Print"</button>
+    </div>
+    <div class="picture"><QuiltTop quilt={quilt} plan={top}/></div>
+  </div>
+}
+
+view Cautions() {
+  (empty, flagged) = (document.quilt.layout.empty_spots().size, document.flagged.size)
+  waiting = document.quilt.basket().map(block => "#{block.id}")
+
+  <ul class="cautions">
+    if empty > 0 {
+      <li>"Plain patches of filler take {empty.with_noun("empty spot", "empty spots")}."</li>
+    }
+    if flagged > 0 {
+      <li>"The layout still has {flagged.with_noun("flag", "flags")}."</li>
+    }
+    if not waiting.is_empty() { <li>"Left in the basket: {waiting.join(", ")}."</li> }
+  </ul>
+}
+
+view CuttingList() {
+  live batches = cutting.batches(document.top)
+
+  quilt = document.quilt
+  yards = cutting.eighths_of_a_yard(@batches)
+
+  <section class="part" id="cutting">
+    <h3>"Cut the filler"</h3>
+    if @batches.is_empty() {
+      <p>"There's nothing to cut. These blocks fit as they are."</p>
+    } else {
+      <p class="yardage">
+        <Swatch fabric={quilt.filler}/>
+        <span>
+          "Allow "
+          <strong>"{inches.mixed_number(yards)} yd of {quilt.fabric(quilt.filler).name}"</strong>
+          ", {inches.show(cutting.fabric_width)} wide. These sizes include the seams."
+        </span>
+      </p>
+      <ul class="cuts">
+        for i, batch in @batches key i {
+          <li>
+            <span>
+              "Cut {batch.spots.size} at "
+              <strong>{inches.show_size(batch.short_side, batch.long_side)}</strong>
+            </span>
+            " "
+            <small>"for {batch.spots.map(spot => spot.name()).join(", ")}"</small>
+          </li>
+        }
+      </ul>
+    }
+  </section>
+}
+
+view Steps(texts: [Text]) {
+  <ol class="steps">
+    for i, text in texts key i { <li>{text}</li> }
+  </ol>
+}

@@ -1,0 +1,73 @@
+import test_tabs { BrowserTab, css }
+import ../pages { open_with, small_quilt }
+import ../rules/helpers { block_by, empty_quilt, quilt_of }
+import ../rules/layout { Spot }
+import ../rules/quilt { Quilt, Rules }
+
+with test_tabs
+
+fn open_sheet(quilt: Quilt) -> BrowserTab {
+  tab = open_with(quilt)
+  tab.click("Sewing order")
+  tab
+}
+
+test "the sheet gives the size, the cuts and every step" {
+  tab = open_sheet(small_quilt())
+  expect tab.texts(css("dd")) == [`24" × 24"`, "4, in 2 rows", `¼" throughout`]
+  expect tab.texts(css(".cautions li"))
+    == ["The layout still has 1 flag.", "Left in the basket: #5."]
+  expect tab.texts(css(".yardage strong")) == ["⅛ yd of Muslin"]
+  expect tab.texts(css(".cuts li")) == [`Cut 1 at 1½" × 12½" for A2`, `Cut 1 at 1¼" × 12½" for B1`]
+  expect tab.texts(css(".steps li")) == [
+    `Sew a 1½" × 12½" strip below #2.`,
+    "Join from left to right: #1, #2.",
+    `Press the seams to the left. The row should measure 24½" × 12½".`,
+    `Join from left to right: #3, 1¼" × 12½" strip, #4.`,
+    `Press the seams to the right. The row should measure 24½" × 12½".`,
+    "Sew row B to the bottom of row A.",
+    `Press the long seams down. The top should measure 24½" × 24½".`,
+  ]
+  expect tab.count(css("#row-A li:nth-child(2) .filler[x='0'][y='96'][width='100'][height='12']"))
+    == 1
+  expect tab.count(css("#row-B li:nth-child(1) .filler[x='102'][y='0'][width='10'][height='100']"))
+    == 1
+}
+
+test "a turned block is shown and named as it's to lie, and an empty spot is a plain patch" {
+  var quilt = small_quilt()
+  quilt.turn(Spot { row: 0, column: 1 }, :left)
+  quilt.take_off(4)
+  tab = open_sheet(quilt)
+  expect tab.texts(css(".caption")) == [
+    "#1 Ruth A1, upright",
+    "#2 June A2, turned a quarter left",
+    "#3 Pearl B1, upright",
+    "Plain patch B2",
+  ]
+  expect tab.attribute(css("#row-A li:nth-child(2) svg > g"), "transform")
+    == "translate(46 50) rotate(270)"
+  expect tab.texts(css(".makers")) == ["Pieced by Ruth, June, Pearl"]
+  expect tab.texts(css("dd"))[0] == `23¾" × 24"`
+  expect tab.texts(css(".cuts li")) == [`Cut 1 at 12½" × 12½" for B2`, `Cut 1 at 1¼" × 12½" for A1`]
+  expect tab.texts(css(".yardage strong")) == ["½ yd of Muslin"]
+  expect tab.is_visible("Plain patches of filler take 1 empty spot.")
+}
+
+test "true blocks need nothing cut, and an empty quilt has no sewing order" {
+  var quilt = quilt_of(2, 2, List.filled(4, block_by("Ruth")))
+  quilt.rules = Rules { fabrics_apart: false, makers_inside: false, makers_apart: false }
+  tab = open_sheet(quilt)
+  expect tab.is_visible("There's nothing to cut. These blocks fit as they are.")
+  expect tab.count(css(".cautions li")) == 0 and tab.is_visible("Print")
+  expect not open_sheet(empty_quilt(2, 2)).is_visible("Print")
+}
+
+test "a printout has the sheet, and none of the page's controls" {
+  tab = open_sheet(small_quilt())
+  expect tab.is_visible("Print") and tab.is_visible("Arrange")
+  tab.set_printing(true)
+  expect tab.is_visible("Join the rows")
+    and not tab.is_visible("Print")
+    and not tab.is_visible("Arrange")
+}
