@@ -30,13 +30,14 @@ pub action find() {
     return toasts.show("No better layout turned up. Unpinning a block may help.")
   }
 
+  search.straighten()
   hand.choose(none)
   document.replace_with(search.best)
   toasts.show(compare(suggest.score(search.start), search.best_score), kind: :success)
 }
 
 fn compare(before: Score, after: Score) -> Text {
-  "Rearranged. Flags: {before.flags} → {after.flags}. Filler strips: {before.strips} → {after.strips}."
+  "Flags went from {before.flags} to {after.flags}, and filler strips from {before.strips} to {after.strips}."
 }
 
 pub view Suggestion() {

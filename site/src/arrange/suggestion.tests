@@ -10,8 +10,8 @@ test "a suggestion clears the sample's flags round its pinned block, and can be 
   expect tab.count(css(".flag")) == 4
   tab.click("Suggest a layout")
   wait(2s)
-  expect tab.count(css(".flag")) == 0 and tab.has_text(css(".toasts"), "Flags: 4 → 0.")
-  expect tab.has_text(css(".toasts"), "→ {tab.count(css(".strip"))}.")
+  expect tab.count(css(".flag")) == 0 and tab.has_text(css(".toasts"), "Flags went from 4 to 0,")
+  expect tab.has_text(css(".toasts"), "from 23 to {tab.count(css(".strip"))}.")
   expect tab.attribute(spot("B2"), "aria-label") == "B2: #7 Pine Burr by Odessa, upright, pinned"
   expect wall(tab).sorted() == before.sorted()
   tab.click("Undo")

@@ -113,6 +113,26 @@ pub fn Search.step(edit self, progress: F64) {
   }
 }
 
+// The search leaves many turns that make no difference, and each is a chance for a mistake at the
+// sewing machine. This stands every block upright that does as well that way.
+pub fn Search.straighten(edit self) {
+  claim identical(@start, old @start)
+  claim @best_score.flags <= old @best_score.flags
+
+  for spot in copy @free_spots {
+    invariant identical(@start, old @start) and respects(@start, @best)
+    invariant @best_score.flags <= old @best_score.flags
+
+    turn = (@best.layout.placed.get(spot) else continue).turn
+    var straightened = copy @best
+    Move { here: spot, there: spot, turn_here: turn.undone(), turn_there: :upright }.make(
+      edit straightened
+    )
+    tried = score(straightened)
+    if tried <= @best_score { (@best, @best_score) = (straightened, tried) }
+  }
+}
+
 // Swaps what's on two spots, which may be the same one, and then turns what has landed on each.
 data Move { here: Spot, there: Spot, turn_here: Turn, turn_there: Turn }
 

@@ -71,3 +71,14 @@ test "a move can be taken back" (
   move.undone().make(edit quilt)
   expect quilt == before
 }
+
+test "only the turns that help are kept" {
+  var quilt =
+    quilt_of(2, 2, [block_by("Ruth", edges: [3, 2, 4, 5]), block_by("June", edges: [3, 5, 4, 2])])
+  for spot in quilt.layout.spots() { quilt.turn(spot, :right) }
+  var search = Search(quilt, 7)
+  search.straighten()
+
+  // With both upright, their red edges would meet.
+  expect (search.best.layout.turn_of(1), search.best.layout.turn_of(2)) == (:upright, :right)
+}
