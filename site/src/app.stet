@@ -1,11 +1,13 @@
 // A page for arranging a quilting circle's blocks into one quilt.
 import icons { Icon }
+import widgets/dialog
 import widgets/tabs
 import widgets/toasts
 import widgets/tooltips
 import ./arrange/arrange { Arrange }
 import ./arrange/drag
 import ./drawing/cloth { Paints }
+import ./quilt_menu { QuiltMenu }
 import ./records/block_form { BlockDialog }
 import ./records/records { Records }
 import ./sewing/sheet { Sheet }
@@ -38,6 +40,7 @@ view Page() {
       </tabs.Panel>
     </main>
     <BlockDialog/>
+    <dialog.ConfirmDialog/>
     <toasts.ToastList/>
     <tooltips.Tooltips/>
   </div>
@@ -85,6 +88,7 @@ view Masthead() {
       >
         <Icon name={icons.redo_2}/>
       </button>
+      <QuiltMenu/>
     </div>
   </header>
 }

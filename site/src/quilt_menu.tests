@@ -1,0 +1,65 @@
+import json
+import test_tabs { BrowserTab, css, open_tab }
+import ./pages { open_with, small_quilt, spot, wall }
+
+with test_tabs
+
+fn choose(tab: BrowserTab, choice: Str) {
+  tab.click("New, open or save")
+  tab.click(choice)
+}
+
+fn open_copy(tab: BrowserTab, text: Str) {
+  tab.add_file("copy.json", "application/json", text.bytes)
+  tab.click("New, open or save")
+  tab.type(css("input[type=file]"), "copy.json")
+}
+
+test "the untouched sample gives way to a new quilt, whose first block is number 1" {
+  tab = open_tab("/")
+  choose(tab, "Start a new quilt")
+  expect tab.count(css(".spot.is-empty")) == 20 and tab.is_disabled("Suggest a layout")
+  tab.click("Add block")
+  for (field, typed) in [("Maker", "Willa"), ("Width", "12"), ("Height", "12")] {
+    tab.type(field, typed)
+  }
+
+  tab.click("Save block")
+  tab.click("#1 Housetop by Willa")
+  tab.click(spot("A1"))
+  expect wall(tab)[0] == "1 Willa"
+}
+
+test "a quilt with work in it is only replaced after a yes" {
+  tab = open_with(small_quilt())
+  choose(tab, "Start a new quilt")
+  tab.click("Cancel")
+  expect wall(tab)[0] == "1 Ruth"
+  choose(tab, "Open the sample")
+  tab.click("Open it")
+  expect wall(tab).size == 20
+  tab.click("Undo")
+  expect wall(tab)[0] == "1 Ruth"
+}
+
+test "a saved copy has the whole quilt, under its name" {
+  tab = open_with(small_quilt())
+  tab.type("Quilt's name", "Raffle")
+  choose(tab, "Save a copy")
+  var renamed = small_quilt()
+  renamed.title = "Raffle"
+  expect tab.downloads().map(file => (file.name, json.try_decode<Quilt>(file.body.utf8_lossy())))
+    == [("Raffle.json", some(renamed))]
+}
+
+test "a copy opens, unless it's damaged or uses a block twice" {
+  tab = open_tab("/")
+  saved = json.encode(small_quilt())
+  for damaged in ["hello", saved.replace(`"block":2`, `"block":1`)] {
+    open_copy(tab, damaged)
+    expect wall(tab).size == 20 and tab.has_text(css(".toasts"), "That file isn't a quilt")
+  }
+
+  open_copy(tab, saved)
+  expect wall(tab) == ["1 Ruth", "2 June", "3 Pearl", "4 Ida"]
+}
