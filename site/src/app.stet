@@ -5,8 +5,8 @@ import widgets/tabs
 import widgets/toasts
 import widgets/tooltips
 import ./arrange/arrange { Arrange }
-import ./arrange/drag
 import ./drawing/cloth { Paints }
+import ./keys
 import ./quilt_menu { QuiltMenu }
 import ./records/block_form { BlockDialog }
 import ./records/records { Records }
@@ -22,7 +22,7 @@ table Screen | label: Str {
 var screen = Screen.arrange
 
 view Page() {
-  <div class="app light" on.keydown.escape={drag.cancel()}>
+  <div class="app light" on.keydown={keys.press(event, @screen == :arrange)}>
     <Paints fabrics={document.quilt.fabrics}/>
     <Masthead/>
     <main>
@@ -40,6 +40,7 @@ view Page() {
       </tabs.Panel>
     </main>
     <BlockDialog/>
+    <keys.Help/>
     <dialog.ConfirmDialog/>
     <toasts.ToastList/>
     <tooltips.Tooltips/>
@@ -87,6 +88,14 @@ view Masthead() {
         on.click={document.go_forward()}
       >
         <Icon name={icons.redo_2}/>
+      </button>
+      <button
+        class="ghost icon wide-only"
+        aria-label="Keyboard shortcuts"
+        data-tip="Keyboard shortcuts"
+        on.click={keys.show_help()}
+      >
+        <Icon name={icons.keyboard}/>
       </button>
       <QuiltMenu/>
     </div>

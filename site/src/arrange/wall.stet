@@ -2,7 +2,7 @@
 import icons { Icon }
 import ../drawing/top { QuiltTop }
 import ../rules/inches
-import ../rules/layout
+import ../rules/layout { Spot }
 import ../rules/plan { Row }
 import ../rules/tiles { Tile }
 import ../state/document
@@ -66,6 +66,7 @@ view SpotButton(tile: Tile, shows_name: Bool) {
     style.height="{percent(area.height, top.height())}%"
     aria-label={describe(tile)}
     aria-pressed={hand.spot == tile.spot}
+    on.keydown={move_focus(tile.spot, event)}
     on.pointerdown={drag.begin(tile.placed?.block, event.handle)}
     on.click={if not drag.caused(event) { hand.press(tile.spot) }}
   >
@@ -78,6 +79,20 @@ view SpotButton(tile: Tile, shows_name: Bool) {
       <span>{tile.spot.name()}</span>
     }
   </button>
+}
+
+fn move_focus(from: Spot, key: KeyEvent) {
+  if key.shift or key.alt or key.ctrl or key.meta { return }
+  next = match key.key {
+    "ArrowLeft" => Spot { ..from, column: from.column - 1 }
+    "ArrowRight" => Spot { ..from, column: from.column + 1 }
+    "ArrowUp" => Spot { ..from, row: from.row - 1 }
+    "ArrowDown" => Spot { ..from, row: from.row + 1 }
+    else => return
+  }
+
+  key.prevent_default()
+  if document.quilt.layout.has(next) { Window.focus("spot-{next.name()}") }
 }
 
 fn describe(tile: Tile) -> Text {
