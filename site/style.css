@@ -26,6 +26,15 @@ h2 small { font: 500 0.85rem var(--font-sans); color: var(--muted-foreground); }
 .flag-number { display: grid; flex: none; place-content: center; min-width: 1.3rem; height: 1.3rem; border-radius: 1rem; background: var(--flag-fabric); color: #fff; font-size: 0.72rem; font-weight: 700; }
 .flag-number.is-maker { border-radius: 4px; background: var(--flag-maker); }
 
+/* A toast keeps clear of the rules' switches. */
+:root:has(.arrange) .toasts { --toasts-inset: auto 1rem 12rem auto; }
+
+/* On a narrow screen, the chosen block's buttons are along the bottom. */
+@media (max-width: 62rem) {
+  :root:has(.arrange) .toasts { --toasts-inset: auto 0.5rem 7rem auto; }
+}
+
 @media print {
-  body { background: none; }
+  :root, body { background: #fff; }
+  .toasts { display: none; }
 }

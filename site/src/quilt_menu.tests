@@ -19,6 +19,7 @@ test "the untouched sample gives way to a new quilt, whose first block is number
   tab = open_tab("/")
   choose(tab, "Start a new quilt")
   expect tab.count(css(".spot.is-empty")) == 20 and tab.is_disabled("Suggest a layout")
+  expect tab.has_text(css(".tools"), "Begin with Add block")
   tab.click("Add block")
   for (field, typed) in [("Maker", "Willa"), ("Width", "12"), ("Height", "12")] {
     tab.type(field, typed)

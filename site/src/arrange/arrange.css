@@ -1,7 +1,9 @@
 .arrange { display: grid; grid-template-columns: 14.5rem minmax(0, 1fr) 20.5rem; height: calc(100dvh - 4rem); min-height: 34rem; }
 .supplies { display: grid; grid-template-rows: minmax(13rem, 1fr) auto; grid-template-columns: minmax(0, 1fr); overflow-y: auto; }
 .middle { display: flex; flex-direction: column; padding: 0.75rem 1rem 0.5rem; background: var(--flannel); gap: 0.35rem; }
-.side { display: flex; flex-direction: column; gap: 1.1rem; padding: 1rem; overflow-y: auto; }
+
+/* The switches keep their place at the bottom, however long the list of flags gets. */
+.side { display: grid; grid-template: auto minmax(9rem, 1fr) auto / minmax(0, 1fr); overflow-y: auto; }
 
 @media (max-width: 62rem) {
   .arrange { grid-template-columns: minmax(0, 1fr); height: auto; }

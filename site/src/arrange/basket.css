@@ -10,3 +10,9 @@ ul { display: grid; grid-template-columns: repeat(auto-fill, minmax(5rem, 1fr));
 .picture { margin-bottom: 0.35rem; filter: drop-shadow(0 2px 3px rgb(60 40 15 / 0.35)); transition: rotate 0.15s; }
 .waiting:hover .picture { rotate: -2deg; }
 .waiting[aria-pressed="true"] .picture { outline: 3px solid #1c1410; outline-offset: 2px; rotate: -3deg; }
+
+/* One row that scrolls sideways keeps the basket next to the quilt. */
+@media (max-width: 62rem) {
+  .basket { gap: 0.25rem; padding-bottom: 0; }
+  ul { grid-template-columns: none; grid-auto-flow: column; grid-auto-columns: 5.25rem; margin-inline: -1rem; padding: 0.5rem 1rem; overflow-x: auto; }
+}

@@ -1,4 +1,6 @@
-section { display: flex; flex-direction: column; gap: 0.5rem; }
+section { display: flex; flex-direction: column; gap: 0.5rem; padding: 0.25rem 1rem 1rem; }
+.flags { overflow-y: auto; }
+.rules { padding-top: 0.9rem; border-top: 2px dashed var(--thread); }
 ol { margin: 0 -0.5rem; padding: 0; list-style: none; }
 ol:empty { display: none; }
 

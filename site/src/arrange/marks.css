@@ -9,3 +9,8 @@
 /* One seam can have both kinds of flag, so a maker's number sits off center. */
 .is-seam.is-maker .flag-number { left: calc(50% + 1.5rem); }
 .is-seam.is-maker.runs-down .flag-number { top: calc(50% - 1.5rem); left: 50%; }
+
+@media (max-width: 40rem) {
+  .flag-number { scale: 0.72; }
+  .mark:not(.is-seam) .flag-number { top: 0; left: 0; }
+}

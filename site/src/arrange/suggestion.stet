@@ -27,7 +27,14 @@ pub action find() {
   }
 
   if search.best == search.start {
-    return toasts.show("No better layout turned up. Unpinning a block may help.")
+    has_pins = search.start.layout.placed.any((_, placed) => placed.is_pinned)
+    advice = if has_pins and search.best_score.flags > 0 {
+      " Unpinning a block may help."
+    } else {
+      ""
+    }
+
+    return toasts.show("No better layout turned up.{advice}")
   }
 
   search.straighten()

@@ -4,6 +4,7 @@ import ../drawing/cloth { Thumbnail }
 import ../records/block_form
 import ../rules/block { Block, BlockId }
 import ../rules/inches
+import ../state/document
 import ../state/hand
 
 pub view Tools() {
@@ -31,9 +32,22 @@ pub view Tools() {
         </button>
       </div>
     } else {
-      <p class="muted">"Drag blocks to swap them. Choose one to turn it or pin it."</p>
+      <p class="muted">{hint()}</p>
     }
   </div>
+}
+
+fn hint() -> Str {
+  quilt = document.quilt
+  if quilt.blocks.is_empty() {
+    return "Begin with Add block, and record each block that's brought in."
+  }
+
+  if quilt.layout.placed.is_empty() {
+    return "Drag blocks in from the basket, or ask for a suggestion."
+  }
+
+  "Drag blocks to swap them. Choose one to turn it or pin it."
 }
 
 view Chosen(block: Block) {

@@ -44,3 +44,17 @@
   .row-names { padding-left: 0; font-size: 0.9rem; }
   .row-filler { padding-left: 0.5rem; font-size: 0.7rem; }
 }
+
+/* A small spot has room for its maker's name, and a tiny one only for its number. */
+@container (3rem <= width < 4.75rem) {
+  .tag b { display: none; }
+}
+
+@container (width < 3rem) {
+  .tag span { display: none; }
+}
+
+@container (width < 4.75rem) {
+  .tag { bottom: 3px; }
+  .pin { top: 2px; right: 2px; scale: 0.7; }
+}

@@ -36,7 +36,12 @@ pub view Register() {
   ]
   live table = data_table.table(@lines, it => "{it.number}", @columns, default_sort: "number")
 
-  <DataTable table={@table} label="Blocks" empty="No blocks have been brought in yet.">
+  <DataTable
+    table={@table}
+    label="Blocks"
+    class="register"
+    empty="No blocks have been brought in yet."
+  >
     view cell(it, field) {
       block = document.quilt.blocks.get(BlockId(it.number)) else return
       <Cell block={block} line={it} field={field}/>

@@ -55,7 +55,9 @@ view Overview() {
       <Cautions/>
       <button class="primary" on.click={Window.print()}><Icon name={icons.printer}/>"Print"</button>
     </div>
-    <div class="picture"><QuiltTop quilt={quilt} plan={top}/></div>
+    <div class="picture" style.max-width="{26.0 * F64(top.width) / F64(top.height())}rem">
+      <QuiltTop quilt={quilt} plan={top}/>
+    </div>
   </div>
 }
 
