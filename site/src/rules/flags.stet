@@ -15,7 +15,25 @@ pub fn flags(quilt: Quilt, meetings: [Meeting]) -> List<Flag> {
   fabric_flags(quilt, meetings) + neighbor_flags(quilt, meetings) + maker_flags(quilt)
 }
 
+// Whether one of the block's edges is of this fabric, and has been turned to face this side.
+spec fn shows(quilt: Quilt, spot: Spot, side: Side, fabric: FabricId) -> Bool {
+  placed = quilt.layout.placed.get(spot) else return false
+  any edge: Side {
+    edge.after(placed.turn) == side and quilt.block(placed.block).outline.edges.at(edge) == fabric
+  }
+}
+
 fn fabric_flags(quilt: Quilt, meetings: [Meeting]) -> List<Flag> {
+  claim every meeting in meetings {
+    every fabric: FabricId {
+      result.has(:same_fabric(meeting, fabric))
+        == (quilt.rules.fabrics_apart
+          and (quilt.rules.across_strips or not meeting.has_strip_between)
+          and shows(quilt, meeting.first, meeting.side, fabric)
+          and shows(quilt, meeting.second, meeting.side.after(:half), fabric))
+    }
+  }
+
   if not quilt.rules.fabrics_apart { return [] }
   meetings.filter_map(meeting => {
     if meeting.has_strip_between and not quilt.rules.across_strips { return none }
@@ -26,7 +44,7 @@ fn fabric_flags(quilt: Quilt, meetings: [Meeting]) -> List<Flag> {
 }
 
 // The fabric on this side of a spot, as its block has been turned.
-pub fn edge_at(quilt: Quilt, spot: Spot, side: Side) -> FabricId? {
+fn edge_at(quilt: Quilt, spot: Spot, side: Side) -> FabricId? {
   placed = try quilt.layout.placed.get(spot)
   quilt.block(placed.block).outline.turned(placed.turn).edges.at(side)
 }
