@@ -6,7 +6,9 @@ with test_tabs
 test "a block is chosen, turned, moved and pinned with keys alone" {
   tab = open_with(small_quilt())
   tab.focus(spot("A1"))
-  for key in ["up", "right", "enter", "r", "shift+down", "shift+right", "p", "shift+left", "b"] {
+  for key in [
+    "up", "right", "enter", "r", "r", "l", "shift+down", "shift+right", "p", "shift+left", "b",
+  ] {
     tab.press(key)
   }
 

@@ -30,6 +30,19 @@ pub fn small_quilt() -> Quilt {
   quilt
 }
 
+// Two rows of four true blocks, which finish at 48 × 24, so that a mix-up of the two shows. Only
+// the edges where #2 meets #6 match.
+pub fn wide_quilt() -> Quilt {
+  var quilt = quilt_of(2, 4, List.filled_by(8, i => block_by("Maker {i}", edges: [
+    if i == 5 { 4 } else { 2 },
+    3,
+    4,
+    5,
+  ])))
+  quilt.rules.makers_inside = false
+  quilt
+}
+
 pub fn spot(name: Str) -> Text { css("#spot-{name}") }
 
 // The tag on each spot in reading order, or the spot's name if it's empty.

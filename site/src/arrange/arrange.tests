@@ -1,5 +1,5 @@
 import test_tabs { css, open_tab }
-import ../pages { open_with, small_quilt, spot, wall }
+import ../pages { open_with, small_quilt, spot, wall, wide_quilt }
 
 with test_tabs
 
@@ -25,6 +25,8 @@ test "turning a block swaps its width and height, in the words and in the drawin
   tab.click(spot("A2"))
   tab.click("Turn right")
   expect tab.texts(css(".chosen small")) == [`11½" × 12½", turned a quarter right`]
+
+  expect tab.attribute(css(".tools .thumbnail > g"), "transform") == "rotate(90)"
 
   // The rows are now 23" and 23¼", which is too close for a strip, so both go to 23¾".
   expect tab.texts(css(".row-filler")) == [`+¾" filler`, `+½" filler`]
@@ -100,4 +102,10 @@ test "two tabs share one quilt, and neither can undo the other's work" {
   expect first.is_disabled("Undo") and wall(first)[0] == "A1"
   first.click(spot("B2"))
   expect wall(second) == ["A1", "2 June", "3 Pearl", "1 Ruth"]
+}
+
+test "each spot's button lies over its block" {
+  tab = open_with(wide_quilt())
+  expect tab.attribute(spot("B4"), "style") == "left: 75%; top: 50%; width: 25%; height: 50%;"
+  expect tab.attribute(css(".top"), "viewBox") == "0 0 384 192"
 }

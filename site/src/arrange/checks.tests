@@ -1,5 +1,5 @@
 import test_tabs { BrowserTab, css }
-import ../pages { open_with, small_quilt, spot }
+import ../pages { open_with, small_quilt, spot, wide_quilt }
 import ../rules/helpers { block_by, quilt_of }
 import ../rules/quilt { Rules }
 
@@ -54,4 +54,10 @@ test "the flag for a maker who's left out picks up their block" {
   tab.click(css(".flag"))
   tab.click(spot("B2"))
   expect listed(tab) == ["1 Ruth is only at the edges At A1, A2, A3, B1, B3, C1, C2, C3"]
+}
+
+test "a match between two rows is marked along their seam" {
+  tab = open_with(wide_quilt())
+  expect listed(tab) == [`1 Green meets itself A2 and B2, for 12"`]
+  expect tab.attribute(css(".mark"), "style") == "left: 25%; top: 50%; width: 25%; height: 0%;"
 }

@@ -1,5 +1,5 @@
 import test_tabs { BrowserTab, css, wait }
-import ../pages { open_with, small_quilt, spot, wall }
+import ../pages { open_with, small_quilt, spot, wall, wide_quilt }
 
 with test_tabs
 
@@ -58,4 +58,10 @@ test "a finger drags a block after resting on it" {
   tab.finger_move(spot("A2"), 40.0, 40.0)
   tab.finger_up()
   expect wall(tab) == ["2 June", "1 Ruth", "3 Pearl", "4 Ida"]
+}
+
+test "a block lands under the pointer on a quilt that isn't square" {
+  tab = open_with(wide_quilt())
+  tab.drag(spot("B1"), spot("A4"))
+  expect (wall(tab)[3], wall(tab)[4]) == ("5 Maker 4", "4 Maker 3")
 }

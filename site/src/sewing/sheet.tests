@@ -47,6 +47,8 @@ test "a turned block is shown and named as it's to lie, and an empty spot is a p
   ]
   expect tab.attribute(css("#row-A li:nth-child(2) svg > g"), "transform")
     == "translate(46 50) rotate(270)"
+  expect tab.attribute(css("#row-A li:nth-child(2) .patchwork"), "transform")
+    == "scale({100.0 / 120.0} {92.0 / 120.0}) translate(-60 -60)"
   expect tab.texts(css(".makers")) == ["Pieced by Ruth, June, Pearl"]
   expect tab.texts(css("dd"))[0] == `23¾" × 24"`
   expect tab.texts(css(".cuts li")) == [`Cut 1 at 12½" × 12½" for B2`, `Cut 1 at 1¼" × 12½" for A1`]
@@ -70,4 +72,11 @@ test "a printout has the sheet, and none of the page's controls" {
   expect tab.is_visible("Join the rows")
     and not tab.is_visible("Print")
     and not tab.is_visible("Arrange")
+}
+
+test "strips of one size are cut together" {
+  tab = open_sheet(
+    quilt_of(2, 2, [92, 100, 100, 92].map(height => block_by("Ruth", height: height)))
+  )
+  expect tab.texts(css(".cuts li")) == [`Cut 2 at 1½" × 12½" for A1, B2`]
 }
