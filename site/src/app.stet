@@ -1,11 +1,12 @@
 // A page for arranging a quilting circle's blocks into one quilt.
-import icons { Icon }
+import icons
 import widgets/dialog
 import widgets/tabs
 import widgets/toasts
 import widgets/tooltips
 import ./arrange/arrange { Arrange }
 import ./drawing/cloth { Paints }
+import ./icon_button { IconButton }
 import ./keys
 import ./quilt_menu { QuiltMenu }
 import ./records/block_form { BlockDialog }
@@ -71,32 +72,24 @@ view Masthead() {
       view label(it) { {it.label} }
     </tabs.Tabs>
     <div class="buttons">
-      <button
-        class="ghost icon"
-        aria-label="Undo"
-        data-tip="Undo"
+      <IconButton
+        label="Undo"
+        icon={icons.undo_2}
         disabled={not document.can_undo}
         on.click={document.go_back()}
-      >
-        <Icon name={icons.undo_2}/>
-      </button>
-      <button
-        class="ghost icon"
-        aria-label="Redo"
-        data-tip="Redo"
+      />
+      <IconButton
+        label="Redo"
+        icon={icons.redo_2}
         disabled={not document.can_redo}
         on.click={document.go_forward()}
-      >
-        <Icon name={icons.redo_2}/>
-      </button>
-      <button
-        class="ghost icon wide-only"
-        aria-label="Keyboard shortcuts"
-        data-tip="Keyboard shortcuts"
+      />
+      <IconButton
+        label="Keyboard shortcuts"
+        icon={icons.keyboard}
+        class="wide-only"
         on.click={keys.show_help()}
-      >
-        <Icon name={icons.keyboard}/>
-      </button>
+      />
       <QuiltMenu/>
     </div>
   </header>

@@ -1,6 +1,7 @@
 // The bar that says which block is chosen, and has its buttons.
 import icons { Icon }
 import ../drawing/cloth { Thumbnail }
+import ../icon_button { IconButton }
 import ../records/block_form
 import ../rules/block { Block, BlockId }
 import ../rules/inches
@@ -13,23 +14,13 @@ pub view Tools() {
       <Chosen block={block}/>
       <div class="buttons">
         if hand.spot is not none { <PlacedButtons id={block.id}/> }
-        <button
-          class="ghost icon"
-          aria-label="Edit block"
-          data-tip="Edit block"
-          on.click={block_form.open(block.id)}
-        >
-          <Icon name={icons.pencil}/>
-        </button>
-        <button
-          class="ghost icon"
-          aria-label="Put down"
-          data-tip="Put down"
+        <IconButton label="Edit block" icon={icons.pencil} on.click={block_form.open(block.id)}/>
+        <IconButton
+          label="Put down"
+          icon={icons.x}
           data-tip-keys="Esc"
           on.click={hand.choose(none)}
-        >
-          <Icon name={icons.x}/>
-        </button>
+        />
       </div>
     } else {
       <p class="muted">{hint()}</p>
@@ -66,26 +57,20 @@ view Chosen(block: Block) {
 }
 
 view PlacedButtons(id: BlockId) {
-  <button
-    class="ghost icon"
-    aria-label="Turn left"
-    data-tip="Turn left"
+  <IconButton
+    label="Turn left"
+    icon={icons.rotate_ccw}
     data-tip-keys="L"
     disabled={hand.is_pinned}
     on.click={hand.turn(:left)}
-  >
-    <Icon name={icons.rotate_ccw}/>
-  </button>
-  <button
-    class="ghost icon"
-    aria-label="Turn right"
-    data-tip="Turn right"
+  />
+  <IconButton
+    label="Turn right"
+    icon={icons.rotate_cw}
     data-tip-keys="R"
     disabled={hand.is_pinned}
     on.click={hand.turn(:right)}
-  >
-    <Icon name={icons.rotate_cw}/>
-  </button>
+  />
   <button
     class="ghost"
     aria-pressed={hand.is_carrying}
@@ -100,13 +85,10 @@ view PlacedButtons(id: BlockId) {
       if hand.is_pinned { "Unpin" } else { "Pin" }
     </span>
   </button>
-  <button
-    class="ghost icon"
-    aria-label="Back to the basket"
-    data-tip="Back to the basket"
+  <IconButton
+    label="Back to the basket"
+    icon={icons.shopping_basket}
     disabled={hand.is_pinned}
     on.click={hand.take_off(id)}
-  >
-    <Icon name={icons.shopping_basket}/>
-  </button>
+  />
 }

@@ -1,5 +1,4 @@
 // Works out every piece of the quilt top, at the size that it's cut.
-import ./block { Outline }
 import ./fillers
 import ./layout { Placed, Spot }
 import ./quilt { Quilt, Sewing }
