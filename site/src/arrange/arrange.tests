@@ -109,3 +109,12 @@ test "each spot's button lies over its block" {
   expect tab.attribute(spot("B4"), "style") == "left: 75%; top: 50%; width: 25%; height: 50%;"
   expect tab.attribute(css(".top"), "viewBox") == "0 0 384 192"
 }
+
+test "work goes on when the browser can't save it, and the page says so" {
+  tab = open_with(small_quilt())
+  tab.set_storage_full(true)
+  tab.click(spot("A1"))
+  tab.click("Back to the basket")
+  expect wall(tab)[0] == "A1"
+  expect tab.screen().contains("Your changes couldn't be saved on this device.")
+}

@@ -50,3 +50,12 @@ test "a fabric in use can be renamed, and only one that isn't can be deleted" {
   tab.click("Arrange")
   expect tab.texts(css(".flag strong")) == ["Turkey red meets itself"]
 }
+
+test "Escape closes the fabric's dialog, and keeps the half-filled block behind it" {
+  tab = open_with(small_quilt())
+  tab.click("Add block")
+  tab.type("Width", "12")
+  tab.click("New fabric")
+  tab.press("escape")
+  expect tab.count(css("dialog")) == 1 and tab.value("Width") == "12"
+}
