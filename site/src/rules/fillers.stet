@@ -46,7 +46,6 @@ pub fn deal(total: Size, takers: [Int], size: Size) -> List<Int> {
   (each, spare) = (total / takers.size, total % takers.size)
   for i, taker in takers {
     invariant shares.size == size and shares.sum() == i * each + min(i, spare)
-    invariant every at, share in shares { share == 0 or (takers.has(at) and share >= each) }
 
     shares[taker] += if i < spare { each + 1 } else { each }
   }

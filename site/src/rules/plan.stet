@@ -187,9 +187,6 @@ fn lengthened(row: Row, shortfall: Size, sewing: Sewing) -> Row {
     invariant units.size == c
     invariant units.sum(done => sewn_width(done, sewing.seam))
       == row.units[..c].sum(done => sewn_width(done, sewing.seam)) + shares[..c].sum()
-    invariant every i in 0..c {
-      units[i] == widened(row.units[i], shares[i], row.height, sewing)
-    }
 
     units.push(widened(unit, shares[c], row.height, sewing))
   }

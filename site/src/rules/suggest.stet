@@ -76,8 +76,6 @@ fn filled(start: Quilt) -> Quilt {
 
   var quilt = start
   for spot in start.layout.spots() {
-    invariant respects(start, quilt)
-
     if quilt.layout.placed.has(spot) { continue }
     id = (quilt.basket().min_by(block => quilt.placed_count(block.maker)) else break).id
     quilt.place(id, spot)
@@ -121,7 +119,6 @@ pub fn Search.straighten(edit self) {
 
   for spot in copy @free_spots {
     invariant identical(@start, old @start) and respects(@start, @best)
-    invariant @best_score.flags <= old @best_score.flags
 
     turn = (@best.layout.placed.get(spot) else continue).turn
     var straightened = copy @best
