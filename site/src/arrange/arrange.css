@@ -5,6 +5,11 @@
 /* The switches keep their place at the bottom, however long the list of flags gets. */
 .side { display: grid; grid-template: auto minmax(9rem, 1fr) auto / minmax(0, 1fr); overflow-y: auto; }
 
+@media (max-width: 76rem) {
+  .arrange { grid-template-columns: 13.5rem minmax(0, 1fr) 18rem; }
+  .middle { padding-inline: 0.5rem; }
+}
+
 @media (max-width: 62rem) {
   .arrange { grid-template-columns: minmax(0, 1fr); height: auto; }
   .supplies { display: contents; }

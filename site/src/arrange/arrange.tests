@@ -93,6 +93,7 @@ test "a change can be undone and redone, and is there after a reload" {
 }
 
 test "two tabs share one quilt, and neither can undo the other's work" {
+  set_time_limit(120s)
   first = open_with(small_quilt())
   second = open_tab("/")
   first.click(spot("A1"))

@@ -6,6 +6,12 @@
 .chosen .prompt { color: var(--primary-text); font-weight: 600; }
 .buttons { display: flex; }
 
+/* On a tablet, the block's name and its buttons each get a line. */
+@media (62rem < width <= 76rem) {
+  .tools { flex-wrap: wrap; align-content: center; row-gap: 0; min-height: 5.5rem; }
+  .chosen { flex-basis: 70%; }
+}
+
 /* On a narrow screen, the buttons stay under the thumb while the page scrolls. */
 @media (max-width: 62rem) {
   .tools { position: fixed; inset: auto 0.5rem 0.5rem; z-index: 5; flex-wrap: wrap; gap: 0.25rem 0.65rem; padding: 0.5rem; }

@@ -1,9 +1,10 @@
 /* The quilt is as large as fits both the column's width and the window's height. */
 .wall {
   --margins: 5.5rem;
+  --bars: 13.75rem;
   display: grid;
   grid-template-columns: 1.9rem minmax(0, 1fr) 3.6rem;
-  width: min(100%, max(100dvh - 13.75rem, 20rem) * var(--shape) + var(--margins));
+  width: min(100%, max(100dvh - var(--bars), 20rem) * var(--shape) + var(--margins));
   margin: auto;
 }
 
@@ -38,6 +39,10 @@
 
 .tag { position: absolute; left: 50%; bottom: 10%; translate: -50%; max-width: calc(100% - 4px); padding: 0 0.35em; overflow: hidden; border-radius: 2px; background: rgb(255 252 244 / 0.94); box-shadow: 0 1px 2px rgb(0 0 0 / 0.4); color: #2b2018; font-size: clamp(0.58rem, 10cqw, 0.78rem); font-weight: 400; line-height: 1.45; white-space: nowrap; text-overflow: ellipsis; }
 .pin { position: absolute; top: 4px; right: 4px; display: grid; place-content: center; width: 1.5rem; height: 1.5rem; border-radius: 50%; background: var(--indigo); box-shadow: 0 0 0 1.5px #fff; color: #fff; font-size: 0.8rem; rotate: 35deg; }
+
+@media (62rem < width <= 76rem) {
+  .wall { --bars: 16rem; }
+}
 
 @media (max-width: 40rem) {
   .wall { --margins: 4.1rem; grid-template-columns: 1.4rem minmax(0, 1fr) 2.7rem; }

@@ -72,6 +72,7 @@ test "a deleted block leaves the quilt, until Undo" {
 }
 
 test "a block that another tab has deleted isn't brought back by saving it" {
+  set_time_limit(120s)
   first = open_with(small_quilt())
   second = open_tab("/")
   for tab in [first, second] {

@@ -13,6 +13,6 @@ ul { margin: 0; padding: 0; list-style: none; }
 .fabric strong { flex: 1; min-width: 0; font-weight: 500; overflow-wrap: anywhere; }
 .fabric small { color: var(--muted-foreground); }
 
-@media (max-width: 62rem) {
+@media (max-width: 72rem) {
   .records { grid-template-columns: minmax(0, 1fr); }
 }
