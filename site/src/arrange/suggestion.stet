@@ -61,7 +61,7 @@ pub view Suggestion() {
       if find.running {
         <progress aria-label="Looking for a layout" value={@rounds_done} max={rounds}></progress>
       } else {
-        <small>"Pinned blocks stay put, and nothing is trimmed."</small>
+        <small>"Pinned blocks stay. Nothing is trimmed."</small>
       }
     </div>
   </section>
