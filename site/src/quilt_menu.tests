@@ -64,3 +64,32 @@ test "a copy opens, unless it's damaged or uses a block twice" {
   open_copy(tab, saved)
   expect wall(tab) == ["1 Ruth", "2 June", "3 Pearl", "4 Ida"]
 }
+
+test "a copy that has run out of block numbers refuses a new block, and says why" {
+  tab = open_tab("/")
+  saved = json.encode(small_quilt())
+  open_copy(tab, saved.replace(`"next_block":6`, `"next_block":9223372036854775806`))
+  tab.click("Add block")
+  for _ in 0..2 {
+    for (field, typed) in [("Maker", "Willa"), ("Width", "12"), ("Height", "12")] {
+      tab.type(field, typed)
+    }
+
+    tab.click("Save and add another")
+  }
+
+  expect tab.has_text(css(".toasts"), "This quilt has no numbers left for a new block.")
+  expect tab.texts(css(".waiting strong")) == ["#5 Ruth", "#9223372036854775806 Willa"]
+}
+
+test "a copy that has run out of fabric numbers refuses a new fabric, and says why" {
+  tab = open_tab("/")
+  saved = json.encode(small_quilt())
+  open_copy(tab, saved.replace(`"next_fabric":10`, `"next_fabric":9223372036854775807`))
+  tab.click("Blocks & fabrics")
+  tab.click("Add fabric")
+  tab.type("Name", "Feed sack")
+  tab.click("Save fabric")
+  expect tab.is_visible("This quilt has no numbers left for a new fabric.")
+  expect tab.count(css(".fabric")) == 9
+}

@@ -109,6 +109,9 @@ fn store(block: Block, is_new: Bool) -> Bool {
   } else if document.change(quilt => quilt.add_block(block)) is some(id) {
     toasts.show("Block #{id} is in the basket. Pin that number to its top edge.", kind: :success)
     return true
+  } else if not document.quilt.has_block_numbers() {
+    toasts.show("This quilt has no numbers left for a new block.", kind: :error)
+    return false
   }
 
   toasts.show("This block, or one of its fabrics, has been deleted in another tab.", kind: :error)

@@ -17,7 +17,12 @@ pub view FabricForm(id: FabricId?, on.save: FabricId, on.close) {
     named = Fabric { ..@fabric, name: unicode.trim(@fabric.name) }
     @problem = name_problem(named.name, id)
     if @problem is not none { return }
-    on.save(document.change(quilt => quilt.store_fabric(id, named)))
+    stored = document.change(quilt => quilt.store_fabric(id, named)) else {
+      @problem = "This quilt has no numbers left for a new fabric."
+      return
+    }
+
+    on.save(stored)
     on.close()
   }
 

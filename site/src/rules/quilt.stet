@@ -98,9 +98,16 @@ pub fn Quilt.makers(self) -> List<Text> {
   makers
 }
 
-// Gives the block the next number, and returns that. It's refused if one of its fabrics is gone.
+// Only a saved copy that was changed by hand can have run out.
+pub fn Quilt.has_block_numbers(self) -> Bool { @next_block < Int.max_value() }
+
+// Gives the block the next number, and returns that. It's refused if one of its fabrics is gone, or
+// there are no numbers left.
 pub fn Quilt.add_block(edit self, block: Block) -> ignorable BlockId? {
-  if not block.is_made_of(@fabrics) { return none }
+  claim never panics
+  claim (result is not none) == old (block.is_made_of(@fabrics) and @next_block < Int.max_value())
+
+  if not block.is_made_of(@fabrics) or not @has_block_numbers() { return none }
   id = @next_block
   @blocks[id] = Block { ..block, id, maker: @known_spelling(block.maker) }
   @next_block += 1
@@ -143,7 +150,12 @@ fn is_same_name(a: Str, b: Str) -> Bool { name_key(a) == name_key(b) }
 
 fn name_key(name: Str) -> Text { unicode.name_key(name.words().list().join(" ")) }
 
-pub fn Quilt.add_fabric(edit self, fabric: Fabric) -> ignorable FabricId {
+// It's refused if there are no numbers left.
+pub fn Quilt.add_fabric(edit self, fabric: Fabric) -> ignorable FabricId? {
+  claim never panics
+  claim (result is not none) == (old @next_fabric < Int.max_value())
+
+  if @next_fabric == Int.max_value() { return none }
   id = @next_fabric
   @fabrics[id] = fabric
   @next_fabric += 1
@@ -151,7 +163,7 @@ pub fn Quilt.add_fabric(edit self, fabric: Fabric) -> ignorable FabricId {
 }
 
 // Replaces the fabric that has this id, or adds it if there's no such fabric.
-pub fn Quilt.store_fabric(edit self, id: FabricId?, fabric: Fabric) -> FabricId {
+pub fn Quilt.store_fabric(edit self, id: FabricId?, fabric: Fabric) -> FabricId? {
   if id is some(known) and @fabrics.has(known) {
     @fabrics[known] = fabric
     return known
