@@ -41,6 +41,17 @@ pub spec fn keeps_blocks(before: Layout, after: Layout) -> Bool {
   }
 }
 
+// The two are the same size, and differ on no spots but these.
+spec fn differs_only_at(before: Layout, after: Layout, a: Spot, b: Spot) -> Bool {
+  is_same_size(before, after) and every spot: Spot {
+    spot == a or spot == b or after.placed.get(spot) == before.placed.get(spot)
+  }
+}
+
+pub spec fn is_same_size(before: Layout, after: Layout) -> Bool {
+  after.rows == before.rows and after.columns == before.columns
+}
+
 pub fn Layout.has(self, spot: Spot) -> Bool {
   0 <= spot.row < @rows and 0 <= spot.column < @columns
 }
@@ -55,7 +66,14 @@ pub fn Layout.is_full(self) -> Bool { @placed.size == @rows * @columns }
 
 // These are in reading order.
 pub fn Layout.spots(self) -> List<Spot> {
-  List.filled_by(@rows * @columns, i => Spot { row: i / @columns, column: i % @columns })
+  claim every spot: Spot { result.has(spot) == @has(spot) }
+
+  spots = List.filled_by(@rows * @columns, i => Spot { row: i / @columns, column: i % @columns })
+  prove every spot: Spot {
+    not @has(spot) or spots[spot.row * @columns + spot.column] == spot
+  }
+
+  spots
 }
 
 pub fn Layout.empty_spots(self) -> List<Spot> { @spots().filter(spot => not @placed.has(spot)) }
@@ -86,7 +104,16 @@ pub fn Layout.place(edit self, block: BlockId, spot: Spot) -> ignorable Bool {
   claim if not (old @placed).has(spot) { keeps_blocks(old self, self) }
   claim if result { @placed.get(spot)?.block == block } else { identical(self, old self) }
 
-  if @spot_of(block) is some(from) { return @swap(from, spot) }
+  // A block from the basket comes upright and unpinned, and is refused for no other reason.
+  spec from = old @spot_of(block) else spot
+  claim result == old (@has(spot) and not @is_pinned(spot) and not @is_pinned(from))
+  claim differs_only_at(old self, self, from, spot)
+  claim if result and old @spot_of(block) is none { @placed.get(spot) == Placed { block } }
+  claim if result and old @spot_of(block) is not none {
+    @placed.get(spot) == (old @placed).get(from) and @placed.get(from) == (old @placed).get(spot)
+  }
+
+  if @spot_of(block) is some(here) { return @swap(here, spot) }
   if not @has(spot) or @is_pinned(spot) { return false }
   @placed[spot] = Placed { block }
   true
@@ -101,9 +128,7 @@ pub fn Layout.swap(edit self, a: Spot, b: Spot) -> ignorable Bool {
     @placed.get(a) == (old @placed).get(b) and @placed.get(b) == (old @placed).get(a)
   }
 
-  claim every spot: Spot {
-    spot == a or spot == b or @placed.get(spot) == (old @placed).get(spot)
-  }
+  claim differs_only_at(old self, self, a, b)
 
   if not @has(a) or not @has(b) or @is_pinned(a) or @is_pinned(b) { return false }
   if a == b { return true }
@@ -115,6 +140,15 @@ pub fn Layout.swap(edit self, a: Spot, b: Spot) -> ignorable Bool {
 
 pub fn Layout.turn(edit self, spot: Spot, turn: Turn) {
   claim keeps_pins(old self, self) and keeps_blocks(old self, self)
+  claim differs_only_at(old self, self, spot, spot)
+  claim @placed.has(spot) == (old @placed).has(spot)
+
+  // A block that isn't pinned goes round by just that many quarters.
+  claim if (old @placed).get(spot) is some(before) and not before.is_pinned {
+    @placed.get(spot) is some(after)
+      and after == Placed { ..before, turn: after.turn }
+      and after.turn.quarters == (before.turn.quarters + turn.quarters) % 4
+  }
 
   if edit @placed.get(spot) is some(placed) and not placed.is_pinned {
     placed.turn = placed.turn.then(turn)
@@ -122,18 +156,40 @@ pub fn Layout.turn(edit self, spot: Spot, turn: Turn) {
 }
 
 pub fn Layout.toggle_pin(edit self, spot: Spot) {
+  claim differs_only_at(old self, self, spot, spot)
+  claim @placed.get(spot)
+    == (old @placed).get(spot).map(it => Placed { ..it, is_pinned: not it.is_pinned })
+
   if edit @placed.get(spot) is some(placed) { placed.is_pinned = not placed.is_pinned }
 }
 
 // Takes a block off the quilt, even if it's pinned.
 pub fn Layout.remove(edit self, block: BlockId) {
   claim every _, placed in @placed { placed.block != block }
+  claim if old @spot_of(block) is some(spot) {
+    differs_only_at(old self, self, spot, spot) and not @placed.has(spot)
+  } else {
+    self == old self
+  }
 
   @placed.retain((_, placed) => placed.block != block)
 }
 
-pub fn Layout.clear_unpinned(edit self) {
+// Sends a block back to the basket, unless it's pinned.
+pub fn Layout.take_off(edit self, block: BlockId) {
   claim keeps_pins(old self, self)
+  claim if old @spot_of(block) is some(spot) {
+    differs_only_at(old self, self, spot, spot) and @placed.has(spot) == old @is_pinned(spot)
+  } else {
+    self == old self
+  }
+
+  if @spot_of(block) is some(spot) and not @is_pinned(spot) { @remove(block) }
+}
+
+pub fn Layout.clear_unpinned(edit self) {
+  claim keeps_pins(old self, self) and is_same_size(old self, self)
+  claim every spot, _ in @placed { (old self).is_pinned(spot) }
 
   @placed.retain((_, placed) => placed.is_pinned)
 }
@@ -141,6 +197,14 @@ pub fn Layout.clear_unpinned(edit self) {
 // Blocks that no longer fit go back to the basket. Returns false if one of them is pinned.
 pub fn Layout.resize(edit self, rows: Lines, columns: Lines) -> ignorable Bool {
   claim keeps_pins(old self, self)
+  claim result == every spot, placed in old @placed {
+    not placed.is_pinned or (spot.row < rows and spot.column < columns)
+  }
+
+  claim if result { @rows == rows and @columns == columns } else { identical(self, old self) }
+  claim every spot: Spot {
+    not @has(spot) or @placed.get(spot) == (old @placed).get(spot)
+  }
 
   if @placed.any(
     (spot, placed) => placed.is_pinned and (spot.row >= rows or spot.column >= columns)

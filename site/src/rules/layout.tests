@@ -24,12 +24,13 @@ test "a block from the basket sends the one under it back there" {
   expect layout.spot_of(1) is none and layout.spot_of(3) == a1
 }
 
-test "a pinned block can't be moved, covered, turned, cleared or cut off" {
+test "a pinned block can't be moved, covered, turned, taken off, cleared or cut off" {
   var layout = two_blocks()
   layout.toggle_pin(b3)
   expect not layout.place(2, a1) and not layout.place(1, b3) and not layout.place(3, b3)
   expect not layout.resize(2, 2)
   layout.turn(b3, :half)
+  layout.take_off(2)
   layout.clear_unpinned()
   expect layout.placed.values() == [Placed { block: 2, is_pinned: true }]
 }

@@ -212,7 +212,7 @@ pub fn Quilt.place(edit self, id: BlockId, spot: Spot) -> ignorable Bool {
 pub fn Quilt.swap(edit self, a: Spot, b: Spot) -> ignorable Bool { @layout.swap(a, b) }
 pub fn Quilt.turn(edit self, spot: Spot, turn: Turn) { @layout.turn(spot, turn) }
 pub fn Quilt.toggle_pin(edit self, spot: Spot) { @layout.toggle_pin(spot) }
-pub fn Quilt.take_off(edit self, id: BlockId) { @layout.remove(id) }
+pub fn Quilt.take_off(edit self, id: BlockId) { @layout.take_off(id) }
 pub fn Quilt.clear_unpinned(edit self) { @layout.clear_unpinned() }
 
 pub fn Quilt.resize(edit self, rows: Lines, columns: Lines) -> ignorable Bool {
