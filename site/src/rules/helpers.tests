@@ -1,7 +1,7 @@
 import ./block { Block, Edges, FabricId, Length, Outline, Turn }
 import ./fabric { Color, Fabric }
 import ./layout { Lines }
-import ./quilt { Quilt, Sewing }
+import ./quilt { Quilt, Rules, Sewing }
 
 const gray = Color { red: 128, green: 128, blue: 128 }
 
@@ -49,6 +49,9 @@ pub type FewFabrics = Int where 2 <= it <= 4
 pub type FewLines = Int where 2 <= it <= 4
 pub type Someone = ruth | odessa | pearl | june
 
+// Where a block goes, as the blocks are laid in reading order.
+pub type Lie = next_spot | after_a_gap | in_the_basket
+
 pub data Recipe {
   maker: Someone,
   width: SmallSide,
@@ -56,24 +59,41 @@ pub data Recipe {
   edges: (FewFabrics, FewFabrics, FewFabrics, FewFabrics),
   turn: Turn,
   is_pinned: Bool,
+  lie: Lie,
 }
 
-pub data Sample { rows: FewLines, columns: FewLines, recipes: List<Recipe>, sewing: Sewing }
+// A packed quilt ignores its blocks' `lie`, so that plenty of generated quilts are full.
+pub data Sample {
+  rows: FewLines,
+  columns: FewLines,
+  recipes: List<Recipe>,
+  is_packed: Bool,
+  sewing: Sewing,
+  rules: Rules,
+}
 
 pub fn Sample.quilt(self) -> Quilt {
-  blocks = @recipes.map(it => block_by(it.maker.name, width: it.width, height: it.height, edges: [
-    it.edges.0,
-    it.edges.1,
-    it.edges.2,
-    it.edges.3,
-  ]))
-  var quilt = quilt_of(@rows, @columns, blocks)
-  quilt.sewing = @sewing
-  for i, recipe in @recipes {
-    spot = quilt.layout.spot_of(i + 1) else continue
+  var quilt = empty_quilt(@rows, @columns), next = 0
+  (quilt.sewing, quilt.rules) = (@sewing, @rules)
+  for recipe in @recipes {
+    id = quilt.add_block(recipe.block()) else panic("the block has an unknown fabric")
+    match if @is_packed { Lie.next_spot } else { recipe.lie } {
+      :next_spot => {}
+      :after_a_gap => next += 1
+      :in_the_basket => continue
+    }
+
+    spot = quilt.layout.spots().get(next) else continue
+    next += 1
+    quilt.place(id, spot)
     quilt.turn(spot, recipe.turn)
     if recipe.is_pinned { quilt.toggle_pin(spot) }
   }
 
   quilt
+}
+
+fn Recipe.block(self) -> Block {
+  (top, right, bottom, left) = @edges
+  block_by(@maker.name, width: @width, height: @height, edges: [top, right, bottom, left])
 }

@@ -1,20 +1,73 @@
 import ./helpers { Sample, block_by, quilt_of }
+import ./quilt { Rules }
 
-fn suggested(quilt: Quilt, steps: Int = 400) -> Quilt {
-  var search = Search(quilt, 7)
+fn suggested(quilt: Quilt, steps: Int = 400, seed: Int = 7) -> Quilt {
+  var search = Search(quilt, seed)
   for step in 0..steps { search.step(F64(step) / F64(steps)) }
   search.best
 }
 
-test "a suggestion keeps every pin and every placed block, and fills what it can" (sample: Sample) {
+test "a suggestion keeps every pin and every placed block, and fills what it can" (
+  sample: Sample,
+  seed: u16,
+) {
   before = sample.quilt()
-  after = suggested(before, steps: 30)
+  after = suggested(before, steps: 30, seed: seed)
   for spot, placed in before.layout.placed {
     expect after.layout.spot_of(placed.block) is not none
     if placed.is_pinned { expect after.layout.placed.get(spot) == placed }
   }
 
-  expect score(after) <= score(before)
+  room = before.layout.rows * before.layout.columns
+  expect after.layout.placed.size == min(room, before.blocks.size)
+
+  // Blocks from the basket can bring flags with them, but moving blocks about never does harm.
+  expect score(after) <= score(filled(before))
+  if after.layout.placed.size == before.layout.placed.size { expect score(after) <= score(before) }
+}
+
+test "no maker gets another spot while one who has fewer is kept waiting" (sample: Sample) {
+  before = sample.quilt()
+  after = suggested(before, steps: 0)
+  for added in before.basket() {
+    if after.layout.spot_of(added.id) is none { continue }
+    for waiting in after.basket() {
+      expect after.spots_of(added.maker).size <= after.spots_of(waiting.maker).size + 1
+    }
+  }
+}
+
+test "an empty wall is filled from the basket, even though that brings flags" {
+  var quilt = quilt_of(2, 2, List.filled(5, block_by("Ruth")))
+  quilt.clear_unpinned()
+  after = suggested(quilt)
+  expect after.layout.is_full() and after.basket().size == 1
+
+  // Four seams are each flagged for their fabric and for their maker, who has no inside spot.
+  expect (score(quilt).flags, score(after).flags) == (0, 9)
+}
+
+test "a gap before a pinned block is filled, and the pin stays" {
+  var quilt = quilt_of(2, 2, List.filled(4, block_by("Ruth")))
+  quilt.toggle_pin(Spot { row: 1, column: 1 })
+  quilt.clear_unpinned()
+  after = suggested(quilt)
+  expect after.layout.is_full() and after.layout.spot_of(4) == Spot { row: 1, column: 1 }
+}
+
+test "a score counts the flags, the strips and what shows of them" {
+  // One strip of 12" × 1" goes below a short block, and one of ¾" × 12" into the short row.
+  sizes = [(100, 100), (100, 92), (98, 100), (96, 100)]
+  var quilt = quilt_of(2, 2, sizes.map(it => block_by("Ruth", width: it.0, height: it.1)))
+  quilt.rules = Rules { fabrics_apart: false, makers_apart: false }
+  expect score(quilt) == Score { flags: 1, strips: 2, filler_area: 96 * 8 + 6 * 96 }
+}
+
+test "fewer flags beat fewer strips, and fewer strips beat less filler" {
+  expect Score { flags: 1, strips: 9, filler_area: 9 }
+    < Score { flags: 2, strips: 0, filler_area: 0 }
+  expect Score { flags: 1, strips: 1, filler_area: 9 }
+    < Score { flags: 1, strips: 2, filler_area: 0 }
 }
 
 test "a suggestion turns and sorts the blocks until nothing is flagged or needs filler" {
