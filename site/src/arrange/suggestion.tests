@@ -1,5 +1,7 @@
+import json
 import test_tabs { css, open_tab, wait }
 import ../pages { open_with, small_quilt, spot, wall }
+import ../rules/quilt { Quilt, Sewing }
 
 with test_tabs
 
@@ -44,4 +46,18 @@ test "the page says so when it finds nothing better" {
   tab.click("Suggest a layout")
   wait(2s)
   expect tab.has_text(css(".toasts"), "No better layout turned up.") and tab.is_disabled("Undo")
+}
+
+test "a suggestion fills an empty wall, and saves nothing new but the layout" {
+  set_time_limit(120s)
+  var quilt = small_quilt()
+  quilt.clear_unpinned()
+  quilt.choose_filler(3)
+  quilt.sewing = Sewing { seam: 3, narrowest_strip: 6 }
+  tab = open_with(quilt)
+  tab.click("Suggest a layout")
+  wait(2s)
+  expect tab.count(css(".spot.is-empty")) == 0 and tab.texts(css(".waiting strong")) == ["#5 Ruth"]
+  tab.click("Take down unpinned blocks")
+  expect json.try_decode<Quilt>(tab.stored(:local, "quilt") else "") == quilt
 }

@@ -34,6 +34,11 @@ pub spec fn keeps_pins(before: Layout, after: Layout) -> Bool {
   every spot, placed in before.placed { not placed.is_pinned or after.placed.get(spot) == placed }
 }
 
+// Nothing is pinned in `after` that wasn't in `before`.
+pub spec fn adds_no_pins(before: Layout, after: Layout) -> Bool {
+  every spot, placed in after.placed { not placed.is_pinned or before.is_pinned(spot) }
+}
+
 // Every block that's on the quilt in `before` is somewhere on it in `after`.
 pub spec fn keeps_blocks(before: Layout, after: Layout) -> Bool {
   every _, placed in before.placed {

@@ -58,6 +58,12 @@ pub fn Quilt.new(title: Str, filler: Fabric) -> Quilt {
   }
 }
 
+// The title, the switches, the sewing, the blocks, the fabrics and the filler are all the same, as
+// is any field that's added later.
+pub spec fn differs_only_in_layout(before: Quilt, after: Quilt) -> Bool {
+  identical(after, Quilt { ..before, layout: after.layout })
+}
+
 pub fn Quilt.block(self, id: BlockId) -> read Block { @blocks.get(id) else panic("no such block") }
 
 pub fn Quilt.fabric(self, id: FabricId) -> read Fabric {
@@ -83,6 +89,12 @@ pub fn Quilt.spots_of(self, maker: Str) -> List<Spot> {
 
 // The blocks that aren't on the quilt.
 pub fn Quilt.basket(self) -> List<Block> {
+  claim every block in result {
+    @blocks.get(block.id) == block and @layout.spot_of(block.id) is none
+  }
+
+  claim every id, block in @blocks { @layout.spot_of(id) is not none or result.has(block) }
+
   @blocks.values().filter(block => @layout.spot_of(block.id) is none)
 }
 

@@ -3,9 +3,9 @@
 import random
 import ./block { Turn }
 import ./flags
-import ./layout { Spot, keeps_blocks, keeps_pins }
+import ./layout { Spot, adds_no_pins, is_same_size, keeps_blocks, keeps_pins }
 import ./plan
-import ./quilt { Quilt }
+import ./quilt { Quilt, differs_only_in_layout }
 import ./tiles
 
 // Lower is better, and each field only breaks a tie in the one before it.
@@ -37,8 +37,16 @@ const last_heat = 0.03
 // What a suggestion promises about the quilt that it started from.
 spec fn respects(start: Quilt, other: Quilt) -> Bool {
   keeps_pins(start.layout, other.layout)
+    and adds_no_pins(start.layout, other.layout)
     and keeps_blocks(start.layout, other.layout)
-    and identical(other.blocks, start.blocks)
+    and is_same_size(start.layout, other.layout)
+    and differs_only_in_layout(start, other)
+}
+
+// No spot is empty while a block waits in the basket.
+spec fn is_filled(quilt: Quilt) -> Bool {
+  has_no_gap = every spot: Spot { not quilt.layout.has(spot) or quilt.layout.placed.has(spot) }
+  has_no_gap or every id, _ in quilt.blocks { quilt.layout.spot_of(id) is not none }
 }
 
 pub type Search {
@@ -50,9 +58,14 @@ pub type Search {
   free_spots: List<Spot>,
   rng: random.Rng,
 }
-  // A suggestion never moves, turns or unpins a pinned block. It never takes a block off the quilt,
-  // and never changes a block's size.
+  // A suggestion never moves, turns or unpins a pinned block, and never takes a block off the
+  // quilt. All that it changes is where the other blocks lie, and which way up.
   claim respects(@start, @best) and respects(@start, @current)
+  claim is_filled(@best) and is_filled(@current)
+  // The score that the page reports is the suggestion's own. Unless there were spots to fill, it's
+  // never worse than the organizer's.
+  claim @best_score == score(@best)
+  claim if is_filled(@start) { @best_score <= score(@start) }
 
 pub fn Search.new(quilt: Quilt, seed: Int) -> Search {
   claim identical(result.start, quilt)
@@ -72,10 +85,16 @@ pub fn Search.new(quilt: Quilt, seed: Int) -> Search {
 
 // Fills the empty spots from the basket, each time for the maker who has fewest on the quilt.
 fn filled(start: Quilt) -> Quilt {
-  claim respects(start, result)
+  claim respects(start, result) and is_filled(result)
+  claim if is_filled(start) { identical(result, start) }
 
   var quilt = start
-  for spot in start.layout.spots() {
+  spots = start.layout.spots()
+  for i, spot in spots {
+    invariant respects(start, quilt)
+    invariant every done in spots[..i] { quilt.layout.placed.has(done) }
+    invariant if is_filled(start) { identical(quilt, start) }
+
     if quilt.layout.placed.has(spot) { continue }
     id = (quilt.basket().min_by(block => quilt.placed_count(block.maker)) else break).id
     quilt.place(id, spot)
@@ -88,7 +107,7 @@ fn filled(start: Quilt) -> Quilt {
 // the less often a change for the worse is kept.
 pub fn Search.step(edit self, progress: F64) {
   claim identical(@start, old @start)
-  claim @best_score.flags <= old @best_score.flags
+  claim @best_score <= old @best_score
 
   here = @rng.choice(@free_spots) else return
   there = if @rng.chance(0.25) { here } else { @rng.choice(@free_spots) else return }
@@ -115,7 +134,7 @@ pub fn Search.step(edit self, progress: F64) {
 // sewing machine. This stands every block upright that does as well that way.
 pub fn Search.straighten(edit self) {
   claim identical(@start, old @start)
-  claim @best_score.flags <= old @best_score.flags
+  claim @best_score <= old @best_score
 
   for spot in copy @free_spots {
     invariant identical(@start, old @start) and respects(@start, @best)
@@ -135,6 +154,7 @@ data Move { here: Spot, there: Spot, turn_here: Turn, turn_there: Turn }
 
 fn Move.make(self, edit quilt: Quilt) {
   claim respects(old quilt, quilt)
+  claim if is_filled(old quilt) { is_filled(quilt) }
 
   quilt.swap(@here, @there)
   quilt.turn(@here, @turn_here)
