@@ -1,8 +1,10 @@
 import ./block { Block }
 import ./helpers { Sample, block_by, quilt_of }
+import ./picture { Touch, touches }
 import ./plan { plan }
 import ./quilt { Rules }
-import ./tiles { Area, Tile, meetings, tiles }
+import ./sample
+import ./tiles { meetings, tiles }
 
 fn found(quilt: Quilt) -> List<Text> {
   flags(quilt, meetings(tiles(plan(quilt)))).map(flag => match flag {
@@ -55,66 +57,96 @@ test "a maker is flagged until one block is inside, or if a full quilt has none 
   expect found(quilt) == ["Ruth at the edges"]
 }
 
-test "with every rule off, nothing is flagged" (sample: Sample) {
-  var quilt = sample.quilt()
+test "with every rule off, nothing is flagged" (drawn: Sample) {
+  var quilt = drawn.quilt()
   quilt.rules = Rules { fabrics_apart: false, makers_inside: false, makers_apart: false }
   expect found(quilt).is_empty()
 }
 
-// The slow model paints the top in squares of an eighth of an inch. Each square holds the index of
-// the tile whose block or patch covers it, or none for a strip.
-fn painted(laid: [Tile], width: Int, height: Int) -> Map<(Int, Int), Int?> {
-  var squares = Map<(Int, Int), Int?>()
-  for i, tile in laid {
-    pieces: List<(Area?, Int?)> = [(tile.area, i), (tile.below, none), (tile.beside, none)]
-    for (area, owner) in pieces {
-      piece = area else continue
-      for y in piece.y..piece.y + piece.height {
-        for x in piece.x..piece.x + piece.width {
-          if x >= width or y >= height or squares.has((x, y)) { panic("a piece is out of place") }
-          squares[(x, y)] = owner
-        }
-      }
-    }
-  }
-
-  squares
-}
-
 // The fabric that shows on a side, counted round from the top as the block was entered.
-fn showing(quilt: Quilt, tile: Tile, side: Int) -> FabricId? {
-  placed = try tile.placed
+fn showing(quilt: Quilt, spot: Spot, side: Int) -> FabricId {
+  placed = quilt.layout.placed.get(spot) else panic("the spot is empty")
   edges = quilt.block(placed.block).outline.edges
   [edges.top, edges.right, edges.bottom, edges.left][(side + 4 - placed.turn.quarters) % 4]
 }
 
-test "the pieces cover the top once, and the fabric flags are the matches in its picture" (
-  sample: Sample,
-) {
-  set_time_limit(120s)
-  var quilt = sample.quilt()
-  quilt.rules = Rules { across_strips: false, makers_inside: false, makers_apart: false }
-  top = plan(quilt)
-  laid = tiles(top)
-  squares = painted(laid, top.width, top.height())
-  expect squares.size == top.width * top.height()
+fn maker_at(quilt: Quilt, spot: Spot) -> Text? {
+  quilt.block((try quilt.layout.placed.get(spot)).block).maker
+}
 
-  var matches = Set<Text>()
-  for (x, y), owner in squares {
-    first = owner else continue
-    for (next, side) in [((x + 1, y), 1), ((x, y + 1), 2)] {
-      some(some(second)) = squares.get(next) else continue
-      if second == first { continue }
-      fabric = showing(quilt, laid[first], side) else continue
-      if showing(quilt, laid[second], side + 2) == fabric {
-        matches.add(
-          "{quilt.fabric(fabric).name} {laid[first].spot.name()} {laid[second].spot.name()}"
-        )
+// What someone with the circle's rules in hand would see in the picture, worded as `found` is.
+fn seen(quilt: Quilt, touching: [Touch]) -> List<Text> {
+  rules = quilt.rules
+  var notes = List<Text>()
+  for touch in touching {
+    pair = "{touch.first.name()} {touch.second.name()}"
+    side = if touch.is_downward { 2 } else { 1 }
+    fabric = showing(quilt, touch.first, side)
+    is_excused = touch.is_across_strip and not rules.across_strips
+    if rules.fabrics_apart and not is_excused and showing(quilt, touch.second, side + 2) == fabric {
+      notes.push("{quilt.fabric(fabric).name} {pair}")
+    }
+
+    maker = maker_at(quilt, touch.first) else panic("the spot is empty")
+    if rules.makers_apart and touch.length >= 16 and maker_at(quilt, touch.second) == maker {
+      notes.push("{maker} {pair}")
+    }
+  }
+
+  if rules.makers_inside { notes + seen_at_edges(quilt) } else { notes }
+}
+
+fn seen_at_edges(quilt: Quilt) -> List<Text> {
+  var anywhere = Set<Text>(), inside = Set<Text>(), has_gap = false
+  (rows, columns) = (quilt.layout.rows, quilt.layout.columns)
+  for row in 0..rows {
+    for column in 0..columns {
+      maker = maker_at(quilt, Spot { row, column }) else {
+        has_gap = true
+        continue
+      }
+
+      anywhere.add(maker)
+      if row != 0 and column != 0 and row != rows - 1 and column != columns - 1 {
+        inside.add(maker)
       }
     }
   }
 
-  expect Set.of(found(quilt)) == matches and found(quilt).size == matches.size
+  var notes = List<Text>()
+  for maker in Set.of(quilt.blocks.values().map(block => block.maker)) {
+    if inside.has(maker) { continue }
+    if anywhere.has(maker) {
+      notes.push("{maker} at the edges")
+    } else if not has_gap {
+      notes.push("{maker} left out")
+    }
+  }
+
+  notes
+}
+
+fn expect_flags_to_match_picture(take quilt: Quilt) {
+  touching = touches(quilt)
+  for switches in 0..16 {
+    quilt.rules = Rules {
+      fabrics_apart: switches & 1 != 0,
+      across_strips: switches & 2 != 0,
+      makers_inside: switches & 4 != 0,
+      makers_apart: switches & 8 != 0,
+    }
+
+    expect found(quilt).sorted() == seen(quilt, touching).sorted()
+  }
+}
+
+test "however the switches are set, the flags are what the picture shows" (drawn: Sample) {
+  set_time_limit(120s)
+  expect_flags_to_match_picture(drawn.quilt())
+}
+
+test "the sample's flags are what its picture shows" {
+  expect_flags_to_match_picture(sample.sample())
 }
 
 test "a strip between two edges hides their match only if the circle says so" {
