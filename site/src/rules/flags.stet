@@ -12,7 +12,33 @@ pub type Flag =
   | left_out(Text)
 
 pub fn flags(quilt: Quilt, meetings: [Meeting]) -> List<Flag> {
+  // The list has each flag that the rules call for, and no other.
+  claim every flag: Flag { result.has(flag) == is_called_for(flag, quilt, meetings) }
+
   fabric_flags(quilt, meetings) + neighbor_flags(quilt, meetings) + maker_flags(quilt)
+}
+
+// The circle's rules.
+spec fn is_called_for(flag: Flag, quilt: Quilt, meetings: [Meeting]) -> Bool {
+  rules = quilt.rules
+  match flag {
+    :same_fabric(meeting, fabric) => rules.fabrics_apart
+      and meetings.has(meeting)
+      and (rules.across_strips or not meeting.has_strip_between)
+      and shows(quilt, meeting.first, meeting.side, fabric)
+      and shows(quilt, meeting.second, meeting.side.after(:half), fabric)
+    :same_maker(meeting, maker) => rules.makers_apart
+      and meetings.has(meeting)
+      and meeting.along.width + meeting.along.height >= 2 * 8
+      and is_by(quilt, meeting.first, maker)
+      and is_by(quilt, meeting.second, maker)
+    :edges_only(maker) =>
+      rules.makers_inside and has_block_on(quilt, maker) and not has_block_inside(quilt, maker)
+    :left_out(maker) => rules.makers_inside
+      and quilt.layout.placed.size == quilt.layout.rows * quilt.layout.columns
+      and (any _, block in quilt.blocks { block.maker == maker })
+      and not has_block_on(quilt, maker)
+  }
 }
 
 // Whether one of the block's edges is of this fabric, and has been turned to face this side.
@@ -23,15 +49,27 @@ spec fn shows(quilt: Quilt, spot: Spot, side: Side, fabric: FabricId) -> Bool {
   }
 }
 
+spec fn is_by(quilt: Quilt, spot: Spot, maker: Text) -> Bool {
+  quilt.layout.placed.get(spot) is some(placed) and quilt.block(placed.block).maker == maker
+}
+
+spec fn has_block_on(quilt: Quilt, maker: Text) -> Bool {
+  any _, placed in quilt.layout.placed { quilt.block(placed.block).maker == maker }
+}
+
+spec fn has_block_inside(quilt: Quilt, maker: Text) -> Bool {
+  any spot, placed in quilt.layout.placed {
+    quilt.block(placed.block).maker == maker
+      and spot.row != 0
+      and spot.column != 0
+      and spot.row != quilt.layout.rows - 1
+      and spot.column != quilt.layout.columns - 1
+  }
+}
+
 fn fabric_flags(quilt: Quilt, meetings: [Meeting]) -> List<Flag> {
-  claim every meeting in meetings {
-    every fabric: FabricId {
-      result.has(:same_fabric(meeting, fabric))
-        == (quilt.rules.fabrics_apart
-          and (quilt.rules.across_strips or not meeting.has_strip_between)
-          and shows(quilt, meeting.first, meeting.side, fabric)
-          and shows(quilt, meeting.second, meeting.side.after(:half), fabric))
-    }
+  claim every flag: Flag {
+    result.has(flag) == (flag is :same_fabric(_, _) and is_called_for(flag, quilt, meetings))
   }
 
   if not quilt.rules.fabrics_apart { return [] }
@@ -50,6 +88,10 @@ fn edge_at(quilt: Quilt, spot: Spot, side: Side) -> FabricId? {
 }
 
 fn neighbor_flags(quilt: Quilt, meetings: [Meeting]) -> List<Flag> {
+  claim every flag: Flag {
+    result.has(flag) == (flag is :same_maker(_, _) and is_called_for(flag, quilt, meetings))
+  }
+
   if not quilt.rules.makers_apart { return [] }
   meetings.filter_map(meeting => {
     if meeting.is_at_corner() { return none }
@@ -59,26 +101,9 @@ fn neighbor_flags(quilt: Quilt, meetings: [Meeting]) -> List<Flag> {
   })
 }
 
-spec fn has_block_on(quilt: Quilt, maker: Text) -> Bool {
-  any _, placed in quilt.layout.placed { quilt.block(placed.block).maker == maker }
-}
-
-spec fn has_block_inside(quilt: Quilt, maker: Text) -> Bool {
-  any spot, placed in quilt.layout.placed {
-    quilt.block(placed.block).maker == maker
-      and spot.row != 0
-      and spot.column != 0
-      and spot.row != quilt.layout.rows - 1
-      and spot.column != quilt.layout.columns - 1
-  }
-}
-
 fn maker_flags(quilt: Quilt) -> List<Flag> {
-  claim every _, block in quilt.blocks {
-    result.has(:edges_only(block.maker))
-      == (quilt.rules.makers_inside
-        and has_block_on(quilt, block.maker)
-        and not has_block_inside(quilt, block.maker))
+  claim every flag: Flag {
+    result.has(flag) == (flag is :edges_only(_) | :left_out(_) and is_called_for(flag, quilt, []))
   }
 
   if not quilt.rules.makers_inside { return [] }

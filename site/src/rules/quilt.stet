@@ -101,6 +101,9 @@ pub fn Quilt.basket(self) -> List<Block> {
 // Each maker once, in the order that their blocks came in.
 pub fn Quilt.makers(self) -> List<Text> {
   claim every _, block in @blocks { result.has(block.maker) }
+  claim every maker in result {
+    any _, block in @blocks { block.maker == maker }
+  }
 
   var makers = List<Text>()
   for _, block in @blocks {
