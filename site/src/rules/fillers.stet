@@ -5,18 +5,21 @@ pub fn can_reach(length: Int, target: Int, narrowest: Int) -> Bool {
   target == length or target - length >= narrowest
 }
 
-// The shortest length that all of these can be brought to. That's the longest of them, unless
-// another falls short of it by less than a strip. Then the longest gets a strip as well.
-pub fn common_length(lengths: [Int], narrowest: Size) -> Int {
-  require not lengths.is_empty()
-  claim every length in lengths { can_reach(length, result, narrowest) }
+// The shortest length, from `at_least` up, that all of these can be brought to. That's the longest
+// of them, unless another falls short of it by less than a strip. Then the longest gets a strip as
+// well.
+pub fn common_length(lengths: [Int], narrowest: Size, at_least: Int = 0) -> Int {
+  claim result >= at_least
+  claim every length in lengths { result == length or result - length >= narrowest }
   claim every other: Int {
-    other >= result or any length in lengths { other != length and other - length < narrowest }
+    not (at_least <= other < result)
+      or any length in lengths { other != length and other - length < narrowest }
   }
 
-  longest = lengths.max() else panic("there are no lengths")
-  if lengths.all(length => can_reach(length, longest, narrowest)) {
-    longest
+  longest = lengths.max() else return at_least
+  target = max(longest, at_least)
+  if lengths.all(length => can_reach(length, target, narrowest)) {
+    target
   } else {
     longest + narrowest
   }

@@ -86,11 +86,20 @@ pub fn plan(quilt: Quilt) -> Plan {
   sewing = quilt.sewing
   usual = usual_side(quilt)
   short_rows = List.filled_by(quilt.layout.rows, row => level_row(quilt, row, usual))
-  lengths = short_rows.map(row => row.length(sewing))
-  width = fillers.common_length(lengths, sewing.narrowest_strip)
-  rows = List.filled_by(short_rows.size, r => lengthened(short_rows[r], width - lengths[r], sewing))
+  width = common_width(short_rows, sewing)
+  rows = short_rows.map(row => lengthened(row, width - row.length(sewing), sewing))
   Plan { rows, width, sewing }
 }
+
+// A plain patch can be cut wider by as little as an eighth, so only the rows that have none need
+// room for a strip.
+fn common_width(rows: [Row], sewing: Sewing) -> Int {
+  full = rows.filter(row => not row.has_patch()).map(row => row.length(sewing))
+  longest = rows.map(row => row.length(sewing)).max() else panic("there are no rows")
+  fillers.common_length(full, sewing.narrowest_strip, at_least: longest)
+}
+
+fn Row.has_patch(self) -> Bool { @units.any(unit => unit.placed is none) }
 
 pub fn Row.length(self, sewing: Sewing) -> Int {
   claim result == @units.sum(unit => sewn_width(unit, sewing.seam))
@@ -159,7 +168,8 @@ fn heightened(unit: Unit, height: Int, sewing: Sewing) -> Unit {
 
 // A row that has plain patches needs no strips, since those can be cut wider.
 fn lengthened(row: Row, shortfall: Size, sewing: Sewing) -> Row {
-  proved require row.units.size >= 2 and (shortfall == 0 or shortfall >= sewing.narrowest_strip)
+  proved require row.units.size >= 2
+  proved require shortfall == 0 or shortfall >= sewing.narrowest_strip or row.has_patch()
   proved require every unit in row.units { unit.placed is not none or unit.below is none }
   proved require every unit in row.units {
     is_square_in_row(unit, row.height, sewing) and unit.beside is none

@@ -48,3 +48,15 @@ test "a quilt with no blocks has twelve-inch spots" {
   result = plan(empty_quilt(2, 3))
   expect (result.width, result.height()) == (288, 192)
 }
+
+test "a plain patch takes up even an eighth, so that no other row needs a strip" {
+  result = plan(sized([(100, 100), (100, 100), (99, 100)]))
+  expect result.width == 192 and result.rows[1].units[1].size.width == 101
+  expect strips(result).all(pair => pair == (none, none))
+}
+
+test "a full row that's an eighth shorter than one with a patch still gets a whole strip" {
+  result = plan(sized([(100, 100), (100, 100), (101, 100)]))
+  expect result.width == 196 and result.rows[1].units[1].size.width == 103
+  expect strips(result) == [(none, cut(8, 100)), (none, none), (none, none), (none, none)]
+}
