@@ -45,6 +45,14 @@ pub fn deal(total: Size, takers: [Int], size: Size) -> List<Int> {
     share == 0 or (takers.has(at) and share >= total / takers.size)
   }
 
+  claim if every j in 0..takers.size {
+    every i in 0..j { takers[i] != takers[j] }
+  } {
+    every taker in takers {
+      total / takers.size <= result[taker] <= total / takers.size + 1
+    }
+  }
+
   var shares = List.filled(size, 0)
   (each, spare) = (total / takers.size, total % takers.size)
   for i, taker in takers {

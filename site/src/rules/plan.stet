@@ -65,6 +65,49 @@ spec fn is_untrimmed(unit: Unit, quilt: Quilt, spot: Spot) -> Bool {
     }
 }
 
+// Whether each of the row's blocks could be brought to this height, with no strip or a whole one.
+spec fn could_be_as_tall(row: Row, height: Int, sewing: Sewing) -> Bool {
+  every unit in row.units {
+    shortfall = height - (unit.size.height - 2 * sewing.seam)
+    unit.placed is none or shortfall == 0 or shortfall >= sewing.narrowest_strip
+  }
+}
+
+// A row is no taller than its blocks need, and one with no blocks is as tall as a usual block.
+spec fn has_least_height(row: Row, usual: Int, sewing: Sewing) -> Bool {
+  if every unit in row.units { unit.placed is none } {
+    return row.height == usual - 2 * sewing.seam
+  }
+
+  every lower: Int {
+    lower >= row.height or not could_be_as_tall(row, lower, sewing)
+  }
+}
+
+// A row's length before it's given any filler, with a usual block on each empty spot.
+spec fn bare_length(row: Row, usual: Int, seam: Int) -> Int {
+  row.units.sum(unit => (if unit.placed is none { usual } else { unit.size.width }) - 2 * seam)
+}
+
+// Whether the row could be made this much longer, by wider patches, no strip or a whole one.
+spec fn could_gain(row: Row, gain: Int, sewing: Sewing) -> Bool {
+  if any unit in row.units { unit.placed is none } { return gain >= 0 }
+  gain == 0 or gain >= sewing.narrowest_strip
+}
+
+// A patch is one piece, and no narrower than a usual block. A row's patches share its whole
+// shortfall, to within an eighth of each other.
+spec fn has_even_patches(row: Row, usual: Int) -> Bool {
+  every patch in row.units {
+    if patch.placed is none {
+      patch.below is none and patch.size.width >= usual and every other in row.units {
+        other.beside is none
+          and (other.placed is not none or other.size.width <= patch.size.width + 1)
+      }
+    }
+  }
+}
+
 pub fn plan(quilt: Quilt) -> Plan {
   claim result.rows.size == quilt.layout.rows and result.sewing == quilt.sewing
   claim every row in result.rows { row.units.size == quilt.layout.columns }
@@ -83,19 +126,54 @@ pub fn plan(quilt: Quilt) -> Plan {
     every c, unit in row.units { is_untrimmed(unit, quilt, Spot { row: r, column: c }) }
   }
 
+  // There's no needless filler: no row could be lower, and the rows couldn't all be shorter.
+  spec side = usual_side(quilt)
+  claim every row in result.rows { has_least_height(row, side, quilt.sewing) }
+  claim every row in result.rows { has_even_patches(row, side) }
+  claim every shorter: Int {
+    shorter >= result.width or any row in result.rows {
+      not could_gain(row, shorter - bare_length(row, side, quilt.sewing.seam), quilt.sewing)
+    }
+  }
+
+  // However the blocks fall, filler makes the quilt at most an inch wider than its longest row.
+  claim any row in result.rows {
+    result.width <= bare_length(row, side, quilt.sewing.seam) + 8
+  }
+
   sewing = quilt.sewing
   usual = usual_side(quilt)
   short_rows = List.filled_by(quilt.layout.rows, row => level_row(quilt, row, usual))
-  width = common_width(short_rows, sewing)
-  rows = short_rows.map(row => lengthened(row, width - row.length(sewing), sewing))
+  lengths = short_rows.map(row => row.length(sewing))
+  width = common_width(short_rows, lengths, sewing)
+  rows = List.filled_by(
+    short_rows.size,
+    r => lengthened(short_rows[r], width - lengths[r], usual, sewing),
+  )
   Plan { rows, width, sewing }
 }
 
 // A plain patch can be cut wider by as little as an eighth, so only the rows that have none need
 // room for a strip.
-fn common_width(rows: [Row], sewing: Sewing) -> Int {
-  full = rows.filter(row => not row.has_patch()).map(row => row.length(sewing))
-  longest = rows.map(row => row.length(sewing)).max() else panic("there are no rows")
+fn common_width(rows: [Row], lengths: [Int], sewing: Sewing) -> Int {
+  proved require lengths.size == rows.size
+  claim every r, row in rows { could_gain(row, result - lengths[r], sewing) }
+  claim any length in lengths { result <= length + sewing.narrowest_strip }
+  claim every shorter: Int {
+    shorter >= result or any r, row in rows { not could_gain(row, shorter - lengths[r], sewing) }
+  }
+
+  var full = List<Int>()
+  for r, row in rows {
+    invariant every done in 0..r { rows[done].has_patch() or full.has(lengths[done]) }
+    invariant every length in full {
+      any done in 0..r { not rows[done].has_patch() and lengths[done] == length }
+    }
+
+    if not row.has_patch() { full.push(lengths[r]) }
+  }
+
+  longest = lengths.max() else panic("there are no rows")
   fillers.common_length(full, sewing.narrowest_strip, at_least: longest)
 }
 
@@ -116,6 +194,14 @@ pub fn Row.added_length(self, sewing: Sewing) -> Int {
 
 // The middle one of all the blocks' sides, which is what an empty spot starts from.
 fn usual_side(quilt: Quilt) -> Int {
+  claim if quilt.blocks.is_empty() {
+    result == 100
+  } else {
+    any _, block in quilt.blocks {
+      result == block.outline.width or result == block.outline.height
+    }
+  }
+
   var sides = List<Int>()
   for _, block in quilt.blocks {
     sides.extend([Int(block.outline.width), block.outline.height])
@@ -128,7 +214,11 @@ fn usual_side(quilt: Quilt) -> Int {
 // Makes all that's in a row the same height.
 fn level_row(quilt: Quilt, row: Int, usual: Int) -> Row {
   claim result.units.size == quilt.layout.columns
-  claim every unit in result.units { unit.placed is not none or unit.below is none }
+  claim has_least_height(result, usual, quilt.sewing)
+  claim every unit in result.units {
+    unit.placed is not none or (unit.below is none and unit.size.width == usual)
+  }
+
   claim every column, unit in result.units {
     is_untrimmed(unit, quilt, Spot { row, column })
       and is_square_in_row(unit, result.height, quilt.sewing)
@@ -166,15 +256,22 @@ fn heightened(unit: Unit, height: Int, sewing: Sewing) -> Unit {
   Unit { ..unit, below: Cut { width: unit.size.width, height: with_seams(shortfall, sewing) } }
 }
 
-// A row that has plain patches needs no strips, since those can be cut wider.
-fn lengthened(row: Row, shortfall: Size, sewing: Sewing) -> Row {
+// A row that has plain patches needs no strips, since those can be cut wider. Each of them comes
+// in at the `usual` width.
+fn lengthened(row: Row, shortfall: Size, usual: Int, sewing: Sewing) -> Row {
   proved require row.units.size >= 2
-  proved require shortfall == 0 or shortfall >= sewing.narrowest_strip or row.has_patch()
-  proved require every unit in row.units { unit.placed is not none or unit.below is none }
+  proved require could_gain(row, shortfall, sewing)
+  proved require every unit in row.units {
+    unit.placed is not none or (unit.below is none and unit.size.width == usual)
+  }
+
   proved require every unit in row.units {
     is_square_in_row(unit, row.height, sewing) and unit.beside is none
   }
 
+  claim has_even_patches(result, usual)
+  claim bare_length(result, usual, sewing.seam)
+    == row.units.sum(unit => sewn_width(unit, sewing.seam))
   claim result.height == row.height and result.units.size == row.units.size
   claim result.units.sum(unit => sewn_width(unit, sewing.seam))
     == row.units.sum(unit => sewn_width(unit, sewing.seam)) + shortfall

@@ -60,3 +60,14 @@ test "a full row that's an eighth shorter than one with a patch still gets a who
   expect result.width == 196 and result.rows[1].units[1].size.width == 103
   expect strips(result) == [(none, cut(8, 100)), (none, none), (none, none), (none, none)]
 }
+
+test "an empty row's patches have the middle one of all the sides, the basket's too" {
+  var quilt = sized([(200, 30), (90, 98), (110, 92), (94, 96)])
+  quilt.take_off(3)
+  quilt.take_off(4)
+  expect usual_side(quilt) == 96
+
+  // The first row finishes at 35¼", which the second row's two patches share.
+  expect plan(quilt).rows[1].units.map(unit => unit.size)
+    == List.filled(2, Cut { width: 145, height: 96 })
+}
