@@ -1,5 +1,10 @@
-import ./helpers { block_by, quilt_of }
+import ./cutting
+import ./helpers { Sample, block_by, quilt_of }
+import ./layout { Spot }
 import ./plan { plan }
+import ./quilt { Quilt }
+import ./sample
+import ./tiles
 
 test "the steps give every piece in order, and the sizes to check with their seams" {
   top = plan(quilt_of(3, 2, [
@@ -25,3 +30,124 @@ test "the steps give every piece in order, and the sizes to check with their sea
     `Press the long seams down. The top should measure 24½" × 37".`,
   ]
 }
+
+test "a block can have a strip both below it and beside it" {
+  top = plan(quilt_of(2, 2, [
+    block_by("Ruth", width: 94, height: 92),
+    block_by("June"),
+    block_by("Pearl"),
+    block_by("Ida"),
+  ]))
+  expect row_steps(top, 0) == [
+    `Sew a 1½" × 11¾" strip below #1.`,
+    `Join from left to right: #1, 1¼" × 12½" strip, #2.`,
+    `Press the seams to the left. The row should measure 24½" × 12½".`,
+  ]
+}
+
+// A member of the circle, who has the real blocks, the filler from the cutting list and the printed
+// words. She never sees the plan. Her sizes are (width, height), from raw edge to raw edge.
+type Sewer {
+  quilt: Quilt,
+  // Each piece of filler that's left, as the spot that it's for and its short and long sides.
+  pile: List<(Spot, Int, Int)>,
+  // How far from the top's left edge each spot's block or patch has come out.
+  offsets: List<Int> = [],
+}
+
+fn between(text: Str, before: Str, after: Str) -> Str? {
+  try (try text.strip_prefix(before)).strip_suffix(after)
+}
+
+fn read_pair(text: Str, separator: Str) -> (Int, Int) {
+  (first, some(second)) = text.cut_text(separator) else panic("not a size")
+  (inches.parse(first) else panic("not a length"), inches.parse(second) else panic("not a length"))
+}
+
+fn Sewer.take_filler(edit self, spot: Spot, size: (Int, Int)) {
+  wanted = (spot, min(size.0, size.1), max(size.0, size.1))
+  @pile.remove(@pile.find(wanted) else panic("the cutting list lacks a piece"))
+}
+
+// She turns the strip so that one of its sides fits the edge, and this returns its other side.
+fn Sewer.take_strip(edit self, spot: Spot, written: Str, edge: Int) -> Int {
+  size = read_pair(written, " × ")
+  @take_filler(spot, size)
+  expect size.0 == edge or size.1 == edge
+  size.0 + size.1 - edge
+}
+
+// Returns the row's size.
+fn Sewer.sew_row(edit self, row: Int, steps: [Text]) -> (Int, Int) {
+  lost = 2 * @quilt.sewing.seam
+  var blocks = Map<Text, (Spot, Int, Int)>()
+  for spot, placed in @quilt.layout.placed {
+    outline = @quilt.block(placed.block).outline.turned(placed.turn)
+    if spot.row == row {
+      blocks["#{placed.block}"] = (spot, outline.width, outline.height)
+    }
+  }
+
+  for step in steps[..steps.size - 2] {
+    words = between(step, "Sew a ", ".") else panic("not a strip's step")
+    (size, some(number)) = words.cut_text(" strip below ") else panic("not a strip's step")
+    (spot, width, height) = blocks.get(number) else panic("the block isn't in this row")
+    blocks[number] = (spot, width, height + @take_strip(spot, size, width) - lost)
+  }
+
+  listed = between(steps[steps.size - 2], "Join from left to right: ", ".") else panic("no join")
+  names = listed.replace(" wide, ", " by ")
+  var length = lost, heights = List<Int>(), column = 0
+  for name in names.split_text(", ") {
+    if name.strip_suffix(" strip") is some(size) {
+      length += @take_strip(Spot { row, column: column - 1 }, size, heights[0]) - lost
+      continue
+    }
+
+    spot = Spot { row, column }
+    (width, height) = if between(name, "plain patch (", " tall)") is some(size) {
+      @take_filler(spot, read_pair(size, " by "))
+      read_pair(size, " by ")
+    } else {
+      block = blocks.swap_remove(name) else panic("the block isn't in this row, or is used twice")
+      expect block.0 == spot
+      (block.1, block.2)
+    }
+
+    @offsets.push(length - lost)
+    heights.push(height)
+    length += width - lost
+    column += 1
+  }
+
+  expect blocks.is_empty() and heights.all(height => height == heights[0])
+  expect measure_in(steps) == (length, heights[0])
+  (length, heights[0])
+}
+
+// The size that the last step says to check.
+fn measure_in(steps: [Text]) -> (Int, Int) {
+  (_, some(rest)) = steps[steps.size - 1].cut_text(" should measure ") else panic("no size")
+  read_pair(rest.strip_suffix(".") else panic("no period"), " × ")
+}
+
+fn expect_to_sew_true(quilt: Quilt) {
+  top = plan(quilt)
+  lost = 2 * quilt.sewing.seam
+  var sewer = Sewer { quilt, pile: [] }, rows = List<(Int, Int)>()
+  for batch in cutting.batches(top) {
+    for spot in batch.spots { sewer.pile.push((spot, batch.short_side, batch.long_side)) }
+  }
+
+  for row in 0..quilt.layout.rows { rows.push(sewer.sew_row(row, row_steps(top, row))) }
+  expect rows.all(size => size.0 == rows[0].0)
+  expect sewer.pile.is_empty()
+  expect sewer.offsets == tiles.tiles(top).map(tile => tile.area.x)
+  expect measure_in(joining_steps(top)) == (rows[0].0, rows.sum(size => size.1 - lost) + lost)
+}
+
+test "sewing by the printed words gives even rows, and uses up the cutting list" (drawn: Sample) {
+  expect_to_sew_true(drawn.quilt())
+}
+
+test "the sample can be sewn by its printed words" { expect_to_sew_true(sample.sample()) }
