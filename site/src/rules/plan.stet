@@ -18,7 +18,19 @@ pub data Unit {
 
 // A row's height, and the plan's width, are finished sizes.
 pub data Row { units: List<Unit>, height: Int }
-pub data Plan { rows: List<Row>, width: Int, sewing: Sewing }
+
+pub type Plan { pub readonly rows: List<Row>, pub readonly width: Int, pub readonly sewing: Sewing }
+  // With seams deducted and fillers added, all rows match to the eighth of an inch.
+  claim every row in @rows {
+    row.units.sum(unit => sewn_width(unit, @sewing.seam)) == @width
+  }
+  claim every row in @rows {
+    every unit in row.units { is_square_in_row(unit, row.height, @sewing) }
+  }
+  // A plain patch is cut to fit, so it's never pieced.
+  claim every row in @rows {
+    every unit in row.units { unit.placed is not none or unit.below is none }
+  }
 
 // What shows of a cut length, once both of its ends are in seams.
 pub fn finished(cut: Int, sewing: Sewing) -> Int { cut - 2 * sewing.seam }
@@ -32,9 +44,9 @@ pub fn Unit.finished_width(self, sewing: Sewing) -> Int {
     + if @beside is some(strip) { finished(strip.width, sewing) } else { 0 }
 }
 
-// These three say what a plan has to be. They do their own arithmetic, so that a slip in the
-// code's can't hide in them.
-spec fn sewn_width(unit: Unit, seam: Int) -> Int {
+// The spec functions here say what a plan has to be. They do their own arithmetic, so that a slip
+// in the code's can't hide in them.
+pub spec fn sewn_width(unit: Unit, seam: Int) -> Int {
   unit.size.width - 2 * seam + if unit.beside is some(strip) { strip.width - 2 * seam } else { 0 }
 }
 
@@ -111,15 +123,6 @@ spec fn has_even_patches(row: Row, usual: Int) -> Bool {
 pub fn plan(quilt: Quilt) -> Plan {
   claim result.rows.size == quilt.layout.rows and result.sewing == quilt.sewing
   claim every row in result.rows { row.units.size == quilt.layout.columns }
-
-  // With seams deducted and fillers added, all rows match to the eighth of an inch.
-  claim every row in result.rows {
-    row.units.sum(unit => sewn_width(unit, quilt.sewing.seam)) == result.width
-  }
-
-  claim every row in result.rows {
-    every unit in row.units { is_square_in_row(unit, row.height, quilt.sewing) }
-  }
 
   // No block is ever trimmed.
   claim every r, row in result.rows {
@@ -270,6 +273,7 @@ fn lengthened(row: Row, shortfall: Size, usual: Int, sewing: Sewing) -> Row {
   }
 
   claim has_even_patches(result, usual)
+  claim if has_least_height(row, usual, sewing) { has_least_height(result, usual, sewing) }
   claim bare_length(result, usual, sewing.seam)
     == row.units.sum(unit => sewn_width(unit, sewing.seam))
   claim result.height == row.height and result.units.size == row.units.size

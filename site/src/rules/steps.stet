@@ -1,23 +1,83 @@
-// The sewing order, in words.
+// The sewing order: first as pieces whose sizes are proved to add up, and then in words.
+import ./block { BlockId }
 import ./inches
 import ./layout { row_name }
-import ./plan { Cut, Plan, Unit, with_seams }
+import ./plan { Cut, Plan, Unit, sewn_width, with_seams }
+
+// One of the things that are joined side by side to make a row.
+type Piece = block(id: BlockId, size: Cut, below: Cut?) | patch(Cut) | strip(Cut)
+
+// `measure` is what the joined pieces should come to, from raw edge to raw edge.
+data RowOrder { pieces: List<Piece>, measure: Cut }
+
+// What a piece adds to its row's length, once both of its sides are in seams.
+spec fn length_added(piece: Piece, seam: Int) -> Int {
+  match piece {
+    :block(_, size, _) | :patch(size) | :strip(size) => size.width - 2 * seam
+  }
+}
+
+// Whether the piece is a rectangle of this height, once any strip has been sewn below it.
+spec fn stands(piece: Piece, height: Int, seam: Int) -> Bool {
+  match piece {
+    :block(_, size, some(below)) =>
+      below.width == size.width and size.height + below.height - 2 * seam == height
+    :block(_, size, none) | :patch(size) | :strip(size) => size.height == height
+  }
+}
+
+spec fn is_piece_for(piece: Piece, unit: Unit) -> Bool {
+  match piece {
+    :block(id, size, _) => unit.placed?.block == id and size == unit.size
+    :patch(size) => unit.placed is none and size == unit.size
+    :strip(_) => false
+  }
+}
+
+fn row_order(plan: Plan, index: Size) -> RowOrder {
+  require index < plan.rows.size
+  spec seam = plan.sewing.seam
+
+  // Whichever row this is, its pieces join up to the plan's width, and to the size that's printed.
+  claim result.pieces.sum(piece => length_added(piece, seam)) == plan.width
+  claim every piece in result.pieces { stands(piece, result.measure.height, seam) }
+  claim result.measure.width == plan.width + 2 * seam
+  claim result.measure.height == plan.rows[index].height + 2 * seam
+
+  // Apart from its strips, it has the plan's blocks and patches, whole and in order.
+  spec units = plan.rows[index].units
+  spec squares = result.pieces.filter(piece => piece is not :strip(_))
+  claim squares.size == units.size and every c, unit in units { is_piece_for(squares[c], unit) }
+
+  row = plan.rows[index]
+  var pieces = List<Piece>()
+  for c, unit in row.units {
+    invariant pieces.sum(piece => length_added(piece, seam))
+      == units[..c].sum(done => sewn_width(done, seam))
+
+    pieces.push(match unit.placed {
+      some(placed) => :block(placed.block, unit.size, unit.below)
+      none => :patch(unit.size)
+    })
+
+    if unit.beside is some(cut) { pieces.push(:strip(cut)) }
+  }
+
+  RowOrder { pieces, measure: raw_size(plan, row.height) }
+}
 
 // Strips go under the blocks first, since a strip beside a block runs the row's whole height.
 pub fn row_steps(plan: Plan, index: Size) -> List<Text> {
-  row = plan.rows[index]
-  var steps = List<Text>(), pieces = List<Text>()
-  for unit in row.units {
-    pieces.push(name_of(unit))
-    if unit.below is some(cut) { steps.push("Sew a {strip(cut)} below {name_of(unit)}.") }
-
-    if unit.beside is some(cut) { pieces.push(strip(cut)) }
+  RowOrder { pieces, measure } = row_order(plan, index)
+  var steps = List<Text>()
+  for piece in pieces {
+    if piece is :block(_, _, some(cut)) { steps.push("Sew a {strip(cut)} below {name_of(piece)}.") }
   }
 
   // Seams that are pressed in opposite ways lie flat where two rows meet.
   way = if index % 2 == 0 { "left" } else { "right" }
-  steps.push("Join from left to right: {pieces.join(", ")}.")
-  steps.push("Press the seams to the {way}. The row should measure {raw_size(plan, row.height)}.")
+  steps.push("Join from left to right: {pieces.map(name_of).join(", ")}.")
+  steps.push("Press the seams to the {way}. The row should measure {show(measure)}.")
   steps
 }
 
@@ -26,18 +86,23 @@ pub fn joining_steps(plan: Plan) -> List<Text> {
     plan.rows.size - 1,
     r => "Sew row {row_name(r + 1)} to the bottom of row {row_name(r)}.",
   )
-  steps.push("Press the long seams down. The top should measure {raw_size(plan, plan.height())}.")
+  measure = raw_size(plan, plan.height())
+  steps.push("Press the long seams down. The top should measure {show(measure)}.")
   steps
 }
 
-fn raw_size(plan: Plan, height: Int) -> Text {
-  inches.show_size(with_seams(plan.width, plan.sewing), with_seams(height, plan.sewing))
+fn raw_size(plan: Plan, height: Int) -> Cut {
+  Cut { width: with_seams(plan.width, plan.sewing), height: with_seams(height, plan.sewing) }
 }
 
-fn name_of(unit: Unit) -> Text {
-  placed = unit.placed
-    else return "plain patch ({inches.show(unit.size.width)} wide, {inches.show(unit.size.height)} tall)"
-  "#{placed.block}"
+fn show(size: Cut) -> Text { inches.show_size(size.width, size.height) }
+
+fn name_of(piece: Piece) -> Text {
+  match piece {
+    :block(id, _, _) => "#{id}"
+    :patch(cut) => "plain patch ({inches.show(cut.width)} wide, {inches.show(cut.height)} tall)"
+    :strip(cut) => strip(cut)
+  }
 }
 
 // The short side comes first, as it does in the cutting list.
