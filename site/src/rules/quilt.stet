@@ -121,6 +121,16 @@ pub fn Quilt.has_block_numbers(self) -> Bool { @next_block < Int.max_value() }
 pub fn Quilt.add_block(edit self, block: Block) -> ignorable BlockId? {
   claim never panics
   claim (result is not none) == old (block.is_made_of(@fabrics) and @next_block < Int.max_value())
+  claim @layout == old @layout
+  claim every id, other in old @blocks { @blocks.get(id) == other }
+  claim if result is some(id) {
+    id == old @next_block
+      and @next_block > id
+      and @blocks.get(id) is some(added)
+      and added == Block { ..block, id, maker: added.maker }
+  } else {
+    identical(self, old self)
+  }
 
   if not block.is_made_of(@fabrics) or not @has_block_numbers() { return none }
   id = @next_block
@@ -131,6 +141,16 @@ pub fn Quilt.add_block(edit self, block: Block) -> ignorable BlockId? {
 
 // Replaces the block that has this one's number. Returns false if it or one of its fabrics is gone.
 pub fn Quilt.update_block(edit self, block: Block) -> ignorable Bool {
+  claim result == old (@blocks.has(block.id) and block.is_made_of(@fabrics))
+  claim if not result { identical(self, old self) }
+
+  // No block moves, and no other block changes but for the spelling of its maker.
+  claim @layout == old @layout and @next_block == old @next_block
+  claim every id, other in old @blocks {
+    wanted = if result and id == block.id { block } else { other }
+    @blocks.get(id) is some(now) and now == Block { ..wanted, maker: now.maker }
+  }
+
   before = copy (@blocks.get(block.id) else return false).maker
   if not block.is_made_of(@fabrics) { return false }
 
@@ -152,6 +172,12 @@ pub fn Quilt.update_block(edit self, block: Block) -> ignorable Bool {
 }
 
 pub fn Quilt.remove_block(edit self, id: BlockId) {
+  claim not @blocks.has(id) and @next_block == old @next_block
+  claim every other, block in old @blocks { other == id or @blocks.get(other) == block }
+  claim every spot, placed in old @layout.placed {
+    placed.block == id or @layout.placed.get(spot) == placed
+  }
+
   @layout.remove(id)
   @blocks.retain((other, _) => other != id)
 }

@@ -35,3 +35,18 @@ test "a saved quilt reads back, unless it names a fabric that it lacks" {
   expect json.try_decode<Quilt>(saved) == quilt
   expect json.try_decode<Quilt>(saved.replace(`"accent":3`, `"accent":30`)) is none
 }
+
+test "a correction is refused if one of its fabrics is gone" {
+  var quilt = quilt_of(2, 2, [block_by("Ruth")])
+  quilt.remove_fabric(5)
+  before = copy quilt
+  expect not quilt.update_block(block_by("June", edges: [5, 2, 2, 2])) and quilt == before
+}
+
+test "a fabric is changed under its own number, and a deleted one's isn't used again" {
+  var quilt = quilt_of(2, 2, [block_by("Ruth")])
+  feed_sack = Fabric { ..quilt.fabric(2), name: "Feed sack" }
+  expect quilt.store_fabric(2, feed_sack) == 2 and quilt.fabric(2) == feed_sack
+  quilt.remove_fabric(9)
+  expect quilt.store_fabric(9, Fabric { ..feed_sack, name: "Teal" }) == 10
+}
