@@ -1,4 +1,4 @@
-import ./helpers { Sample }
+import ./helpers { AnySize, Sample }
 import ./plan { plan }
 
 fn batch(count: Size, short_side: Int, long_side: Int) -> Batch {
@@ -13,6 +13,12 @@ test "three strips of 12½ inches share a band, and a narrower one uses what's l
 
 test "a piece that's longer than the bolt is wide is cut along it" {
   expect fabric_length([batch(2, 100, 400)]) == 400
+}
+
+test "a piece doesn't share a band that's too shallow for it, or too full by an eighth" {
+  expect fabric_length([batch(1, 100, 200), batch(1, 20, 400)]) == 500
+  expect fabric_length([batch(2, 12, 160)]) == 12 and fabric_length([batch(2, 12, 161)]) == 24
+  expect fabric_length([batch(1, 12, 320)]) == 12 and fabric_length([batch(1, 12, 321)]) == 321
 }
 
 test "yardage is rounded up" {
@@ -32,4 +38,17 @@ test "the pieces that are cut, and the blocks, make exactly the finished top" (s
     == top.width * top.height()
   expect fabric_length(to_cut) * fabric_width
     >= to_cut.sum(it => it.spots.size * it.short_side * it.long_side)
+}
+
+test "the fabric that's bought is long enough for every piece, on a quilt of any size" (
+  drawn: AnySize,
+) {
+  to_cut = batches(plan(drawn.quilt()))
+  bought = eighths_of_a_yard(to_cut) * 36
+  expect bought * 320 >= to_cut.sum(it => it.spots.size * it.short_side * it.long_side)
+  expect to_cut.all(it => it.short_side <= 320)
+  expect to_cut.all(it => bought >= if it.long_side > 320 { it.long_side } else { it.short_side })
+
+  // Two pieces that are both over half the bolt's width, whichever way they lie, can't be abreast.
+  expect bought >= to_cut.filter(it => it.short_side > 160).sum(it => it.spots.size * it.short_side)
 }

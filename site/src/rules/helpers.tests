@@ -97,3 +97,20 @@ fn Recipe.block(self) -> Block {
   (top, right, bottom, left) = @edges
   block_by(@maker.name, width: @width, height: @height, edges: [top, right, bottom, left])
 }
+
+// A quilt of any size that the page takes. The sizes are repeated until every spot has had one, and
+// none leaves a spot empty.
+pub data AnySize { rows: Lines, columns: Lines, sizes: List<(Length, Length)?>, sewing: Sewing }
+
+pub fn AnySize.quilt(self) -> Quilt {
+  var quilt = empty_quilt(@rows, @columns)
+  quilt.sewing = @sewing
+  if @sizes.is_empty() { return quilt }
+  for i, spot in quilt.layout.spots() {
+    (width, height) = @sizes[i % @sizes.size] else continue
+    id = quilt.add_block(block_by("Ruth", width: width, height: height)) else panic("refused")
+    quilt.place(id, spot)
+  }
+
+  quilt
+}

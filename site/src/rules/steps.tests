@@ -1,5 +1,5 @@
 import ./cutting
-import ./helpers { Sample, block_by, quilt_of }
+import ./helpers { AnySize, Sample, block_by, quilt_of }
 import ./layout { Spot }
 import ./plan { plan }
 import ./quilt { Quilt }
@@ -147,6 +147,10 @@ fn expect_to_sew_true(quilt: Quilt) {
 }
 
 test "sewing by the printed words gives even rows, and uses up the cutting list" (drawn: Sample) {
+  expect_to_sew_true(drawn.quilt())
+}
+
+test "a quilt of any size can be sewn by its printed words" (drawn: AnySize) {
   expect_to_sew_true(drawn.quilt())
 }
 

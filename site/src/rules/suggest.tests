@@ -1,4 +1,4 @@
-import ./helpers { Sample, block_by, quilt_of }
+import ./helpers { AnySize, Sample, block_by, quilt_of }
 import ./quilt { Rules }
 
 fn suggested(quilt: Quilt, steps: Int = 400, seed: Int = 7) -> Quilt {
@@ -134,4 +134,10 @@ test "only the turns that help are kept" {
 
   // With both upright, their red edges would meet.
   expect (search.best.layout.turn_of(1), search.best.layout.turn_of(2)) == (:upright, :right)
+}
+
+test "a quilt of any size gets a suggestion that's no worse" (drawn: AnySize) {
+  set_time_limit(120s)
+  quilt = drawn.quilt()
+  expect score(suggested(quilt, steps: 3)) <= score(quilt)
 }
