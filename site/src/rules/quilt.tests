@@ -50,3 +50,15 @@ test "a fabric is changed under its own number, and a deleted one's isn't used a
   quilt.remove_fabric(9)
   expect quilt.store_fabric(9, Fabric { ..feed_sack, name: "Teal" }) == 10
 }
+
+test "a saved quilt is refused if a block is missing, off the layout or outside the limits" {
+  saved = json.encode(quilt_of(2, 2, [block_by("Ruth")]))
+  for (sound, damaged) in [
+    (`"block":1`, `"block":7`),
+    (`"column":0`, `"column":2`),
+    (`"width":100`, `"width":289`),
+    (`"rows":2`, `"rows":9`),
+  ] {
+    expect saved.contains(sound) and json.try_decode<Quilt>(saved.replace(sound, damaged)) is none
+  }
+}
