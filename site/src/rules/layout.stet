@@ -109,7 +109,7 @@ pub fn Layout.place(edit self, block: BlockId, spot: Spot) -> ignorable Bool {
   claim if not (old @placed).has(spot) { keeps_blocks(old self, self) }
   claim if result { @placed.get(spot)?.block == block } else { identical(self, old self) }
 
-  // A block from the basket comes upright and unpinned, and is refused for no other reason.
+  // Only a pin or the quilt's edge can refuse it, and one from the basket comes in upright.
   spec from = old @spot_of(block) else spot
   claim result == old (@has(spot) and not @is_pinned(spot) and not @is_pinned(from))
   claim differs_only_at(old self, self, from, spot)
