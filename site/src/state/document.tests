@@ -1,7 +1,9 @@
 import json
-import test_tabs { css }
+import test_tabs { BrowserTab, css, wait }
 import ../pages { open_with, small_quilt, spot }
+import ../rules/fabric { Fabric }
 import ../rules/helpers { block_by }
+import ../rules/layout { Spot }
 
 with test_tabs
 
@@ -14,4 +16,64 @@ test "a tab that slept through another's save doesn't erase the block that it ad
   tab.click("Turn right")
   expect tab.texts(css(".waiting strong")) == ["#5 Ruth", "#6 Willa"]
   expect tab.has_text(css(".chosen"), "turned a quarter right")
+}
+
+fn saved_in(tab: BrowserTab) -> Quilt {
+  json.try_decode<Quilt>(tab.stored(:local, "quilt") else "") else panic("no quilt is saved")
+}
+
+// The ways that the page saves.
+type Deed = move | switch | rename | add_block | add_fabric | undo | redo | suggest | start_new
+
+fn Deed.carry_out(self, tab: BrowserTab) {
+  match self {
+    :move => tab.press_in(spot("A1"), "shift+right")
+    :switch => tab.click("Keep a maker's blocks apart")
+    :rename => {
+      tab.type("Quilt's name", "Raffle")
+      tab.press("enter")
+    }
+    :add_block => {
+      tab.click("Add block")
+      for field in ["Maker", "Width", "Height"] { tab.type(field, "12") }
+      tab.click("Save block")
+    }
+    :add_fabric => {
+      for label in ["Blocks & fabrics", "Add fabric"] { tab.click(label) }
+      tab.type("Name", "feed sack")
+      tab.click("Save fabric")
+    }
+    :undo => tab.click("Undo")
+    :redo => tab.click("Redo")
+    :suggest => {
+      tab.click("Suggest a layout")
+      wait(2s)
+    }
+    :start_new => {
+      for label in ["New, open or save", "Start a new quilt", "Start it"] { tab.click(label) }
+    }
+  }
+}
+
+test "whatever a tab does, it keeps the work that it hasn't heard of" (deed: Deed) {
+  set_time_limit(3m)
+  tab = open_with(small_quilt())
+  tab.click(spot("A1"))
+  for label in ["Turn right", "Turn right", "Undo"] { tab.click(label) }
+
+  var newer = saved_in(tab)
+  pinned = Spot { row: 0, column: 1 }
+  newer.toggle_pin(pinned)
+  newer.add_block(block_by("Willa"))
+  newer.add_fabric(Fabric { ..newer.fabric(2), name: "Feed sack" })
+  tab.store(:local, "quilt", json.encode(newer), is_heard: false)
+  deed.carry_out(tab)
+
+  after = saved_in(tab)
+  expect newer.blocks.all((id, block) => after.blocks.get(id) == block)
+  expect after.fabrics == newer.fabrics
+  expect after.layout.placed.get(pinned) == newer.layout.placed.get(pinned)
+
+  // It also shows that work now, so that the next try begins from there.
+  expect tab.count(css("#fabric-10")) == 1
 }
