@@ -14,7 +14,8 @@ import ./state/hand
 // Undo doesn't outlast a reload, so a quilt that has any work in it is only replaced after a yes.
 fn offer(next: Quilt, question: Str, accept: Str) {
   menus.close_popover()
-  has_work = not document.quilt.blocks.is_empty() and document.quilt != sample.sample()
+  seen = copy document.quilt
+  has_work = not seen.blocks.is_empty() and seen != sample.sample()
   detail = "It replaces the one that's open. Save a copy first if you want to keep that."
   if has_work
       and not await dialog.confirm(question, detail: detail, accept: accept, is_destructive: true) {
@@ -22,7 +23,9 @@ fn offer(next: Quilt, question: Str, accept: Str) {
   }
 
   hand.choose(none)
-  document.replace_with(next)
+  if not document.replace_with(next, seen) {
+    toasts.show("The quilt has changed in another tab, so it wasn't replaced.", kind: :warning)
+  }
 }
 
 action start_new() {

@@ -7,6 +7,7 @@ import ../state/hand
 
 const rounds = 90
 const steps_in_round = 200
+const overtaken = "The quilt changed, so the search was stopped."
 
 var rounds_done = 0
 
@@ -19,9 +20,7 @@ pub action find() {
     _ = await Window.next_frame()
 
     // An answer for the quilt as it was could move a block that has been pinned since.
-    if document.quilt != search.start {
-      return toasts.show("The quilt changed, so the search was stopped.")
-    }
+    if document.quilt != search.start { return toasts.show(overtaken) }
 
     for _ in 0..steps_in_round { search.step(F64(round) / F64(rounds)) }
   }
@@ -38,8 +37,8 @@ pub action find() {
   }
 
   search.straighten()
+  if not document.replace_with(search.best, search.start) { return toasts.show(overtaken) }
   hand.choose(none)
-  document.replace_with(search.best)
   toasts.show(compare(suggest.score(search.start), search.best_score), kind: :success)
 }
 

@@ -4,6 +4,7 @@ import widgets/dialog
 import ../drawing/cloth { Trial }
 import ../rules/block { FabricId }
 import ../rules/fabric { Color, Fabric, Print }
+import ../rules/quilt { Quilt }
 import ../state/document
 
 const new_fabric = Fabric { name: "", color: Color { red: 122, green: 59, blue: 105 } }
@@ -14,16 +15,14 @@ pub view FabricForm(id: FabricId?, on.save: FabricId, on.close) {
   var problem: Text? = none
 
   fn save() {
-    named = Fabric { ..@fabric, name: unicode.trim(@fabric.name) }
-    @problem = name_problem(named.name, id)
-    if @problem is not none { return }
-    stored = document.change(quilt => quilt.store_fabric(id, named)) else {
-      @problem = "This quilt has no numbers left for a new fabric."
-      return
+    (target, named) = (id, Fabric { ..@fabric, name: unicode.trim(@fabric.name) })
+    match document.change(quilt => store(edit quilt, target, named)) {
+      :refused(message) => @problem = message
+      :stored(stored) => {
+        on.save(stored)
+        on.close()
+      }
     }
-
-    on.save(stored)
-    on.close()
   }
 
   fn delete(old_id: FabricId) {
@@ -80,9 +79,17 @@ fn saved_or_new(id: FabricId?) -> Fabric {
   document.quilt.fabrics.get(id else return new_fabric) else new_fabric
 }
 
-// One fabric that was entered twice would never be flagged for meeting itself.
-fn name_problem(name: Str, id: FabricId?) -> Text? {
-  if name.is_empty() { return "Give the fabric a name." }
-  other = try document.quilt.fabric_named(name)
-  if id == other { none } else { "There's already a fabric by that name." }
+type Outcome = stored(FabricId) | refused(Text)
+
+fn store(edit quilt: Quilt, id: FabricId?, fabric: Fabric) -> Outcome {
+  if fabric.name.is_empty() { return :refused("Give the fabric a name.") }
+
+  // One fabric that was entered twice would never be flagged for meeting itself.
+  if quilt.fabric_named(fabric.name) is some(other) and id != other {
+    return :refused("There's already a fabric by that name.")
+  }
+
+  stored = quilt.store_fabric(id, fabric)
+    else return :refused("This quilt has no numbers left for a new fabric.")
+  :stored(stored)
 }

@@ -21,26 +21,38 @@ pub live top = plan.plan(@quilt)
 pub live laid = tiles.tiles(@top)
 pub live flagged = flags.flags(@quilt, tiles.meetings(@laid))
 
-// Makes a change as one step that can be undone. A change that does nothing isn't a step.
-pub fn change<R: Owned>(make_change: fn(edit Quilt) -> R) -> ignorable R {
-  var changed = copy @quilt
-  answer = make_change(edit changed)
-  replace_with(changed)
+// Makes a change as one step that can be undone. A change that does nothing isn't a step. It's made
+// to the newest saved quilt, since a tab that was asleep may be showing an older one.
+pub fn change<R: Owned>(make_change: pure fn(edit Quilt) -> R) -> ignorable R {
+  shown = copy @quilt
+  (before, answer) = @saved.change(newest => (copy newest, make_change(edit newest)))
+  if before != shown { @history.clear() }
+  if before != @quilt { @history.record(before) }
   answer
 }
 
-pub fn replace_with(next: Quilt) {
-  if next == @quilt { return }
-  @history.record(@quilt)
-  @saved.set(next)
+// Returns false, and replaces nothing, if the quilt is no longer as it was `seen`.
+pub fn replace_with(next: Quilt, seen: Quilt) -> Bool {
+  change(newest => replace_if_same(edit newest, seen, next))
+}
+
+fn replace_if_same(edit newest: Quilt, seen: Quilt, next: Quilt) -> Bool {
+  if newest != seen { return false }
+  newest = next
+  true
 }
 
 pub fn go_back() {
   var restored = copy @quilt
-  if @history.undo(edit restored) { @saved.set(restored) }
+  if @history.undo(edit restored) { restore(restored) }
 }
 
 pub fn go_forward() {
   var restored = copy @quilt
-  if @history.redo(edit restored) { @saved.set(restored) }
+  if @history.redo(edit restored) { restore(restored) }
+}
+
+fn restore(restored: Quilt) {
+  shown = copy @quilt
+  if not @saved.change(newest => replace_if_same(edit newest, shown, restored)) { @history.clear() }
 }

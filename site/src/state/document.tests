@@ -55,8 +55,9 @@ fn Deed.carry_out(self, tab: BrowserTab) {
   }
 }
 
-test "whatever a tab does, it keeps the work that it hasn't heard of" (deed: Deed) {
+test "whatever a tab does, it keeps the work that it hasn't heard of" {
   set_time_limit(3m)
+  deed = each(Deed.all)
   tab = open_with(small_quilt())
   tab.click(spot("A1"))
   for label in ["Turn right", "Turn right", "Undo"] { tab.click(label) }
@@ -76,4 +77,15 @@ test "whatever a tab does, it keeps the work that it hasn't heard of" (deed: Dee
 
   // It also shows that work now, so that the next try begins from there.
   expect tab.count(css("#fabric-10")) == 1
+}
+
+test "while the browser can't save, one change still builds on another, and can be undone" {
+  tab = open_with(small_quilt())
+  tab.set_storage_full(true)
+  tab.click(spot("A1"))
+  for label in ["Turn right", "Turn right", "Turn right", "Undo"] { tab.click(label) }
+  expect tab.has_text(css(".chosen"), "turned upside down")
+  tab.set_storage_full(false)
+  tab.click("Turn right")
+  expect saved_in(tab).layout.turn_of(1) == :left
 }
