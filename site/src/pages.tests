@@ -12,6 +12,10 @@ pub fn open_with(quilt: Quilt, has_touch: Bool = false) -> BrowserTab {
   tab
 }
 
+pub fn saved_in(tab: BrowserTab) -> Quilt {
+  json.try_decode<Quilt>(tab.stored(:local, "quilt") else "") else panic("no quilt is saved")
+}
+
 // Two rows of two, and one block in the basket. With ¼" seams, the blocks finish at:
 //
 //     #1 12 × 12     #2 12 × 11

@@ -1,6 +1,6 @@
 import json
 import test_tabs { BrowserTab, css, wait }
-import ../pages { open_with, small_quilt, spot }
+import ../pages { open_with, saved_in, small_quilt, spot }
 import ../rules/fabric { Fabric }
 import ../rules/helpers { block_by }
 import ../rules/layout { Spot }
@@ -16,10 +16,6 @@ test "a tab that slept through another's save doesn't erase the block that it ad
   tab.click("Turn right")
   expect tab.texts(css(".waiting strong")) == ["#5 Ruth", "#6 Willa"]
   expect tab.has_text(css(".chosen"), "turned a quarter right")
-}
-
-fn saved_in(tab: BrowserTab) -> Quilt {
-  json.try_decode<Quilt>(tab.stored(:local, "quilt") else "") else panic("no quilt is saved")
 }
 
 // The ways that the page saves.
