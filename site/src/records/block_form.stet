@@ -7,9 +7,12 @@ import ../drawing/cloth { Thumbnail }
 import ../rules/block { Block, BlockId }
 import ../rules/inches
 import ../rules/plan
+import ../rules/quilt { Quilt }
 import ../state/document
 import ./entry { Entry, length_problem, maker_problem }
 import ./painter { Painter, Patterns }
+
+const fabric_is_gone = "One of this block's fabrics has been deleted in another tab."
 
 data Opened { first: Entry, is_new: Bool }
 
@@ -38,7 +41,8 @@ view BlockForm(first: Entry, is_new: Bool, on.close) {
 
   fn save() -> Bool {
     @was_tried = true
-    store(@entry.block() else return false, is_new)
+    block = @entry.block() else return false
+    if is_new { add(block) } else { correct(first.look, block) }
   }
 
   fn save_and_go_on() {
@@ -49,8 +53,8 @@ view BlockForm(first: Entry, is_new: Bool, on.close) {
   }
 
   fn delete() {
-    id = first.look.id
-    document.change(quilt => quilt.remove_block(id))
+    seen = copy first.look
+    if change_if_same(seen, quilt => quilt.remove_block(seen.id)) is none { return }
     toasts.show("Deleted {first.look.title()}. Undo brings it back.")
     on.close()
   }
@@ -103,18 +107,36 @@ view BlockForm(first: Entry, is_new: Bool, on.close) {
   </dialog.AlertDialog>
 }
 
-fn store(block: Block, is_new: Bool) -> Bool {
-  if not is_new {
-    if document.change(quilt => quilt.update_block(block)) { return true }
-  } else if document.change(quilt => quilt.add_block(block)) is some(id) {
-    toasts.show("Block #{id} is in the basket. Pin that number to its top edge.", kind: :success)
-    return true
-  } else if not document.quilt.has_block_numbers() {
-    toasts.show("This quilt has no numbers left for a new block.", kind: :error)
-    return false
+fn add(block: Block) -> Bool {
+  id = document.change(quilt => quilt.add_block(block)) else {
+    if document.quilt.has_block_numbers() { return refuse(fabric_is_gone) }
+    return refuse("This quilt has no numbers left for a new block.")
   }
 
-  toasts.show("This block, or one of its fabrics, has been deleted in another tab.", kind: :error)
+  toasts.show("Block #{id} is in the basket. Pin that number to its top edge.", kind: :success)
+  true
+}
+
+fn correct(seen: Block, block: Block) -> Bool {
+  is_stored = change_if_same(seen, quilt => quilt.update_block(block)) else return false
+  is_stored or refuse(fabric_is_gone)
+}
+
+// A form holds the whole block as it was `seen`, so it would take back another tab's correction.
+fn change_if_same<R: Owned>(seen: Block, make_change: pure fn(edit Quilt) -> R) -> R? {
+  answer = document.change(quilt => {
+    if quilt.blocks.get(seen.id) == seen { some(make_change(edit quilt)) } else { none }
+  })
+
+  if answer is none {
+    refuse("This block was changed or deleted in another tab. Cancel, and look at it again.")
+  }
+
+  answer
+}
+
+fn refuse(why: Str) -> ignorable Bool {
+  toasts.show(why, kind: :error)
   false
 }
 

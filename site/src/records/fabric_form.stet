@@ -8,15 +8,18 @@ import ../rules/quilt { Quilt }
 import ../state/document
 
 const new_fabric = Fabric { name: "", color: Color { red: 122, green: 59, blue: 105 } }
+const changed_elsewhere = "This fabric was changed in another tab. Cancel, and look at it again."
 
 // `id` is none for a new fabric.
 pub view FabricForm(id: FabricId?, on.save: FabricId, on.close) {
+  var opened_with = saved_or_new(id)
   var fabric = saved_or_new(id)
   var problem: Text? = none
 
   fn save() {
-    (target, named) = (id, Fabric { ..@fabric, name: unicode.trim(@fabric.name) })
-    match document.change(quilt => store(edit quilt, target, named)) {
+    (target, seen) = (id, copy @opened_with)
+    named = Fabric { ..@fabric, name: unicode.trim(@fabric.name) }
+    match document.change(quilt => store(edit quilt, target, seen, named)) {
       :refused(message) => @problem = message
       :stored(stored) => {
         on.save(stored)
@@ -26,8 +29,14 @@ pub view FabricForm(id: FabricId?, on.save: FabricId, on.close) {
   }
 
   fn delete(old_id: FabricId) {
-    document.change(quilt => quilt.remove_fabric(old_id))
-    on.close()
+    seen = copy @opened_with
+    is_deleted = document.change(quilt => {
+      if has_changed(quilt, old_id, seen) { return false }
+      quilt.remove_fabric(old_id)
+      true
+    })
+
+    if is_deleted { on.close() } else { @problem = changed_elsewhere }
   }
 
   <dialog.AlertDialog aria-labelledby="fabric-title" on.close={on.close()}>
@@ -81,7 +90,13 @@ fn saved_or_new(id: FabricId?) -> Fabric {
 
 type Outcome = stored(FabricId) | refused(Text)
 
-fn store(edit quilt: Quilt, id: FabricId?, fabric: Fabric) -> Outcome {
+// A form holds the whole fabric as it was `seen`, so it would take back another tab's correction.
+fn has_changed(quilt: Quilt, id: FabricId?, seen: Fabric) -> Bool {
+  id is some(known) and quilt.fabrics.get(known) is some(now) and now != seen
+}
+
+fn store(edit quilt: Quilt, id: FabricId?, seen: Fabric, fabric: Fabric) -> Outcome {
+  if has_changed(quilt, id, seen) { return :refused(changed_elsewhere) }
   if fabric.name.is_empty() { return :refused("Give the fabric a name.") }
 
   // One fabric that was entered twice would never be flagged for meeting itself.
