@@ -1,5 +1,5 @@
 import json
-import test_tabs { BrowserTab, css, wait }
+import test_tabs { BrowserTab, css, open_tab, wait }
 import ../pages { open_with, saved_in, small_quilt, spot }
 import ../rules/fabric { Fabric }
 import ../rules/helpers { block_by }
@@ -84,4 +84,12 @@ test "while the browser can't save, one change still builds on another, and can 
   tab.set_storage_full(false)
   tab.click("Turn right")
   expect saved_in(tab).layout.turn_of(1) == :left
+}
+
+// A test can't kill the browser. Of the areas for text, only this one outlasts that.
+test "a change is saved where a crash can't take it" {
+  tab = open_tab("/")
+  tab.click("Keep a maker's blocks apart")
+  kept = json.try_decode<Quilt>(tab.stored(:unsent, "quilt") else "")
+  expect kept?.rules.makers_apart == false
 }
