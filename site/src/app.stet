@@ -29,7 +29,7 @@ view Page() {
     <main>
       if document.is_unreadable {
         <p class="alert warning" role="alert">
-          "The quilt that this browser had saved couldn't be read, so this is the sample."
+          "The quilt that this browser had saved couldn't be read, so this is the sample or an older quilt."
         </p>
       }
       <tabs.Panel id="screens" class="screen">

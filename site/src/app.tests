@@ -1,4 +1,4 @@
-import test_tabs { css, open_tab }
+import test_tabs { TabStorageArea, css, open_tab }
 
 test "a first visit shows the sample quilt" with test_tabs {
   tab = open_tab("/")
@@ -7,7 +7,7 @@ test "a first visit shows the sample quilt" with test_tabs {
 
 test "a saved quilt that can't be read is reported" with test_tabs {
   tab = open_tab("/")
-  tab.store(:local, "quilt", "\{")
+  tab.store(each(TabStorageArea.local, :unsent), "quilt", "\{")
   tab.reload()
   expect tab.has_text(css(".alert"), "couldn't be read")
 }

@@ -7,13 +7,14 @@ import ./rules/quilt { Quilt }
 pub fn open_with(quilt: Quilt, has_touch: Bool = false) -> BrowserTab {
   tab = open_blank_tab()
   if has_touch { tab.add_touch_screen() }
-  tab.store(:local, "quilt", json.encode(quilt))
   tab.visit("/")
+  tab.store(:unsent, "quilt", json.encode(quilt))
+  tab.reload()
   tab
 }
 
 pub fn saved_in(tab: BrowserTab) -> Quilt {
-  json.try_decode<Quilt>(tab.stored(:local, "quilt") else "") else panic("no quilt is saved")
+  json.try_decode<Quilt>(tab.stored(:unsent, "quilt") else "") else panic("no quilt is saved")
 }
 
 // Two rows of two, and one block in the basket. With ¼" seams, the blocks finish at:

@@ -59,5 +59,5 @@ test "a suggestion fills an empty wall, and saves nothing new but the layout" {
   wait(2s)
   expect tab.count(css(".spot.is-empty")) == 0 and tab.texts(css(".waiting strong")) == ["#5 Ruth"]
   tab.click("Take down unpinned blocks")
-  expect json.try_decode<Quilt>(tab.stored(:local, "quilt") else "") == quilt
+  expect json.try_decode<Quilt>(tab.stored(:unsent, "quilt") else "") == quilt
 }

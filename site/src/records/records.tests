@@ -53,7 +53,7 @@ test "a form saves or deletes its record just when that's still as the form foun
   (block, fabric) = if is_same_record { (1, 9) } else { (2, 8) }
   quilt.update_block(Block { ..quilt.block(block), pattern: :bars })
   _ = quilt.store_fabric(fabric, Fabric { ..quilt.fabric(fabric), print: :dots })
-  tab.store(:local, "quilt", json.encode(quilt))
+  tab.store(:unsent, "quilt", json.encode(quilt))
   tab.click(button)
   expect (saved_in(tab) == quilt) == is_same_record
   expect tab.screen().contains("in another tab") == is_same_record

@@ -9,11 +9,15 @@ import ../rules/tiles
 
 var history = undo.History<Quilt>.new(max_steps: 200)
 
-// After another tab has saved, going back a step here would erase its work.
-live saved = storage.slot("quilt", sample.sample(), on.outside_change: @history.clear())
+// Earlier versions of the page saved here. It stands in until the first change, and is only read.
+live earlier = storage.slot("quilt", sample.sample())
+
+// This area outlasts a crash. After another tab has saved, going back a step would erase its work.
+live saved =
+  storage.slot("quilt", @earlier.value, area: :unsent, on.outside_change: @history.clear())
 
 pub live quilt = @saved.value
-pub live is_unreadable = @saved.is_unreadable
+pub live is_unreadable = @saved.is_unreadable or (@saved.found is none and @earlier.is_unreadable)
 pub live can_undo = @history.can_undo()
 pub live can_redo = @history.can_redo()
 

@@ -1,6 +1,6 @@
 import json
-import test_tabs { BrowserTab, css, open_tab, wait }
-import ../pages { open_with, saved_in, small_quilt, spot }
+import test_tabs { BrowserTab, css, open_blank_tab, open_tab, wait }
+import ../pages { open_with, saved_in, small_quilt, spot, wall }
 import ../rules/fabric { Fabric }
 import ../rules/helpers { block_by }
 import ../rules/layout { Spot }
@@ -11,7 +11,7 @@ test "a tab that slept through another's save doesn't erase the block that it ad
   tab = open_with(small_quilt())
   var newer = small_quilt()
   newer.add_block(block_by("Willa"))
-  tab.store(:local, "quilt", json.encode(newer), is_heard: false)
+  tab.store(:unsent, "quilt", json.encode(newer), is_heard: false)
   tab.click(spot("A1"))
   tab.click("Turn right")
   expect tab.texts(css(".waiting strong")) == ["#5 Ruth", "#6 Willa"]
@@ -63,7 +63,7 @@ test "whatever a tab does, it keeps the work that it hasn't heard of" {
   newer.toggle_pin(pinned)
   newer.add_block(block_by("Willa"))
   newer.add_fabric(Fabric { ..newer.fabric(2), name: "Feed sack" })
-  tab.store(:local, "quilt", json.encode(newer), is_heard: false)
+  tab.store(:unsent, "quilt", json.encode(newer), is_heard: false)
   deed.carry_out(tab)
 
   after = saved_in(tab)
@@ -92,4 +92,14 @@ test "a change is saved where a crash can't take it" {
   tab.click("Keep a maker's blocks apart")
   kept = json.try_decode<Quilt>(tab.stored(:unsent, "quilt") else "")
   expect kept?.rules.makers_apart == false
+}
+
+test "a quilt that an earlier version saved still opens, and keeps its changes" {
+  tab = open_blank_tab()
+  tab.store(:local, "quilt", json.encode(small_quilt()))
+  tab.visit("/")
+  expect wall(tab) == ["1 Ruth", "2 June", "3 Pearl", "4 Ida"]
+  tab.click("Take down unpinned blocks")
+  tab.reload()
+  expect wall(tab) == ["A1", "A2", "B1", "B2"] and tab.count(css(".waiting")) == 5
 }
