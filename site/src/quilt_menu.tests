@@ -1,6 +1,7 @@
 import json
 import test_tabs { BrowserTab, css, open_tab }
 import ./pages { open_with, small_quilt, spot, wall }
+import ./rules/helpers { empty_quilt }
 
 with test_tabs
 
@@ -41,6 +42,12 @@ test "a quilt with work in it is only replaced after a yes" {
   expect wall(tab).size == 20
   tab.click("Undo")
   expect wall(tab)[0] == "1 Ruth"
+}
+
+test "fabrics that were entered before any block aren't replaced without a yes" {
+  tab = open_with(empty_quilt(2, 2))
+  choose(tab, "Open the sample")
+  expect wall(tab).size == 4 and tab.is_visible("Open the sample quilt?")
 }
 
 test "a saved copy has the whole quilt, under its name" {
