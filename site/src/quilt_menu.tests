@@ -1,6 +1,7 @@
 import json
 import test_tabs { BrowserTab, css, open_tab }
-import ./pages { open_with, small_quilt, spot, wall }
+import ./pages { open_with, saved_in, small_quilt, spot, wall }
+import ./rules/fabric { Fabric }
 import ./rules/helpers { empty_quilt }
 
 with test_tabs
@@ -48,6 +49,28 @@ test "fabrics that were entered before any block aren't replaced without a yes" 
   tab = open_with(empty_quilt(2, 2))
   choose(tab, "Open the sample")
   expect wall(tab).size == 4 and tab.is_visible("Open the sample quilt?")
+}
+
+// Something that's done to the sample, or to a new quilt.
+type Work = name | switch | seam | size | filler | fabric
+
+test "any work at all is kept until there's a yes" {
+  set_time_limit(5m)
+  var quilt = if each(true, false) { sample.sample() } else { sample.sample().emptied("Our quilt") }
+  match each(Work.all) {
+    :name => quilt.title = "Raffle"
+    :switch => quilt.rules.makers_apart = false
+    :seam => quilt.sewing.seam = 3
+    :size => quilt.resize(5, 5)
+    :filler => quilt.choose_filler(2)
+    :fabric => quilt.add_fabric(Fabric { ..quilt.fabric(2), name: "Feed sack" })
+  }
+
+  tab = open_with(quilt)
+  open_copy(tab, json.encode(small_quilt()))
+  expect saved_in(tab) == quilt
+  tab.click("Open it")
+  expect saved_in(tab) == small_quilt()
 }
 
 test "a saved copy has the whole quilt, under its name" {
