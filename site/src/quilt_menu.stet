@@ -15,7 +15,7 @@ import ./state/hand
 fn offer(next: Quilt, question: Str, accept: Str) {
   menus.close_popover()
   seen = copy document.quilt
-  has_work = not seen.blocks.is_empty() and seen != sample.sample()
+  has_work = seen != sample.sample() and seen != next
   detail = "It replaces the one that's open. Save a copy first if you want to keep that."
   if has_work
       and not await dialog.confirm(question, detail: detail, accept: accept, is_destructive: true) {
