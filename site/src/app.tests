@@ -12,6 +12,13 @@ test "a saved quilt that can't be read is reported" with test_tabs {
   expect tab.has_text(css(".alert"), "couldn't be read")
 }
 
+test "a name that's still being typed is there after a reload" with test_tabs {
+  tab = open_tab("/")
+  tab.type("Quilt's name", "Raffle quilt")
+  tab.reload()
+  expect tab.value("Quilt's name") == "Raffle quilt"
+}
+
 test "every screen fits a phone" with test_tabs {
   tab = open_tab("/")
   tab.resize(360, 740)
