@@ -19,6 +19,39 @@ test "a name that's still being typed is there after a reload" with test_tabs {
   expect tab.value("Quilt's name") == "Raffle quilt"
 }
 
+test "whatever is entered is either saved, or asked about before the page is left" with test_tabs {
+  set_time_limit(3m)
+  (path, field, typed) = each(
+    ("Arrange", "Quilt's name", "Raffle"),
+    ("Add block", "Maker", "Willa"),
+    ("Add block", "Width", "12"),
+    ("Blocks & fabrics, Edit #1 Housetop", "Height", "13"),
+    ("Blocks & fabrics, Add fabric", "Name", "Feed sack"),
+    ("Blocks & fabrics, Edit Cheddar", "Print", "Dots"),
+  )
+  tab = open_tab("/")
+  for label in path.split_text(", ") { tab.click(label) }
+  tab.type(field, typed)
+  tab.reload()
+  is_saved = (tab.stored(:unsent, "quilt") else "").contains(typed)
+  expect tab.browser_messages() == if is_saved { [] } else { ["Leave site?"] }
+}
+
+test "leaving asks nothing when a form has nothing new in it" with test_tabs {
+  set_time_limit(3m)
+  tab = open_tab("/")
+  for label in ["Blocks & fabrics", each("Add block", "Edit #1 Housetop", "Edit Cheddar")] {
+    tab.click(label)
+  }
+
+  tab.reload()
+  tab.click("Add block")
+  for field in ["Maker", "Width", "Height"] { tab.type(field, "12") }
+  tab.click("Save and add another")
+  tab.reload()
+  expect tab.browser_messages().is_empty()
+}
+
 test "every screen fits a phone" with test_tabs {
   tab = open_tab("/")
   tab.resize(360, 740)
