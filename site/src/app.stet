@@ -53,13 +53,7 @@ view Masthead() {
     <img src="/icon.svg" alt="" width="36" height="36"/>
     <div class="titles">
       <h1>"Design Wall"</h1>
-      <input
-        aria-label="Quilt's name"
-        placeholder="Name this quilt"
-        maxlength="80"
-        value={document.quilt.title}
-        on.change={document.change(quilt => quilt.title = value.trim())}
-      />
+      <NameField/>
     </div>
     <tabs.Tabs
       id="screens"
@@ -93,4 +87,25 @@ view Masthead() {
       <QuiltMenu/>
     </div>
   </header>
+}
+
+// The name is saved at each key, and all that's typed in one visit to the field is one step.
+view NameField() {
+  var has_begun = false
+
+  fn rename(title: Str) {
+    if title == document.quilt.title { return }
+    document.change(quilt => quilt.title = title, joins_last_step: @has_begun)
+    @has_begun = true
+  }
+
+  <input
+    aria-label="Quilt's name"
+    placeholder="Name this quilt"
+    maxlength="80"
+    value={document.quilt.title}
+    on.input={rename(value)}
+    on.change={rename(value.trim())}
+    on.blur={@has_begun = false}
+  />
 }

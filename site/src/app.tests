@@ -19,6 +19,19 @@ test "a name that's still being typed is there after a reload" with test_tabs {
   expect tab.value("Quilt's name") == "Raffle quilt"
 }
 
+test "each visit to the name's field is one step, and its stray spaces go" with test_tabs {
+  tab = open_tab("/")
+  for name in [" Raffle quilt ", "Church quilt"] {
+    tab.type("Quilt's name", name)
+    tab.press("tab")
+  }
+
+  tab.click("Undo")
+  expect tab.value("Quilt's name") == "Raffle quilt"
+  tab.click("Undo")
+  expect tab.value("Quilt's name") == "Pine Hill Homecoming Quilt" and tab.is_disabled("Undo")
+}
+
 test "whatever is entered is either saved, or asked about before the page is left" with test_tabs {
   set_time_limit(3m)
   (path, field, typed) = each(

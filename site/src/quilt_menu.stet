@@ -56,7 +56,7 @@ fn save_copy() {
   menus.close_popover()
   title = document.quilt.title
   Files.download(
-    File([json.encode(document.quilt)], "{if title.is_empty() { "Quilt" } else { title[..] }}.json")
+    File([json.encode(document.quilt)], "{if title.is_blank() { "Quilt" } else { title[..] }}.json")
   )
 }
 

@@ -1,4 +1,5 @@
 // The dialog in which a block is recorded or corrected.
+import router
 import text_search
 import widgets/combobox { Combobox }
 import widgets/dialog
@@ -34,10 +35,17 @@ pub view BlockDialog() {
 
 view BlockForm(first: Entry, is_new: Bool, on.close) {
   var entry = first
+  var untouched = first
 
   // Problems aren't pointed out until the first try at saving.
   var was_tried = false
   live makers = document.quilt.makers().filter(maker => text_search.contains(maker, @entry.maker))
+
+  task guard_entry {
+    run while @entry != @untouched
+
+    await router.ask_before_leaving("Leave without saving this block?")
+  }
 
   fn save() -> Bool {
     @was_tried = true
@@ -48,6 +56,7 @@ view BlockForm(first: Entry, is_new: Bool, on.close) {
   fn save_and_go_on() {
     if not save() { return }
     @entry = Entry { ..@entry, width: "", height: "" }
+    @untouched = @entry
     @was_tried = false
     Window.focus("maker")
   }

@@ -1,4 +1,5 @@
 // The dialog in which a fabric is added or changed.
+import router
 import unicode
 import widgets/dialog
 import ../drawing/cloth { Trial }
@@ -15,6 +16,12 @@ pub view FabricForm(id: FabricId?, on.save: FabricId, on.close) {
   var opened_with = saved_or_new(id)
   var fabric = saved_or_new(id)
   var problem: Text? = none
+
+  task guard_entry {
+    run while @fabric != @opened_with
+
+    await router.ask_before_leaving("Leave without saving this fabric?")
+  }
 
   fn save() {
     (target, seen) = (id, copy @opened_with)

@@ -41,7 +41,7 @@ view Overview() {
     <div class="facts">
       <p class="kicker">"Sewing order"</p>
       <h2>
-        if quilt.title.is_empty() { "Group quilt" } else { "{quilt.title}" }
+        if quilt.title.is_blank() { "Group quilt" } else { "{quilt.title}" }
       </h2>
       <p class="makers">"Pieced by {makers.join(", ")}"</p>
       <dl>

@@ -27,11 +27,14 @@ pub live flagged = flags.flags(@quilt, tiles.meetings(@laid))
 
 // Makes a change as one step that can be undone. A change that does nothing isn't a step. It's made
 // to the newest saved quilt, since a tab that was asleep may be showing an older one.
-pub fn change<R: Owned>(make_change: pure fn(edit Quilt) -> R) -> ignorable R {
+pub fn change<R: Owned>(
+  make_change: pure fn(edit Quilt) -> R,
+  joins_last_step: Bool = false,
+) -> ignorable R {
   shown = copy @quilt
   (before, answer) = @saved.change(newest => (copy newest, make_change(edit newest)))
   if before != shown { @history.clear() }
-  if before != @quilt { @history.record(before) }
+  if before != @quilt and not joins_last_step { @history.record(before) }
   answer
 }
 
