@@ -6,6 +6,11 @@ test "a maker's name takes the spelling that's already known" {
   expect quilt.makers() == ["Ruth Ann", "Odessa"]
 }
 
+test "a pasted space or a tablet's apostrophe doesn't make a second maker" {
+  names = ["Ruth Ann", "Ruth\u{a0}Ann", "Mrs. O'Neal", "Mrs. O’Neal"]
+  expect quilt_of(2, 2, names.map(name => block_by(name))).makers() == ["Ruth Ann", "Mrs. O'Neal"]
+}
+
 test "correcting a name's capitals corrects all of that maker's blocks" {
   var quilt = quilt_of(2, 2, [block_by("ruth"), block_by("ruth"), block_by("Odessa")])
   quilt.update_block(Block { ..quilt.block(2), maker: "Ruth" })
