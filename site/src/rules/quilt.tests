@@ -11,6 +11,22 @@ test "a pasted space or a tablet's apostrophe doesn't make a second maker" {
   expect quilt_of(2, 2, names.map(name => block_by(name))).makers() == ["Ruth Ann", "Mrs. O'Neal"]
 }
 
+// The ways that keyboards and pasted text write what a reader takes for one name.
+const gaps = [" ", "  ", "\t", "\u{a0}", " \u{a0}", "\u{2009}", "\u{202f}", "\u{3000}"]
+const apostrophes = ["'", "’", "‘", "\u{2bc}"]
+
+test "a name is one maker, or one fabric, however it's typed" {
+  (gap, apostrophe) = (each(gaps), each(apostrophes))
+  typed = "{each("Zoé", "ZOÉ", "zoe\u{301}")}{gap}O{apostrophe}Neal"
+  known: List<Text> = ["Zoé O'Neal", "Zoe O'Neal", "Zoé O'Neil", "ZoéO'Neal"]
+  var quilt = quilt_of(2, 2, known.map(name => block_by(name)))
+  quilt.add_block(block_by(typed))
+  quilt.add_block(block_by("June"))
+  quilt.update_block(Block { ..quilt.block(6), maker: typed })
+  expect quilt.makers() == known
+  expect quilt.add_fabric(Fabric { ..quilt.fabric(2), name: known[0] }) == quilt.fabric_named(typed)
+}
+
 test "correcting a name's capitals corrects all of that maker's blocks" {
   var quilt = quilt_of(2, 2, [block_by("ruth"), block_by("ruth"), block_by("Odessa")])
   quilt.update_block(Block { ..quilt.block(2), maker: "Ruth" })
