@@ -189,7 +189,15 @@ fn Quilt.known_spelling(self, name: Str) -> Text {
 
 fn is_same_name(a: Str, b: Str) -> Bool { name_key(a) == name_key(b) }
 
-fn name_key(name: Str) -> Text { unicode.name_key(name.words().list().join(" ")) }
+// A tablet types a curly apostrophe, and pasted text can have any kind of space.
+fn name_key(name: Str) -> Text {
+  var plain = ""
+  for c in name.chars {
+    plain.push_char(if c.is_space() { ' ' } else if c is '’' | '‘' | '\u{2bc}' { '\'' } else { c })
+  }
+
+  unicode.name_key(plain.words().list().join(" "))
+}
 
 // It's refused if there are no numbers left.
 pub fn Quilt.add_fabric(edit self, fabric: Fabric) -> ignorable FabricId? {
