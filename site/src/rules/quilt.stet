@@ -128,6 +128,7 @@ pub fn Quilt.add_block(edit self, block: Block) -> ignorable BlockId? {
       and @next_block > id
       and @blocks.get(id) is some(added)
       and added == Block { ..block, id, maker: added.maker }
+      and is_same_name(added.maker, block.maker)
   } else {
     identical(self, old self)
   }
@@ -148,7 +149,9 @@ pub fn Quilt.update_block(edit self, block: Block) -> ignorable Bool {
   claim @layout == old @layout and @next_block == old @next_block
   claim every id, other in old @blocks {
     wanted = if result and id == block.id { block } else { other }
-    @blocks.get(id) is some(now) and now == Block { ..wanted, maker: now.maker }
+    @blocks.get(id) is some(now)
+      and now == Block { ..wanted, maker: now.maker }
+      and is_same_name(now.maker, wanted.maker)
   }
 
   before = copy (@blocks.get(block.id) else return false).maker
