@@ -61,3 +61,14 @@ test "a match between two rows is marked along their seam" {
   expect listed(tab) == [`1 Green meets itself A2 and B2, for 12"`]
   expect tab.attribute(css(".mark"), "style") == "left: 25%; top: 50%; width: 25%; height: 0%;"
 }
+
+test "there's no all-clear while a maker who's owed an inside spot is in the basket" {
+  var quilt = quilt_of(3, 3, List.filled(9, block_by("Ruth")) + [block_by("Pearl")])
+  quilt.rules = Rules { fabrics_apart: false, makers_apart: false }
+  quilt.take_off(1)
+  tab = open_with(quilt)
+  expect tab.texts(css(".flags p")) == ["Still waiting for a spot: Pearl."]
+  tab.click("Give every maker an inside spot")
+  tab.click("Keep a maker's blocks apart")
+  expect tab.count(css(".flags p")) == 0
+}
