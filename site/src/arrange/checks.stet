@@ -3,6 +3,7 @@ import icons { Icon }
 import ../drawing/cloth { Swatch }
 import ../rules/flags { Flag }
 import ../rules/inches
+import ../rules/quilt { Quilt }
 import ../rules/tiles { Meeting }
 import ../state/document
 import ../state/hand
@@ -11,7 +12,7 @@ pub view Flags() {
   <section class="flags" aria-label="Flags">
     <h2>"Flags " <small>"{document.flagged.size}"</small></h2>
     if document.flagged.is_empty() {
-      <p class="all-clear"><Icon name={icons.circle_check}/>{why_clear()}</p>
+      <p class="all-clear"><Icon name={icons.circle_check}/>{why_clear(document.quilt)}</p>
     }
     <ol>
       for i, flag in document.flagged key i { <FlagRow flag={flag} number={i + 1}/> }
@@ -19,13 +20,13 @@ pub view Flags() {
   </section>
 }
 
-fn why_clear() -> Str {
-  rules = document.quilt.rules
+fn why_clear(quilt: Quilt) -> Text {
+  rules = quilt.rules
   if not (rules.fabrics_apart or rules.makers_inside or rules.makers_apart) {
     return "Every rule is switched off."
   }
 
-  if document.quilt.layout.placed.is_empty() {
+  if quilt.layout.placed.is_empty() {
     "Nothing is placed yet."
   } else {
     "This layout keeps the circle's rules."

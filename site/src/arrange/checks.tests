@@ -1,7 +1,9 @@
 import test_tabs { BrowserTab, css }
 import ../pages { open_with, small_quilt, spot, wide_quilt }
-import ../rules/helpers { block_by, quilt_of }
+import ../rules/helpers { Sample, block_by, quilt_of }
+import ../rules/plan
 import ../rules/quilt { Rules }
+import ../rules/tiles
 
 with test_tabs
 
@@ -71,4 +73,19 @@ test "there's no all-clear while a maker who's owed an inside spot is in the bas
   tab.click("Give every maker an inside spot")
   tab.click("Keep a maker's blocks apart")
   expect tab.count(css(".flags p")) == 0
+}
+
+test "the rule on inside spots is said to be kept just when every maker has one" (drawn: Sample) {
+  var quilt = drawn.quilt()
+  quilt.rules = Rules { fabrics_apart: false, makers_apart: false }
+
+  // With the edges bare, there's nothing to flag, and any maker who's placed is inside.
+  for spot, placed in copy quilt.layout.placed {
+    if not quilt.layout.is_inside(spot) { quilt.remove_block(placed.block) }
+  }
+
+  expect flags.flags(quilt, tiles.meetings(tiles.tiles(plan.plan(quilt)))).is_empty()
+  inside = Set.of(quilt.layout.placed.values().map(placed => quilt.block(placed.block).maker))
+  is_kept = inside.size > 0 and quilt.blocks.all((_, block) => inside.has(block.maker))
+  expect (why_clear(quilt) == "This layout keeps the circle's rules.") == is_kept
 }
