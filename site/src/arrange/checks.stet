@@ -12,7 +12,11 @@ pub view Flags() {
   <section class="flags" aria-label="Flags">
     <h2>"Flags " <small>"{document.flagged.size}"</small></h2>
     if document.flagged.is_empty() {
-      <p class="all-clear"><Icon name={icons.circle_check}/>{why_clear(document.quilt)}</p>
+      if makers_waiting(document.quilt).is_empty() {
+        <p class="all-clear"><Icon name={icons.circle_check}/>{why_clear(document.quilt)}</p>
+      } else {
+        <p class="muted">{why_clear(document.quilt)}</p>
+      }
     }
     <ol>
       for i, flag in document.flagged key i { <FlagRow flag={flag} number={i + 1}/> }
@@ -26,11 +30,16 @@ fn why_clear(quilt: Quilt) -> Text {
     return "Every rule is switched off."
   }
 
-  if quilt.layout.placed.is_empty() {
-    "Nothing is placed yet."
-  } else {
-    "This layout keeps the circle's rules."
-  }
+  if quilt.layout.placed.is_empty() { return "Nothing is placed yet." }
+  waiting = makers_waiting(quilt)
+  if not waiting.is_empty() { return "Still waiting for a spot: {waiting.join(", ")}." }
+  "This layout keeps the circle's rules."
+}
+
+// They aren't flagged while there's an empty spot, but the rule on inside spots isn't kept yet.
+fn makers_waiting(quilt: Quilt) -> List<Text> {
+  if not quilt.rules.makers_inside { return [] }
+  quilt.makers().filter(maker => not quilt.is_on_quilt(maker))
 }
 
 view FlagRow(flag: Flag, number: Int) {
