@@ -80,3 +80,17 @@ test "strips of one size are cut together" {
   )
   expect tab.texts(css(".cuts li")) == [`Cut 2 at 1½" × 12½" for A1, B2`]
 }
+
+// Whether each row's picture and steps fit on a sheet of letter paper with half-inch margins.
+fn has_rows_that_fit_a_page(quilt: Quilt) -> Bool {
+  tab = open_sheet(quilt)
+  tab.resize(720, 960)
+  tab.set_printing(true)
+  tab.bounding_boxes(css("[id^=row-]")).all(box => box.height <= 960.0)
+}
+
+test "a row of tall, narrow blocks is printed on one page" {
+  expect has_rows_that_fit_a_page(
+    quilt_of(2, 3, List.filled(6, block_by("Ruth", width: 28, height: 240)))
+  )
+}
