@@ -94,3 +94,19 @@ test "a row of tall, narrow blocks is printed on one page" {
     quilt_of(2, 3, List.filled(6, block_by("Ruth", width: 28, height: 240)))
   )
 }
+
+test "a row of any shape is printed on one page, with a strip under every block" {
+  set_time_limit(5m)
+  columns = each(2, 8)
+  (width, other_width) = each((24, 24), (100, 100), (24, 288))
+  height = each(25, 100, 288)
+  blocks = List.filled_by(2 * columns, i => if i % 2 == 0 {
+    block_by("Willa Mae", width: width, height: height)
+  } else {
+    block_by("Ruth Ann", width: other_width, height: height - 1)
+  })
+
+  var quilt = quilt_of(2, columns, blocks)
+  for spot in quilt.layout.spots() { quilt.turn(spot, :half) }
+  expect has_rows_that_fit_a_page(quilt)
+}
