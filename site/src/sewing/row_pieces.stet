@@ -5,6 +5,7 @@ import ../rules/plan { Cut, Row, Unit }
 import ../state/document
 
 const gap = 4
+const tallest_rems = 26.0
 
 fn spread_width(unit: Unit) -> Int {
   unit.size.width + gap + if unit.beside is some(strip) { strip.width + gap } else { 0 }
@@ -17,7 +18,10 @@ fn spread_height(unit: Unit) -> Int {
 pub view RowPieces(row: Row, index: Int) {
   height = row.units.map(spread_height).max() else return
 
-  <ol class="pieces" style.max-width="{row.units.size * 10}rem">
+  // A row of tall blocks is drawn narrower, so that it fits on a page with its steps.
+  rems = min(F64(row.units.size * 10), tallest_rems * F64(row.units.sum(spread_width)) / F64(height))
+
+  <ol class="pieces" style.max-width="{rems}rem">
     for column, unit in row.units key column {
       <li style.flex-grow={spread_width(unit)}>
         <svg viewBox="0 0 {spread_width(unit)} {height}" aria-hidden="true">
