@@ -1,5 +1,6 @@
 import test_tabs { css }
 import ../pages { open_with, small_quilt, spot, wall }
+import ../rules/quilt { Sewing }
 
 with test_tabs
 
@@ -45,4 +46,14 @@ test "the filler's fabric can be changed, and the name tags hidden" {
   expect tab.attribute(css(".top > rect:first-child"), "fill") == "url(#fabric-3)"
   tab.click("Show name tags")
   expect wall(tab) == ["", "", "", ""]
+}
+
+test "Setup shows each seam and thinnest strip that a saved copy may have" {
+  set_time_limit(3m)
+  width = each(1..=8)
+  var quilt = small_quilt()
+  quilt.sewing = Sewing { seam: Seam(width % 4 + 1), narrowest_strip: StripWidth(width) }
+  tab = open_with(quilt)
+  expect tab.value("Seam allowance") == "{quilt.sewing.seam}"
+  expect tab.value("Thinnest strip") == "{width}"
 }
