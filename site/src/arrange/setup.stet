@@ -2,11 +2,15 @@
 import widgets/toasts
 import ../rules/inches
 import ../rules/layout { Lines, fewest_lines, most_lines }
-import ../rules/quilt { Seam, StripWidth }
 import ../state/document
 
-const seams: List<Seam> = [2, 3, 4]
-const strip_widths: List<StripWidth> = [2, 4, 6, 8]
+const seams: List<Int> = [2, 3, 4]
+const strip_widths: List<Int> = [2, 4, 6, 8]
+
+// A saved copy may have a size that isn't usually offered.
+fn with_current(usual: [Int], current: Int) -> List<Int> {
+  (usual.filter(size => size != current) + [current]).sorted()
+}
 
 fn resize(rows: Lines, columns: Lines) {
   before = document.quilt.layout.placed.size
@@ -31,7 +35,9 @@ pub view Setup(edit shows_names: Bool) {
     <label>
       "Seam allowance"
       <select value={quilt.sewing.seam} on.change={document.change(it => it.sewing.seam = value)}>
-        for seam in seams { <option value={seam}>{inches.show(seam)}</option> }
+        for seam in with_current(seams, quilt.sewing.seam) {
+          <option value={seam}>{inches.show(seam)}</option>
+        }
       </select>
     </label>
     <label>
@@ -40,7 +46,9 @@ pub view Setup(edit shows_names: Bool) {
         value={quilt.sewing.narrowest_strip}
         on.change={document.change(it => it.sewing.narrowest_strip = value)}
       >
-        for width in strip_widths { <option value={width}>{inches.show(width)}</option> }
+        for width in with_current(strip_widths, quilt.sewing.narrowest_strip) {
+          <option value={width}>{inches.show(width)}</option>
+        }
       </select>
     </label>
     <label class="filler">

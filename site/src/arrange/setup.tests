@@ -1,6 +1,6 @@
 import test_tabs { css }
 import ../pages { open_with, small_quilt, spot, wall }
-import ../rules/quilt { Sewing }
+import ../rules/quilt { Seam, Sewing, StripWidth }
 
 with test_tabs
 
