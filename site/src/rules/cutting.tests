@@ -1,5 +1,6 @@
 import ./helpers { AnySize, Sample }
 import ./plan { plan }
+import ./tiles { Area }
 
 fn batch(count: Size, short_side: Int, long_side: Int) -> Batch {
   Batch { short_side, long_side, spots: List.filled(count, Spot { row: 0, column: 0 }) }
@@ -51,4 +52,41 @@ test "the fabric that's bought is long enough for every piece, on a quilt of any
 
   // Two pieces that are both over half the bolt's width, whichever way they lie, can't be abreast.
   expect bought >= to_cut.filter(it => it.short_side > 160).sum(it => it.spots.size * it.short_side)
+}
+
+// Chalks each piece on the bolt in the list's order, with x across it and y along it. A piece goes
+// beside the last one on the first line that has room, or else starts a line below all the others.
+fn chalked(to_cut: [Batch]) -> List<Area> {
+  var marks = List<Area>()
+  for sized in to_cut {
+    (long, short) = (sized.long_side, sized.short_side)
+    (width, height) = if long <= 320 { (long, short) } else { (short, long) }
+    for _ in sized.spots {
+      var x = 0, y = marks.map(mark => mark.bottom()).max() else 0
+      for first in marks.filter(mark => mark.x == 0 and mark.height >= height) {
+        used = marks.filter(mark => mark.y == first.y).sum(mark => mark.width)
+        if used + width <= 320 {
+          (x, y) = (used, first.y)
+          break
+        }
+      }
+
+      marks.push(Area { x, y, width, height })
+    }
+  }
+
+  marks
+}
+
+test "every piece can be marked out on the fabric that's bought" (drawn: AnySize) {
+  set_time_limit(120s)
+  to_cut = batches(plan(drawn.quilt()))
+  marks = chalked(to_cut)
+  squared_length = eighths_of_a_yard(to_cut) * 36 - 16
+  for i, a in marks {
+    expect a.right() <= 320 and a.bottom() <= squared_length
+    expect marks[..i].all(
+      b => a.right() <= b.x or b.right() <= a.x or a.bottom() <= b.y or b.bottom() <= a.y
+    )
+  }
 }
