@@ -101,3 +101,15 @@ test "saving a form doesn't take back a size that another tab has corrected sinc
   expect second.texts(css(".chosen small")) == [`13" × 12½", upright`]
   expect first.has_text(css(".toasts"), "changed or deleted in another tab")
 }
+
+test "the note about the last block doesn't cover the form's buttons" {
+  set_time_limit(5m)
+  tab = open_with(small_quilt())
+  (width, height) = each((1366, 768), (1280, 800), (820, 1100), (390, 800))
+  tab.resize(width, height)
+  for label in [each("Arrange", "Blocks & fabrics"), "Add block"] { tab.click(label) }
+  fill(tab, "Willa", "12", "12")
+  tab.click("Save and add another")
+  note = tab.bounding_box(css(".toasts > *"))
+  expect tab.bounding_boxes(css("dialog footer button")).all(box => not box.overlaps(note))
+}
