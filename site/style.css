@@ -34,6 +34,9 @@ h2 small { font: 500 0.85rem var(--font-sans); color: var(--muted-foreground); }
   :root:has(.arrange) .toasts { --toasts-inset: auto 0.5rem 7rem auto; }
 }
 
+/* A form's buttons are along its bottom. */
+:root:has(dialog) .app .toasts { --toasts-inset: 0.5rem 0.5rem auto auto; }
+
 @media print {
   :root, body { background: #fff; }
   .toasts { display: none; }
