@@ -28,7 +28,7 @@ pub type Quilt {
   pub readonly blocks: Map<BlockId, Block>,
   pub readonly fabrics: Map<FabricId, Fabric>,
   pub readonly filler: FabricId,
-  // Numbers are never used again, since the old one may still be pinned to a real block.
+  // A deleted block's number isn't used again, since it may still be pinned to the real block.
   pub readonly next_block: BlockId,
   pub readonly next_fabric: FabricId,
 }

@@ -19,7 +19,8 @@ pub view RowPieces(row: Row, index: Int) {
   height = row.units.map(spread_height).max() else return
 
   // A row of tall blocks is drawn narrower, so that it fits on a page with its steps.
-  rems = min(F64(row.units.size * 10), tallest_rems * F64(row.units.sum(spread_width)) / F64(height))
+  rems =
+    min(F64(row.units.size * 10), tallest_rems * F64(row.units.sum(spread_width)) / F64(height))
 
   <ol class="pieces" style.max-width="{rems}rem">
     for column, unit in row.units key column {
