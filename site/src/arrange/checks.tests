@@ -1,6 +1,6 @@
 import test_tabs { BrowserTab, css }
 import ../pages { open_with, small_quilt, spot, wide_quilt }
-import ../rules/helpers { Sample, block_by, quilt_of }
+import ../rules/helpers { Sample, block_by, four_solids, quilt_of }
 import ../rules/plan
 import ../rules/quilt { Rules }
 import ../rules/tiles
@@ -88,4 +88,35 @@ test "the rule on inside spots is said to be kept just when every maker has one"
   inside = Set.of(quilt.layout.placed.values().map(placed => quilt.block(placed.block).maker))
   is_kept = inside.size > 0 and quilt.blocks.all((_, block) => inside.has(block.maker))
   expect (why_clear(quilt) == "This layout keeps the circle's rules.") == is_kept
+}
+
+const strip_switch = "Even with a filler strip between"
+
+test "a muslin strip below a muslin edge doesn't excuse the muslin under it" {
+  tab = open_with(four_solids([2, 1, 3, 1], height: 92))
+  expect listed(tab) == [`1 Muslin meets itself A2 and B2, for 12", across a strip`]
+  tab.click(strip_switch)
+  expect listed(tab) == [`1 Muslin meets itself A2 and B2, for 12", across a strip`]
+}
+
+test "a strip of another fabric excuses two muslin edges, if the circle lets it" {
+  tab = open_with(four_solids([2, 1, 3, 1], height: 92))
+  tab.type("Filler", "Gold")
+  expect listed(tab).is_empty()
+  tab.click(strip_switch)
+  expect listed(tab) == [`1 Muslin meets itself A2 and B2, for 12", across a strip`]
+}
+
+test "a muslin strip within a row doesn't excuse the muslin on both sides of it" {
+  tab = open_with(four_solids([1, 1, 2, 3], width: 92))
+  expect listed(tab) == [`1 Muslin meets itself A1 and A2, for 12", across a strip`]
+}
+
+test "filler against a single edge isn't flagged, as a strip or as a plain patch" {
+  tab = open_with(four_solids([2, 1, 3, 5], height: 92))
+  if each(false, true) { tab.click(strip_switch) }
+  expect listed(tab).is_empty() and tab.count(css(".strip")) == 1
+  tab.click(spot("B2"))
+  tab.click("Back to the basket")
+  expect listed(tab).is_empty() and tab.count(css(".plain-patch")) == 1
 }

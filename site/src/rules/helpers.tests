@@ -43,6 +43,21 @@ pub fn quilt_of(rows: Lines, columns: Lines, blocks: [Block]) -> Quilt {
   quilt
 }
 
+pub const circle: List<Text> = ["Ann", "Bea", "Cora", "Dot", "Eva", "Fay", "Gail", "Hope", "Ida"]
+
+// Two rows of two, by four makers, with one fabric all round each block. A2 has the given size. A
+// strip may excuse a match, and nobody is owed an inside spot.
+pub fn four_solids(fabrics: [FabricId], width: Length = 100, height: Length = 100) -> Quilt {
+  var quilt = quilt_of(2, 2, List.filled_by(4, i => block_by(
+    circle[i],
+    width: if i == 1 { width } else { 100 },
+    height: if i == 1 { height } else { 100 },
+    edges: List.filled(4, fabrics[i]),
+  )))
+  quilt.rules = Rules { across_strips: false, makers_inside: false }
+  quilt
+}
+
 // These are narrow, so that generated quilts have matches and near misses.
 pub type SmallSide = Int where 24 <= it <= 44
 pub type FewFabrics = Int where 2 <= it <= 4

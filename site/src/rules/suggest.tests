@@ -1,4 +1,4 @@
-import ./helpers { AnySize, Sample, block_by, quilt_of }
+import ./helpers { AnySize, Sample, block_by, four_solids, quilt_of }
 import ./quilt { Rules }
 
 fn suggested(quilt: Quilt, steps: Int = 400, seed: Int = 7) -> Quilt {
@@ -140,4 +140,9 @@ test "a quilt of any size gets a suggestion that's no worse" (drawn: AnySize) {
   set_time_limit(120s)
   quilt = drawn.quilt()
   expect score(suggested(quilt, steps: 3)) <= score(quilt)
+}
+
+test "a suggestion counts a match across a strip of the same fabric, and parts it" {
+  quilt = four_solids([2, 1, 3, 1], height: 92)
+  expect (score(quilt).flags, score(suggested(quilt)).flags) == (1, 0)
 }
