@@ -15,6 +15,15 @@ pub fn flags(quilt: Quilt, meetings: [Meeting]) -> List<Flag> {
   // The list has each flag that the rules call for, and no other.
   claim every flag: Flag { result.has(flag) == is_called_for(flag, quilt, meetings) }
 
+  // No fabric runs from one block into the next without a flag, whatever a strip may excuse.
+  claim every meeting in meetings {
+    every fabric: FabricId {
+      if quilt.rules.fabrics_apart and runs_unbroken(quilt, meeting, fabric) {
+        result.has(:same_fabric(meeting, fabric))
+      }
+    }
+  }
+
   fabric_flags(quilt, meetings) + neighbor_flags(quilt, meetings) + maker_flags(quilt)
 }
 
@@ -24,7 +33,7 @@ spec fn is_called_for(flag: Flag, quilt: Quilt, meetings: [Meeting]) -> Bool {
   match flag {
     :same_fabric(meeting, fabric) => rules.fabrics_apart
       and meetings.has(meeting)
-      and (rules.across_strips or not meeting.has_strip_between)
+      and not (meeting.has_strip_between and quilt.filler != fabric and not rules.across_strips)
       and shows(quilt, meeting.first, meeting.side, fabric)
       and shows(quilt, meeting.second, meeting.side.after(:half), fabric)
     :same_maker(meeting, maker) => rules.makers_apart
@@ -39,6 +48,13 @@ spec fn is_called_for(flag: Flag, quilt: Quilt, meetings: [Meeting]) -> Bool {
       and (any _, block in quilt.blocks { block.maker == maker })
       and not has_block_on(quilt, maker)
   }
+}
+
+// Whether every piece that's sewn together here is of this fabric.
+spec fn runs_unbroken(quilt: Quilt, meeting: Meeting, fabric: FabricId) -> Bool {
+  shows(quilt, meeting.first, meeting.side, fabric)
+    and (if meeting.has_strip_between { quilt.filler == fabric } else { true })
+    and shows(quilt, meeting.second, meeting.side.after(:half), fabric)
 }
 
 // Whether one of the block's edges is of this fabric, and has been turned to face this side.

@@ -82,7 +82,8 @@ fn seen(quilt: Quilt, touching: [Touch]) -> List<Text> {
     pair = "{touch.first.name()} {touch.second.name()}"
     side = if touch.is_downward { 2 } else { 1 }
     fabric = showing(quilt, touch.first, side)
-    is_excused = touch.is_across_strip and not rules.across_strips
+    is_parted = touch.is_across_strip and quilt.filler != fabric
+    is_excused = is_parted and not rules.across_strips
     if rules.fabrics_apart and not is_excused and showing(quilt, touch.second, side + 2) == fabric {
       notes.push("{quilt.fabric(fabric).name} {pair}")
     }
@@ -136,11 +137,15 @@ fn expect_flags_to_match_picture(take quilt: Quilt) {
       makers_apart: switches & 8 != 0,
     }
 
-    expect found(quilt).sorted() == seen(quilt, touching).sorted()
+    // A generated block's edges can be of any of these but the first.
+    for filler in 1..=4 {
+      quilt.choose_filler(filler)
+      expect found(quilt).sorted() == seen(quilt, touching).sorted()
+    }
   }
 }
 
-test "however the switches are set, the flags are what the picture shows" (drawn: Sample) {
+test "whatever the switches and the filler, the flags are what the picture shows" (drawn: Sample) {
   set_time_limit(120s)
   expect_flags_to_match_picture(drawn.quilt())
 }
