@@ -90,8 +90,9 @@ fn fabric_flags(quilt: Quilt, meetings: [Meeting]) -> List<Flag> {
 
   if not quilt.rules.fabrics_apart { return [] }
   meetings.filter_map(meeting => {
-    if meeting.has_strip_between and not quilt.rules.across_strips { return none }
     fabric = try edge_at(quilt, meeting.first, meeting.side)
+    is_parted = meeting.has_strip_between and fabric != quilt.filler
+    if is_parted and not quilt.rules.across_strips { return none }
     if edge_at(quilt, meeting.second, meeting.side.after(:half)) != fabric { return none }
     some(Flag.same_fabric(meeting, fabric))
   })

@@ -8,7 +8,7 @@ import ./layout { Layout, Lines, Spot }
 // What the circle has agreed to watch for. Each can be switched off.
 pub data Rules {
   fabrics_apart: Bool = true,
-  // Whether two edges still count as touching when a filler strip runs between them.
+  // Whether two edges still count as touching when a strip of another fabric runs between them.
   across_strips: Bool = true,
   makers_inside: Bool = true,
   makers_apart: Bool = true,
