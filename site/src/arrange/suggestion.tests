@@ -1,6 +1,8 @@
 import json
-import test_tabs { css, open_tab, wait }
+import test_tabs { BrowserTab, css, open_tab, wait }
 import ../pages { open_with, small_quilt, spot, wall }
+import ../rules/block { Block }
+import ../rules/helpers { four_solids }
 import ../rules/quilt { Quilt, Sewing }
 
 with test_tabs
@@ -60,4 +62,33 @@ test "a suggestion fills an empty wall, and saves nothing new but the layout" {
   expect tab.count(css(".spot.is-empty")) == 0 and tab.texts(css(".waiting strong")) == ["#5 Ruth"]
   tab.click("Take down unpinned blocks")
   expect json.try_decode<Quilt>(tab.stored(:unsent, "quilt") else "") == quilt
+}
+
+// Asks for a suggestion, and gives what the page then says.
+fn suggest_in(tab: BrowserTab) -> Text {
+  tab.click("Suggest a layout")
+  wait(2s)
+  (tab.texts(css(".toast")).last() else panic("nothing was said")).replace(" ×", "")
+}
+
+test "a suggestion that fills spots says how many, and what the quilt now has" {
+  set_time_limit(120s)
+  var quilt = four_solids([2, 3, 4, 5])
+  quilt.clear_unpinned()
+  tab = open_with(quilt)
+  expect suggest_in(tab)
+    == "Placed 4 blocks from the basket. The quilt has 0 flags and 0 filler strips."
+  tab.click(spot("A1"))
+  tab.click("Back to the basket")
+  expect suggest_in(tab)
+    == "Placed 1 block from the basket. The quilt has 0 flags and 0 filler strips."
+}
+
+test "flags that come with the basket's blocks aren't reported as a change for the worse" {
+  set_time_limit(120s)
+  var quilt = four_solids([2, 3, 4, 5])
+  for block in quilt.blocks.values() { quilt.update_block(Block { ..block, maker: "Ann" }) }
+  quilt.clear_unpinned()
+  expect suggest_in(open_with(quilt))
+    == "Placed 4 blocks from the basket. The quilt has 4 flags and 0 filler strips."
 }
