@@ -3,6 +3,7 @@ import test_tabs { BrowserTab, css, open_tab, wait }
 import ../pages { open_with, small_quilt, spot, wall }
 import ../rules/block { Block }
 import ../rules/helpers { four_solids }
+import ../rules/layout { Spot }
 import ../rules/quilt { Quilt, Sewing }
 
 with test_tabs
@@ -91,4 +92,41 @@ test "flags that come with the basket's blocks aren't reported as a change for t
   quilt.clear_unpinned()
   expect suggest_in(open_with(quilt))
     == "Placed 4 blocks from the basket. The quilt has 4 flags and 0 filler strips."
+}
+
+test "a message has the wall's own numbers, and compares only walls of the same blocks" {
+  set_time_limit(3m)
+  (taken_off, placed) = each((0, ""), (1, "1 block"), (2, "2 blocks"), (4, "4 blocks"))
+
+  // The first can't be rid of its flags, and the last has more blocks than spots.
+  var quilt =
+    each(four_solids([1, 2, 1, 1], width: 92, height: 92), four_solids([2, 2, 3, 4]), small_quilt())
+  quilt.rules.across_strips = true
+  for id in 1..=taken_off { quilt.take_off(id) }
+  tab = open_with(quilt)
+  (old_flags, old_strips) = (tab.count(css(".flag")), tab.count(css(".strip")))
+  said = suggest_in(tab)
+  (flags, strips) = (tab.count(css(".flag")), tab.count(css(".strip")))
+  expect said
+    == if taken_off > 0 {
+      "Placed {placed} from the basket. The quilt has {flags} flag{ending(flags)} and {strips} filler strip{ending(strips)}."
+    } else if tab.is_disabled("Undo") {
+      "No better layout turned up."
+    } else {
+      "Flags went from {old_flags} to {flags}, and filler strips from {old_strips} to {strips}."
+    }
+}
+
+fn ending(count: Int) -> Str {
+  if count == 1 { "" } else { "s" }
+}
+
+test "one of anything is in the singular" {
+  set_time_limit(120s)
+  var quilt = four_solids([2, 1, 3, 1], height: 92)
+  for pinned in quilt.layout.spots() { quilt.toggle_pin(pinned) }
+  quilt.toggle_pin(Spot { row: 0, column: 0 })
+  quilt.take_off(1)
+  expect suggest_in(open_with(quilt))
+    == "Placed 1 block from the basket. The quilt has 1 flag and 1 filler strip."
 }
