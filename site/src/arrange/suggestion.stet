@@ -1,7 +1,7 @@
 // The button that asks for a better arrangement.
 import icons { Icon }
 import widgets/toasts
-import ../rules/suggest { Score, Search }
+import ../rules/suggest { Search }
 import ../state/document
 import ../state/hand
 
@@ -39,10 +39,21 @@ pub action find() {
   search.straighten()
   if not document.replace_with(search.best, search.start) { return toasts.show(overtaken) }
   hand.choose(none)
-  toasts.show(compare(suggest.score(search.start), search.best_score), kind: :success)
+  toasts.show(outcome(search), kind: :success)
 }
 
-fn compare(before: Score, after: Score) -> Text {
+// A fuller wall has more to flag and to even up, so it isn't compared with the emptier one.
+fn outcome(search: Search) -> Text {
+  after = search.best_score
+  added = search.best.layout.placed.size - search.start.layout.placed.size
+  if added > 0 {
+    blocks = added.with_noun("block", "blocks")
+    flags = after.flags.with_noun("flag", "flags")
+    strips = after.strips.with_noun("filler strip", "filler strips")
+    return "Placed {blocks} from the basket. The quilt has {flags} and {strips}."
+  }
+
+  before = suggest.score(search.start)
   "Flags went from {before.flags} to {after.flags}, and filler strips from {before.strips} to {after.strips}."
 }
 

@@ -65,11 +65,11 @@ test "a suggestion fills an empty wall, and saves nothing new but the layout" {
   expect json.try_decode<Quilt>(tab.stored(:unsent, "quilt") else "") == quilt
 }
 
-// Asks for a suggestion, and gives what the page then says.
+// Asks for a suggestion, and gives what the page then says. The newest toast comes first.
 fn suggest_in(tab: BrowserTab) -> Text {
   tab.click("Suggest a layout")
   wait(2s)
-  (tab.texts(css(".toast")).last() else panic("nothing was said")).replace(" ×", "")
+  (tab.texts(css(".toast")).first() else panic("nothing was said")).replace(" ×", "")
 }
 
 test "a suggestion that fills spots says how many, and what the quilt now has" {
