@@ -1,6 +1,7 @@
 .app { min-height: 100dvh; background: var(--paper); }
 main { padding: 0; max-width: none; }
-main > .alert { margin: 0.75rem; }
+main > .alert { display: flex; flex-wrap: wrap; align-items: center; gap: 0.5rem; margin: 0.75rem; }
+main > .alert p { flex: 1 1 20rem; }
 
 .masthead {
   display: flex;
@@ -43,5 +44,5 @@ h1 { margin: 0.2rem 0 0; font: 600 0.68rem var(--font-sans); letter-spacing: 0.1
 
 @media print {
   .app { min-height: 0; background: none; }
-  .masthead { display: none; }
+  .masthead, main > .alert { display: none; }
 }

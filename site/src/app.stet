@@ -1,4 +1,5 @@
 // A page for arranging a quilting circle's blocks into one quilt.
+import browser
 import icons
 import widgets/dialog
 import widgets/tabs
@@ -13,6 +14,7 @@ import ./records/block_form { BlockDialog }
 import ./records/records { Records }
 import ./sewing/sheet { Sheet }
 import ./state/document
+import ./state/unreadable
 
 table Screen | label: Str {
   arrange    | "Arrange"
@@ -27,11 +29,7 @@ view Page() {
     <Paints fabrics={document.quilt.fabrics}/>
     <Masthead/>
     <main>
-      if document.is_unreadable {
-        <p class="alert warning" role="alert">
-          "The quilt that this browser had saved couldn't be read, so this is the sample or an older quilt."
-        </p>
-      }
+      <UnreadableWarning/>
       <tabs.Panel id="screens" class="screen">
         match @screen {
           :arrange => <Arrange/>
@@ -45,6 +43,22 @@ view Page() {
     <dialog.ConfirmDialog/>
     <toasts.ToastList/>
     <tooltips.Tooltips/>
+  </div>
+}
+
+view UnreadableWarning() {
+  text = unreadable.undismissed.last() else return
+  others = unreadable.undismissed.size - 1
+
+  <div class="alert warning" role="alert">
+    <p>
+      "The quilt that this browser had saved couldn't be read, so the page opened the sample or an older quilt."
+      if others > 0 { " {others.with_noun("earlier save", "earlier saves")} couldn't be read either." }
+    </p>
+    <button class="small" on.click={Files.download(File([text], "Unreadable quilt.txt"))}>
+      "Download what was saved"
+    </button>
+    <button class="small" on.click={unreadable.dismiss(text)}>"Dismiss"</button>
   </div>
 }
 

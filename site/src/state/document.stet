@@ -6,6 +6,7 @@ import ../rules/plan
 import ../rules/quilt { Quilt }
 import ../rules/sample
 import ../rules/tiles
+import ./unreadable
 
 var history = undo.History<Quilt>.new(max_steps: 200)
 
@@ -17,7 +18,6 @@ live saved =
   storage.slot("quilt", @earlier.value, area: :unsent, on.outside_change: @history.clear())
 
 pub live quilt = @saved.value
-pub live is_unreadable = @saved.is_unreadable or (@saved.found is none and @earlier.is_unreadable)
 pub live can_undo = @history.can_undo()
 pub live can_redo = @history.can_redo()
 
@@ -32,10 +32,16 @@ pub fn change<R: Owned>(
   joins_last_step: Bool = false,
 ) -> ignorable R {
   shown = copy @quilt
-  (before, answer) = @saved.change(newest => (copy newest, make_change(edit newest)))
+  (before, answer) = save(newest => (copy newest, make_change(edit newest)))
   if before != shown { @history.clear() }
   if before != @quilt and not joins_last_step { @history.record(before) }
   answer
+}
+
+// A tab that was asleep may be about to save over an unreadable text that nobody has seen.
+fn save<R: Owned>(make_change: pure fn(edit Quilt) -> R) -> R {
+  unreadable.look()
+  @saved.change(make_change)
 }
 
 // Returns false, and replaces nothing, if the quilt is no longer as it was `seen`.
@@ -61,5 +67,5 @@ pub fn go_forward() {
 
 fn restore(restored: Quilt) {
   shown = copy @quilt
-  if not @saved.change(newest => replace_if_same(edit newest, shown, restored)) { @history.clear() }
+  if not save(newest => replace_if_same(edit newest, shown, restored)) { @history.clear() }
 }
