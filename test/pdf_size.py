@@ -45,26 +45,62 @@ class Tab:
     def run(self, script):
         return self.call("Runtime.evaluate", expression=script)["result"].get("value")
 
-    def wait_for(self, selector):
+    def wait_for(self, condition):
         deadline = time.monotonic() + 60
-        while not self.run(f"document.querySelector('{selector}') != null"):
+        while not self.run(f"!!({condition})"):
             if time.monotonic() > deadline:
-                sys.exit(f"The page never showed {selector}.")
+                sys.exit(f"This never came true: {condition}")
             time.sleep(0.05)
 
 
-def megabytes(tab, address):
+PATTERNS = """housetop log_cabin bricklayer hourglass sawtooth_star pine_burr pinwheel nine_patch
+    flying_geese bars""".split()
+PRINTS = ["dots", "calico", "ticking", "gingham", "solid"]
+
+
+def quilt_of(rows, columns, width, height):
+    """A full quilt of uneven blocks, in every pattern and print. Sizes are in eighths."""
+    fabrics = [
+        [n, {"name": f"Fabric {n}", "print": PRINTS[n % 5],
+             "color": {"red": n * 67 % 256, "green": n * 101 % 256, "blue": n * 151 % 256}}]
+        for n in range(1, 14)
+    ]
+    blocks, placed = [], []
+    for i in range(rows * columns):
+        top, right, bottom, left, center, accent = (1 + (i * 5 + part * 3) % 13 for part in range(6))
+        edges = {"top": top, "right": right, "bottom": bottom, "left": left}
+        outline = {"width": width - i % 5, "height": height - i % 7, "edges": edges}
+        blocks.append([i + 1, {"id": i + 1, "maker": f"Maker {i % 20}", "pattern": PATTERNS[i % 10],
+                               "outline": outline, "center": center, "accent": accent}])
+        placed.append([{"row": i // columns, "column": i % columns}, {"block": i + 1}])
+    return {
+        "title": f"{rows} x {columns}, of {width / 8} by {height / 8} inches",
+        "rules": {}, "sewing": {}, "layout": {"rows": rows, "columns": columns, "placed": placed},
+        "blocks": blocks, "fabrics": fabrics, "filler": 1, "next_block": 65, "next_fabric": 14,
+    }
+
+
+def fits(tab, address, title, limit):
     tab.call("Page.navigate", url=address)
-    tab.wait_for(".arrange")
+    tab.wait_for(f"document.querySelector('.titles input')?.value == {json.dumps(title)}")
     tab.run("document.querySelector('[role=tab]:last-of-type').click()")
-    tab.wait_for(".sheet")
-    return len(base64.b64decode(tab.call("Page.printToPDF")["data"])) / 1e6
+    tab.wait_for("document.querySelector('.sheet')")
+    size = len(base64.b64decode(tab.call("Page.printToPDF")["data"])) / 1e6
+    print(f"{title}: {size:.1f} MB, and it may be {limit}")
+    return size <= limit
 
 
 def check(tab, address):
-    size = megabytes(tab, address)
-    print(f"The sample: {size:.1f} MB, and it may be 3")
-    return size <= 3
+    results = [fits(tab, address, "Pine Hill Homecoming Quilt", 3)]
+
+    # These have the most blocks, the largest pictures of square ones, and the largest of any.
+    for shape, limit in [((8, 8, 100, 100), 4), ((8, 4, 100, 100), 4), ((8, 8, 64, 288), 8)]:
+        quilt = quilt_of(*shape)
+
+        # The page opens what's under this key, so long as no change has been made.
+        tab.run(f"localStorage.setItem('quilt', {json.dumps(json.dumps(quilt))})")
+        results.append(fits(tab, address, quilt["title"], limit))
+    return all(results)
 
 
 def main():
