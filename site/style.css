@@ -40,4 +40,8 @@ h2 small { font: 500 0.85rem var(--font-sans); color: var(--muted-foreground); }
 @media print {
   :root, body { background: #fff; }
   .toasts { display: none; }
+
+  /* Chromium puts a large image in a PDF for every patch of fabric. This filter changes no color,
+     but has it save each whole picture as one image. */
+  svg { filter: opacity(1); }
 }

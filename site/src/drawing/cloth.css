@@ -10,3 +10,8 @@
 .patchwork polygon { stroke: rgb(40 22 10 / 0.2); stroke-width: 0.5; stroke-linejoin: round; }
 .stitches { fill: none; stroke: rgb(255 250 238 / 0.6); stroke-width: 0.6; stroke-dasharray: 2.2 2; }
 .loft { stroke: rgb(40 22 10 / 0.35); stroke-width: 0.6; }
+
+/* The shading would nearly double a PDF's size. */
+@media print {
+  .loft { display: none; }
+}
