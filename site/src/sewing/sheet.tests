@@ -110,3 +110,17 @@ test "a row of any shape is printed on one page, with a strip under every block"
   for spot in quilt.layout.spots() { quilt.turn(spot, :half) }
   expect has_rows_that_fit_a_page(quilt)
 }
+
+// For upright blocks whose makers have one name, each half of a caption is two words. So it only
+// takes a third line if a word is broken.
+fn has_whole_words(tab: BrowserTab) -> Bool {
+  tab.bounding_boxes(css(".caption > *")).all(box => box.height < 35.0)
+}
+
+test "the caption of a small block beside a large one keeps its words whole" {
+  tab = open_sheet(
+    quilt_of(2, 2, [24, 288, 288, 24].map(side => block_by("Lucille", width: side, height: side)))
+  )
+  tab.set_printing(each(false, true))
+  expect has_whole_words(tab)
+}
