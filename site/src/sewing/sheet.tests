@@ -1,5 +1,6 @@
 import test_tabs { BrowserTab, css }
 import ../pages { open_with, small_quilt }
+import ../rules/block { Length }
 import ../rules/helpers { block_by, empty_quilt, quilt_of }
 import ../rules/layout { Spot }
 import ../rules/quilt { Quilt, Rules }
@@ -123,4 +124,52 @@ test "the caption of a small block beside a large one keeps its words whole" {
   )
   tab.set_printing(each(false, true))
   expect has_whole_words(tab)
+}
+
+test "in any row, each caption is whole and under its block, and the blocks are to one scale" {
+  set_time_limit(5m)
+  sides = each(
+    List.filled(1, 24) + [288],
+    List.filled(7, 24) + [288],
+    List.filled(7, 288) + [24],
+    List.filled(4, 24) + [60, 100, 288],
+    List.filled(8, 100),
+    List.filled(3, 24),
+  )
+  makers = ["Higginbotham", "Lucille", "Ida", "Wilhelmina", "Pearl", "Geneva", "Odessa", "Mamie"]
+  height = each(24, 288)
+  tab = open_sheet(
+    quilt_of(
+      2,
+      sides.size,
+      List.filled_by(
+        2 * sides.size,
+        i => block_by(makers[i % sides.size], width: Length(sides[i % sides.size]), height: height),
+      ),
+    )
+  )
+
+  for (width, is_paper) in [(1366, false), (360, false), (720, true)] {
+    tab.resize(width, 960)
+    tab.set_printing(is_paper)
+    expect has_whole_words(tab) and not tab.overflows_horizontally(css("html"))
+    expect not tab.overflows_horizontally(css(".caption"))
+    if is_paper { expect not tab.overflows_horizontally(css(".pieces")) }
+
+    // Each picture has the row's whole height, so they're to one scale if they're equally tall.
+    pictures = tab.bounding_boxes(css("#row-A svg"))
+    captions = tab.bounding_boxes(css("#row-A .caption"))
+    for i, picture in pictures {
+      expect (picture.height - pictures[0].height).abs() < 1.0 and picture.width > 6.0
+      expect (picture.x - captions[i].x).abs() < 1.0
+      expect i == 0 or not captions[i].overlaps(captions[i - 1])
+    }
+  }
+}
+
+test "names that are too long for any row are broken, and stay on the paper" {
+  tab = open_sheet(quilt_of(2, 8, List.filled(16, block_by("W".repeat(40)))))
+  tab.resize(720, 960)
+  tab.set_printing(true)
+  expect not tab.overflows_horizontally(css(".pieces, .caption"))
 }
