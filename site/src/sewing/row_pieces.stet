@@ -6,6 +6,7 @@ import ../state/document
 
 const gap = 4
 const tallest_rems = 26.0
+const page_rems = 44.0
 
 fn spread_width(unit: Unit) -> Int {
   unit.size.width + gap + if unit.beside is some(strip) { strip.width + gap } else { 0 }
@@ -15,16 +16,44 @@ fn spread_height(unit: Unit) -> Int {
   unit.size.height + if unit.below is some(strip) { strip.height + gap } else { 0 }
 }
 
+// The most that a caption needs for its longest word. Six letters in bold are as wide as "upright",
+// and a word of more than fourteen may be broken.
+fn caption_rems(maker: Str) -> F64 {
+  letters = maker.words().list().map(word => word.char_count()).max() else 0
+  F64(letters.clamp(6, 14)) * 0.52 + 0.5
+}
+
+// If a row's names are all very long, they share what there is, and leave some for the pictures.
+fn caption_rooms(row: Row, index: Int) -> List<F64> {
+  wanted = List.filled_by(row.units.size, column => caption_rems(document.quilt.block_at(Spot { row: index, column })?.maker else ""))
+  most = page_rems - 3.0
+  if wanted.sum() <= most { wanted } else { wanted.map(it => min(it, most / F64(wanted.size))) }
+}
+
+// How much of the page's width an eighth of an inch can have, if each unit takes the wider of its
+// picture and its caption.
+fn page_share(row: Row, rooms: [F64]) -> F64 {
+  units = List.filled_by(rooms.size, i => (F64(spread_width(row.units[i])), rooms[i]))
+    .sorted_by(((width, room)) => width / room)
+  var share = 1.0
+  for narrow in 0..units.size {
+    left = 1.0 - units[..narrow].sum(it => it.1) / page_rems
+    share = min(share, left / units[narrow..].sum(it => it.0))
+  }
+
+  share
+}
+
 pub view RowPieces(row: Row, index: Int) {
   height = row.units.map(spread_height).max() else return
+  rooms = caption_rooms(row, index)
 
-  // A row of tall blocks is drawn narrower, so that it fits on a page with its steps.
-  rems =
-    min(F64(row.units.size * 10), tallest_rems * F64(row.units.sum(spread_width)) / F64(height))
+  // A row of tall blocks is drawn smaller, so that it fits on a page with its steps.
+  rems = min(F64(row.units.size * 10) / F64(row.units.sum(spread_width)), tallest_rems / F64(height))
 
-  <ol class="pieces" style.max-width="{rems}rem">
+  <ol class="pieces" style.--eighth="min({rems}rem, {page_share(row, rooms) * 100.0}cqw)">
     for column, unit in row.units key column {
-      <li style.flex-grow={spread_width(unit)}>
+      <li style.--eighths={spread_width(unit)} style.--room="{rooms[column]}rem">
         <svg viewBox="0 0 {spread_width(unit)} {height}" aria-hidden="true">
           <UnitPieces unit={unit}/>
         </svg>
