@@ -113,3 +113,17 @@ test "the note about the last block doesn't cover the form's buttons" {
   note = tab.bounding_box(css(".toasts > *"))
   expect tab.bounding_boxes(css("dialog footer button")).all(box => not box.overlaps(note))
 }
+
+test "each field that's refused is outlined, and no other" {
+  tab = open_with(small_quilt())
+  tab.click("Add block")
+  expect tab.count(css("[aria-invalid=true]")) == 0
+  wrong = each("Maker", "Width", "Height")
+  fill(tab, "Willa", "12", "12")
+  tab.type(wrong, "")
+  tab.click("Save block")
+  expect tab.attribute(wrong, "aria-invalid") == "true"
+    and tab.count(css("[aria-invalid=true]")) == 1
+  tab.type(wrong, "12")
+  expect tab.count(css("[aria-invalid=true]")) == 0
+}

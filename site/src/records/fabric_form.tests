@@ -59,3 +59,12 @@ test "Escape closes the fabric's dialog, and keeps the half-filled block behind 
   tab.press("escape")
   expect tab.count(css("dialog")) == 1 and tab.value("Width") == "12"
 }
+
+test "a name that's refused is outlined" {
+  tab = open_with(small_quilt())
+  for label in ["Blocks & fabrics", "Add fabric"] { tab.click(label) }
+  tab.type("Name", each(" ", "red"))
+  expect tab.count(css("[aria-invalid=true]")) == 0
+  tab.click("Save fabric")
+  expect tab.attribute("Name", "aria-invalid") == "true"
+}
