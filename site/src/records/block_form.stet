@@ -39,6 +39,7 @@ view BlockForm(first: Entry, is_new: Bool, on.close) {
 
   // Problems aren't pointed out until the first try at saving.
   var was_tried = false
+  live maker_trouble = if @was_tried { maker_problem(@entry.maker) } else { none }
   live makers = document.quilt.makers().filter(maker => text_search.contains(maker, @entry.maker))
 
   task guard_entry {
@@ -80,14 +81,12 @@ view BlockForm(first: Entry, is_new: Bool, on.close) {
       <Preview entry={@entry}/>
       <div class="fields">
         <div class="facts">
-          <Field
-            label="Maker"
-            problem={if @was_tried { maker_problem(@entry.maker) } else { none }}
-          >
+          <Field label="Maker" problem={@maker_trouble}>
             <Combobox
               id="maker"
               autofocus
               maxlength="40"
+              aria-invalid={@maker_trouble is not none}
               text={@entry.maker}
               options={@makers}
               on.input={@entry.maker = value}

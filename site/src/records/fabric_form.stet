@@ -9,6 +9,8 @@ import ../rules/quilt { Quilt }
 import ../state/document
 
 const new_fabric = Fabric { name: "", color: Color { red: 122, green: 59, blue: 105 } }
+const no_name = "Give the fabric a name."
+const name_taken = "There's already a fabric by that name."
 const changed_elsewhere = "This fabric was changed in another tab. Cancel, and look at it again."
 
 // `id` is none for a new fabric.
@@ -54,7 +56,14 @@ pub view FabricForm(id: FabricId?, on.save: FabricId, on.close) {
       <Trial fabric={@fabric}/>
       <div>
         <label>
-          "Name" <input autofocus maxlength="40" autocomplete="off" value={edit @fabric.name}/>
+          "Name"
+          <input
+            autofocus
+            maxlength="40"
+            autocomplete="off"
+            aria-invalid={@problem == no_name or @problem == name_taken}
+            value={edit @fabric.name}
+          />
         </label>
         if @problem is some(message) { <p class="problem" role="alert">{message}</p> }
       </div>
@@ -104,12 +113,10 @@ fn has_changed(quilt: Quilt, id: FabricId?, seen: Fabric) -> Bool {
 
 fn store(edit quilt: Quilt, id: FabricId?, seen: Fabric, fabric: Fabric) -> Outcome {
   if has_changed(quilt, id, seen) { return :refused(changed_elsewhere) }
-  if fabric.name.is_empty() { return :refused("Give the fabric a name.") }
+  if fabric.name.is_empty() { return :refused(no_name) }
 
   // One fabric that was entered twice would never be flagged for meeting itself.
-  if quilt.fabric_named(fabric.name) is some(other) and id != other {
-    return :refused("There's already a fabric by that name.")
-  }
+  if quilt.fabric_named(fabric.name) is some(other) and id != other { return :refused(name_taken) }
 
   stored = quilt.store_fabric(id, fabric)
     else return :refused("This quilt has no numbers left for a new fabric.")
