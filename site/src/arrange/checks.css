@@ -5,7 +5,7 @@ ol { margin: 0 -0.5rem; padding: 0; list-style: none; }
 ol:empty { display: none; }
 
 .flag { display: flex; align-items: center; gap: 0.65rem; width: 100%; padding: 0.3rem 0.5rem; text-align: left; }
-.flag:hover { background: var(--flannel); }
+button.flag:hover { background: var(--flannel); }
 .words { flex: 1; min-width: 0; font-size: 0.875rem; line-height: 1.3; white-space: normal; overflow-wrap: anywhere; }
 .words > * { display: block; }
 .words strong { font-weight: 600; }

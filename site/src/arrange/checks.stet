@@ -9,6 +9,8 @@ import ../state/document
 import ../state/hand
 
 pub view Flags() {
+  listed = document.listed
+
   <section class="flags" aria-label="Flags">
     <h2>"Flags " <small>"{document.flagged.size}"</small></h2>
     if document.flagged.is_empty() {
@@ -19,7 +21,10 @@ pub view Flags() {
       }
     }
     <ol>
-      for i, flag in document.flagged key i { <FlagRow flag={flag} number={i + 1}/> }
+      for i, flag in listed.singles key i { <FlagRow flag={flag} number={i + 1}/> }
+      if not listed.crowded_out.is_empty() {
+        <CrowdedOut makers={listed.crowded_out} number={listed.singles.size + 1}/>
+      }
     </ol>
   </section>
 }
@@ -49,6 +54,18 @@ view FlagRow(flag: Flag, number: Int) {
       <span class="words"><strong>{headline(flag)}</strong> <small>{detail(flag)}</small></span>
       if flag is :same_fabric(_, fabric) { <Swatch fabric={fabric}/> }
     </button>
+  </li>
+}
+
+// No move would help, so there's no block to choose.
+view CrowdedOut(makers: [Text], number: Int) {
+  <li class="flag">
+    <span class="flag-number is-maker">"{number}"</span>
+    <span class="words">
+      <strong>"{makers.size} makers are only at the edges"</strong> <small>
+        {makers.join(", ")}
+      </small>
+    </span>
   </li>
 }
 

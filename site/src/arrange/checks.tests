@@ -1,6 +1,7 @@
 import test_tabs { BrowserTab, css }
 import ../pages { open_with, small_quilt, spot, wide_quilt }
-import ../rules/helpers { Sample, block_by, four_solids, quilt_of }
+import ../rules/block { FabricId }
+import ../rules/helpers { Sample, block_by, circle, four_solids, quilt_of }
 import ../rules/plan
 import ../rules/quilt { Rules }
 import ../rules/tiles
@@ -32,10 +33,9 @@ test "each switch silences only its own flags" {
     `1 Blue meets itself A1 and A2, for 11"`,
     `2 Green meets itself A1 and B1, for 12", across a strip`,
     `3 Two of Ruth's blocks meet A1 and A2, for 11"`,
-    "4 Ruth is only at the edges At A1, A2",
-    "5 Pearl is only at the edges At B1",
+    "4 2 makers are only at the edges Ruth, Pearl",
   ]
-  expect tab.texts(css(".mark")) == ["1", "2", "3", "4", "4", "5"]
+  expect tab.texts(css(".mark")) == ["1", "2", "3"]
   expect tab.has_text(css(".no-room"), "has 0 inside spots for 2 makers")
 
   tab.click("Give every maker an inside spot")
@@ -56,6 +56,7 @@ test "the flag for a maker who's left out picks up their block" {
   tab.click(css(".flag"))
   tab.click(spot("B2"))
   expect listed(tab) == ["1 Ruth is only at the edges At A1, A2, A3, B1, B3, C1, C2, C3"]
+  expect tab.texts(css(".mark")) == List.filled(8, "1")
 }
 
 test "a match between two rows is marked along their seam" {
@@ -119,4 +120,34 @@ test "filler against a single edge isn't flagged, as a strip or as a plain patch
   tab.click(spot("B2"))
   tab.click("Back to the basket")
   expect listed(tab).is_empty() and tab.count(css(".plain-patch")) == 1
+}
+
+// A block each from the whole circle, in a checkerboard of red and blue.
+fn checkerboard() -> Quilt {
+  quilt_of(
+    3,
+    3,
+    List.filled_by(9, i => block_by(circle[i], edges: List.filled(4, FabricId(2 + i % 2)))),
+  )
+}
+
+test "makers who can't be given an inside spot share one entry, and still count one each" {
+  tab = open_with(checkerboard())
+  expect listed(tab)
+    == ["1 8 makers are only at the edges Ann, Bea, Cora, Dot, Fay, Gail, Hope, Ida"]
+  expect tab.texts(css(".flags h2")) == ["Flags 8"] and tab.count(css(".mark")) == 0
+  tab.click("Sewing order")
+  expect tab.is_visible("The layout still has 8 flags.")
+
+  for label in ["Arrange", spot("B2"), "Back to the basket"] { tab.click(label) }
+  expect headlines(tab) == circle.filter(it => it != "Eva").map(it => "{it} is only at the edges")
+  expect tab.texts(css(".mark")) == List.filled_by(8, i => "{i + 1}")
+}
+
+test "the shared entry comes last, even after a maker who's left out" {
+  var quilt = checkerboard()
+  quilt.add_block(block_by("Willa"))
+  tab = open_with(quilt)
+  expect headlines(tab) == ["Willa isn't on the quilt", "8 makers are only at the edges"]
+  expect tab.texts(css(".flags h2")) == ["Flags 9"]
 }

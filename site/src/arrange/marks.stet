@@ -5,7 +5,7 @@ import ./wall { percent }
 
 pub view Marks() {
   <div class="marks" aria-hidden="true">
-    for i, flag in document.flagged key i {
+    for i, flag in document.listed.singles key i {
       match flag {
         :same_fabric(meeting, _) => <Mark area={meeting.along} number={i + 1} is_maker={false}/>
         :same_maker(meeting, _) => <Mark area={meeting.along} number={i + 1} is_maker={true}/>

@@ -2,6 +2,7 @@
 import storage
 import extra/undo
 import ../rules/flags
+import ../rules/listing
 import ../rules/plan
 import ../rules/quilt { Quilt }
 import ../rules/sample
@@ -24,6 +25,7 @@ pub live can_redo = @history.can_redo()
 pub live top = plan.plan(@quilt)
 pub live laid = tiles.tiles(@top)
 pub live flagged = flags.flags(@quilt, tiles.meetings(@laid))
+pub live listed = listing.listing(@quilt, @flagged)
 
 // Makes a change as one step that can be undone. A change that does nothing isn't a step. It's made
 // to the newest saved quilt, since a tab that was asleep may be showing an older one.
