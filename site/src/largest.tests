@@ -1,5 +1,5 @@
 // The largest quilt that the page takes, with the most uneven blocks.
-import test_tabs { css, wait }
+import test_tabs { BoundingBox, css, wait }
 import ./pages { open_with }
 import ./rules/block { Block, Pattern }
 import ./rules/helpers { block_by, quilt_of }
@@ -37,4 +37,43 @@ test "the smallest and the largest blocks still make even rows" {
   tab.click("Sewing order")
   expect tab.texts(css(".cuts strong")) == [`3" × 66½"`]
   expect tab.texts(css(".yardage strong")) == ["2 yd of Muslin"]
+}
+
+fn lies_within(inner: BoundingBox, outer: BoundingBox) -> Bool {
+  inner.y >= outer.y - 1.0 and inner.y + inner.height <= outer.y + outer.height + 1.0
+}
+
+test "at any size, each tag shows its block's number, and no flag covers that" {
+  set_time_limit(3m)
+  tab = open_with(crowded())
+  for (width, height) in [(1366, 768), (1920, 1080), (820, 1100), (390, 800)] {
+    tab.resize(width, height)
+    expect tab.texts(css(".tag b")) == List.filled_by(64, i => "#{i + 1}")
+    expect not tab.overflows_horizontally(css(".tag b"))
+    (tags, marks) = (tab.bounding_boxes(css(".tag")), tab.bounding_boxes(css(".mark .flag-number")))
+    expect marks.size > 10
+    for i, number in tab.bounding_boxes(css(".tag b")) {
+      expect lies_within(number, tags[i]) and not marks.any(mark => mark.overlaps(number))
+    }
+  }
+}
+
+test "a tag has the name too where it fits" {
+  var quilt = crowded()
+  quilt.update_block(Block { ..quilt.block(1), maker: "Ann" })
+  quilt.update_block(Block { ..quilt.block(2), maker: "Bernadette Higginbotham" })
+  tab = open_with(quilt)
+  tab.resize(1366, 768)
+  expect ["A1", "A2"].map(
+    name => lies_within(
+      tab.bounding_box(css("#spot-{name} .tag span")),
+      tab.bounding_box(css("#spot-{name} .tag")),
+    )
+  ) == [true, false]
+}
+
+test "every mark on the wall has a flag on it, as its entry in the list does" {
+  tab = open_with(crowded())
+  expect tab.count(css(".mark .flag-number svg")) == tab.count(css(".mark"))
+  expect tab.count(css(".flag .flag-number svg")) == tab.count(css(".flag"))
 }
