@@ -22,10 +22,6 @@ p { margin: 0; }
 .problem { margin-top: 0.25rem; color: var(--primary-text); font-size: 0.8rem; line-height: 1.25; }
 h2 small { font: 500 0.85rem var(--font-sans); color: var(--muted-foreground); }
 
-/* A flag's number looks the same in the list and on the quilt. Its shape tells its kind too. */
-.flag-number { display: grid; flex: none; place-content: center; min-width: 1.3rem; height: 1.3rem; border-radius: 1rem; background: var(--flag-fabric); color: #fff; font-size: 0.72rem; font-weight: 700; }
-.flag-number.is-maker { border-radius: 4px; background: var(--flag-maker); }
-
 /* A toast keeps clear of the rules' switches. */
 :root:has(.arrange) .toasts { --toasts-inset: auto 1rem 12rem auto; }
 

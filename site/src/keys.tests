@@ -12,11 +12,11 @@ test "a block is chosen, turned, moved and pinned with keys alone" {
     tab.press(key)
   }
 
-  expect wall(tab) == ["1 Ruth", "4 Ida", "3 Pearl", "2 June"] and tab.is_focused(spot("B2"))
+  expect wall(tab) == ["#1 Ruth", "#4 Ida", "#3 Pearl", "#2 June"] and tab.is_focused(spot("B2"))
   expect tab.attribute(spot("B2"), "aria-label")
     == "B2: #2 Housetop by June, turned a quarter right, pinned"
   for key in ["ctrl+z", "ctrl+z"] { tab.press(key) }
-  expect wall(tab) == ["1 Ruth", "2 June", "3 Pearl", "4 Ida"]
+  expect wall(tab) == ["#1 Ruth", "#2 June", "#3 Pearl", "#4 Ida"]
 }
 
 test "typing in a field, or on another screen, leaves the chosen block alone" {
@@ -27,7 +27,7 @@ test "typing in a field, or on another screen, leaves the chosen block alone" {
   tab.click("Arrange")
   tab.press_in("Filler", "b")
   tab.press_in("Quilt's name", "b")
-  expect wall(tab)[0] == "1 Ruth"
+  expect wall(tab)[0] == "#1 Ruth"
 }
 
 test "Escape puts a block down, and ? lists the keys" {

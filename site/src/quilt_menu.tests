@@ -30,19 +30,19 @@ test "the untouched sample gives way to a new quilt, whose first block is number
   tab.click("Save block")
   tab.click("#1 Housetop by Willa")
   tab.click(spot("A1"))
-  expect wall(tab)[0] == "1 Willa"
+  expect wall(tab)[0] == "#1 Willa"
 }
 
 test "a quilt with work in it is only replaced after a yes" {
   tab = open_with(small_quilt())
   choose(tab, "Start a new quilt")
   tab.click("Cancel")
-  expect wall(tab)[0] == "1 Ruth"
+  expect wall(tab)[0] == "#1 Ruth"
   choose(tab, "Open the sample")
   tab.click("Open it")
   expect wall(tab).size == 20
   tab.click("Undo")
-  expect wall(tab)[0] == "1 Ruth"
+  expect wall(tab)[0] == "#1 Ruth"
 }
 
 test "fabrics that were entered before any block aren't replaced without a yes" {
@@ -92,7 +92,7 @@ test "a copy opens, unless it's damaged or uses a block twice" {
   }
 
   open_copy(tab, saved)
-  expect wall(tab) == ["1 Ruth", "2 June", "3 Pearl", "4 Ida"]
+  expect wall(tab) == ["#1 Ruth", "#2 June", "#3 Pearl", "#4 Ida"]
 }
 
 test "a copy that has run out of block numbers refuses a new block, and says why" {

@@ -5,7 +5,7 @@ with test_tabs
 
 test "the wall shows each block where it lies, with the filler that its row needs" {
   tab = open_with(small_quilt())
-  expect wall(tab) == ["1 Ruth", "2 June", "3 Pearl", "4 Ida"]
+  expect wall(tab) == ["#1 Ruth", "#2 June", "#3 Pearl", "#4 Ida"]
   expect tab.texts(css(".waiting")) == [`#5 Ruth 13½" × 12½"`]
   expect tab.texts(css(".row-filler")) == ["", `+¾" filler`]
   expect tab.texts(css(".ruler strong")) == [`24"`]
@@ -51,7 +51,7 @@ test "a block from the basket takes a spot, and the one that was there goes back
   tab = open_with(small_quilt())
   tab.click("#5 Housetop by Ruth")
   tab.click(spot("B1"))
-  expect wall(tab) == ["1 Ruth", "2 June", "5 Ruth", "4 Ida"]
+  expect wall(tab) == ["#1 Ruth", "#2 June", "#5 Ruth", "#4 Ida"]
   expect tab.texts(css(".waiting strong")) == ["#3 Pearl"]
 }
 
@@ -59,12 +59,12 @@ test "a press on another block only chooses it, unless Move was pressed" {
   tab = open_with(small_quilt())
   tab.click(spot("A1"))
   tab.click(spot("A2"))
-  expect wall(tab) == ["1 Ruth", "2 June", "3 Pearl", "4 Ida"]
+  expect wall(tab) == ["#1 Ruth", "#2 June", "#3 Pearl", "#4 Ida"]
   tab.click("Move")
   tab.click(spot("B1"))
-  expect wall(tab) == ["1 Ruth", "3 Pearl", "2 June", "4 Ida"]
+  expect wall(tab) == ["#1 Ruth", "#3 Pearl", "#2 June", "#4 Ida"]
   tab.click("Back to the basket")
-  expect wall(tab) == ["1 Ruth", "3 Pearl", "B1", "4 Ida"]
+  expect wall(tab) == ["#1 Ruth", "#3 Pearl", "B1", "#4 Ida"]
 }
 
 test "a pinned block stays, and the page says why" {
@@ -77,7 +77,7 @@ test "a pinned block stays, and the page says why" {
   tab.click("#5 Housetop by Ruth")
   tab.click(spot("A1"))
   expect tab.is_visible("#1 Housetop is pinned. Unpin it first.")
-  expect wall(tab) == ["1 Ruth", "2 June", "3 Pearl", "4 Ida"]
+  expect wall(tab) == ["#1 Ruth", "#2 June", "#3 Pearl", "#4 Ida"]
 }
 
 test "a change can be undone and redone, and is there after a reload" {
@@ -86,7 +86,7 @@ test "a change can be undone and redone, and is there after a reload" {
   tab.click(spot("A1"))
   tab.click("Back to the basket")
   tab.click("Undo")
-  expect wall(tab)[0] == "1 Ruth"
+  expect wall(tab)[0] == "#1 Ruth"
   tab.click("Redo")
   tab.reload()
   expect wall(tab)[0] == "A1"
@@ -102,7 +102,7 @@ test "two tabs share one quilt, and neither can undo the other's work" {
   second.click("Back to the basket")
   expect first.is_disabled("Undo") and wall(first)[0] == "A1"
   first.click(spot("B2"))
-  expect wall(second) == ["A1", "2 June", "3 Pearl", "1 Ruth"]
+  expect wall(second) == ["A1", "#2 June", "#3 Pearl", "#1 Ruth"]
 }
 
 test "each spot's button lies over its block" {

@@ -7,6 +7,7 @@ import ../rules/quilt { Quilt }
 import ../rules/tiles { Meeting }
 import ../state/document
 import ../state/hand
+import ./flag_number { FlagNumber }
 
 pub view Flags() {
   listed = document.listed
@@ -50,7 +51,7 @@ fn makers_waiting(quilt: Quilt) -> List<Text> {
 view FlagRow(flag: Flag, number: Int) {
   <li>
     <button class="flag plain" on.click={go_to(flag)}>
-      <span class="flag-number" class.is-maker={flag is not :same_fabric(_, _)}>"{number}"</span>
+      <FlagNumber number={number} is_maker={flag is not :same_fabric(_, _)}/>
       <span class="words"><strong>{headline(flag)}</strong> <small>{detail(flag)}</small></span>
       if flag is :same_fabric(_, fabric) { <Swatch fabric={fabric}/> }
     </button>
@@ -60,7 +61,7 @@ view FlagRow(flag: Flag, number: Int) {
 // No move would help, so there's no block to choose.
 view CrowdedOut(makers: [Text], number: Int) {
   <li class="flag">
-    <span class="flag-number is-maker">"{number}"</span>
+    <FlagNumber number={number} is_maker={true}/>
     <span class="words">
       <strong>"{makers.size} makers are only at the edges"</strong> <small>
         {makers.join(", ")}

@@ -3,7 +3,7 @@ import ../pages { open_with, small_quilt, spot, wall, wide_quilt }
 
 with test_tabs
 
-const untouched: List<Text> = ["1 Ruth", "2 June", "3 Pearl", "4 Ida"]
+const untouched: List<Text> = ["#1 Ruth", "#2 June", "#3 Pearl", "#4 Ida"]
 
 fn carry(tab: BrowserTab, from: Str, to: Str) {
   tab.point_at(from, 30.0, 30.0)
@@ -15,11 +15,11 @@ fn carry(tab: BrowserTab, from: Str, to: Str) {
 test "blocks are dragged between spots, out of the basket and back to it" {
   tab = open_with(small_quilt())
   tab.drag(spot("A1"), spot("B2"))
-  expect wall(tab) == ["4 Ida", "2 June", "3 Pearl", "1 Ruth"]
+  expect wall(tab) == ["#4 Ida", "#2 June", "#3 Pearl", "#1 Ruth"]
   tab.drag("#5 Housetop by Ruth", spot("A2"))
-  expect wall(tab) == ["4 Ida", "5 Ruth", "3 Pearl", "1 Ruth"]
+  expect wall(tab) == ["#4 Ida", "#5 Ruth", "#3 Pearl", "#1 Ruth"]
   tab.drag(spot("B1"), css("#basket"))
-  expect wall(tab) == ["4 Ida", "5 Ruth", "B1", "1 Ruth"]
+  expect wall(tab) == ["#4 Ida", "#5 Ruth", "B1", "#1 Ruth"]
   expect tab.texts(css(".waiting strong")) == ["#2 June", "#3 Pearl"]
 }
 
@@ -57,11 +57,11 @@ test "a finger drags a block after resting on it" {
   wait(1s)
   tab.finger_move(spot("A2"), 40.0, 40.0)
   tab.finger_up()
-  expect wall(tab) == ["2 June", "1 Ruth", "3 Pearl", "4 Ida"]
+  expect wall(tab) == ["#2 June", "#1 Ruth", "#3 Pearl", "#4 Ida"]
 }
 
 test "a block lands under the pointer on a quilt that isn't square" {
   tab = open_with(wide_quilt())
   tab.drag(spot("B1"), spot("A4"))
-  expect (wall(tab)[3], wall(tab)[4]) == ("5 Maker 4", "4 Maker 3")
+  expect (wall(tab)[3], wall(tab)[4]) == ("#5 Maker 4", "#4 Maker 3")
 }

@@ -1,14 +1,18 @@
 // Shows each flag on the quilt, under the number that it has in the list.
 import ../rules/tiles { Area }
 import ../state/document
+import ./flag_number { FlagNumber }
 import ./wall { percent }
 
 pub view Marks() {
-  <div class="marks" aria-hidden="true">
+  <div class="marks" aria-hidden="true" style.--columns={document.quilt.layout.columns}>
     for i, flag in document.listed.singles key i {
       match flag {
         :same_fabric(meeting, _) => <Mark area={meeting.along} number={i + 1} is_maker={false}/>
-        :same_maker(meeting, _) => <Mark area={meeting.along} number={i + 1} is_maker={true}/>
+        :same_maker(meeting, _) => {
+          is_second = document.flagged.any(it => it is :same_fabric(at, _) and at == meeting)
+          <Mark area={meeting.along} number={i + 1} is_maker={true} is_second={is_second}/>
+        }
         :edges_only(maker) => {
           spots = document.quilt.spots_of(maker)
           for tile in document.laid if spots.has(tile.spot) {
@@ -22,7 +26,7 @@ pub view Marks() {
 }
 
 // An area with no thickness is a seam, and any other is a whole block.
-view Mark(area: Area, number: Int, is_maker: Bool) {
+view Mark(area: Area, number: Int, is_maker: Bool, is_second: Bool = false) {
   top = document.top
 
   <div
@@ -30,11 +34,12 @@ view Mark(area: Area, number: Int, is_maker: Bool) {
     class.is-seam={area.width == 0 or area.height == 0}
     class.runs-down={area.width == 0}
     class.is-maker={is_maker}
+    class.is-second={is_second}
     style.left="{percent(area.x, top.width)}%"
     style.top="{percent(area.y, top.height())}%"
     style.width="{percent(area.width, top.width)}%"
     style.height="{percent(area.height, top.height())}%"
   >
-    <span class="flag-number" class.is-maker={is_maker}>"{number}"</span>
+    <span class="planted"><FlagNumber number={number} is_maker={is_maker}/></span>
   </div>
 }

@@ -7,11 +7,11 @@ with test_tabs
 test "a larger layout has empty spots, and a smaller one sends blocks to the basket" {
   tab = open_with(small_quilt())
   tab.type("Columns", "3")
-  expect wall(tab) == ["1 Ruth", "2 June", "A3", "3 Pearl", "4 Ida", "B3"]
+  expect wall(tab) == ["#1 Ruth", "#2 June", "A3", "#3 Pearl", "#4 Ida", "B3"]
   tab.click(spot("A1"))
   tab.click(spot("B3"))
   tab.type("Columns", "2")
-  expect wall(tab) == ["A1", "2 June", "3 Pearl", "4 Ida"]
+  expect wall(tab) == ["A1", "#2 June", "#3 Pearl", "#4 Ida"]
   expect tab.is_visible("1 block went back to the basket.")
 }
 
@@ -25,7 +25,7 @@ test "the layout won't shrink past a pinned block, and clearing leaves that" {
   expect tab.value("Rows") == "3"
     and tab.has_text(css(".toasts"), "A pinned block would be cut off.")
   tab.click("Take down unpinned blocks")
-  expect wall(tab) == ["A1", "A2", "B1", "B2", "C1", "1 Ruth"]
+  expect wall(tab) == ["A1", "A2", "B1", "B2", "C1", "#1 Ruth"]
   expect tab.is_disabled("Take down unpinned blocks")
 }
 

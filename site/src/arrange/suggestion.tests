@@ -30,7 +30,7 @@ test "a block that's pinned during the search isn't moved by it" {
   tab.click("Pin")
   wait(2s)
   expect tab.is_visible("The quilt changed, so the search was stopped.")
-  expect wall(tab) == ["1 Ruth", "2 June", "3 Pearl", "4 Ida"]
+  expect wall(tab) == ["#1 Ruth", "#2 June", "#3 Pearl", "#4 Ida"]
 }
 
 test "a search that's stopped changes nothing" {

@@ -37,7 +37,10 @@
 .spot.is-empty::before { content: ""; position: absolute; inset: 7%; border: 1.5px dashed #a3936f; border-radius: 4px; background: rgb(255 252 244 / 0.75); }
 .spot.is-empty > * { position: relative; }
 
-.tag { position: absolute; left: 50%; bottom: 10%; translate: -50%; max-width: calc(100% - 4px); padding: 0 0.35em; overflow: hidden; border-radius: 2px; background: rgb(255 252 244 / 0.94); box-shadow: 0 1px 2px rgb(0 0 0 / 0.4); color: #2b2018; font-size: clamp(0.58rem, 10cqw, 0.78rem); font-weight: 400; line-height: 1.45; white-space: nowrap; text-overflow: ellipsis; }
+/* A tag is one line high. A name that doesn't fit beside the number wraps out of sight. */
+.tag { position: absolute; inset: auto 1px 10%; display: flex; flex-wrap: wrap; justify-content: center; height: 1.45em; overflow-y: clip; filter: drop-shadow(0 1px 1px rgb(0 0 0 / 0.4)); color: #2b2018; font-size: clamp(0.58rem, 10cqw, 0.78rem); font-weight: 400; line-height: 1.45; white-space: nowrap; }
+.tag > * { flex: none; padding: 0 0.3em; background: #fffcf4; }
+.tag span { max-width: 100%; margin-left: -1px; padding-left: 1px; overflow: hidden; }
 .pin { position: absolute; top: 4px; right: 4px; display: grid; place-content: center; width: 1.5rem; height: 1.5rem; border-radius: 50%; background: var(--indigo); box-shadow: 0 0 0 1.5px #fff; color: #fff; font-size: 0.8rem; rotate: 35deg; }
 
 @media (62rem < width <= 76rem) {
@@ -48,15 +51,6 @@
   .wall { --margins: 4.1rem; grid-template-columns: 1.4rem minmax(0, 1fr) 2.7rem; }
   .row-names { padding-left: 0; font-size: 0.9rem; }
   .row-filler { padding-left: 0.5rem; font-size: 0.7rem; }
-}
-
-/* A small spot has room for its maker's name, and a tiny one only for its number. */
-@container (3rem <= width < 4.75rem) {
-  .tag b { display: none; }
-}
-
-@container (width < 3rem) {
-  .tag span { display: none; }
 }
 
 @container (width < 4.75rem) {

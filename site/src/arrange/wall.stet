@@ -72,7 +72,7 @@ view SpotButton(tile: Tile, shows_name: Bool) {
   >
     if block is some(shown) {
       if shows_name {
-        <span class="tag"><b>"{shown.id}"</b> " " <span>{shown.maker}</span></span>
+        <span class="tag"><b>"#{shown.id}"</b> " " <span>{shown.maker}</span></span>
       }
       if tile.placed?.is_pinned == true { <span class="pin"><Icon name={icons.pin}/></span> }
     } else {

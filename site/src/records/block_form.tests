@@ -58,7 +58,7 @@ test "correcting a placed block's size changes its row's filler" {
   tab.click("Edit block")
   tab.type("Width", "12¾")
   tab.click("Save block")
-  expect tab.texts(css(".row-filler")) == ["", ""] and wall(tab)[3] == "4 Ida"
+  expect tab.texts(css(".row-filler")) == ["", ""] and wall(tab)[3] == "#4 Ida"
 }
 
 test "a deleted block leaves the quilt, until Undo" {
@@ -68,7 +68,7 @@ test "a deleted block leaves the quilt, until Undo" {
   tab.click("Delete")
   expect wall(tab)[0] == "A1" and basket(tab).size == 1 and tab.count(css(".chosen")) == 0
   tab.click("Undo")
-  expect wall(tab)[0] == "1 Ruth"
+  expect wall(tab)[0] == "#1 Ruth"
 }
 
 test "a block that another tab has deleted isn't brought back by saving it" {

@@ -98,7 +98,7 @@ test "a quilt that an earlier version saved still opens, and keeps its changes" 
   tab = open_blank_tab()
   tab.store(:local, "quilt", json.encode(small_quilt()))
   tab.visit("/")
-  expect wall(tab) == ["1 Ruth", "2 June", "3 Pearl", "4 Ida"]
+  expect wall(tab) == ["#1 Ruth", "#2 June", "#3 Pearl", "#4 Ida"]
   tab.click("Take down unpinned blocks")
   tab.reload()
   expect wall(tab) == ["A1", "A2", "B1", "B2"] and tab.count(css(".waiting")) == 5
