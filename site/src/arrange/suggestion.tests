@@ -2,7 +2,7 @@ import json
 import test_tabs { BrowserTab, css, open_tab, wait }
 import ../pages { open_with, small_quilt, spot, wall }
 import ../rules/block { Block }
-import ../rules/helpers { four_solids }
+import ../rules/helpers { block_by, four_solids, quilt_of }
 import ../rules/layout { Spot }
 import ../rules/quilt { Quilt, Sewing }
 
@@ -129,4 +129,20 @@ test "one of anything is in the singular" {
   quilt.take_off(1)
   expect suggest_in(open_with(quilt))
     == "Placed 1 block from the basket. The quilt has 1 flag and 1 filler strip."
+}
+
+test "messages cover none of the circle's rules, with or without the note under them" {
+  set_time_limit(5m)
+  makers = each(20, 5)
+  var quilt = quilt_of(4, 5, List.filled_by(20, i => block_by("Maker {i % makers}")))
+  quilt.take_off(1)
+  tab = open_with(quilt)
+  tab.resize(1366, 768)
+  expect suggest_in(tab).starts_with("Placed 1 block")
+  expect tab.count(css(".no-room")) == if makers == 20 { 1 } else { 0 }
+  for (width, height) in [(1366, 768), (1366, 640), (1024, 768), (1920, 1080)] {
+    tab.resize(width, height)
+    message = tab.bounding_box(css(".toast"))
+    expect message.y >= 0.0 and not message.overlaps(tab.bounding_box(css(".rules")))
+  }
 }
