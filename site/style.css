@@ -22,8 +22,8 @@ p { margin: 0; }
 .problem { margin-top: 0.25rem; color: var(--primary-text); font-size: 0.8rem; line-height: 1.25; }
 h2 small { font: 500 0.85rem var(--font-sans); color: var(--muted-foreground); }
 
-/* A toast keeps clear of the rules' switches. */
-:root:has(.arrange) .toasts { --toasts-inset: auto 1rem 12rem auto; }
+/* A toast keeps clear of the circle's rules, even when there's a note under them. */
+:root:has(.arrange) .toasts { --toasts-inset: auto 1rem 16rem auto; }
 
 /* On a narrow screen, the chosen block's buttons are along the bottom. */
 @media (max-width: 62rem) {
