@@ -23,15 +23,15 @@ p { margin: 0; }
 h2 small { font: 500 0.85rem var(--font-sans); color: var(--muted-foreground); }
 
 /* A toast keeps clear of the circle's rules, even when there's a note under them. */
-:root:has(.arrange) .toasts { --toasts-inset: auto 1rem 16rem auto; }
+.toasts.over-wall { --toasts-inset: auto 1rem 16rem auto; }
 
 /* On a narrow screen, the chosen block's buttons are along the bottom. */
 @media (max-width: 62rem) {
-  :root:has(.arrange) .toasts { --toasts-inset: auto 0.5rem 7rem auto; }
+  .toasts.over-wall { --toasts-inset: auto 0.5rem 7rem auto; }
 }
 
-/* A form's buttons are along its bottom. */
-:root:has(dialog) .app .toasts { --toasts-inset: 0.5rem 0.5rem auto auto; }
+/* The toasts move into an open dialog, whose buttons are along its bottom. */
+.app dialog .toasts { --toasts-inset: 0.5rem 0.5rem auto auto; }
 
 @media print {
   :root, body { background: #fff; }

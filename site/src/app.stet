@@ -41,7 +41,7 @@ view Page() {
     <BlockDialog/>
     <keys.Help/>
     <dialog.ConfirmDialog/>
-    <toasts.ToastList/>
+    <toasts.ToastList class.over-wall={@screen == :arrange}/>
     <tooltips.Tooltips/>
   </div>
 }
