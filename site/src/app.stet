@@ -53,7 +53,9 @@ view UnreadableWarning() {
   <div class="alert warning" role="alert">
     <p>
       "The quilt that this browser had saved couldn't be read, so the page opened the sample or an older quilt."
-      if others > 0 { " {others.with_noun("earlier save", "earlier saves")} couldn't be read either." }
+      if others > 0 {
+        " {others.with_noun("earlier save", "earlier saves")} couldn't be read either."
+      }
     </p>
     <button class="small" on.click={Files.download(File([text], "Unreadable quilt.txt"))}>
       "Download what was saved"

@@ -48,12 +48,19 @@ pub const circle: List<Text> = ["Ann", "Bea", "Cora", "Dot", "Eva", "Fay", "Gail
 // Two rows of two, by four makers, with one fabric all round each block. A2 has the given size. A
 // strip may excuse a match, and nobody is owed an inside spot.
 pub fn four_solids(fabrics: [FabricId], width: Length = 100, height: Length = 100) -> Quilt {
-  var quilt = quilt_of(2, 2, List.filled_by(4, i => block_by(
-    circle[i],
-    width: if i == 1 { width } else { 100 },
-    height: if i == 1 { height } else { 100 },
-    edges: List.filled(4, fabrics[i]),
-  )))
+  var quilt = quilt_of(
+    2,
+    2,
+    List.filled_by(
+      4,
+      i => block_by(
+        circle[i],
+        width: if i == 1 { width } else { 100 },
+        height: if i == 1 { height } else { 100 },
+        edges: List.filled(4, fabrics[i]),
+      ),
+    ),
+  )
   quilt.rules = Rules { across_strips: false, makers_inside: false }
   quilt
 }

@@ -25,7 +25,10 @@ fn caption_rems(maker: Str) -> F64 {
 
 // If a row's names are all very long, they share what there is, and leave some for the pictures.
 fn caption_rooms(row: Row, index: Int) -> List<F64> {
-  wanted = List.filled_by(row.units.size, column => caption_rems(document.quilt.block_at(Spot { row: index, column })?.maker else ""))
+  wanted = List.filled_by(
+    row.units.size,
+    column => caption_rems(document.quilt.block_at(Spot { row: index, column })?.maker else ""),
+  )
   most = page_rems - 3.0
   if wanted.sum() <= most { wanted } else { wanted.map(it => min(it, most / F64(wanted.size))) }
 }
@@ -33,7 +36,8 @@ fn caption_rooms(row: Row, index: Int) -> List<F64> {
 // How much of the page's width an eighth of an inch can have, if each unit takes the wider of its
 // picture and its caption.
 fn page_share(row: Row, rooms: [F64]) -> F64 {
-  units = List.filled_by(rooms.size, i => (F64(spread_width(row.units[i])), rooms[i]))
+  units = List
+    .filled_by(rooms.size, i => (F64(spread_width(row.units[i])), rooms[i]))
     .sorted_by(((width, room)) => width / room)
   var share = 1.0
   for narrow in 0..units.size {
@@ -49,7 +53,8 @@ pub view RowPieces(row: Row, index: Int) {
   rooms = caption_rooms(row, index)
 
   // A row of tall blocks is drawn smaller, so that it fits on a page with its steps.
-  rems = min(F64(row.units.size * 10) / F64(row.units.sum(spread_width)), tallest_rems / F64(height))
+  rems =
+    min(F64(row.units.size * 10) / F64(row.units.sum(spread_width)), tallest_rems / F64(height))
 
   <ol class="pieces" style.--eighth="min({rems}rem, {page_share(row, rooms) * 100.0}cqw)">
     for column, unit in row.units key column {
