@@ -1,5 +1,5 @@
 import ./block { Block }
-import ./helpers { Sample, block_by, quilt_of }
+import ./helpers { HalfInches, Sample, block_by, quilt_of, with_frames }
 import ./picture { Touch, touches }
 import ./plan { plan }
 import ./quilt { Rules }
@@ -148,6 +148,11 @@ fn expect_flags_to_match_picture(take quilt: Quilt) {
 test "whatever the switches and the filler, the flags are what the picture shows" (drawn: Sample) {
   set_time_limit(120s)
   expect_flags_to_match_picture(drawn.quilt())
+}
+
+test "with frames too, the flags are what the picture shows" (drawn: Sample, width: HalfInches) {
+  set_time_limit(5m)
+  expect_flags_to_match_picture(with_frames(drawn.quilt(), width))
 }
 
 test "the sample's flags are what its picture shows" {

@@ -1,7 +1,7 @@
 import ./block { Block, Edges, FabricId, Length, Outline, Turn }
 import ./fabric { Color, Fabric }
 import ./layout { Lines }
-import ./quilt { Quilt, Rules, Sewing }
+import ./quilt { FrameWidth, Quilt, Rules, Sewing }
 
 const gray = Color { red: 128, green: 128, blue: 128 }
 
@@ -62,6 +62,31 @@ pub fn four_solids(fabrics: [FabricId], width: Length = 100, height: Length = 10
     ),
   )
   quilt.rules = Rules { across_strips: false, makers_inside: false }
+  quilt
+}
+
+// Two rows of two with 1" frames, which finish at 28" × 29". Each block has its own maker and
+// fabric.
+//
+//     #1 12½ × 12½    #2 12 × 12½
+//     #3 12⅜ × 12¼    #4 12½ × 13
+pub fn framed_quilt(fabrics: [FabricId] = [2, 3, 4, 5]) -> Quilt {
+  sizes = [(100, 100), (96, 100), (99, 98), (100, 104)]
+  blocks = List.filled_by(4, i => {
+    (width, height) = sizes[i]
+    block_by(circle[i], width: width, height: height, edges: List.filled(4, fabrics[i]))
+  })
+
+  var quilt = quilt_of(2, 2, blocks)
+  quilt.rules.makers_inside = false
+  quilt.frames = 8
+  quilt
+}
+
+pub type HalfInches = Int where 1 <= it <= 4
+
+pub fn with_frames(take quilt: Quilt, width: HalfInches) -> Quilt {
+  quilt.frames = FrameWidth(4 * width)
   quilt
 }
 

@@ -41,7 +41,7 @@ fn painted(quilt: Quilt) -> Picture {
   var picture = Picture { width, height, squares: List.filled(width * height, Square.bare) }
   for tile in tiles(top) {
     picture.paint(tile.area, if tile.placed is none { :patch } else { :block(tile.spot) })
-    for strip in [tile.below, tile.beside] { picture.paint(strip else continue, :strip(tile.spot)) }
+    for strip in tile.strips() { picture.paint(strip, :strip(tile.spot)) }
   }
 
   if picture.squares.has(:bare) { panic("the top has a hole") }
@@ -57,6 +57,11 @@ pub fn touches(quilt: Quilt) -> List<Touch> {
       var x = i % picture.width + right, y = i / picture.width + down, is_across_strip = false
       while picture.at(x, y) == :strip(first) {
         (x, y, is_across_strip) = (x + right, y + down, true)
+      }
+
+      // Past a block's own frame, there's its neighbor's to look across.
+      if quilt.frames > 0 and picture.at(x, y) is :strip(neighbor) {
+        while picture.at(x, y) == :strip(neighbor) { (x, y) = (x + right, y + down) }
       }
 
       :block(second) = picture.at(x, y) else continue

@@ -1,6 +1,7 @@
 // Works out every piece of the quilt top, at the size that it's cut.
 import ./fillers
 import ./layout { Placed, Spot }
+import ./margins { Margins, is_centered }
 import ./quilt { Quilt, Sewing }
 
 // A size from raw edge to raw edge, with a seam allowance on all four sides.
@@ -14,6 +15,8 @@ pub data Unit {
   below: Cut? = none,
   // A strip to the right, which makes a short row as long as the others.
   beside: Cut? = none,
+  // Four strips round a block, in place of those two.
+  frame: Margins? = none,
 }
 
 // A row's height, and the plan's width, are finished sizes.
@@ -29,7 +32,9 @@ pub type Plan { pub readonly rows: List<Row>, pub readonly width: Int, pub reado
   }
   // A plain patch is cut to fit, so it's never pieced.
   claim every row in @rows {
-    every unit in row.units { unit.placed is not none or unit.below is none }
+    every unit in row.units {
+      unit.placed is not none or (unit.below is none and unit.frame is none)
+    }
   }
 
 // What shows of a cut length, once both of its ends are in seams.
@@ -41,18 +46,30 @@ pub fn Plan.height(self) -> Int { @rows.sum(row => row.height) }
 
 pub fn Unit.finished_width(self, sewing: Sewing) -> Int {
   finished(@size.width, sewing)
+    + (if @frame is some(frame) { frame.across() } else { 0 })
     + if @beside is some(strip) { finished(strip.width, sewing) } else { 0 }
 }
 
 // The spec functions here say what a plan has to be. They do their own arithmetic, so that a slip
 // in the code's can't hide in them.
 pub spec fn sewn_width(unit: Unit, seam: Int) -> Int {
-  unit.size.width - 2 * seam + if unit.beside is some(strip) { strip.width - 2 * seam } else { 0 }
+  framing = if unit.frame is some(frame) { frame.left + frame.right } else { 0 }
+  unit.size.width
+    - 2 * seam
+    + framing
+    + if unit.beside is some(strip) { strip.width - 2 * seam } else { 0 }
 }
 
 // The unit is a rectangle as tall as its row, and none of its strips is too thin to sew.
 spec fn is_square_in_row(unit: Unit, height: Int, sewing: Sewing) -> Bool {
   lost = 2 * sewing.seam
+  if unit.frame is some(frame) {
+    return unit.below is none
+      and unit.beside is none
+      and frame.top + unit.size.height - lost + frame.bottom == height
+      and shows_at_least(frame, sewing.narrowest_strip)
+  }
+
   is_tall_enough = match unit.below {
     some(strip) => unit.size.height - lost + strip.height - lost == height
       and strip.width == unit.size.width
@@ -64,6 +81,10 @@ spec fn is_square_in_row(unit: Unit, height: Int, sewing: Sewing) -> Bool {
     and if unit.beside is some(strip) {
       strip.height - lost == height and strip.width - lost >= sewing.narrowest_strip
     }
+}
+
+spec fn shows_at_least(frame: Margins, least: Int) -> Bool {
+  frame.left >= least and frame.right >= least and frame.top >= least and frame.bottom >= least
 }
 
 // The unit has the block that the layout puts there, at its whole size.
@@ -120,30 +141,116 @@ spec fn has_even_patches(row: Row, usual: Int) -> Bool {
   }
 }
 
+// The rows have the layout's blocks, whole and on their spots.
+spec fn follows_layout(rows: [Row], quilt: Quilt) -> Bool {
+  rows.size == quilt.layout.rows and every r, row in rows {
+    row.units.size == quilt.layout.columns
+      and every c, unit in row.units { is_untrimmed(unit, quilt, Spot { row: r, column: c }) }
+  }
+}
+
+// No row could be lower, and the rows couldn't all be shorter. However the blocks fall, filler
+// makes the quilt at most an inch wider than its longest row.
+spec fn has_no_needless_filler(rows: [Row], width: Int, usual: Int, sewing: Sewing) -> Bool {
+  (every row in rows {
+    has_least_height(row, usual, sewing) and has_even_patches(row, usual)
+  })
+    and (every row in rows {
+      every unit in row.units { unit.frame is none }
+    })
+    and (any row in rows { width <= bare_length(row, usual, sewing.seam) + 8 })
+    and every shorter: Int {
+      shorter >= width or any row in rows {
+        not could_gain(row, shorter - bare_length(row, usual, sewing.seam), sewing)
+      }
+    }
+}
+
+// The unit is cut to this size as one plain patch, or comes to it as a block in the middle of a
+// frame.
+spec fn fills(unit: Unit, size: Cut, least: Int) -> Bool {
+  unit.below is none and unit.beside is none and match unit.frame {
+    none => unit.placed is none and unit.size == size
+    some(frame) => unit.placed is not none
+      and is_centered(frame)
+      and shows_at_least(frame, least)
+      and frame.left + unit.size.width + frame.right == size.width
+      and frame.top + unit.size.height + frame.bottom == size.height
+  }
+}
+
 pub fn plan(quilt: Quilt) -> Plan {
-  claim result.rows.size == quilt.layout.rows and result.sewing == quilt.sewing
-  claim every row in result.rows { row.units.size == quilt.layout.columns }
+  claim result.sewing == quilt.sewing
 
   // No block is ever trimmed.
-  claim every r, row in result.rows {
-    every c, unit in row.units { is_untrimmed(unit, quilt, Spot { row: r, column: c }) }
+  claim follows_layout(result.rows, quilt)
+  claim if quilt.frames == 0 {
+    has_no_needless_filler(result.rows, result.width, usual_side(quilt), quilt.sewing)
   }
 
-  // There's no needless filler: no row could be lower, and the rows couldn't all be shorter.
-  spec side = usual_side(quilt)
-  claim every row in result.rows { has_least_height(row, side, quilt.sewing) }
-  claim every row in result.rows { has_even_patches(row, side) }
-  claim every shorter: Int {
-    shorter >= result.width or any row in result.rows {
-      not could_gain(row, shorter - bare_length(row, side, quilt.sewing.seam), quilt.sewing)
+  claim if quilt.frames > 0 {
+    every row in result.rows {
+      every unit in row.units {
+        fills(unit, framed_size(quilt), max(quilt.frames, quilt.sewing.narrowest_strip))
+      }
     }
   }
 
-  // However the blocks fall, filler makes the quilt at most an inch wider than its longest row.
-  claim any row in result.rows {
-    result.width <= bare_length(row, side, quilt.sewing.seam) + 8
+  // With frames, every spot is as wide as every other, so no seam misses the one in the next row.
+  claim if quilt.frames > 0 {
+    every row in result.rows {
+      every unit in row.units {
+        sewn_width(unit, quilt.sewing.seam)
+          == sewn_width(result.rows[0].units[0], quilt.sewing.seam)
+      }
+    }
   }
 
+  (rows, width) = if quilt.has_frames() { framed_rows(quilt) } else { evened_rows(quilt) }
+  Plan { rows, width, sewing: quilt.sewing }
+}
+
+// Returns the rows, and the length that each finishes at.
+fn framed_rows(quilt: Quilt) -> (List<Row>, Int) {
+  size = framed_size(quilt)
+  rows = List.filled_by(quilt.layout.rows, row => framed_row(quilt, row, size))
+  (rows, quilt.layout.columns * finished(size.width, quilt.sewing))
+}
+
+// What every framed block and plain patch measures.
+fn framed_size(quilt: Quilt) -> Cut {
+  frames = 2 * max(Int(quilt.frames), quilt.sewing.narrowest_strip)
+  if quilt.layout.placed.is_empty() {
+    side = usual_side(quilt) + frames
+    return Cut { width: side, height: side }
+  }
+
+  var widest = 0, tallest = 0
+  for _, placed in quilt.layout.placed {
+    outline = quilt.block(placed.block).outline.turned(placed.turn)
+    (widest, tallest) = (max(widest, outline.width), max(tallest, outline.height))
+  }
+
+  Cut { width: widest + frames, height: tallest + frames }
+}
+
+fn framed_row(quilt: Quilt, row: Int, size: Cut) -> Row {
+  units =
+    List.filled_by(quilt.layout.columns, column => framed_unit(quilt, Spot { row, column }, size))
+  Row { units, height: finished(size.height, quilt.sewing) }
+}
+
+fn framed_unit(quilt: Quilt, spot: Spot, size: Cut) -> Unit {
+  unit = bare_unit(quilt, spot, size)
+  if unit.placed is none { return unit }
+  Unit {
+    ..unit,
+    frame: Margins.sharing(size.width - unit.size.width, size.height - unit.size.height),
+  }
+}
+
+// Returns the rows, and the length that each finishes at.
+fn evened_rows(quilt: Quilt) -> (List<Row>, Int) {
   sewing = quilt.sewing
   usual = usual_side(quilt)
   short_rows = List.filled_by(quilt.layout.rows, row => level_row(quilt, row, usual))
@@ -153,7 +260,7 @@ pub fn plan(quilt: Quilt) -> Plan {
     short_rows.size,
     r => lengthened(short_rows[r], width - lengths[r], usual, sewing),
   )
-  Plan { rows, width, sewing }
+  (rows, width)
 }
 
 // A plain patch can be cut wider by as little as an eighth, so only the rows that have none need
@@ -229,8 +336,9 @@ fn level_row(quilt: Quilt, row: Int, usual: Int) -> Row {
   }
 
   sewing = quilt.sewing
+  patch = Cut { width: usual, height: usual }
   units =
-    List.filled_by(quilt.layout.columns, column => bare_unit(quilt, Spot { row, column }, usual))
+    List.filled_by(quilt.layout.columns, column => bare_unit(quilt, Spot { row, column }, patch))
   heights =
     units.filter(unit => unit.placed is not none).map(unit => finished(unit.size.height, sewing))
   height = if heights.is_empty() {
@@ -242,9 +350,8 @@ fn level_row(quilt: Quilt, row: Int, usual: Int) -> Row {
   Row { units: units.map(unit => heightened(unit, height, sewing)), height }
 }
 
-fn bare_unit(quilt: Quilt, spot: Spot, usual: Int) -> Unit {
-  placed = quilt.layout.placed.get(spot)
-    else return Unit { placed: none, size: Cut { width: usual, height: usual } }
+fn bare_unit(quilt: Quilt, spot: Spot, patch: Cut) -> Unit {
+  placed = quilt.layout.placed.get(spot) else return Unit { placed: none, size: patch }
   outline = quilt.block(placed.block).outline.turned(placed.turn)
   Unit { placed, size: Cut { width: outline.width, height: outline.height } }
 }

@@ -20,10 +20,14 @@ pub type StripWidth = Int where 1 <= it <= 8
 // `narrowest_strip` is the least that a strip may show once it's sewn in. Both are in eighths.
 pub data Sewing { seam: Seam = 2, narrowest_strip: StripWidth = 4 }
 
+// The least that a block's frame shows, in eighths, or 0 for no frames.
+pub type FrameWidth = Int where 0 <= it <= 16 and it % 4 == 0
+
 pub type Quilt {
   pub title: Text,
   pub rules: Rules,
   pub sewing: Sewing,
+  pub frames: FrameWidth = 0,
   pub readonly layout: Layout,
   pub readonly blocks: Map<BlockId, Block>,
   pub readonly fabrics: Map<FabricId, Fabric>,
@@ -63,6 +67,8 @@ pub fn Quilt.new(title: Str, filler: Fabric) -> Quilt {
 pub spec fn differs_only_in_layout(before: Quilt, after: Quilt) -> Bool {
   identical(after, Quilt { ..before, layout: after.layout })
 }
+
+pub fn Quilt.has_frames(self) -> Bool { @frames > 0 }
 
 pub fn Quilt.block(self, id: BlockId) -> read Block { @blocks.get(id) else panic("no such block") }
 

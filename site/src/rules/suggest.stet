@@ -16,8 +16,7 @@ pub fn score(quilt: Quilt) -> Score {
   laid = tiles.tiles(plan.plan(quilt))
   var strips = 0, filler_area = 0
   for tile in laid {
-    for strip in [tile.below, tile.beside] {
-      area = strip else continue
+    for area in tile.strips() {
       strips += 1
       filler_area += area.width * area.height
     }

@@ -1,4 +1,4 @@
-import ./helpers { AnySize, Sample, block_by, four_solids, quilt_of }
+import ./helpers { AnySize, Sample, block_by, four_solids, framed_quilt, quilt_of }
 import ./quilt { Rules }
 
 fn suggested(quilt: Quilt, steps: Int = 400, seed: Int = 7) -> Quilt {
@@ -145,4 +145,9 @@ test "a quilt of any size gets a suggestion that's no worse" (drawn: AnySize) {
 test "a suggestion counts a match across a strip of the same fabric, and parts it" {
   quilt = four_solids([2, 1, 3, 1], height: 92)
   expect (score(quilt).flags, score(suggested(quilt)).flags) == (1, 0)
+}
+
+test "each frame counts as four filler strips" {
+  blocks = 96 * 96 + 92 * 96 + 95 * 94 + 96 * 100
+  expect score(framed_quilt()) == Score { flags: 0, strips: 16, filler_area: 224 * 232 - blocks }
 }

@@ -2,13 +2,21 @@
 // come from here, so they agree.
 import ./block { BlockId, Side }
 import ./layout { Placed, Spot }
+import ./margins { Margins }
 import ./plan { Cut, Plan, Row, Unit, finished }
 import ./quilt { Sewing }
 
 // This is measured from the top left corner of the finished top.
 pub data Area { x: Int, y: Int, width: Int, height: Int }
 
-pub data Tile { key spot: Spot, placed: Placed?, area: Area, below: Area?, beside: Area? }
+pub data Tile {
+  key spot: Spot,
+  placed: Placed?,
+  area: Area,
+  below: Area?,
+  beside: Area?,
+  frame: Margins?,
+}
 
 // Two blocks that face each other. `side` is the first one's, and is its right or its bottom.
 // `along` is the stretch of the second one's edge that they share, so it has no thickness.
@@ -16,6 +24,36 @@ pub data Meeting { first: Spot, second: Spot, side: Side, along: Area, has_strip
 
 pub fn Area.right(self) -> Int { @x + @width }
 pub fn Area.bottom(self) -> Int { @y + @height }
+
+fn Area.with_margins(self, margins: Margins) -> Area {
+  Area {
+    x: @x - margins.left,
+    y: @y - margins.top,
+    width: @width + margins.across(),
+    height: @height + margins.down(),
+  }
+}
+
+// The top and the bottom run past the sides, since they're sewn on after them.
+fn Area.strips_round(self, margins: Margins) -> List<Area> {
+  outer = @with_margins(margins)
+  strips = [
+    Area { ..self, x: outer.x, width: margins.left },
+    Area { ..self, x: @right(), width: margins.right },
+    Area { ..outer, height: margins.top },
+    Area { ..outer, y: @bottom(), height: margins.bottom },
+  ]
+  strips.filter(strip => strip.width > 0 and strip.height > 0)
+}
+
+// The block or the patch, with its frame if it has one.
+pub fn Tile.framed_area(self) -> Area { @area.with_margins(@frame else return @area) }
+
+// Every strip of filler that's sewn to this block.
+pub fn Tile.strips(self) -> List<Area> {
+  if @frame is some(frame) { return @area.strips_round(frame) }
+  [@below, @beside].filter_map(strip => strip)
+}
 
 pub fn Meeting.length(self) -> Int { @along.width + @along.height }
 
@@ -39,13 +77,14 @@ pub fn tiles(plan: Plan) -> List<Tile> {
 }
 
 fn tile(spot: Spot, unit: Unit, x: Int, y: Int, sewing: Sewing) -> Tile {
-  area = sewn_at(unit.size, x, y, sewing)
+  area = sewn_at(unit.size, x + (unit.frame?.left else 0), y + (unit.frame?.top else 0), sewing)
   Tile {
     spot,
     placed: unit.placed,
     area,
     below: unit.below.map(strip => sewn_at(strip, x, area.bottom(), sewing)),
     beside: unit.beside.map(strip => sewn_at(strip, area.right(), y, sewing)),
+    frame: unit.frame,
   }
 }
 
@@ -71,13 +110,14 @@ fn meeting(first: Tile, second: Tile) -> Meeting? {
   (a, b) = (first.area, second.area)
   if first.spot.row == second.spot.row {
     if second.spot.column != first.spot.column + 1 { return none }
-    along = Area { x: b.x, y: b.y, width: 0, height: min(a.height, b.height) }
+    y = max(a.y, b.y)
+    along = Area { x: b.x, y, width: 0, height: min(a.bottom(), b.bottom()) - y }
     return Meeting {
       first: first.spot,
       second: second.spot,
       side: :right,
       along,
-      has_strip_between: first.beside is not none,
+      has_strip_between: first.beside is not none or first.frame is not none,
     }
   }
 
@@ -89,6 +129,6 @@ fn meeting(first: Tile, second: Tile) -> Meeting? {
     second: second.spot,
     side: :bottom,
     along,
-    has_strip_between: first.below is not none,
+    has_strip_between: first.below is not none or first.frame is not none,
   }
 }

@@ -1,6 +1,7 @@
-import ./helpers { Sample }
+import ./helpers { AnySize, HalfInches, Sample, with_frames }
 import ./picture { Touch, touches }
 import ./plan { plan }
+import ./quilt { Quilt }
 
 test "each block lies on its spot at its finished size, in reading order" (sample: Sample) {
   quilt = sample.quilt()
@@ -16,9 +17,7 @@ test "each block lies on its spot at its finished size, in reading order" (sampl
   }
 }
 
-test "the pieces cover the top once, and blocks meet where its picture shows" (sample: Sample) {
-  set_time_limit(120s)
-  quilt = sample.quilt()
+fn expect_meetings_to_match_picture(quilt: Quilt) {
   met = meetings(tiles(plan(quilt))).map(it => Touch {
     first: it.first,
     second: it.second,
@@ -30,4 +29,37 @@ test "the pieces cover the top once, and blocks meet where its picture shows" (s
   })
 
   expect met == touches(quilt).sorted_by(it => (it.first.name(), it.second.name()))
+}
+
+test "the pieces cover the top once, and blocks meet where its picture shows" (sample: Sample) {
+  set_time_limit(120s)
+  expect_meetings_to_match_picture(sample.quilt())
+}
+
+test "framed blocks meet where the picture shows" (sample: Sample, width: HalfInches) {
+  set_time_limit(5m)
+  expect_meetings_to_match_picture(with_frames(sample.quilt(), width))
+}
+
+test "framed blocks lie on a grid, and meet just their four neighbors" (
+  drawn: AnySize,
+  width: HalfInches,
+) {
+  set_time_limit(120s)
+  quilt = with_frames(drawn.quilt(), width)
+  laid = tiles(plan(quilt))
+  cell = laid[0].framed_area()
+  var neighbors = List<(Spot, Spot)>()
+  for tile in laid {
+    Spot { row, column } = tile.spot
+    expect tile.framed_area() == Area { ..cell, x: column * cell.width, y: row * cell.height }
+    for next in [Spot { row, column: column + 1 }, Spot { row: row + 1, column }] {
+      if tile.placed is not none and quilt.layout.placed.has(next) {
+        neighbors.push((tile.spot, next))
+      }
+    }
+  }
+
+  expect meetings(laid).map(it => (it.first, it.second)) == neighbors
+  expect meetings(laid).all(it => it.has_strip_between)
 }
