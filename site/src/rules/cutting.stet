@@ -1,33 +1,59 @@
 // What to cut from the filler fabric, and how much of that to buy.
+import ./block { Side }
 import ./layout { Spot }
 import ./plan { Cut, Plan, Unit }
 
 // A bolt of quilting cotton has about this much between its selvages.
 pub const fabric_width = 40 * 8
 
-// One size to cut, with the spot that each piece of that size is for.
-pub data Batch { short_side: Int, long_side: Int, spots: List<Spot> }
+// What a piece is for.
+pub type Use = spot(Spot) | frame(Spot, Side)
+
+// One size to cut, with the use of each piece of that size.
+pub data Batch { short_side: Int, long_side: Int, uses: List<Use> }
 
 // The widest pieces come first, so that the narrow ones can be cut from what's left.
 pub fn batches(plan: Plan) -> List<Batch> {
-  var spots_by_size = Map<(Int, Int), List<Spot>>()
-  for r, row in plan.rows {
-    for column, unit in row.units {
-      for cut in filler_pieces(unit) {
-        size = (min(cut.width, cut.height), max(cut.width, cut.height))
-        spots_by_size.get_or_insert(size, []).push(Spot { row: r, column })
-      }
-    }
+  var uses_by_size = Map<(Int, Int), List<Use>>()
+  for (cut, use) in filler_pieces(plan) {
+    size = (min(cut.width, cut.height), max(cut.width, cut.height))
+    uses_by_size.get_or_insert(size, []).push(use)
   }
 
-  spots_by_size
-    .map((size, spots) => Batch { short_side: size.0, long_side: size.1, spots })
+  uses_by_size
+    .map((size, uses) => Batch { short_side: size.0, long_side: size.1, uses })
     .sorted_by(batch => (-batch.short_side, -batch.long_side))
 }
 
-fn filler_pieces(unit: Unit) -> List<Cut> {
-  plain_patch = if unit.placed is none { some(unit.size) } else { none }
-  [plain_patch, unit.below, unit.beside].filter_map(piece => piece)
+fn filler_pieces(plan: Plan) -> List<(Cut, Use)> {
+  var pieces = List<(Cut, Use)>()
+  for r, row in plan.rows {
+    for column, unit in row.units {
+      spot = Spot { row: r, column }
+      plain_patch = if unit.placed is none { some(unit.size) } else { none }
+      for cut in [plain_patch, unit.below, unit.beside] {
+        pieces.push((cut else continue, :spot(spot)))
+      }
+
+      frame = unit.framing(plan.sewing) else continue
+      for strip in frame.strips() { pieces.push((strip.cut(), :frame(spot, strip.side))) }
+    }
+  }
+
+  pieces
+}
+
+// Names each piece, as in "A1, B2" or "A1's frame (left, right), B2's frame (top)".
+pub fn Batch.purpose(self) -> Text {
+  var names = List<Text>(), sides = Map<Text, List<Text>>()
+  for use in @uses {
+    match use {
+      :spot(spot) => names.push(spot.name())
+      :frame(spot, side) => sides.get_or_insert("{spot.name()}'s frame", []).push(side.name)
+    }
+  }
+
+  (names + sides.map((whole, parts) => "{whole} ({parts.join(", ")})")).join(", ")
 }
 
 // A band that's cut from selvage to selvage, and how much of its length is still free.
@@ -44,7 +70,7 @@ pub fn fabric_length(to_cut: [Batch]) -> Int {
       (batch.short_side, batch.long_side)
     }
 
-    for _ in batch.spots {
+    for _ in batch.uses {
       if edit bands.first_where(it => it.depth >= depth and it.free >= across) is some(band) {
         band.free -= across
       } else {

@@ -3,7 +3,7 @@ import ./plan { plan }
 import ./tiles { Area }
 
 fn batch(count: Size, short_side: Int, long_side: Int) -> Batch {
-  Batch { short_side, long_side, spots: List.filled(count, Spot { row: 0, column: 0 }) }
+  Batch { short_side, long_side, uses: List.filled(count, Use.spot(Spot { row: 0, column: 0 })) }
 }
 
 test "three strips of 12½ inches share a band, and a narrower one uses what's left" {
@@ -33,12 +33,12 @@ test "the pieces that are cut, and the blocks, make exactly the finished top" (s
   top = plan(quilt)
   lost = 2 * quilt.sewing.seam
   to_cut = batches(top)
-  filler = to_cut.sum(it => it.spots.size * (it.short_side - lost) * (it.long_side - lost))
+  filler = to_cut.sum(it => it.uses.size * (it.short_side - lost) * (it.long_side - lost))
   outlines = quilt.layout.placed.values().map(placed => quilt.block(placed.block).outline)
   expect filler + outlines.sum(it => (it.width - lost) * (it.height - lost))
     == top.width * top.height()
   expect fabric_length(to_cut) * fabric_width
-    >= to_cut.sum(it => it.spots.size * it.short_side * it.long_side)
+    >= to_cut.sum(it => it.uses.size * it.short_side * it.long_side)
 }
 
 test "the fabric that's bought is long enough for every piece, on a quilt of any size" (
@@ -46,12 +46,12 @@ test "the fabric that's bought is long enough for every piece, on a quilt of any
 ) {
   to_cut = batches(plan(drawn.quilt()))
   bought = eighths_of_a_yard(to_cut) * 36
-  expect bought * 320 >= to_cut.sum(it => it.spots.size * it.short_side * it.long_side)
+  expect bought * 320 >= to_cut.sum(it => it.uses.size * it.short_side * it.long_side)
   expect to_cut.all(it => it.short_side <= 320)
   expect to_cut.all(it => bought >= if it.long_side > 320 { it.long_side } else { it.short_side })
 
   // Two pieces that are both over half the bolt's width, whichever way they lie, can't be abreast.
-  expect bought >= to_cut.filter(it => it.short_side > 160).sum(it => it.spots.size * it.short_side)
+  expect bought >= to_cut.filter(it => it.short_side > 160).sum(it => it.uses.size * it.short_side)
 }
 
 // Chalks each piece on the bolt in the list's order, with x across it and y along it. A piece goes
@@ -61,7 +61,7 @@ fn chalked(to_cut: [Batch]) -> List<Area> {
   for sized in to_cut {
     (long, short) = (sized.long_side, sized.short_side)
     (width, height) = if long <= 320 { (long, short) } else { (short, long) }
-    for _ in sized.spots {
+    for _ in sized.uses {
       var x = 0, y = marks.map(mark => mark.bottom()).max() else 0
       for first in marks.filter(mark => mark.x == 0 and mark.height >= height) {
         used = marks.filter(mark => mark.y == first.y).sum(mark => mark.width)

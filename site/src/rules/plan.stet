@@ -3,6 +3,7 @@ import ./fillers
 import ./layout { Placed, Spot }
 import ./margins { Margins, is_centered }
 import ./quilt { Quilt, Sewing }
+import ./surround { Surround, surround }
 
 // A size from raw edge to raw edge, with a seam allowance on all four sides.
 pub data Cut { width: Int, height: Int }
@@ -49,6 +50,8 @@ pub fn Unit.finished_width(self, sewing: Sewing) -> Int {
     + (if @frame is some(frame) { frame.across() } else { 0 })
     + if @beside is some(strip) { finished(strip.width, sewing) } else { 0 }
 }
+
+pub fn Unit.framing(self, sewing: Sewing) -> Surround? { surround(@size, try @frame, sewing) }
 
 // The spec functions here say what a plan has to be. They do their own arithmetic, so that a slip
 // in the code's can't hide in them.

@@ -3,9 +3,14 @@ import ./block { BlockId }
 import ./inches
 import ./layout { row_name }
 import ./plan { Cut, Plan, Unit, sewn_width, with_seams }
+import ./surround { Pair, Surround, sews_true }
 
 // One of the things that are joined side by side to make a row.
-type Piece = block(id: BlockId, size: Cut, below: Cut?) | patch(Cut) | strip(Cut)
+type Piece =
+  | block(id: BlockId, size: Cut, below: Cut?)
+  | framed(id: BlockId, size: Cut, frame: Surround)
+  | patch(Cut)
+  | strip(Cut)
 
 // `measure` is what the joined pieces should come to, from raw edge to raw edge.
 data RowOrder { pieces: List<Piece>, measure: Cut }
@@ -14,21 +19,23 @@ data RowOrder { pieces: List<Piece>, measure: Cut }
 spec fn length_added(piece: Piece, seam: Int) -> Int {
   match piece {
     :block(_, size, _) | :patch(size) | :strip(size) => size.width - 2 * seam
+    :framed(_, _, frame) => frame.measure.width - 2 * seam
   }
 }
 
-// Whether the piece is a rectangle of this height, once any strip has been sewn below it.
+// Whether the piece is a rectangle of this height, once it has its frame or any strip below it.
 spec fn stands(piece: Piece, height: Int, seam: Int) -> Bool {
   match piece {
     :block(_, size, some(below)) =>
       below.width == size.width and size.height + below.height - 2 * seam == height
     :block(_, size, none) | :patch(size) | :strip(size) => size.height == height
+    :framed(_, size, frame) => sews_true(size, frame, seam) and frame.measure.height == height
   }
 }
 
 spec fn is_piece_for(piece: Piece, unit: Unit) -> Bool {
   match piece {
-    :block(id, size, _) => unit.placed?.block == id and size == unit.size
+    :block(id, size, _) | :framed(id, size, _) => unit.placed?.block == id and size == unit.size
     :patch(size) => unit.placed is none and size == unit.size
     :strip(_) => false
   }
@@ -55,9 +62,10 @@ fn row_order(plan: Plan, index: Size) -> RowOrder {
     invariant pieces.sum(piece => length_added(piece, seam))
       == units[..c].sum(done => sewn_width(done, seam))
 
-    pieces.push(match unit.placed {
-      some(placed) => :block(placed.block, unit.size, unit.below)
-      none => :patch(unit.size)
+    pieces.push(match (unit.placed, unit.framing(plan.sewing)) {
+      (some(placed), some(frame)) => :framed(placed.block, unit.size, frame)
+      (some(placed), none) => :block(placed.block, unit.size, unit.below)
+      (none, _) => :patch(unit.size)
     })
 
     if unit.beside is some(cut) { pieces.push(:strip(cut)) }
@@ -72,6 +80,12 @@ pub fn row_steps(plan: Plan, index: Size) -> List<Text> {
   var steps = List<Text>()
   for piece in pieces {
     if piece is :block(_, _, some(cut)) { steps.push("Sew a {strip(cut)} below {name_of(piece)}.") }
+    if piece is :framed(_, _, frame) {
+      for pair in frame.pairs { steps.push(pair_step(pair, name_of(piece))) }
+      steps.push(
+        "Press toward the frame. Framed, {name_of(piece)} should measure {show(frame.measure)}."
+      )
+    }
   }
 
   // Seams that are pressed in opposite ways lie flat where two rows meet.
@@ -91,6 +105,16 @@ pub fn joining_steps(plan: Plan) -> List<Text> {
   steps
 }
 
+fn pair_step(pair: Pair, onto: Str) -> Text {
+  (first, second) = (strip(pair.first.cut()), strip(pair.second.cut()))
+  if first != second {
+    return "Sew a {first} to the {pair.first.side.name} of {onto}, and a {second} to the {pair.second.side.name}."
+  }
+
+  if pair.first.side == :left { return "Sew a {first} to each side of {onto}." }
+  "Sew a {first} to the top of {onto}, and another to the bottom."
+}
+
 fn raw_size(plan: Plan, height: Int) -> Cut {
   Cut { width: with_seams(plan.width, plan.sewing), height: with_seams(height, plan.sewing) }
 }
@@ -99,7 +123,7 @@ fn show(size: Cut) -> Text { inches.show_size(size.width, size.height) }
 
 fn name_of(piece: Piece) -> Text {
   match piece {
-    :block(id, _, _) => "#{id}"
+    :block(id, _, _) | :framed(id, _, _) => "#{id}"
     :patch(cut) => "plain patch ({inches.show(cut.width)} wide, {inches.show(cut.height)} tall)"
     :strip(cut) => strip(cut)
   }

@@ -1,5 +1,6 @@
-import ./cutting
-import ./helpers { AnySize, Sample, block_by, quilt_of }
+import ./block { Side }
+import ./cutting { Use }
+import ./helpers { AnySize, HalfInches, Sample, block_by, framed_quilt, quilt_of, with_frames }
 import ./layout { Spot }
 import ./plan { plan }
 import ./quilt { Quilt }
@@ -49,10 +50,12 @@ test "a block can have a strip both below it and beside it" {
 // words. She never sees the plan. Her sizes are (width, height), from raw edge to raw edge.
 type Sewer {
   quilt: Quilt,
-  // Each piece of filler that's left, as the spot that it's for and its short and long sides.
-  pile: List<(Spot, Int, Int)>,
+  // Each piece of filler that's left, as what it's for and its short and long sides.
+  pile: List<(Use, Int, Int)>,
   // How far from the top's left edge each spot's block or patch has come out.
   offsets: List<Int> = [],
+  // What each block or patch measured as it was joined into its row.
+  joined: List<(Int, Int)> = [],
 }
 
 fn between(text: Str, before: Str, after: Str) -> Str? {
@@ -64,17 +67,49 @@ fn read_pair(text: Str, separator: Str) -> (Int, Int) {
   (inches.parse(first) else panic("not a length"), inches.parse(second) else panic("not a length"))
 }
 
-fn Sewer.take_filler(edit self, spot: Spot, size: (Int, Int)) {
-  wanted = (spot, min(size.0, size.1), max(size.0, size.1))
+fn Sewer.take_filler(edit self, use: Use, size: (Int, Int)) {
+  wanted = (use, min(size.0, size.1), max(size.0, size.1))
   @pile.remove(@pile.find(wanted) else panic("the cutting list lacks a piece"))
 }
 
 // She turns the strip so that one of its sides fits the edge, and this returns its other side.
-fn Sewer.take_strip(edit self, spot: Spot, written: Str, edge: Int) -> Int {
+fn Sewer.take_strip(edit self, use: Use, written: Str, edge: Int) -> Int {
   size = read_pair(written, " × ")
-  @take_filler(spot, size)
+  @take_filler(use, size)
   expect size.0 == edge or size.1 == edge
-  size.0 + size.1 - edge
+  width = size.0 + size.1 - edge
+  expect width - 2 * @quilt.sewing.seam >= @quilt.sewing.narrowest_strip
+  width
+}
+
+// Reads a step that sews on two strips, as what they go on and each one's side and size.
+fn read_strips(step: Str) -> (Text, List<(Side, Text)>) {
+  words = between(step, "Sew a ", ".") else panic("not a strip's step")
+  (size, some(rest)) = words.cut_text(" strip to ") else panic("not a strip's step")
+  if rest.strip_prefix("each side of ") is some(onto) {
+    return (onto, [(:left, size), (:right, size)])
+  }
+
+  spelled = rest.replace(", and another", ", and a {size} strip")
+  (place, some(other)) = spelled.cut_text(", and a ") else panic("no second strip")
+  (side, some(onto)) = place.cut_text(" of ") else panic("nothing to sew it to")
+  (other_size, some(other_side)) = other.cut_text(" strip to ") else panic("no second side")
+  (onto, [(read_side(side), size), (read_side(other_side), other_size)])
+}
+
+fn read_side(text: Str) -> Side {
+  Side.all.first_where(side => text == "the {side.name}") else panic("not a side")
+}
+
+// Returns the size with the strip on.
+fn Sewer.sew_on(edit self, size: (Int, Int), side: Side, use: Use, written: Str) -> (Int, Int) {
+  (width, height) = size
+  lost = 2 * @quilt.sewing.seam
+  if side is :left | :right {
+    return (width + @take_strip(use, written, height) - lost, height)
+  }
+
+  (width, height + @take_strip(use, written, width) - lost)
 }
 
 // Returns the row's size.
@@ -88,11 +123,30 @@ fn Sewer.sew_row(edit self, row: Int, steps: [Text]) -> (Int, Int) {
     }
   }
 
+  var insets = Map<Spot, Int>()
   for step in steps[..steps.size - 2] {
+    if step.strip_prefix("Press toward the frame. Framed, ") is some(rest) {
+      (_, width, height) = blocks.get(rest.cut(' ').0) else panic("the block isn't in this row")
+      expect measure_in([step]) == (width, height)
+      continue
+    }
+
+    if step.contains(" strip to ") {
+      (number, strips) = read_strips(step)
+      for (side, written) in strips {
+        (spot, width, height) = blocks.get(number) else panic("the block isn't in this row")
+        sewn = @sew_on((width, height), side, :frame(spot, side), written)
+        if side == :left { insets[spot] = sewn.0 - width }
+        blocks[number] = (spot, sewn.0, sewn.1)
+      }
+
+      continue
+    }
+
     words = between(step, "Sew a ", ".") else panic("not a strip's step")
     (size, some(number)) = words.cut_text(" strip below ") else panic("not a strip's step")
     (spot, width, height) = blocks.get(number) else panic("the block isn't in this row")
-    blocks[number] = (spot, width, height + @take_strip(spot, size, width) - lost)
+    blocks[number] = (spot, width, height + @take_strip(:spot(spot), size, width) - lost)
   }
 
   listed = between(steps[steps.size - 2], "Join from left to right: ", ".") else panic("no join")
@@ -100,13 +154,13 @@ fn Sewer.sew_row(edit self, row: Int, steps: [Text]) -> (Int, Int) {
   var length = lost, heights = List<Int>(), column = 0
   for name in names.split_text(", ") {
     if name.strip_suffix(" strip") is some(size) {
-      length += @take_strip(Spot { row, column: column - 1 }, size, heights[0]) - lost
+      length += @take_strip(:spot(Spot { row, column: column - 1 }), size, heights[0]) - lost
       continue
     }
 
     spot = Spot { row, column }
     (width, height) = if between(name, "plain patch (", " tall)") is some(size) {
-      @take_filler(spot, read_pair(size, " by "))
+      @take_filler(:spot(spot), read_pair(size, " by "))
       read_pair(size, " by ")
     } else {
       block = blocks.swap_remove(name) else panic("the block isn't in this row, or is used twice")
@@ -114,7 +168,8 @@ fn Sewer.sew_row(edit self, row: Int, steps: [Text]) -> (Int, Int) {
       (block.1, block.2)
     }
 
-    @offsets.push(length - lost)
+    @offsets.push(length - lost + (insets.get(spot) else 0))
+    @joined.push((width, height))
     heights.push(height)
     length += width - lost
     column += 1
@@ -136,11 +191,12 @@ fn expect_to_sew_true(quilt: Quilt) {
   lost = 2 * quilt.sewing.seam
   var sewer = Sewer { quilt, pile: [] }, rows = List<(Int, Int)>()
   for batch in cutting.batches(top) {
-    for spot in batch.spots { sewer.pile.push((spot, batch.short_side, batch.long_side)) }
+    for use in batch.uses { sewer.pile.push((use, batch.short_side, batch.long_side)) }
   }
 
   for row in 0..quilt.layout.rows { rows.push(sewer.sew_row(row, row_steps(top, row))) }
   expect rows.all(size => size.0 == rows[0].0)
+  if quilt.frames > 0 { expect sewer.joined.all(size => size == sewer.joined[0]) }
   expect sewer.pile.is_empty()
   expect sewer.offsets == tiles.tiles(top).map(tile => tile.area.x)
   expect measure_in(joining_steps(top)) == (rows[0].0, rows.sum(size => size.1 - lost) + lost)
@@ -155,3 +211,24 @@ test "a quilt of any size can be sewn by its printed words" (drawn: AnySize) {
 }
 
 test "the sample can be sewn by its printed words" { expect_to_sew_true(sample.sample()) }
+
+test "a framed quilt of any size can be sewn by its printed words, and its seams line up" (
+  drawn: AnySize,
+  width: HalfInches,
+) {
+  set_time_limit(120s)
+  expect_to_sew_true(with_frames(drawn.quilt(), width))
+}
+
+test "each block is framed before its row is joined, with its sides first" {
+  expect row_steps(plan(framed_quilt()), 1) == [
+    `Sew a 1½" × 12¼" strip to the left of #3, and a 1⅝" × 12¼" strip to the right.`,
+    `Sew a 1⅞" × 14½" strip to the top of #3, and another to the bottom.`,
+    `Press toward the frame. Framed, #3 should measure 14½" × 15".`,
+    `Sew a 1½" × 13" strip to each side of #4.`,
+    `Sew a 1½" × 14½" strip to the top of #4, and another to the bottom.`,
+    `Press toward the frame. Framed, #4 should measure 14½" × 15".`,
+    "Join from left to right: #3, #4.",
+    `Press the seams to the right. The row should measure 28½" × 15".`,
+  ]
+}

@@ -99,11 +99,11 @@ view CuttingList() {
         for i, batch in @batches key i {
           <li>
             <span>
-              "Cut {batch.spots.size} at "
+              "Cut {batch.uses.size} at "
               <strong>{inches.show_size(batch.short_side, batch.long_side)}</strong>
             </span>
             " "
-            <small>"for {batch.spots.map(spot => spot.name()).join(", ")}"</small>
+            <small>"for {batch.purpose()}"</small>
           </li>
         }
       </ul>
