@@ -52,3 +52,13 @@ pub fn spot(name: Str) -> Text { css("#spot-{name}") }
 
 // The tag on each spot in reading order, or the spot's name if it's empty.
 pub fn wall(tab: BrowserTab) -> List<Text> { tab.texts(css(".spot")) }
+
+// What the sewing order has for a selector. The tab is left on the wall.
+pub fn on_sheet(tab: BrowserTab, selector: Str) -> List<Text> {
+  tab.click("Sewing order")
+  texts = tab.texts(css(selector))
+  tab.click("Arrange")
+  texts
+}
+
+pub fn finished_size(tab: BrowserTab) -> Text { on_sheet(tab, "dd")[0] }

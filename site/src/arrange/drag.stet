@@ -70,7 +70,7 @@ fn spot_under_pointer() -> Spot? {
   y = (down * F64(top.height())).floor().to_int_clamped(0, top.height())
 
   // A strip counts as part of the block that it's sewn to.
-  document.laid.last_where(tile => tile.area.x <= x and tile.area.y <= y)?.spot
+  document.laid.last_where(tile => tile.framed_area().x <= x and tile.framed_area().y <= y)?.spot
 }
 
 // How far across and down an element the pointer is, from 0 to 1, or none if it's outside.

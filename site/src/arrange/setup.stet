@@ -6,6 +6,7 @@ import ../state/document
 
 const seams: List<Int> = [2, 3, 4]
 const strip_widths: List<Int> = [2, 4, 6, 8]
+const frame_widths: List<Int> = [4, 8, 12, 16]
 
 // A saved copy may have a size that isn't usually offered.
 fn with_current(usual: [Int], current: Int) -> List<Int> {
@@ -51,10 +52,17 @@ pub view Setup(edit shows_names: Bool) {
         }
       </select>
     </label>
-    <label class="filler">
+    <label class="roomy">
       "Filler"
       <select value={quilt.filler} on.change={document.change(it => it.choose_filler(value))}>
         for id, fabric in quilt.fabrics key id { <option value={id}>{fabric.name}</option> }
+      </select>
+    </label>
+    <label class="roomy">
+      "Frames"
+      <select value={quilt.frames} on.change={document.change(it => it.frames = value)}>
+        <option value={0}>"None"</option>
+        for width in frame_widths { <option value={width}>{inches.show(width)}</option> }
       </select>
     </label>
     <label class="names">

@@ -51,7 +51,7 @@ view RowFiller(row: Row) {
 pub fn percent(part: Int, whole: Int) -> F64 { F64(part) * 100.0 / F64(whole) }
 
 view SpotButton(tile: Tile, shows_name: Bool) {
-  (area, top) = (tile.area, document.top)
+  (area, top) = (tile.framed_area(), document.top)
   block = document.quilt.block_at(tile.spot)
 
   <button

@@ -12,8 +12,7 @@ pub view QuiltTop(quilt: Quilt, plan: Plan) {
     <rect width={plan.width} height={plan.height()} fill="url(#fabric-{quilt.filler})"/>
     for tile in @laid {
       if tile.placed is none { <Filler class="plain-patch" area={tile.area}/> }
-      if tile.below is some(area) { <Filler class="strip" area={area}/> }
-      if tile.beside is some(area) { <Filler class="strip" area={area}/> }
+      for i, area in tile.strips() key i { <Filler class="strip" area={area}/> }
     }
     // Blocks are drawn in the order of their numbers, so that each keeps its element and can glide.
     for id, block in quilt.blocks key id {

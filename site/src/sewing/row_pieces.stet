@@ -2,17 +2,36 @@
 import ../drawing/cloth { Patchwork }
 import ../rules/layout { Placed, Spot }
 import ../rules/plan { Cut, Row, Unit }
+import ../rules/surround { Surround }
 import ../state/document
 
 const gap = 4
 const tallest_rems = 26.0
+const framing_step_rems = 2.0
 const page_rems = 44.0
 
+// The widths that a frame's strips are cut, as (left, right, top, bottom).
+fn cut_widths(frame: Surround) -> (Int, Int, Int, Int) {
+  [left, right, top, bottom] = frame.strips() else panic("a frame has four strips")
+  (left.width, right.width, top.width, bottom.width)
+}
+
+// Two frames are further apart than a frame's own pieces.
 fn spread_width(unit: Unit) -> Int {
+  if unit.framing(document.top.sewing) is some(frame) {
+    (left, right, _, _) = cut_widths(frame)
+    return left + unit.size.width + right + 5 * gap
+  }
+
   unit.size.width + gap + if unit.beside is some(strip) { strip.width + gap } else { 0 }
 }
 
 fn spread_height(unit: Unit) -> Int {
+  if unit.framing(document.top.sewing) is some(frame) {
+    (_, _, top, bottom) = cut_widths(frame)
+    return top + unit.size.height + bottom + 2 * gap
+  }
+
   unit.size.height + if unit.below is some(strip) { strip.height + gap } else { 0 }
 }
 
@@ -53,19 +72,40 @@ pub view RowPieces(row: Row, index: Int) {
   rooms = caption_rooms(row, index)
 
   // A row of tall blocks is drawn smaller, so that it fits on a page with its steps.
+  tallest = tallest_rems - framing_step_rems * F64(row.units.count(unit => unit.frame is not none))
   rems =
-    min(F64(row.units.size * 10) / F64(row.units.sum(spread_width)), tallest_rems / F64(height))
+    min(F64(row.units.size * 10) / F64(row.units.sum(spread_width)), tallest / F64(height))
 
   <ol class="pieces" style.--eighth="min({rems}rem, {page_share(row, rooms) * 100.0}cqw)">
     for column, unit in row.units key column {
       <li style.--eighths={spread_width(unit)} style.--room="{rooms[column]}rem">
         <svg viewBox="0 0 {spread_width(unit)} {height}" aria-hidden="true">
-          <UnitPieces unit={unit}/>
+          if unit.framing(document.top.sewing) is some(frame) {
+            <FramedPieces unit={unit} frame={frame}/>
+          } else {
+            <UnitPieces unit={unit}/>
+          }
         </svg>
         <Caption spot={Spot { row: index, column }} placed={unit.placed}/>
       </li>
     }
   </ol>
+}
+
+view FramedPieces(unit: Unit, frame: Surround) {
+  (left, _, top, _) = cut_widths(frame)
+  (x, y) = (left + gap, top + gap)
+  ends_x = gap + 2 * document.top.sewing.seam
+
+  <g transform="translate({x} {y})"><UnitPieces unit={unit}/></g>
+  for strip in frame.strips() key strip.side {
+    match strip.side {
+      :left => <Filler cut={strip.cut()} x={0} y={y}/>
+      :right => <Filler cut={strip.cut()} x={x + unit.size.width + gap} y={y}/>
+      :top => <Filler cut={strip.cut()} x={ends_x} y={0}/>
+      :bottom => <Filler cut={strip.cut()} x={ends_x} y={y + unit.size.height + gap}/>
+    }
+  }
 }
 
 view UnitPieces(unit: Unit) {

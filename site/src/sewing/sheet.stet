@@ -51,6 +51,9 @@ view Overview() {
       </dl>
       <p class="how">
         "Lay each row out as it's pictured before you sew. A block is upright when its numbered edge is at the top."
+        if quilt.has_frames() {
+          " A frame's sides, top and bottom are as pictured, with the block turned."
+        }
       </p>
       <Cautions/>
       <button class="primary" on.click={Window.print()}><Icon name={icons.printer}/>"Print"</button>

@@ -112,6 +112,20 @@ test "a row of any shape is printed on one page, with a strip under every block"
   expect has_rows_that_fit_a_page(quilt)
 }
 
+test "a framed row of any shape is printed on one page with its steps" {
+  set_time_limit(5m)
+  columns = each(2, 6, 8)
+  (width, height) = each((25, 288), (100, 100))
+  blocks = List.filled_by(
+    2 * columns,
+    i => block_by("Willa Mae", width: width - i % 2, height: height - i % 2),
+  )
+  var quilt = quilt_of(2, columns, blocks)
+  quilt.frames = 16
+  for spot in quilt.layout.spots() { quilt.turn(spot, :half) }
+  expect has_rows_that_fit_a_page(quilt)
+}
+
 // For upright blocks whose makers have one name, each half of a caption is two words. So it only
 // takes a third line if a word is broken.
 fn has_whole_words(tab: BrowserTab) -> Bool {
