@@ -1,6 +1,8 @@
 import ./block { Block, Edges, FabricId, Length, Outline, Turn }
+import ./border { Fit, Goal, QuiltSide }
 import ./fabric { Color, Fabric }
 import ./layout { Lines }
+import ./plan { plan }
 import ./quilt { FrameWidth, Quilt, Rules, Sewing }
 
 const gray = Color { red: 128, green: 128, blue: 128 }
@@ -88,6 +90,23 @@ pub type HalfInches = Int where 1 <= it <= 4
 pub fn with_frames(take quilt: Quilt, width: HalfInches) -> Quilt {
   quilt.frames = FrameWidth(4 * width)
   quilt
+}
+
+pub fn with_border(take quilt: Quilt, fit: Fit) -> Quilt {
+  quilt.choose_border(fit)
+  quilt
+}
+
+pub fn brought_to(quilt: Quilt, width: QuiltSide, height: QuiltSide) -> Quilt {
+  with_border(quilt, :to_size(Goal { width, height }))
+}
+
+// How much more than its blocks make a quilt is to measure. Most of these are near misses.
+pub type Spare = Int where -1 <= it <= 20
+
+pub fn with_spare(quilt: Quilt, across: Spare, down: Spare) -> Quilt {
+  top = plan(quilt)
+  brought_to(quilt, (top.width + across).clamp(96, 1152), (top.height() + down).clamp(96, 1152))
 }
 
 // These are narrow, so that generated quilts have matches and near misses.

@@ -1,4 +1,4 @@
-// Strips that go round a rectangle, as a frame does round a block.
+// Strips that go round a rectangle, as a frame does round a block, or the border round the quilt.
 
 // What shows of the strip on each side, in eighths. A side that has no strip is 0.
 pub data Margins { left: Int = 0, right: Int = 0, top: Int = 0, bottom: Int = 0 }

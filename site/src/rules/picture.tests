@@ -3,10 +3,10 @@
 import ./layout { Spot }
 import ./plan { plan }
 import ./quilt { Quilt }
-import ./tiles { Area, tiles }
+import ./tiles { Area, border_strips, tiles }
 
 // A strip has the spot of the block that it's sewn to.
-type Square = bare | block(Spot) | patch | strip(Spot)
+type Square = bare | block(Spot) | patch | strip(Spot) | border
 
 data Picture { width: Int, height: Int, squares: List<Square> }
 
@@ -37,13 +37,14 @@ fn Picture.paint(edit self, area: Area, square: Square) {
 
 fn painted(quilt: Quilt) -> Picture {
   top = plan(quilt)
-  (width, height) = (top.width, top.height())
+  (width, height) = (top.whole_width(), top.whole_height())
   var picture = Picture { width, height, squares: List.filled(width * height, Square.bare) }
   for tile in tiles(top) {
     picture.paint(tile.area, if tile.placed is none { :patch } else { :block(tile.spot) })
     for strip in tile.strips() { picture.paint(strip, :strip(tile.spot)) }
   }
 
+  for strip in border_strips(top) { picture.paint(strip, :border) }
   if picture.squares.has(:bare) { panic("the top has a hole") }
   picture
 }

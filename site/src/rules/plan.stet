@@ -1,5 +1,7 @@
 // Works out every piece of the quilt top, at the size that it's cut.
+import ./border { Goal, can_border }
 import ./fillers
+import ./inches
 import ./layout { Placed, Spot }
 import ./margins { Margins, is_centered }
 import ./quilt { Quilt, Sewing }
@@ -23,7 +25,15 @@ pub data Unit {
 // A row's height, and the plan's width, are finished sizes.
 pub data Row { units: List<Unit>, height: Int }
 
-pub type Plan { pub readonly rows: List<Row>, pub readonly width: Int, pub readonly sewing: Sewing }
+// Its width and height are those of the joined rows, without the border.
+pub type Plan {
+  pub readonly rows: List<Row>,
+  pub readonly width: Int,
+  pub readonly sewing: Sewing,
+  pub readonly border: Margins,
+  // The size that's asked for, if it can't be reached.
+  pub readonly missed: Goal?,
+}
   // With seams deducted and fillers added, all rows match to the eighth of an inch.
   claim every row in @rows {
     row.units.sum(unit => sewn_width(unit, @sewing.seam)) == @width
@@ -31,6 +41,10 @@ pub type Plan { pub readonly rows: List<Row>, pub readonly width: Int, pub reado
   claim every row in @rows {
     every unit in row.units { is_square_in_row(unit, row.height, @sewing) }
   }
+  // The border's strips come in pairs, and none is too thin to sew.
+  claim is_centered(@border)
+  claim @border.left + @border.right == 0 or @border.left >= @sewing.narrowest_strip
+  claim @border.top + @border.bottom == 0 or @border.top >= @sewing.narrowest_strip
   // A plain patch is cut to fit, so it's never pieced.
   claim every row in @rows {
     every unit in row.units {
@@ -44,6 +58,16 @@ pub fn finished(cut: Int, sewing: Sewing) -> Int { cut - 2 * sewing.seam }
 pub fn with_seams(finished_length: Int, sewing: Sewing) -> Int { finished_length + 2 * sewing.seam }
 
 pub fn Plan.height(self) -> Int { @rows.sum(row => row.height) }
+
+// The quilt's finished size, with its border.
+pub fn Plan.whole_width(self) -> Int { @width + @border.across() }
+pub fn Plan.whole_height(self) -> Int { @height() + @border.down() }
+
+pub fn Plan.size_warning(self) -> Text? {
+  goal = try @missed
+  (made, asked) = (inches.show_size(@width, @height()), inches.show_size(goal.width, goal.height))
+  "The blocks make {made}, so a border can't bring the quilt to {asked}."
+}
 
 pub fn Unit.finished_width(self, sewing: Sewing) -> Int {
   finished(@size.width, sewing)
@@ -209,8 +233,32 @@ pub fn plan(quilt: Quilt) -> Plan {
     }
   }
 
+  // The quilt is the size that's asked for, unless no border could make it so. Then it has none.
+  spec rows_height = result.rows.sum(row => row.height)
+  spec narrowest = quilt.sewing.narrowest_strip
+  claim match quilt.border?.fit {
+    none => result.missed is none and result.border == Margins {}
+    some(:even(all)) => result.missed is none
+      and result.border == Margins { left: all, right: all, top: all, bottom: all }
+    some(:to_size(goal)) => if can_border(result.width, goal.width, narrowest)
+        and can_border(rows_height, goal.height, narrowest) {
+      result.missed is none
+        and result.whole_width() == goal.width
+        and result.whole_height() == goal.height
+    } else {
+      result.missed == goal and result.border == Margins {}
+    }
+  }
+
+  sewing = quilt.sewing
   (rows, width) = if quilt.has_frames() { framed_rows(quilt) } else { evened_rows(quilt) }
-  Plan { rows, width, sewing: quilt.sewing }
+  fitted = match quilt.border {
+    some(it) => it.fit.margins(width, rows.sum(row => row.height), sewing.narrowest_strip)
+    none => some(Margins {})
+  }
+
+  missed = if fitted is none { quilt.goal() } else { none }
+  Plan { rows, width, sewing, border: fitted else Margins {}, missed }
 }
 
 // Returns the rows, and the length that each finishes at.

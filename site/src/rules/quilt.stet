@@ -2,6 +2,7 @@
 import json { Json }
 import unicode
 import ./block { Block, BlockId, FabricId, Turn }
+import ./border { Border, Fit, Goal }
 import ./fabric { Fabric }
 import ./layout { Layout, Lines, Spot }
 
@@ -32,6 +33,7 @@ pub type Quilt {
   pub readonly blocks: Map<BlockId, Block>,
   pub readonly fabrics: Map<FabricId, Fabric>,
   pub readonly filler: FabricId,
+  pub readonly border: Border? = none,
   // A deleted block's number isn't used again, since it may still be pinned to the real block.
   pub readonly next_block: BlockId,
   pub readonly next_fabric: FabricId,
@@ -41,6 +43,7 @@ pub type Quilt {
   claim every id, block in @blocks { block.id == id and id < @next_block }
   claim every _, block in @blocks { block.is_made_of(@fabrics) }
   claim @fabrics.has(@filler)
+  claim if @border is some(it) { @fabrics.has(it.fabric) }
   claim every id, _ in @fabrics { id < @next_fabric }
 
 pub Quilt is Json
@@ -239,7 +242,7 @@ pub fn Quilt.fabric_named(self, name: Str) -> FabricId? {
 }
 
 pub fn Quilt.is_fabric_used(self, id: FabricId) -> Bool {
-  id == @filler or @blocks.any((_, block) => block.uses(id))
+  id == @filler or @border?.fabric == id or @blocks.any((_, block) => block.uses(id))
 }
 
 // A fabric that's in use stays.
@@ -249,6 +252,24 @@ pub fn Quilt.remove_fabric(edit self, id: FabricId) {
 
 pub fn Quilt.choose_filler(edit self, id: FabricId) {
   if @fabrics.has(id) { @filler = id }
+}
+
+// A new border is of the filler, and one that's already there keeps its fabric.
+pub fn Quilt.choose_border(edit self, fit: Fit?) {
+  claim @border?.fit == fit
+  claim if @border is some(it) { it.fabric == old (@border?.fabric else @filler) }
+
+  fabric = @border?.fabric else @filler
+  @border = fit.map(it => Border { fit: it, fabric })
+}
+
+pub fn Quilt.choose_border_fabric(edit self, id: FabricId) {
+  if @fabrics.has(id) and edit @border is some(it) { it.fabric = id }
+}
+
+// The size that's asked for, if one is.
+pub fn Quilt.goal(self) -> Goal? {
+  if @border?.fit is some(:to_size(goal)) { goal } else { none }
 }
 
 // The same fabrics and settings, with no blocks.

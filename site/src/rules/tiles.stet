@@ -62,9 +62,9 @@ pub fn Meeting.is_at_corner(self) -> Bool { @length() < 2 * 8 }
 
 // These are in reading order.
 pub fn tiles(plan: Plan) -> List<Tile> {
-  var laid = List<Tile>(), y = 0
+  var laid = List<Tile>(), y = plan.border.top
   for r, row in plan.rows {
-    var x = 0
+    var x = plan.border.left
     for column, unit in row.units {
       laid.push(tile(Spot { row: r, column }, unit, x, y, plan.sewing))
       x += unit.finished_width(plan.sewing)
@@ -75,6 +75,13 @@ pub fn tiles(plan: Plan) -> List<Tile> {
 
   laid
 }
+
+// Where the joined rows lie, inside the border.
+pub fn field(plan: Plan) -> Area {
+  Area { x: plan.border.left, y: plan.border.top, width: plan.width, height: plan.height() }
+}
+
+pub fn border_strips(plan: Plan) -> List<Area> { field(plan).strips_round(plan.border) }
 
 fn tile(spot: Spot, unit: Unit, x: Int, y: Int, sewing: Sewing) -> Tile {
   area = sewn_at(unit.size, x + (unit.frame?.left else 0), y + (unit.frame?.top else 0), sewing)

@@ -1,4 +1,4 @@
-import ./helpers { AnySize, HalfInches, Sample, with_frames }
+import ./helpers { AnySize, HalfInches, Sample, brought_to, with_border, with_frames }
 import ./picture { Touch, touches }
 import ./plan { plan }
 import ./quilt { Quilt }
@@ -62,4 +62,12 @@ test "framed blocks lie on a grid, and meet just their four neighbors" (
 
   expect meetings(laid).map(it => (it.first, it.second)) == neighbors
   expect meetings(laid).all(it => it.has_strip_between)
+}
+
+test "a border covers the rest of the top, and blocks still meet where the picture shows" (
+  sample: Sample,
+) {
+  set_time_limit(120s)
+  expect_meetings_to_match_picture(with_border(sample.quilt(), :even(9)))
+  expect_meetings_to_match_picture(brought_to(sample.quilt(), 171, 160))
 }

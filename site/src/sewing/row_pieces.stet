@@ -73,8 +73,7 @@ pub view RowPieces(row: Row, index: Int) {
 
   // A row of tall blocks is drawn smaller, so that it fits on a page with its steps.
   tallest = tallest_rems - framing_step_rems * F64(row.units.count(unit => unit.frame is not none))
-  rems =
-    min(F64(row.units.size * 10) / F64(row.units.sum(spread_width)), tallest / F64(height))
+  rems = min(F64(row.units.size * 10) / F64(row.units.sum(spread_width)), tallest / F64(height))
 
   <ol class="pieces" style.--eighth="min({rems}rem, {page_share(row, rooms) * 100.0}cqw)">
     for column, unit in row.units key column {
