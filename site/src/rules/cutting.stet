@@ -1,21 +1,38 @@
-// What to cut from the filler fabric, and how much of that to buy.
-import ./block { Side }
+// What to cut from the filler and the border's fabric, and how much of each to buy.
+import ./block { FabricId, Side }
+import ./fillers
 import ./layout { Spot }
-import ./plan { Cut, Plan, Unit }
+import ./plan { Cut, Plan }
+import ./quilt { Quilt, Seam }
+import ./surround { Strip }
 
 // A bolt of quilting cotton has about this much between its selvages.
 pub const fabric_width = 40 * 8
 
 // What a piece is for.
-pub type Use = spot(Spot) | frame(Spot, Side)
+pub type Use = spot(Spot) | frame(Spot, Side) | border(Side)
 
 // One size to cut, with the use of each piece of that size.
 pub data Batch { short_side: Int, long_side: Int, uses: List<Use> }
 
+pub data CutList { key fabric: FabricId, batches: List<Batch> }
+
+// One list for each fabric that has anything to cut, with the filler's first.
+pub fn lists(quilt: Quilt, plan: Plan) -> List<CutList> {
+  var by_fabric = Map<FabricId, List<(Cut, Use)>>()
+  by_fabric[quilt.filler] = filler_pieces(plan)
+  if quilt.border is some(border) {
+    by_fabric.get_or_insert(border.fabric, []).append(border_pieces(plan))
+  }
+
+  by_fabric.retain((_, pieces) => not pieces.is_empty())
+  by_fabric.map((fabric, pieces) => CutList { fabric, batches: batches(pieces) })
+}
+
 // The widest pieces come first, so that the narrow ones can be cut from what's left.
-pub fn batches(plan: Plan) -> List<Batch> {
+fn batches(pieces: [(Cut, Use)]) -> List<Batch> {
   var uses_by_size = Map<(Int, Int), List<Use>>()
-  for (cut, use) in filler_pieces(plan) {
+  for (cut, use) in pieces {
     size = (min(cut.width, cut.height), max(cut.width, cut.height))
     uses_by_size.get_or_insert(size, []).push(use)
   }
@@ -43,17 +60,49 @@ fn filler_pieces(plan: Plan) -> List<(Cut, Use)> {
   pieces
 }
 
-// Names each piece, as in "A1, B2" or "A1's frame (left, right), B2's frame (top)".
+fn border_pieces(plan: Plan) -> List<(Cut, Use)> {
+  plan.bordering()
+    .strips()
+    .flat_map(
+      strip => piece_lengths(strip.length, plan.sewing.seam)
+        .map(length => (Strip { ..strip, length }.cut(), Use.border(strip.side)))
+    )
+}
+
+// The pieces that are joined end to end to make a border strip of this length.
+pub fn piece_lengths(length: Size, seam: Seam) -> List<Int> {
+  require length > 2 * seam
+  claim result.sum() - (result.size - 1) * 2 * seam == length
+  claim every piece in result {
+    piece <= 40 * 8 and every other in result { other <= piece + 1 }
+  }
+
+  // With one fewer, even pieces of 40" would fall short.
+  claim (result.size - 1) * 40 * 8 - (result.size - 2) * 2 * seam < length
+
+  join = 2 * seam
+  count = (length - join).ceil_div(fabric_width - join)
+  fillers.deal(length + (count - 1) * join, List.filled_by(count, i => i), count)
+}
+
+// Names each piece, as in "A1, B2" or "A1's frame (left, right), the border (2 top, 2 bottom)".
 pub fn Batch.purpose(self) -> Text {
   var names = List<Text>(), sides = Map<Text, List<Text>>()
   for use in @uses {
     match use {
       :spot(spot) => names.push(spot.name())
       :frame(spot, side) => sides.get_or_insert("{spot.name()}'s frame", []).push(side.name)
+      :border(side) => sides.get_or_insert("the border", []).push(side.name)
     }
   }
 
-  (names + sides.map((whole, parts) => "{whole} ({parts.join(", ")})")).join(", ")
+  (names + sides.map((whole, parts) => "{whole} ({tally(parts)})")).join(", ")
+}
+
+fn tally(names: [Text]) -> Text {
+  var counts = Map<Text, Int>()
+  for name in names { counts.get_or_insert(name, 0) += 1 }
+  counts.map((name, count) => if count == 1 { "{name}" } else { "{count} {name}" }).join(", ")
 }
 
 // A band that's cut from selvage to selvage, and how much of its length is still free.

@@ -1,4 +1,5 @@
-import ./helpers { AnySize, Sample }
+import ./border { Fit }
+import ./helpers { AnySize, HalfInches, Sample, with_border, with_frames }
 import ./plan { plan }
 import ./tiles { Area }
 
@@ -32,7 +33,7 @@ test "the pieces that are cut, and the blocks, make exactly the finished top" (s
   quilt = sample.quilt()
   top = plan(quilt)
   lost = 2 * quilt.sewing.seam
-  to_cut = batches(top)
+  to_cut = batches(filler_pieces(top))
   filler = to_cut.sum(it => it.uses.size * (it.short_side - lost) * (it.long_side - lost))
   outlines = quilt.layout.placed.values().map(placed => quilt.block(placed.block).outline)
   expect filler + outlines.sum(it => (it.width - lost) * (it.height - lost))
@@ -44,7 +45,7 @@ test "the pieces that are cut, and the blocks, make exactly the finished top" (s
 test "the fabric that's bought is long enough for every piece, on a quilt of any size" (
   drawn: AnySize,
 ) {
-  to_cut = batches(plan(drawn.quilt()))
+  to_cut = batches(filler_pieces(plan(drawn.quilt())))
   bought = eighths_of_a_yard(to_cut) * 36
   expect bought * 320 >= to_cut.sum(it => it.uses.size * it.short_side * it.long_side)
   expect to_cut.all(it => it.short_side <= 320)
@@ -78,9 +79,7 @@ fn chalked(to_cut: [Batch]) -> List<Area> {
   marks
 }
 
-test "every piece can be marked out on the fabric that's bought" (drawn: AnySize) {
-  set_time_limit(120s)
-  to_cut = batches(plan(drawn.quilt()))
+fn expect_room_for(to_cut: [Batch]) {
   marks = chalked(to_cut)
   squared_length = eighths_of_a_yard(to_cut) * 36 - 16
   for i, a in marks {
@@ -89,4 +88,27 @@ test "every piece can be marked out on the fabric that's bought" (drawn: AnySize
       b => a.right() <= b.x or b.right() <= a.x or a.bottom() <= b.y or b.bottom() <= a.y
     )
   }
+}
+
+test "every piece can be marked out on the fabric that's bought" (drawn: AnySize) {
+  set_time_limit(120s)
+  expect_room_for(batches(filler_pieces(plan(drawn.quilt()))))
+}
+
+test "frames and a border can be marked out too, on one fabric or two" (
+  drawn: AnySize,
+  width: HalfInches,
+  fit: Fit,
+  is_filler: Bool,
+) {
+  set_time_limit(5m)
+  var quilt = with_border(with_frames(drawn.quilt(), width), fit)
+  if not is_filler { quilt.choose_border_fabric(2) }
+  for list in lists(quilt, plan(quilt)) { expect_room_for(list.batches) }
+}
+
+test "a strip is pieced only once it's over 40 inches, with its joins counted" {
+  expect piece_lengths(320, 2) == [320] and piece_lengths(321, 2) == [163, 162]
+  expect piece_lengths(636, 2) == [320, 320] and piece_lengths(637, 2) == [215, 215, 215]
+  expect piece_lengths(636, 4) == [218, 217, 217]
 }

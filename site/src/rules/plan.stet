@@ -63,6 +63,11 @@ pub fn Plan.height(self) -> Int { @rows.sum(row => row.height) }
 pub fn Plan.whole_width(self) -> Int { @width + @border.across() }
 pub fn Plan.whole_height(self) -> Int { @height() + @border.down() }
 
+pub fn Plan.bordering(self) -> Surround {
+  joined = Cut { width: with_seams(@width, @sewing), height: with_seams(@height(), @sewing) }
+  surround(joined, @border, @sewing)
+}
+
 pub fn Plan.size_warning(self) -> Text? {
   goal = try @missed
   (made, asked) = (inches.show_size(@width, @height()), inches.show_size(goal.width, goal.height))

@@ -1,9 +1,10 @@
 // The sewing order: first as pieces whose sizes are proved to add up, and then in words.
 import ./block { BlockId }
+import ./cutting
 import ./inches
 import ./layout { row_name }
 import ./plan { Cut, Plan, Unit, sewn_width, with_seams }
-import ./surround { Pair, Surround, sews_true }
+import ./surround { Pair, Strip, Surround, sews_true }
 
 // One of the things that are joined side by side to make a row.
 type Piece =
@@ -103,6 +104,34 @@ pub fn joining_steps(plan: Plan) -> List<Text> {
   measure = raw_size(plan, plan.height())
   steps.push("Press the long seams down. The top should measure {show(measure)}.")
   steps
+}
+
+// There are none if the quilt has no border.
+pub fn border_steps(plan: Plan) -> List<Text> {
+  Surround { pairs, measure } = plan.bordering()
+  if pairs.is_empty() { return [] }
+  var steps = List<Text>()
+  for pair in pairs {
+    steps.append([pair.first, pair.second].filter_map(long => piecing_step(long, plan)))
+    steps.push(pair_step(pair, "the quilt"))
+  }
+
+  steps.push("Press toward the border. The whole should measure {show(measure)}.")
+  steps
+}
+
+fn piecing_step(long: Strip, plan: Plan) -> Text? {
+  lengths = cutting.piece_lengths(long.length, plan.sewing.seam).map(length => inches.show(length))
+  last = lengths.size - 1
+  if last == 0 { return none }
+  width = inches.show(long.width)
+  sizes = if lengths.all(length => length == lengths[0]) {
+    "each {width} wide and {lengths[0]} long"
+  } else {
+    "each {width} wide. They're {lengths[..last].join(", ")} and {lengths[last]} long"
+  }
+
+  "For the {long.side.name} strip, join {lengths.size} pieces end to end, {sizes}."
 }
 
 fn pair_step(pair: Pair, onto: Str) -> Text {

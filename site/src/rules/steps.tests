@@ -1,6 +1,10 @@
 import ./block { Side }
+import ./border { Fit }
 import ./cutting { Use }
-import ./helpers { AnySize, HalfInches, Sample, block_by, framed_quilt, quilt_of, with_frames }
+import ./helpers {
+  AnySize, HalfInches, Sample, Spare, block_by, brought_to, framed_quilt, quilt_of, with_border,
+  with_frames, with_spare,
+}
 import ./layout { Spot }
 import ./plan { plan }
 import ./quilt { Quilt }
@@ -180,6 +184,40 @@ fn Sewer.sew_row(edit self, row: Int, steps: [Text]) -> (Int, Int) {
   (length, heights[0])
 }
 
+// Joins a long strip's pieces, and puts it on the pile in their place.
+fn Sewer.piece_together(edit self, words: Str) {
+  (side, some(rest)) = words.cut_text(" strip, join ") else panic("no side")
+  (number, some(sizes)) = rest.cut_text(" pieces end to end, each ") else panic("no count")
+  count = number.to_int() else panic("no count")
+  inches_named = sizes.replace(",", "").words().list().filter_map(word => inches.parse(word))
+  width = inches_named[0]
+  lengths = List.filled_by(count, i => inches_named[if inches_named.size == 2 { 1 } else { i + 1 }])
+  use = Use.border(read_side(side))
+  for length in lengths { @take_filler(use, (width, length)) }
+  whole = lengths.sum() - (count - 1) * 2 * @quilt.sewing.seam
+  expect whole > 320 and lengths.all(length => length <= 320)
+  @pile.push((use, min(width, whole), max(width, whole)))
+}
+
+// Returns the size of the whole top.
+fn Sewer.sew_border(edit self, joined: (Int, Int), steps: [Text]) -> (Int, Int) {
+  if steps.is_empty() { return joined }
+  var size = joined
+  for step in steps[..steps.size - 1] {
+    if between(step, "For ", " long.") is some(words) {
+      @piece_together(words)
+      continue
+    }
+
+    (onto, strips) = read_strips(step)
+    expect onto == "the quilt"
+    for (side, written) in strips { size = @sew_on(size, side, :border(side), written) }
+  }
+
+  expect measure_in(steps) == size
+  size
+}
+
 // The size that the last step says to check.
 fn measure_in(steps: [Text]) -> (Int, Int) {
   (_, some(rest)) = steps[steps.size - 1].cut_text(" should measure ") else panic("no size")
@@ -190,16 +228,34 @@ fn expect_to_sew_true(quilt: Quilt) {
   top = plan(quilt)
   lost = 2 * quilt.sewing.seam
   var sewer = Sewer { quilt, pile: [] }, rows = List<(Int, Int)>()
-  for batch in cutting.batches(top) {
-    for use in batch.uses { sewer.pile.push((use, batch.short_side, batch.long_side)) }
+  lists = cutting.lists(quilt, top)
+  expect Set.of(lists.map(list => list.fabric)).size == lists.size
+  for list in lists {
+    for batch in list.batches {
+      for use in batch.uses {
+        expect list.fabric
+          == if use is :border(_) { quilt.border?.fabric } else { some(quilt.filler) }
+        sewer.pile.push((use, batch.short_side, batch.long_side))
+      }
+    }
   }
 
   for row in 0..quilt.layout.rows { rows.push(sewer.sew_row(row, row_steps(top, row))) }
   expect rows.all(size => size.0 == rows[0].0)
   if quilt.frames > 0 { expect sewer.joined.all(size => size == sewer.joined[0]) }
-  expect sewer.pile.is_empty()
-  expect sewer.offsets == tiles.tiles(top).map(tile => tile.area.x)
-  expect measure_in(joining_steps(top)) == (rows[0].0, rows.sum(size => size.1 - lost) + lost)
+  expect sewer.offsets == tiles.tiles(top).map(tile => tile.area.x - top.border.left)
+  joined = (rows[0].0, rows.sum(size => size.1 - lost) + lost)
+  expect measure_in(joining_steps(top)) == joined
+
+  (width, height) = sewer.sew_border(joined, border_steps(top))
+  finished = (width - lost, height - lost)
+  expect sewer.pile.is_empty() and finished == (top.whole_width(), top.whole_height())
+  match quilt.border?.fit {
+    some(:even(all)) => expect (width, height) == (joined.0 + 2 * all, joined.1 + 2 * all)
+    some(:to_size(goal)) if top.size_warning() is none =>
+      expect finished == (goal.width, goal.height)
+    else => expect (width, height) == joined
+  }
 }
 
 test "sewing by the printed words gives even rows, and uses up the cutting list" (drawn: Sample) {
@@ -231,4 +287,50 @@ test "each block is framed before its row is joined, with its sides first" {
     "Join from left to right: #3, #4.",
     `Press the seams to the right. The row should measure 28½" × 15".`,
   ]
+}
+
+test "sewn as printed, a quilt with any border comes to its finished size" (
+  drawn: AnySize,
+  width: HalfInches,
+  fit: Fit,
+  across: Spare,
+  down: Spare,
+) {
+  set_time_limit(5m)
+  for quilt in [drawn.quilt(), with_frames(drawn.quilt(), width)] {
+    expect_to_sew_true(with_border(quilt, fit))
+    expect_to_sew_true(with_spare(quilt, across, down))
+  }
+}
+
+test "the widest border and the longest can be sewn" {
+  tiny = quilt_of(2, 2, List.filled(4, block_by("Ruth", width: 24, height: 24)))
+  expect_to_sew_true(brought_to(tiny, 1152, 1152))
+  huge = quilt_of(8, 8, List.filled(64, block_by("Ruth", width: 288, height: 288)))
+  expect_to_sew_true(with_border(with_frames(huge, 4), :even(96)))
+}
+
+test "a long border strip is joined from pieces, and the rows' steps are as before" {
+  (bare, top) = (plan(sample.sample()), plan(brought_to(sample.sample(), 72 * 8, 60 * 8)))
+  for row in 0..4 { expect row_steps(top, row) == row_steps(bare, row) }
+  expect joining_steps(top) == joining_steps(bare) and border_steps(bare).is_empty()
+  expect border_steps(top) == [
+    `For the left strip, join 2 pieces end to end, each 6⅛" wide and 25⅞" long.`,
+    `For the right strip, join 2 pieces end to end, each 6¼" wide and 25⅞" long.`,
+    `Sew a 6⅛" × 51¼" strip to the left of the quilt, and a 6¼" × 51¼" strip to the right.`,
+    `For the top strip, join 2 pieces end to end, each 5⅛" wide and 36½" long.`,
+    `For the bottom strip, join 2 pieces end to end, each 5⅛" wide and 36½" long.`,
+    `Sew a 5⅛" × 72½" strip to the top of the quilt, and another to the bottom.`,
+    `Press toward the border. The whole should measure 72½" × 60½".`,
+  ]
+}
+
+test "an eighth more can take a third piece, and pieces that differ are each given" {
+  (width, pieces) = each(
+    (632, `2 pieces end to end, each 5⅛" wide and 40" long`),
+    (633, `3 pieces end to end, each 5⅛" wide and 26⅞" long`),
+    (634, `3 pieces end to end, each 5⅛" wide. They're 27", 26⅞" and 26⅞" long`),
+  )
+  steps = border_steps(plan(brought_to(sample.sample(), width, 60 * 8)))
+  expect steps[3] == "For the top strip, join {pieces}."
 }

@@ -2,7 +2,7 @@
 import icons { Icon }
 import ../drawing/cloth { Swatch }
 import ../drawing/top { QuiltTop }
-import ../rules/cutting
+import ../rules/cutting { CutList }
 import ../rules/inches
 import ../rules/layout { row_name }
 import ../rules/steps
@@ -16,7 +16,7 @@ pub view Sheet() {
     } else {
       <article class="sheet">
         <Overview/>
-        <CuttingList/>
+        <CuttingLists/>
         for r, row in document.top.rows key r {
           <section class="part" id="row-{row_name(r)}">
             <h3>"Row {row_name(r)}"</h3>
@@ -28,6 +28,13 @@ pub view Sheet() {
           <h3>"Join the rows"</h3>
           <Steps texts={steps.joining_steps(document.top)}/>
         </section>
+        bordering = steps.border_steps(document.top)
+        if not bordering.is_empty() {
+          <section class="part" id="border">
+            <h3>"Add the border"</h3>
+            <Steps texts={bordering}/>
+          </section>
+        }
       </article>
     }
   </div>
@@ -79,38 +86,56 @@ view Cautions() {
   </ul>
 }
 
-view CuttingList() {
-  live batches = cutting.batches(document.top)
+view CuttingLists() {
+  live lists = cutting.lists(document.quilt, document.top)
 
-  quilt = document.quilt
-  yards = cutting.eighths_of_a_yard(@batches)
-
-  <section class="part" id="cutting">
-    <h3>"Cut the filler"</h3>
-    if @batches.is_empty() {
-      <p>"There's nothing to cut. These blocks fit as they are."</p>
-    } else {
-      <p class="yardage">
-        <Swatch fabric={quilt.filler}/>
-        <span>
-          "Allow "
-          <strong>"{inches.mixed_number(yards)} yd of {quilt.fabric(quilt.filler).name}"</strong>
-          ", {inches.show(cutting.fabric_width)} wide. These sizes include the seams."
-        </span>
-      </p>
-      <ul class="cuts">
-        for i, batch in @batches key i {
-          <li>
-            <span>
-              "Cut {batch.uses.size} at "
-              <strong>{inches.show_size(batch.short_side, batch.long_side)}</strong>
-            </span>
-            " "
-            <small>"for {batch.purpose()}"</small>
-          </li>
-        }
-      </ul>
+  <div id="cutting">
+    if @lists.is_empty() {
+      <section class="part">
+        <h3>"Cut the filler"</h3>
+        <p>"There's nothing to cut. These blocks fit as they are."</p>
+      </section>
     }
+    for list in @lists { <CuttingList list={list}/> }
+  </div>
+}
+
+fn heading(list: CutList) -> Str {
+  uses = list.batches.flat_map(batch => batch.uses)
+  if uses.all(use => use is :border(_)) { return "Cut the border" }
+  if uses.any(use => use is :border(_)) {
+    "Cut the filler and the border"
+  } else {
+    "Cut the filler"
+  }
+}
+
+view CuttingList(list: CutList) {
+  fabric = document.quilt.fabrics.get(list.fabric) else return
+  yards = cutting.eighths_of_a_yard(list.batches)
+
+  <section class="part">
+    <h3>{heading(list)}</h3>
+    <p class="yardage">
+      <Swatch fabric={list.fabric}/>
+      <span>
+        "Allow "
+        <strong>"{inches.mixed_number(yards)} yd of {fabric.name}"</strong>
+        ", {inches.show(cutting.fabric_width)} wide. These sizes include the seams."
+      </span>
+    </p>
+    <ul class="cuts">
+      for i, batch in list.batches key i {
+        <li>
+          <span>
+            "Cut {batch.uses.size} at "
+            <strong>{inches.show_size(batch.short_side, batch.long_side)}</strong>
+          </span>
+          " "
+          <small>"for {batch.purpose()}"</small>
+        </li>
+      }
+    </ul>
   </section>
 }
 
