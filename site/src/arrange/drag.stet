@@ -5,6 +5,7 @@ import extra/sortable/dragging
 import ../drawing/cloth { Thumbnail }
 import ../rules/block { BlockId }
 import ../rules/layout { Spot }
+import ../rules/tiles
 import ../state/document
 import ../state/hand
 
@@ -66,8 +67,11 @@ fn let_go() { (@held, @landing) = (none, none) }
 fn spot_under_pointer() -> Spot? {
   (across, down) = try share_across("#quilt")
   top = document.top
-  x = (across * F64(top.width)).floor().to_int_clamped(0, top.width)
-  y = (down * F64(top.height())).floor().to_int_clamped(0, top.height())
+  x = (across * F64(top.whole_width())).floor().to_int_clamped(0, top.whole_width())
+  y = (down * F64(top.whole_height())).floor().to_int_clamped(0, top.whole_height())
+
+  field = tiles.field(top)
+  if not (field.x <= x <= field.right() and field.y <= y <= field.bottom()) { return none }
 
   // A strip counts as part of the block that it's sewn to.
   document.laid.last_where(tile => tile.framed_area().x <= x and tile.framed_area().y <= y)?.spot

@@ -5,7 +5,11 @@ import ./flag_number { FlagNumber }
 import ./wall { percent }
 
 pub view Marks() {
-  <div class="marks" aria-hidden="true" style.--columns={document.quilt.layout.columns}>
+  // A mark is sized by how many columns would fit across the quilt, border and all.
+  top = document.top
+  columns = F64(document.quilt.layout.columns * top.whole_width()) / F64(top.width)
+
+  <div class="marks" aria-hidden="true" style.--columns={columns}>
     for i, flag in document.listed.singles key i {
       match flag {
         :same_fabric(meeting, _) => <Mark area={meeting.along} number={i + 1} is_maker={false}/>
@@ -35,10 +39,10 @@ view Mark(area: Area, number: Int, is_maker: Bool, is_second: Bool = false) {
     class.runs-down={area.width == 0}
     class.is-maker={is_maker}
     class.is-second={is_second}
-    style.left="{percent(area.x, top.width)}%"
-    style.top="{percent(area.y, top.height())}%"
-    style.width="{percent(area.width, top.width)}%"
-    style.height="{percent(area.height, top.height())}%"
+    style.left="{percent(area.x, top.whole_width())}%"
+    style.top="{percent(area.y, top.whole_height())}%"
+    style.width="{percent(area.width, top.whole_width())}%"
+    style.height="{percent(area.height, top.whole_height())}%"
   >
     <span class="planted"><FlagNumber number={number} is_maker={is_maker}/></span>
   </div>

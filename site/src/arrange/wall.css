@@ -2,11 +2,15 @@
 .wall {
   --margins: 5.5rem;
   --bars: 13.75rem;
+  --warning-room: 0rem;
   display: grid;
   grid-template-columns: 1.9rem minmax(0, 1fr) 3.6rem;
-  width: min(100%, max(100dvh - var(--bars), 20rem) * var(--shape) + var(--margins));
+  width: min(100%, max(100dvh - var(--bars) - var(--warning-room), 20rem) * var(--shape) + var(--margins));
   margin: auto;
 }
+
+.wall.has-warning { --warning-room: 2.5rem; }
+.size-warning { flex: none; align-self: center; padding: 0.3rem 0.75rem; font-size: 0.875rem; line-height: 1.35; }
 
 .quilt { position: relative; box-shadow: 0 0 0 5px var(--indigo), 0 10px 26px 4px rgb(60 40 15 / 0.35); border-radius: 1px; user-select: none; -webkit-user-select: none; }
 
@@ -19,7 +23,11 @@
 .row-filler { padding-left: 0.85rem; font-size: 0.85rem; line-height: 1.1; }
 .row-filler small { display: block; }
 
-.ruler { grid-column: 2; display: flex; align-items: center; gap: 0.6rem; margin-top: 0.9rem; font-size: 0.9rem; text-align: center; }
+/* The border's share is left blank, so that each label is level with its row or column. */
+.row-names::before, .row-fillers::before, .column-names::before { content: ""; flex: var(--before) 0 0; }
+.row-names::after, .row-fillers::after, .column-names::after { content: ""; flex: var(--after) 0 0; }
+
+.ruler { grid-column: 2; display: flex; align-items: center; justify-content: center; gap: 0.6rem; margin-top: 0.9rem; font-size: 0.9rem; white-space: nowrap; }
 .ruler::before, .ruler::after { content: ""; flex: 1; height: 0.7rem; background: linear-gradient(#8a7c62, #8a7c62) center / 100% 1px no-repeat; }
 .ruler::before { border-left: 1px solid #8a7c62; }
 .ruler::after { border-right: 1px solid #8a7c62; }

@@ -13,13 +13,30 @@ import ./marks { Marks }
 pub view Wall(shows_names: Bool) {
   top = document.top
 
-  <div class="wall" style.--shape={F64(top.width) / F64(top.height())}>
-    <div class="column-names" aria-hidden="true">
+  if top.size_warning() is some(warning) {
+    <p class="size-warning alert warning" role="alert">{warning}</p>
+  }
+  <div
+    class="wall"
+    class.has-warning={top.missed is not none}
+    style.--shape={F64(top.whole_width()) / F64(top.whole_height())}
+  >
+    <div
+      class="column-names"
+      aria-hidden="true"
+      style.--before={top.border.left}
+      style.--after={top.border.right}
+    >
       for column, unit in top.rows[0].units key column {
         <span style.flex-grow={unit.finished_width(top.sewing)}>"{column + 1}"</span>
       }
     </div>
-    <div class="row-names" aria-hidden="true">
+    <div
+      class="row-names"
+      aria-hidden="true"
+      style.--before={top.border.top}
+      style.--after={top.border.bottom}
+    >
       for r, row in top.rows key r {
         <span style.flex-grow={row.height}>{layout.row_name(r)}</span>
       }
@@ -29,11 +46,16 @@ pub view Wall(shows_names: Bool) {
       for tile in document.laid { <SpotButton tile={tile} shows_name={shows_names}/> }
       <Marks/>
     </div>
-    <div class="row-fillers">
+    <div class="row-fillers" style.--before={top.border.top} style.--after={top.border.bottom}>
       for r, row in top.rows key r { <RowFiller row={row}/> }
     </div>
     <p class="ruler">
-      <span>"Every row finishes at " <strong>{inches.show(top.width)}</strong></span>
+      if document.quilt.has_frames() or document.quilt.border is not none {
+        size = inches.show_size(top.whole_width(), top.whole_height())
+        <span>"The quilt finishes at " <strong>{size}</strong></span>
+      } else {
+        <span>"Every row finishes at " <strong>{inches.show(top.width)}</strong></span>
+      }
     </p>
   </div>
 }
@@ -60,10 +82,10 @@ view SpotButton(tile: Tile, shows_name: Bool) {
     class.is-empty={block is none}
     class.is-lifted={drag.held is some(id) and tile.placed?.block == id}
     class.is-landing={drag.landing == some(:spot(tile.spot))}
-    style.left="{percent(area.x, top.width)}%"
-    style.top="{percent(area.y, top.height())}%"
-    style.width="{percent(area.width, top.width)}%"
-    style.height="{percent(area.height, top.height())}%"
+    style.left="{percent(area.x, top.whole_width())}%"
+    style.top="{percent(area.y, top.whole_height())}%"
+    style.width="{percent(area.width, top.whole_width())}%"
+    style.height="{percent(area.height, top.whole_height())}%"
     aria-label={describe(tile)}
     aria-pressed={hand.spot == tile.spot}
     on.keydown={move_focus(tile.spot, event)}

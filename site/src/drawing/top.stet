@@ -8,8 +8,18 @@ import ./cloth { Patchwork }
 pub view QuiltTop(quilt: Quilt, plan: Plan) {
   live laid = tiles.tiles(plan)
 
-  <svg class="top" viewBox="0 0 {plan.width} {plan.height()}" role="img" aria-label="The quilt top">
-    <rect width={plan.width} height={plan.height()} fill="url(#fabric-{quilt.filler})"/>
+  <svg
+    class="top"
+    viewBox="0 0 {plan.whole_width()} {plan.whole_height()}"
+    role="img"
+    aria-label="The quilt top"
+  >
+    <Filler area={tiles.field(plan)} fill="url(#fabric-{quilt.filler})"/>
+    if quilt.border is some(border) {
+      for i, area in tiles.border_strips(plan) key i {
+        <Filler class="border" area={area} fill="url(#fabric-{border.fabric})"/>
+      }
+    }
     for tile in @laid {
       if tile.placed is none { <Filler class="plain-patch" area={tile.area}/> }
       for i, area in tile.strips() key i { <Filler class="strip" area={area}/> }

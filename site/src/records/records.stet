@@ -63,7 +63,9 @@ view Fabrics() {
             <Swatch fabric={id}/>
             <strong>{fabric.name}</strong>
             <small>
-              if id == quilt.filler { "filler, {uses}" } else { "{uses}" }
+              if id == quilt.filler { "filler, " }
+              if quilt.border?.fabric == id { "border, " }
+              "{uses}"
             </small>
           </button>
         </li>

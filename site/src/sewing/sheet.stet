@@ -52,7 +52,7 @@ view Overview() {
       </h2>
       <p class="makers">"Pieced by {makers.join(", ")}"</p>
       <dl>
-        <dt>"Finished size"</dt><dd>{inches.show_size(top.width, top.height())}</dd>
+        <dt>"Finished size"</dt><dd>{inches.show_size(top.whole_width(), top.whole_height())}</dd>
         <dt>"Blocks"</dt><dd>"{quilt.layout.placed.size}, in {quilt.layout.rows} rows"</dd>
         <dt>"Seams"</dt><dd>"{inches.show(quilt.sewing.seam)} throughout"</dd>
       </dl>
@@ -65,7 +65,10 @@ view Overview() {
       <Cautions/>
       <button class="primary" on.click={Window.print()}><Icon name={icons.printer}/>"Print"</button>
     </div>
-    <div class="picture" style.max-width="{26.0 * F64(top.width) / F64(top.height())}rem">
+    <div
+      class="picture"
+      style.max-width="{26.0 * F64(top.whole_width()) / F64(top.whole_height())}rem"
+    >
       <QuiltTop quilt={quilt} plan={top}/>
     </div>
   </div>
@@ -76,6 +79,7 @@ view Cautions() {
   waiting = document.quilt.basket().map(block => "#{block.id}")
 
   <ul class="cautions">
+    if document.top.size_warning() is some(warning) { <li><strong>{warning}</strong></li> }
     if empty > 0 {
       <li>"Plain patches of filler take {empty.with_noun("empty spot", "empty spots")}."</li>
     }
