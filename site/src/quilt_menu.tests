@@ -1,8 +1,8 @@
 import json
 import test_tabs { BrowserTab, css, open_tab }
-import ./pages { open_with, saved_in, small_quilt, spot, wall }
+import ./pages { finished_size, open_with, saved_in, small_quilt, spot, wall }
 import ./rules/fabric { Fabric }
-import ./rules/helpers { empty_quilt }
+import ./rules/helpers { empty_quilt, framed_quilt, with_border }
 
 with test_tabs
 
@@ -122,4 +122,15 @@ test "a copy that has run out of fabric numbers refuses a new fabric, and says w
   tab.click("Save fabric")
   expect tab.is_visible("This quilt has no numbers left for a new fabric.")
   expect tab.count(css(".fabric")) == 9
+}
+
+test "a saved copy keeps its frames and its border" {
+  var quilt = with_border(framed_quilt(), :even(24))
+  quilt.choose_border_fabric(9)
+  tab = open_with(quilt)
+  choose(tab, "Save a copy")
+  other = open_tab("/", browser: "another")
+  expect other.value("Frames") == "0" and other.value("Border") == "no_border"
+  open_copy(other, tab.downloads()[0].text())
+  expect saved_in(other) == quilt and finished_size(other) == `34" × 35"`
 }

@@ -1,5 +1,5 @@
 .arrange { display: grid; grid-template-columns: 14.5rem minmax(0, 1fr) 20.5rem; height: calc(100dvh - 4rem); min-height: 34rem; }
-.supplies { display: grid; grid-template-rows: minmax(13rem, 1fr) auto; grid-template-columns: minmax(0, 1fr); overflow-y: auto; }
+.supplies { display: grid; grid-template-rows: minmax(13rem, 1fr) minmax(0, auto); grid-template-columns: minmax(0, 1fr); min-height: 0; }
 .middle { display: flex; flex-direction: column; padding: 0.75rem 1rem 0.5rem; background: var(--flannel); gap: 0.35rem; }
 
 /* The switches keep their place at the bottom, however long the list of flags gets. */

@@ -1,7 +1,11 @@
 // The quilt's size in blocks, and how it's to be sewn.
 import widgets/toasts
+import ../records/entry { length_problem }
+import ../rules/border { Fit, Goal, largest_quilt, narrowest_border, smallest_quilt, widest_border }
 import ../rules/inches
 import ../rules/layout { Lines, fewest_lines, most_lines }
+import ../rules/plan
+import ../rules/quilt { Quilt }
 import ../state/document
 
 const seams: List<Int> = [2, 3, 4]
@@ -65,6 +69,7 @@ pub view Setup(edit shows_names: Bool) {
         for width in frame_widths { <option value={width}>{inches.show(width)}</option> }
       </select>
     </label>
+    <BorderSetup/>
     <label class="names">
       <input type="checkbox" role="switch" checked={edit @shows_names}/>"Show name tags"
     </label>
@@ -85,4 +90,122 @@ view LineCount(label: Str, count: Lines, on.pick: Lines) {
       for choice in fewest_lines..=most_lines { <option value={choice}>"{choice}"</option> }
     </select>
   </label>
+}
+
+table BorderKind | label: Str {
+  no_border      | "None"
+  even           | "Even"
+  to_size        | "To a size"
+}
+
+fn border_kind(quilt: Quilt) -> BorderKind {
+  match quilt.border?.fit {
+    none => :no_border
+    some(:even(_)) => :even
+    some(:to_size(_)) => :to_size
+  }
+}
+
+// A size starts as the one that the quilt has.
+fn first_fit(kind: BorderKind, quilt: Quilt) -> Fit? {
+  top = plan.plan(quilt)
+  match kind {
+    :no_border => none
+    :even => Fit.even(3 * 8)
+    :to_size => Fit.to_size(Goal {
+      width: top.whole_width().clamp(smallest_quilt, largest_quilt),
+      height: top.whole_height().clamp(smallest_quilt, largest_quilt),
+    })
+  }
+}
+
+// The side that isn't given is the newest quilt's, since another tab may have changed it.
+fn ask_for(width: Int? = none, height: Int? = none) {
+  document.change(quilt => {
+    goal = quilt.goal() else return
+    quilt.choose_border(:to_size(Goal {
+      width: width else goal.width,
+      height: height else goal.height,
+    }))
+  })
+}
+
+view BorderSetup() {
+  quilt = document.quilt
+
+  <label class="roomy">
+    "Border"
+    <select
+      value={border_kind(quilt)}
+      on.change={document.change(it => it.choose_border(first_fit(value, it)))}
+    >
+      for kind in BorderKind.all { <option value={kind.name}>{kind.label}</option> }
+    </select>
+  </label>
+  if quilt.border is some(chosen) {
+    match chosen.fit {
+      :even(width) => <LengthField
+        label="Border width"
+        length={width}
+        least={narrowest_border}
+        most={widest_border}
+        on.enter={document.change(it => it.choose_border(:even(value)))}
+      />
+      :to_size(goal) => {
+        <LengthField
+          label="Finished width"
+          length={goal.width}
+          least={smallest_quilt}
+          most={largest_quilt}
+          on.enter={ask_for(width: value)}
+        />
+        <LengthField
+          label="Finished height"
+          length={goal.height}
+          least={smallest_quilt}
+          most={largest_quilt}
+          on.enter={ask_for(height: value)}
+        />
+      }
+    }
+    <label class="roomy">
+      "Border fabric"
+      <select
+        value={chosen.fabric}
+        on.change={document.change(it => it.choose_border_fabric(value))}
+      >
+        for id, fabric in quilt.fabrics key id { <option value={id}>{fabric.name}</option> }
+      </select>
+    </label>
+  }
+}
+
+view LengthField(label: Str, length: Int, least: Int, most: Int, on.enter: Int) {
+  var typed = inches.mixed_number(length)
+  var problem: Text? = none
+
+  // Undo, or another tab, can change the length too.
+  task follow {
+    restart on length
+
+    (@typed, @problem) = (inches.mixed_number(length), none)
+  }
+
+  fn enter() {
+    @problem = length_problem(@typed, least: least, most: most)
+    if @problem is none and inches.parse(@typed) is some(entered) { on.enter(entered) }
+  }
+
+  <div>
+    <label class="length">
+      {label}
+      <input
+        aria-invalid={@problem is not none}
+        autocomplete="off"
+        value={edit @typed}
+        on.change={enter()}
+      />
+    </label>
+    if @problem is some(message) { <p class="problem" role="alert">{message}</p> }
+  </div>
 }

@@ -73,8 +73,8 @@ pub fn maker_problem(typed: Str) -> Text? {
   if unicode.trim(typed).is_empty() { "Say who made it." } else { none }
 }
 
-pub fn length_problem(typed: Str) -> Text? {
-  if inches.parse(typed) is none { return "Give inches to the eighth, such as 12 3/8." }
-  if read_length(typed) is not none { return none }
-  "It has to be from {inches.show(shortest_side)} to {inches.show(longest_side)}."
+pub fn length_problem(typed: Str, least: Int = shortest_side, most: Int = longest_side) -> Text? {
+  length = inches.parse(typed) else return "Give inches to the eighth, such as 12 3/8."
+  if least <= length <= most { return none }
+  "It has to be from {inches.show(least)} to {inches.show(most)}."
 }
