@@ -99,7 +99,7 @@ test "the labels, the marks and a drop all allow for the border" {
   expect is_near(b1.x, quilt.x + 128.0 * eighth) and is_near(b1.y, quilt.y + 200.0 * eighth)
   expect is_near(tab.bounding_boxes(css(".column-names span"))[0].x, b1.x)
   expect is_near(tab.bounding_boxes(css(".row-names span"))[0].y, b1.y - b1.height)
-  expect is_near(tab.bounding_box(css(".mark")).y, b1.y + 11.0 * eighth)
+  expect is_near(tab.bounding_box(css(".mark")).y, b1.y)
 
   for (target, x, y) in [
     (css("#quilt"), quilt.width - 9.0, quilt.height / 2.0),

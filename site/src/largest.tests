@@ -2,7 +2,7 @@
 import test_tabs { BoundingBox, css, wait }
 import ./pages { open_with }
 import ./rules/block { Block, Pattern }
-import ./rules/helpers { block_by, quilt_of }
+import ./rules/helpers { block_by, quilt_of, with_border, with_frames }
 import ./rules/quilt { Quilt }
 
 with test_tabs
@@ -45,7 +45,7 @@ fn lies_within(inner: BoundingBox, outer: BoundingBox) -> Bool {
 
 test "at any size, each tag shows its block's number, and no flag covers that" {
   set_time_limit(3m)
-  tab = open_with(crowded())
+  tab = open_with(each(crowded(), with_frames(crowded(), 4), with_border(crowded(), :even(48))))
   for (width, height) in [(1366, 768), (1920, 1080), (820, 1100), (390, 800)] {
     tab.resize(width, height)
     expect tab.texts(css(".tag b")) == List.filled_by(64, i => "#{i + 1}")

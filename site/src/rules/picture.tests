@@ -10,7 +10,7 @@ type Square = bare | block(Spot) | patch | strip(Spot) | border
 
 data Picture { width: Int, height: Int, squares: List<Square> }
 
-// `x` and `y` are the first square of the second block that's seen from the first.
+// `x` and `y` are the first square of the second block, or of its frame, that's seen from the first.
 pub data Touch {
   first: Spot,
   second: Spot,
@@ -60,6 +60,8 @@ pub fn touches(quilt: Quilt) -> List<Touch> {
         (x, y, is_across_strip) = (x + right, y + down, true)
       }
 
+      (seam_x, seam_y) = (x, y)
+
       // Past a block's own frame, there's its neighbor's to look across.
       if quilt.frames > 0 and picture.at(x, y) is :strip(neighbor) {
         while picture.at(x, y) == :strip(neighbor) { (x, y) = (x + right, y + down) }
@@ -68,7 +70,7 @@ pub fn touches(quilt: Quilt) -> List<Touch> {
       :block(second) = picture.at(x, y) else continue
       if second == first { continue }
       is_downward = down == 1
-      touch = Touch { first, second, is_downward, is_across_strip, x, y, length: 0 }
+      touch = Touch { first, second, is_downward, is_across_strip, x: seam_x, y: seam_y, length: 0 }
       found.get_or_insert((first, second, is_downward, is_across_strip), touch).length += 1
     }
   }

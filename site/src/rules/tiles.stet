@@ -19,7 +19,8 @@ pub data Tile {
 }
 
 // Two blocks that face each other. `side` is the first one's, and is its right or its bottom.
-// `along` is the stretch of the second one's edge that they share, so it has no thickness.
+// `along` is the stretch of the second one's edge that they share, so it has no thickness. With
+// frames, it's on the seam between the two frames.
 pub data Meeting { first: Spot, second: Spot, side: Side, along: Area, has_strip_between: Bool }
 
 pub fn Area.right(self) -> Int { @x + @width }
@@ -118,7 +119,7 @@ fn meeting(first: Tile, second: Tile) -> Meeting? {
   if first.spot.row == second.spot.row {
     if second.spot.column != first.spot.column + 1 { return none }
     y = max(a.y, b.y)
-    along = Area { x: b.x, y, width: 0, height: min(a.bottom(), b.bottom()) - y }
+    along = Area { x: second.framed_area().x, y, width: 0, height: min(a.bottom(), b.bottom()) - y }
     return Meeting {
       first: first.spot,
       second: second.spot,
@@ -130,7 +131,7 @@ fn meeting(first: Tile, second: Tile) -> Meeting? {
 
   (from, to) = (max(a.x, b.x), min(a.right(), b.right()))
   if from >= to { return none }
-  along = Area { x: from, y: b.y, width: to - from, height: 0 }
+  along = Area { x: from, y: second.framed_area().y, width: to - from, height: 0 }
   Meeting {
     first: first.spot,
     second: second.spot,
