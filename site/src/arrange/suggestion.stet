@@ -1,6 +1,7 @@
 // The button that asks for a better arrangement.
 import icons { Icon }
 import widgets/toasts
+import ../rules/inches
 import ../rules/suggest { Search }
 import ../state/document
 import ../state/hand
@@ -27,7 +28,7 @@ pub action find() {
 
   if search.best == search.start {
     has_pins = search.start.layout.placed.any((_, placed) => placed.is_pinned)
-    advice = if has_pins and search.best_score.flags > 0 {
+    advice = if has_pins and (search.best_score.flags > 0 or search.best_score.misses_size) {
       " Unpinning a block may help."
     } else {
       ""
@@ -39,7 +40,7 @@ pub action find() {
   search.straighten()
   if not document.replace_with(search.best, search.start) { return toasts.show(overtaken) }
   hand.choose(none)
-  toasts.show(outcome(search), kind: :success)
+  toasts.show(outcome(search) + size_news(search), kind: :success)
 }
 
 // A fuller wall has more to flag and to even up, so it isn't compared with the emptier one.
@@ -55,6 +56,12 @@ fn outcome(search: Search) -> Text {
 
   before = suggest.score(search.start)
   "Flags went from {before.flags} to {after.flags}, and filler strips from {before.strips} to {after.strips}."
+}
+
+fn size_news(search: Search) -> Text {
+  goal = search.best.goal() else return ""
+  if search.best_score.misses_size or not suggest.score(search.start).misses_size { return "" }
+  " It now finishes at {inches.show_size(goal.width, goal.height)}."
 }
 
 pub view Suggestion() {

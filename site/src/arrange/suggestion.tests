@@ -1,8 +1,8 @@
 import json
 import test_tabs { BrowserTab, css, open_tab, wait }
-import ../pages { open_with, small_quilt, spot, wall }
+import ../pages { on_sheet, open_with, saved_in, small_quilt, spot, wall }
 import ../rules/block { Block }
-import ../rules/helpers { block_by, four_solids, quilt_of }
+import ../rules/helpers { block_by, brought_to, four_solids, framed_quilt, quilt_of, tall_blocks }
 import ../rules/layout { Spot }
 import ../rules/quilt { Quilt, Sewing }
 
@@ -69,7 +69,8 @@ test "a suggestion fills an empty wall, and saves nothing new but the layout" {
 fn suggest_in(tab: BrowserTab) -> Text {
   tab.click("Suggest a layout")
   wait(2s)
-  (tab.texts(css(".toast")).first() else panic("nothing was said")).replace(" ×", "")
+  said = tab.texts(css(".toast")).first() else panic("nothing was said")
+  said.strip_suffix(" ×") else panic("the message has no button to close it")
 }
 
 test "a suggestion that fills spots says how many, and what the quilt now has" {
@@ -145,4 +146,41 @@ test "messages cover none of the circle's rules, with or without the note under 
     message = tab.bounding_box(css(".toast"))
     expect message.y >= 0.0 and not message.overlaps(tab.bounding_box(css(".rules")))
   }
+}
+
+test "a suggestion reaches the size though that leaves flags, unless a pin is in the way" {
+  set_time_limit(3m)
+  tab = open_with(brought_to(tall_blocks(2, 2), 28 * 8, 24 * 8))
+  warning: List<Text> = [
+    `The blocks make 24" × 28", so a border can't bring the quilt to 28" × 24".`,
+  ]
+  expect tab.texts(css(".size-warning")) == warning
+  expect suggest_in(tab)
+    == `Flags went from 2 to 2, and filler strips from 0 to 0. It now finishes at 28" × 24".`
+  expect saved_in(tab).layout.placed.all((_, placed) => placed.turn is :left | :right)
+  expect tab.count(css(".flag")) == 2 and tab.count(css(".size-warning")) == 0
+  expect on_sheet(tab, ".cuts li, #border").is_empty()
+
+  for target in ["Undo", spot("A1"), "Pin"] { tab.click(target) }
+  expect not suggest_in(tab).contains("It now finishes")
+  expect tab.attribute(spot("A1"), "aria-label") == "A1: #1 Housetop by Maker 0, upright, pinned"
+
+  // With the size out of reach, two blocks are turned to clear the flags.
+  expect tab.count(css(".flag")) == 0
+  expect tab.texts(css(".size-warning"))
+    == [`The blocks make 26" × 28", so a border can't bring the quilt to 28" × 24".`]
+  expect suggest_in(tab) == "No better layout turned up. Unpinning a block may help."
+}
+
+test "a message counts frames but not the border, and gives the size only when that's new" {
+  set_time_limit(120s)
+  var quilt = brought_to(framed_quilt(), 288, 288)
+  quilt.take_off(4)
+  expect suggest_in(open_with(quilt))
+    == "Placed 1 block from the basket. The quilt has 0 flags and 16 filler strips."
+
+  // Without #4 the blocks make 28" × 28", which is too near for strips of an inch.
+  quilt.sewing.narrowest_strip = 8
+  expect suggest_in(open_with(brought_to(quilt, 288, 232)))
+    .ends_with(`16 filler strips. It now finishes at 36" × 29".`)
 }

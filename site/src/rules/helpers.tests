@@ -101,6 +101,19 @@ pub fn brought_to(quilt: Quilt, width: QuiltSide, height: QuiltSide) -> Quilt {
   with_border(quilt, :to_size(Goal { width, height }))
 }
 
+// Blocks of 12½" × 14½", with red top and bottom edges. Each has its own maker.
+pub fn tall_blocks(rows: Lines, columns: Lines) -> Quilt {
+  blocks = List.filled_by(rows * columns, i => block_by("Maker {i}", height: 116, edges: [
+    2,
+    3 + i % 7,
+    2,
+    3 + i % 7,
+  ]))
+  var quilt = quilt_of(rows, columns, blocks)
+  quilt.rules.makers_inside = false
+  quilt
+}
+
 // How much more than its blocks make a quilt is to measure. Most of these are near misses.
 pub type Spare = Int where -1 <= it <= 20
 

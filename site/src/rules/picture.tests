@@ -10,7 +10,8 @@ type Square = bare | block(Spot) | patch | strip(Spot) | border
 
 data Picture { width: Int, height: Int, squares: List<Square> }
 
-// `x` and `y` are the first square of the second block, or of its frame, that's seen from the first.
+// `x` and `y` are the first square of the second block, or of its frame, that's seen from the
+// first.
 pub data Touch {
   first: Spot,
   second: Spot,

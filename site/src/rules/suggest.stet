@@ -4,16 +4,23 @@ import random
 import ./block { Turn }
 import ./flags
 import ./layout { Spot, adds_no_pins, is_same_size, keeps_blocks, keeps_pins }
-import ./plan
+import ./plan { Plan }
 import ./quilt { Quilt, differs_only_in_layout }
 import ./tiles
 
 // Lower is better, and each field only breaks a tie in the one before it.
-pub data Score { flags: Int, strips: Int, filler_area: Int }
+pub data Score { misses_size: Bool = false, flags: Int, strips: Int, filler_area: Int }
 pub Score is Ordered
 
-pub fn score(quilt: Quilt) -> Score {
-  laid = tiles.tiles(plan.plan(quilt))
+// `gap` is how far the blocks are from a size that the border could finish, in eighths. It steers
+// the search, but isn't in the score, since a near miss is no better than a far one.
+data Trial { score: Score, gap: Int }
+
+pub fn score(quilt: Quilt) -> Score { trial(quilt).score }
+
+fn trial(quilt: Quilt) -> Trial {
+  top = plan.plan(quilt)
+  laid = tiles.tiles(top)
   var strips = 0, filler_area = 0
   for tile in laid {
     for area in tile.strips() {
@@ -22,12 +29,29 @@ pub fn score(quilt: Quilt) -> Score {
     }
   }
 
-  Score { flags: flags.flags(quilt, tiles.meetings(laid)).size, strips, filler_area }
+  flagged = flags.flags(quilt, tiles.meetings(laid)).size
+  Trial {
+    score: Score { misses_size: top.missed is not none, flags: flagged, strips, filler_area },
+    gap: gap(top),
+  }
+}
+
+fn gap(top: Plan) -> Int {
+  goal = top.missed else return 0
+  spares = [goal.width - top.width, goal.height - top.height()]
+  spares.sum(spare => min(spare.abs(), max(0, 2 * top.sewing.narrowest_strip - spare)))
 }
 
 // The search itself trades these off smoothly, with a flag worth about five strips.
-fn Score.energy(self) -> F64 {
-  F64(@flags) + F64(@strips) / 5.0 + F64(@filler_area) / 20_000.0
+fn Trial.energy(self, quilt: Quilt, progress: F64) -> F64 {
+  // One turn can widen every frame, and that mustn't outweigh a flag.
+  area_per_flag = if quilt.has_frames() { 1_000_000.0 } else { 20_000.0 }
+  faults = F64(@score.flags) + F64(@score.strips) / 5.0 + F64(@score.filler_area) / area_per_flag
+  if not @score.misses_size { return faults }
+
+  // It never lets go of the size, and minds little else until it has that. If it hasn't by halfway,
+  // it spends the rest of its time on the flags.
+  1000.0 + if progress < 0.5 { F64(@gap) / 2.0 + faults / 4.0 } else { faults }
 }
 
 const first_heat = 0.5
@@ -53,7 +77,7 @@ pub type Search {
   pub readonly best: Quilt,
   pub readonly best_score: Score,
   current: Quilt,
-  energy: F64,
+  current_trial: Trial,
   free_spots: List<Spot>,
   rng: random.Rng,
 }
@@ -65,25 +89,31 @@ pub type Search {
   // never worse than the organizer's.
   claim @best_score == score(@best)
   claim if is_filled(@start) { @best_score <= score(@start) }
+  // So moving blocks about never loses a size that was reached.
+  claim if is_filled(@start) and plan.plan(@start).missed is none {
+    plan.plan(@best).missed is none
+  }
 
 pub fn Search.new(quilt: Quilt, seed: Int) -> Search {
   claim identical(result.start, quilt)
 
   full = filled(quilt)
-  first_score = score(full)
+  first = nearer(head_start(full), head_start(filled(quilt, prefers_small: true)))
+  first_trial = trial(first)
+  best = if first_trial.score < score(full) { first } else { full }
   Search {
     start: quilt,
-    best: full,
-    best_score: first_score,
-    current: full,
-    energy: first_score.energy(),
+    best_score: score(best),
+    best,
+    current: first,
+    current_trial: first_trial,
     free_spots: quilt.layout.spots().filter(spot => not quilt.layout.is_pinned(spot)),
     rng: random.new(seed),
   }
 }
 
 // Fills the empty spots from the basket, each time for the maker who has fewest on the quilt.
-fn filled(start: Quilt) -> Quilt {
+fn filled(start: Quilt, prefers_small: Bool = false) -> Quilt {
   claim respects(start, result) and is_filled(result)
   claim if is_filled(start) { identical(result, start) }
 
@@ -95,11 +125,68 @@ fn filled(start: Quilt) -> Quilt {
     invariant if is_filled(start) { identical(quilt, start) }
 
     if quilt.layout.placed.has(spot) { continue }
-    id = (quilt.basket().min_by(block => quilt.placed_count(block.maker)) else break).id
+    id = (quilt.basket().min_by(block => {
+      bulk = if prefers_small { block.outline.width + block.outline.height } else { 0 }
+      (quilt.placed_count(block.maker), bulk)
+    }) else break).id
+
     quilt.place(id, spot)
   }
 
   quilt
+}
+
+// A size may need every block to lie the same way, or the tall ones to share a row, and one move at
+// a time would seldom find that.
+fn head_start(start: Quilt) -> Quilt {
+  claim respects(start, result)
+  claim if is_filled(start) { is_filled(result) }
+
+  (wide, tall) = (all_lying(start, is_wide: true), all_lying(start, is_wide: false))
+  nearer(nearer(start, nearer(wide, tall)), nearer(tallest_first(wide), tallest_first(tall)))
+}
+
+// This is `usual`, unless the other is nearer to a size that's asked for.
+fn nearer(usual: Quilt, other: Quilt) -> Quilt {
+  claim identical(result, usual) or identical(result, other)
+
+  if trial(other).gap < trial(usual).gap { other } else { usual }
+}
+
+// Turns each unpinned block so that its longer side runs across the quilt, or else down it.
+fn all_lying(start: Quilt, is_wide: Bool) -> Quilt {
+  claim respects(start, result)
+  claim if is_filled(start) { is_filled(result) }
+
+  var quilt = start
+  for spot, placed in start.layout.placed {
+    outline = start.block(placed.block).outline.turned(placed.turn)
+    if outline.width != outline.height and (outline.width > outline.height) != is_wide {
+      Move { here: spot, there: spot, turn_here: :right, turn_there: :upright }.make(edit quilt)
+    }
+  }
+
+  quilt
+}
+
+// Sorts the unpinned blocks by height, in reading order.
+fn tallest_first(start: Quilt) -> Quilt {
+  claim respects(start, result)
+  claim if is_filled(start) { is_filled(result) }
+
+  var quilt = start
+  spots = start.layout.spots().filter(spot => not start.layout.is_pinned(spot))
+  for i, here in spots {
+    there = spots[i..].max_by(spot => height_at(quilt, spot)) else break
+    Move { here, there, turn_here: :upright, turn_there: :upright }.make(edit quilt)
+  }
+
+  quilt
+}
+
+fn height_at(quilt: Quilt, spot: Spot) -> Int {
+  placed = quilt.layout.placed.get(spot) else return 0
+  quilt.block(placed.block).outline.turned(placed.turn).height
 }
 
 // Tries one change. `progress` runs from 0 to 1 over the whole search, and the further along it is,
@@ -119,11 +206,12 @@ pub fn Search.step(edit self, progress: F64) {
 
   move.make(edit @current)
 
-  tried = score(@current)
-  if tried < @best_score { (@best, @best_score) = (@current, tried) }
+  tried = trial(@current)
+  if tried.score < @best_score { (@best, @best_score) = (@current, tried.score) }
   heat = first_heat * (last_heat / first_heat).pow(progress)
-  if @rng.float() < ((@energy - tried.energy()) / heat).exp() {
-    @energy = tried.energy()
+  gain = @current_trial.energy(@start, progress) - tried.energy(@start, progress)
+  if @rng.float() < (gain / heat).exp() {
+    @current_trial = tried
   } else {
     move.undone().make(edit @current)
   }

@@ -1,4 +1,8 @@
-import ./helpers { AnySize, Sample, block_by, four_solids, framed_quilt, quilt_of }
+import ./block { Block }
+import ./helpers {
+  AnySize, HalfInches, Sample, Spare, block_by, brought_to, four_solids, framed_quilt, quilt_of,
+  tall_blocks, with_frames, with_spare,
+}
 import ./quilt { Rules }
 
 fn suggested(quilt: Quilt, steps: Int = 400, seed: Int = 7) -> Quilt {
@@ -150,4 +154,60 @@ test "a suggestion counts a match across a strip of the same fabric, and parts i
 test "each frame counts as four filler strips" {
   blocks = 96 * 96 + 92 * 96 + 95 * 94 + 96 * 100
   expect score(framed_quilt()) == Score { flags: 0, strips: 16, filler_area: 224 * 232 - blocks }
+}
+
+test "every block is turned if the size needs it, however many flags that leaves" {
+  set_time_limit(120s)
+  quilt = each(
+    brought_to(tall_blocks(5, 6), 84 * 8, 60 * 8),
+    brought_to(with_frames(tall_blocks(5, 6), 2), 100 * 8, 72 * 8),
+  )
+  after = score(suggested(quilt))
+  expect score(quilt).misses_size and not after.misses_size and after.flags == 25
+}
+
+test "the search is drawn to a size that no turn will reach" {
+  set_time_limit(120s)
+
+  // The four large blocks have to share a row, though they're all by Ruth.
+  blocks = List.filled_by(16, i => if i % 5 == 0 {
+    block_by("Ruth", width: 116, height: 116)
+  } else {
+    block_by("Maker {i}")
+  })
+
+  var quilt = brought_to(quilt_of(4, 4, blocks), 60 * 8, 50 * 8)
+  quilt.rules = Rules { fabrics_apart: false, makers_inside: false }
+  after = score(suggested(quilt, steps: 2000, seed: each(0..5)))
+  expect not after.misses_size and after.flags == 3
+}
+
+test "a size that's out of reach doesn't keep the flags from being cleared" {
+  quilt = each(tall_blocks(2, 2), with_frames(tall_blocks(2, 2), 2))
+  after = score(suggested(brought_to(quilt, 96, 96)))
+  expect after.misses_size and after.flags == 0
+}
+
+test "of two blocks with as good a claim to a spot, the smaller is taken if the size needs it" {
+  var quilt = framed_quilt()
+  quilt.update_block(Block { ..block_by("Dot", width: 160, height: 160), id: 4 })
+  quilt.take_off(4)
+  quilt.add_block(block_by("Eva"))
+  expect suggested(quilt).basket().map(block => block.id) == [5]
+  expect suggested(brought_to(quilt, 240, 240)).basket().map(block => block.id) == [4]
+}
+
+test "with frames and a size, a suggestion keeps every pin and is no worse" (
+  drawn: Sample,
+  width: HalfInches,
+  across: Spare,
+  down: Spare,
+) {
+  set_time_limit(5m)
+  before = with_spare(with_frames(filled(drawn.quilt()), width), across, down)
+  after = suggested(before, steps: 10)
+  expect score(after) <= score(before)
+  expect before.layout.placed.all(
+    (spot, it) => not it.is_pinned or after.layout.placed.get(spot) == it
+  )
 }
