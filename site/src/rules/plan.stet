@@ -1,11 +1,12 @@
 // Works out every piece of the quilt top, at the size that it's cut.
+import ./block { Side }
 import ./border { Goal, can_border }
 import ./fillers
 import ./inches
 import ./layout { Placed, Spot }
 import ./margins { Margins, is_centered }
 import ./quilt { Quilt, Sewing }
-import ./surround { Surround, surround }
+import ./surround { Surround, sews_true, surround }
 
 // A size from raw edge to raw edge, with a seam allowance on all four sides.
 pub data Cut { width: Int, height: Int }
@@ -64,6 +65,12 @@ pub fn Plan.whole_width(self) -> Int { @width + @border.across() }
 pub fn Plan.whole_height(self) -> Int { @height() + @border.down() }
 
 pub fn Plan.bordering(self) -> Surround {
+  // Its strips bring the joined rows to exactly the finished size, with a seam allowance all round.
+  spec lost = 2 * @sewing.seam
+  claim sews_true((@width + lost, @rows.sum(row => row.height) + lost), result, @sewing.seam)
+  claim result.measure.width == @whole_width() + lost
+    and result.measure.height == @whole_height() + lost
+
   joined = Cut { width: with_seams(@width, @sewing), height: with_seams(@height(), @sewing) }
   surround(joined, @border, @sewing)
 }
@@ -173,6 +180,14 @@ spec fn has_even_patches(row: Row, usual: Int) -> Bool {
   }
 }
 
+// What a Plan asks of each of its rows.
+spec fn is_rectangle(row: Row, width: Int, sewing: Sewing) -> Bool {
+  row.units.sum(unit => sewn_width(unit, sewing.seam)) == width and every unit in row.units {
+    is_square_in_row(unit, row.height, sewing)
+      and (unit.placed is not none or (unit.below is none and unit.frame is none))
+  }
+}
+
 // The rows have the layout's blocks, whole and on their spots.
 spec fn follows_layout(rows: [Row], quilt: Quilt) -> Bool {
   rows.size == quilt.layout.rows and every r, row in rows {
@@ -209,6 +224,16 @@ spec fn fills(unit: Unit, size: Cut, least: Int) -> Bool {
       and frame.left + unit.size.width + frame.right == size.width
       and frame.top + unit.size.height + frame.bottom == size.height
   }
+}
+
+// Whether this is the most that any placed block measures along that side, as it's turned.
+spec fn is_longest(length: Int, side: Side, quilt: Quilt) -> Bool {
+  (every _, it in quilt.layout.placed {
+    quilt.block(it.block).outline.turned(it.turn).length_of(side) <= length
+  })
+    and any _, it in quilt.layout.placed {
+      quilt.block(it.block).outline.turned(it.turn).length_of(side) == length
+    }
 }
 
 pub fn plan(quilt: Quilt) -> Plan {
@@ -268,6 +293,14 @@ pub fn plan(quilt: Quilt) -> Plan {
 
 // Returns the rows, and the length that each finishes at.
 fn framed_rows(quilt: Quilt) -> (List<Row>, Int) {
+  claim follows_layout(result.0, quilt)
+  claim every row in result.0 { is_rectangle(row, result.1, quilt.sewing) }
+  claim every row in result.0 {
+    every unit in row.units {
+      fills(unit, framed_size(quilt), max(quilt.frames, quilt.sewing.narrowest_strip))
+    }
+  }
+
   size = framed_size(quilt)
   rows = List.filled_by(quilt.layout.rows, row => framed_row(quilt, row, size))
   (rows, quilt.layout.columns * finished(size.width, quilt.sewing))
@@ -275,22 +308,24 @@ fn framed_rows(quilt: Quilt) -> (List<Row>, Int) {
 
 // What every framed block and plain patch measures.
 fn framed_size(quilt: Quilt) -> Cut {
+  spec both = 2 * max(quilt.frames, quilt.sewing.narrowest_strip)
+  claim if quilt.layout.placed.is_empty() {
+    result.width == usual_side(quilt) + both and result.height == result.width
+  } else {
+    is_longest(result.width - both, :top, quilt) and is_longest(result.height - both, :left, quilt)
+  }
+
   frames = 2 * max(Int(quilt.frames), quilt.sewing.narrowest_strip)
-  if quilt.layout.placed.is_empty() {
-    side = usual_side(quilt) + frames
-    return Cut { width: side, height: side }
-  }
-
-  var widest = 0, tallest = 0
-  for _, placed in quilt.layout.placed {
-    outline = quilt.block(placed.block).outline.turned(placed.turn)
-    (widest, tallest) = (max(widest, outline.width), max(tallest, outline.height))
-  }
-
+  outlines = quilt.layout.placed.values().map(it => quilt.block(it.block).outline.turned(it.turn))
+  widest = outlines.map(outline => Int(outline.width)).max() else usual_side(quilt)
+  tallest = outlines.map(outline => Int(outline.height)).max() else usual_side(quilt)
   Cut { width: widest + frames, height: tallest + frames }
 }
 
 fn framed_row(quilt: Quilt, row: Int, size: Cut) -> Row {
+  claim result.units.sum(unit => sewn_width(unit, quilt.sewing.seam))
+    == quilt.layout.columns * (size.width - 2 * quilt.sewing.seam)
+
   units =
     List.filled_by(quilt.layout.columns, column => framed_unit(quilt, Spot { row, column }, size))
   Row { units, height: finished(size.height, quilt.sewing) }
@@ -307,6 +342,10 @@ fn framed_unit(quilt: Quilt, spot: Spot, size: Cut) -> Unit {
 
 // Returns the rows, and the length that each finishes at.
 fn evened_rows(quilt: Quilt) -> (List<Row>, Int) {
+  claim follows_layout(result.0, quilt)
+  claim every row in result.0 { is_rectangle(row, result.1, quilt.sewing) }
+  claim has_no_needless_filler(result.0, result.1, usual_side(quilt), quilt.sewing)
+
   sewing = quilt.sewing
   usual = usual_side(quilt)
   short_rows = List.filled_by(quilt.layout.rows, row => level_row(quilt, row, usual))
@@ -389,6 +428,7 @@ fn level_row(quilt: Quilt, row: Int, usual: Int) -> Row {
     is_untrimmed(unit, quilt, Spot { row, column })
       and is_square_in_row(unit, result.height, quilt.sewing)
       and unit.beside is none
+      and unit.frame is none
   }
 
   sewing = quilt.sewing
@@ -432,7 +472,7 @@ fn lengthened(row: Row, shortfall: Size, usual: Int, sewing: Sewing) -> Row {
   }
 
   proved require every unit in row.units {
-    is_square_in_row(unit, row.height, sewing) and unit.beside is none
+    is_square_in_row(unit, row.height, sewing) and unit.beside is none and unit.frame is none
   }
 
   claim has_even_patches(result, usual)
@@ -444,6 +484,7 @@ fn lengthened(row: Row, shortfall: Size, usual: Int, sewing: Sewing) -> Row {
     == row.units.sum(unit => sewn_width(unit, sewing.seam)) + shortfall
   claim every c, unit in result.units {
     is_square_in_row(unit, row.height, sewing)
+      and unit.frame is none
       and unit.placed == row.units[c].placed
       and (unit.placed is none or unit.size == row.units[c].size)
   }

@@ -30,7 +30,8 @@ spec fn stands(piece: Piece, height: Int, seam: Int) -> Bool {
     :block(_, size, some(below)) =>
       below.width == size.width and size.height + below.height - 2 * seam == height
     :block(_, size, none) | :patch(size) | :strip(size) => size.height == height
-    :framed(_, size, frame) => sews_true(size, frame, seam) and frame.measure.height == height
+    :framed(_, size, frame) =>
+      sews_true((size.width, size.height), frame, seam) and frame.measure.height == height
   }
 }
 

@@ -16,7 +16,11 @@ pub Score is Ordered
 // the search, but isn't in the score, since a near miss is no better than a far one.
 data Trial { score: Score, gap: Int }
 
-pub fn score(quilt: Quilt) -> Score { trial(quilt).score }
+pub fn score(quilt: Quilt) -> Score {
+  claim result.misses_size == (plan.plan(quilt).missed is not none)
+
+  trial(quilt).score
+}
 
 fn trial(quilt: Quilt) -> Trial {
   top = plan.plan(quilt)
@@ -90,9 +94,7 @@ pub type Search {
   claim @best_score == score(@best)
   claim if is_filled(@start) { @best_score <= score(@start) }
   // So moving blocks about never loses a size that was reached.
-  claim if is_filled(@start) and plan.plan(@start).missed is none {
-    plan.plan(@best).missed is none
-  }
+  claim if is_filled(@start) and not score(@start).misses_size { not @best_score.misses_size }
 
 pub fn Search.new(quilt: Quilt, seed: Int) -> Search {
   claim identical(result.start, quilt)

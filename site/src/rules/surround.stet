@@ -23,9 +23,8 @@ spec fn with_pair(size: (Int, Int)?, pair: Pair, seam: Int) -> (Int, Int)? {
   none
 }
 
-// Whether sewing the pairs on in order brings `inner` to exactly the measure.
-pub spec fn sews_true(inner: Cut, order: Surround, seam: Int) -> Bool {
-  start = (inner.width, inner.height)
+// Whether sewing the pairs on in order brings this size to exactly the measure.
+pub spec fn sews_true(start: (Int, Int), order: Surround, seam: Int) -> Bool {
   sewn = match order.pairs {
     [] => some(start)
     [only] => with_pair(start, only, seam)
@@ -40,7 +39,16 @@ pub spec fn sews_true(inner: Cut, order: Surround, seam: Int) -> Bool {
 pub fn surround(inner: Cut, margins: Margins, sewing: Sewing) -> Surround {
   claim result.measure.width == margins.left + inner.width + margins.right
   claim result.measure.height == margins.top + inner.height + margins.bottom
-  claim sews_true(inner, result, sewing.seam)
+  claim sews_true((inner.width, inner.height), result, sewing.seam)
+  claim every pair in result.pairs {
+    shown = (pair.first.width - 2 * sewing.seam, pair.second.width - 2 * sewing.seam)
+    shown
+      == if pair.first.side == :left {
+        (margins.left, margins.right)
+      } else {
+        (margins.top, margins.bottom)
+      }
+  }
 
   measure = Cut { width: inner.width + margins.across(), height: inner.height + margins.down() }
   var pairs = List<Pair>()
