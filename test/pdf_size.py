@@ -80,6 +80,11 @@ def quilt_of(rows, columns, width, height):
     }
 
 
+def framed_and_bordered(quilt):
+    border = {"fit": {"even": 96}, "fabric": 2}
+    return {**quilt, "title": quilt["title"] + ", framed and bordered", "frames": 16, "border": border}
+
+
 def fits(tab, address, title, limit):
     tab.call("Page.navigate", url=address)
     tab.wait_for(f"document.querySelector('.titles input')?.value == {json.dumps(title)}")
@@ -95,11 +100,10 @@ def check(tab, address):
 
     # These have the most blocks, the largest pictures of square ones, and the largest of any.
     for shape, limit in [((8, 8, 100, 100), 4), ((8, 4, 100, 100), 4), ((8, 8, 64, 288), 8)]:
-        quilt = quilt_of(*shape)
-
-        # The page opens what's under this key, so long as no change has been made.
-        tab.run(f"localStorage.setItem('quilt', {json.dumps(json.dumps(quilt))})")
-        results.append(fits(tab, address, quilt["title"], limit))
+        for quilt in [quilt_of(*shape), framed_and_bordered(quilt_of(*shape))]:
+            # The page opens what's under this key, so long as no change has been made.
+            tab.run(f"localStorage.setItem('quilt', {json.dumps(json.dumps(quilt))})")
+            results.append(fits(tab, address, quilt["title"], limit))
     return all(results)
 
 

@@ -2,7 +2,7 @@
 import test_tabs { BoundingBox, css, wait }
 import ./pages { open_with }
 import ./rules/block { Block, Pattern }
-import ./rules/helpers { block_by, quilt_of, with_border, with_frames }
+import ./rules/helpers { block_by, brought_to, quilt_of, with_border, with_frames }
 import ./rules/quilt { Quilt }
 
 with test_tabs
@@ -21,7 +21,7 @@ fn crowded() -> Quilt {
 
 test "a suggestion clears the flags on eight rows of eight" {
   set_time_limit(3m)
-  tab = open_with(crowded())
+  tab = open_with(each(crowded(), brought_to(with_frames(crowded(), 4), 1152, 1152)))
   expect tab.count(css(".flag")) > 10
   tab.click("Suggest a layout")
   wait(2s)
