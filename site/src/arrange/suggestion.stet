@@ -2,7 +2,7 @@
 import icons { Icon }
 import widgets/toasts
 import ../rules/inches
-import ../rules/suggest { Search }
+import ../rules/suggest { Score, Search }
 import ../state/document
 import ../state/hand
 
@@ -54,8 +54,21 @@ fn outcome(search: Search) -> Text {
     return "Placed {blocks} from the basket. The quilt has {flags} and {strips}."
   }
 
-  before = suggest.score(search.start)
-  "Flags went from {before.flags} to {after.flags}, and filler strips from {before.strips} to {after.strips}."
+  comparison(suggest.score(search.start), after)
+}
+
+fn comparison(before: Score, after: Score) -> Text {
+  strips = if before.flags != after.flags and before.strips != after.strips {
+    "from {before.strips} to {after.strips}"
+  } else {
+    movement(before.strips, after.strips)
+  }
+
+  "Flags {movement(before.flags, after.flags)}, and filler strips {strips}."
+}
+
+fn movement(before: Int, after: Int) -> Text {
+  if before == after { "stayed at {after}" } else { "went from {before} to {after}" }
 }
 
 fn size_news(search: Search) -> Text {

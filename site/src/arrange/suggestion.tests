@@ -113,6 +113,12 @@ test "a message has the wall's own numbers, and compares only walls of the same 
       "Placed {placed} from the basket. The quilt has {flags} flag{ending(flags)} and {strips} filler strip{ending(strips)}."
     } else if tab.is_disabled("Undo") {
       "No better layout turned up."
+    } else if flags == old_flags and strips == old_strips {
+      "Flags stayed at {flags}, and filler strips stayed at {strips}."
+    } else if flags == old_flags {
+      "Flags stayed at {flags}, and filler strips went from {old_strips} to {strips}."
+    } else if strips == old_strips {
+      "Flags went from {old_flags} to {flags}, and filler strips stayed at {strips}."
     } else {
       "Flags went from {old_flags} to {flags}, and filler strips from {old_strips} to {strips}."
     }
@@ -120,6 +126,17 @@ test "a message has the wall's own numbers, and compares only walls of the same 
 
 fn ending(count: Int) -> Str {
   if count == 1 { "" } else { "s" }
+}
+
+test "a count that doesn't change is said to have stayed" {
+  (flags, strips, said) = each(
+    ((12, 1), (120, 120), "Flags went from 12 to 1, and filler strips stayed at 120."),
+    ((2, 2), (4, 3), "Flags stayed at 2, and filler strips went from 4 to 3."),
+    ((2, 2), (4, 4), "Flags stayed at 2, and filler strips stayed at 4."),
+    ((4, 0), (23, 25), "Flags went from 4 to 0, and filler strips from 23 to 25."),
+  )
+  before = Score { flags: flags.0, strips: strips.0, filler_area: 9 }
+  expect comparison(before, Score { flags: flags.1, strips: strips.1, filler_area: 8 }) == said
 }
 
 test "one of anything is in the singular" {
@@ -156,7 +173,7 @@ test "a suggestion reaches the size though that leaves flags, unless a pin is in
   ]
   expect tab.texts(css(".size-warning")) == warning
   expect suggest_in(tab)
-    == `Flags went from 2 to 2, and filler strips from 0 to 0. It now finishes at 28" × 24".`
+    == `Flags stayed at 2, and filler strips stayed at 0. It now finishes at 28" × 24".`
   expect saved_in(tab).layout.placed.all((_, placed) => placed.turn is :left | :right)
   expect tab.count(css(".flag")) == 2 and tab.count(css(".size-warning")) == 0
   expect on_sheet(tab, ".cuts li, #border").is_empty()
