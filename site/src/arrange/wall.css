@@ -12,7 +12,8 @@
 .wall.has-warning { --warning-room: 2.5rem; }
 .size-warning { flex: none; align-self: center; padding: 0.3rem 0.75rem; font-size: 0.875rem; line-height: 1.35; }
 
-.quilt { position: relative; box-shadow: 0 0 0 5px var(--indigo), 0 10px 26px 4px rgb(60 40 15 / 0.35); border-radius: 1px; user-select: none; -webkit-user-select: none; }
+/* The drawing can round to a pixel less than its box, so the binding's color goes behind it too. */
+.quilt { position: relative; background: var(--indigo); box-shadow: 0 0 0 5px var(--indigo), 0 10px 26px 4px rgb(60 40 15 / 0.35); border-radius: 1px; user-select: none; -webkit-user-select: none; }
 
 .row-names, .row-fillers { display: flex; flex-direction: column; }
 .row-names span, .row-filler { display: flex; flex-basis: 0; min-height: 0; align-items: center; }
