@@ -17,6 +17,11 @@ pub fn saved_in(tab: BrowserTab) -> Quilt {
   json.try_decode<Quilt>(tab.stored(:unsent, "quilt") else "") else panic("no quilt is saved")
 }
 
+// The numbers of the saved blocks that are marked to keep upright.
+pub fn marked_in(tab: BrowserTab) -> List<Int> {
+  saved_in(tab).blocks.values().filter(block => block.keeps_upright).map(block => Int(block.id))
+}
+
 // Two rows of two, and one block in the basket. With ¼" seams, the blocks finish at:
 //
 //     #1 12 × 12     #2 12 × 11

@@ -1,8 +1,8 @@
 import json
 import test_tabs { BrowserTab, css, open_tab }
-import ./pages { finished_size, open_with, saved_in, small_quilt, spot, wall }
+import ./pages { finished_size, marked_in, open_with, saved_in, small_quilt, spot, wall }
 import ./rules/fabric { Fabric }
-import ./rules/helpers { empty_quilt, framed_quilt, with_border }
+import ./rules/helpers { empty_quilt, framed_quilt, with_border, with_marks }
 
 with test_tabs
 
@@ -133,4 +133,25 @@ test "a saved copy keeps its frames and its border" {
   expect other.value("Frames") == "0" and other.value("Border") == "no_border"
   open_copy(other, tab.downloads()[0].text())
   expect saved_in(other) == quilt and finished_size(other) == `34" × 35"`
+}
+
+test "a saved copy keeps its marks" {
+  tab = open_with(with_marks(small_quilt(), [3, 5]))
+  choose(tab, "Save a copy")
+  other = open_tab("/", browser: "another")
+  open_copy(other, tab.downloads()[0].text())
+  expect marked_in(other) == [3, 5]
+}
+
+test "a copy from before there were marks opens with no block marked" {
+  older = concat([
+    `{"title":"Older","rules":{},"sewing":{},"filler":1,"next_block":2,"next_fabric":2,`,
+    `"layout":{"rows":2,"columns":2,"placed":[[{"row":0,"column":0},{"block":1,"turn":"half"}]]},`,
+    `"blocks":[[1,{"id":1,"maker":"Ann","pattern":"housetop","center":1,"accent":1,"outline":`,
+    `{"width":100,"height":100,"edges":{"top":1,"right":1,"bottom":1,"left":1}}}]],`,
+    `"fabrics":[[1,{"name":"Muslin","color":{"red":239,"green":228,"blue":204},"print":"solid"}]]}`,
+  ])
+  tab = open_tab("/")
+  open_copy(tab, older.utf8_lossy())
+  expect wall(tab) == ["#1 Ann", "A2", "B1", "B2"] and marked_in(tab).is_empty()
 }

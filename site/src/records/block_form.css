@@ -9,6 +9,7 @@ figure { display: flex; flex-direction: column; justify-content: center; gap: 0.
 figcaption { min-height: 2.6em; font-size: 0.85rem; line-height: 1.3; text-align: center; }
 
 .fields { display: flex; flex-direction: column; gap: 1rem; }
+.fields > label { align-self: start; }
 .facts { display: grid; grid-template-columns: minmax(0, 3fr) repeat(2, minmax(0, 2fr)); gap: 0.75rem; }
 
 @media (max-width: 46rem) {

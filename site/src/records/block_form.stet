@@ -57,6 +57,7 @@ view BlockForm(first: Entry, is_new: Bool, on.close) {
   fn save_and_go_on() {
     if not save() { return }
     @entry = Entry { ..@entry, width: "", height: "" }
+    @entry.look.keeps_upright = false
     @untouched = @entry
     @was_tried = false
     Window.focus("maker")
@@ -98,6 +99,10 @@ view BlockForm(first: Entry, is_new: Bool, on.close) {
           <LengthField label="Width" typed={edit @entry.width} was_tried={@was_tried}/>
           <LengthField label="Height" typed={edit @entry.height} was_tried={@was_tried}/>
         </div>
+        <label>
+          <input type="checkbox" checked={edit @entry.look.keeps_upright}/>
+          "Keep upright"
+        </label>
         <Patterns entry={edit @entry}/>
         <Painter entry={edit @entry}/>
       </div>

@@ -5,7 +5,7 @@ import ../rules/block { Block, Edges, FabricId, Length, Outline, longest_side, s
 import ../rules/inches
 import ../rules/quilt { Quilt }
 
-// `look` has the number, the pattern and the fabrics. Its maker and size are those typed here.
+// `look` has the number, the pattern, the fabrics and the mark. Its maker and size are typed here.
 pub data Entry { maker: Text, width: Text, height: Text, look: Block }
 
 pub fn Entry.of(block: Block) -> Entry {

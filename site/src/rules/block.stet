@@ -45,6 +45,8 @@ pub data Block {
   outline: Outline,
   center: FabricId,
   accent: FabricId,
+  // The mark for a signature or a picture, which shouldn't end up on its head.
+  keeps_upright: Bool = false,
 }
 
 pub Block is Json

@@ -1,4 +1,4 @@
-import ./block { Block, Edges, FabricId, Length, Outline, Turn }
+import ./block { Block, BlockId, Edges, FabricId, Length, Outline, Turn }
 import ./border { Fit, Goal, QuiltSide }
 import ./fabric { Color, Fabric }
 import ./layout { Lines }
@@ -82,6 +82,11 @@ pub fn framed_quilt(fabrics: [FabricId] = [2, 3, 4, 5]) -> Quilt {
   var quilt = quilt_of(2, 2, blocks)
   quilt.rules.makers_inside = false
   quilt.frames = 8
+  quilt
+}
+
+pub fn with_marks(take quilt: Quilt, ids: [BlockId]) -> Quilt {
+  for id in ids { quilt.update_block(Block { ..quilt.block(id), keeps_upright: true }) }
   quilt
 }
 

@@ -1,0 +1,59 @@
+// Blocks that are marked to keep upright, on every screen.
+import test_tabs { BrowserTab, css }
+import ./pages { marked_in, open_with, saved_in, spot, wall }
+import ./rules/helpers { four_solids }
+import ./rules/sample
+
+with test_tabs
+
+// Chooses the block on a spot, and ticks or clears its checkbox. It's put down afterward.
+fn toggle_mark(tab: BrowserTab, name: Str) {
+  for target in [spot(name), "Edit block", "Keep upright", "Save block", "Put down"] {
+    tab.click(target)
+  }
+}
+
+test "no block in the sample is marked" {
+  expect not sample.sample().blocks.any((_, block) => block.keeps_upright)
+}
+
+test "a mark outlasts a correction, the basket and a reload, and can be undone" {
+  tab = open_with(four_solids([2, 3, 4, 5]))
+  toggle_mark(tab, "B1")
+  expect marked_in(tab) == [3]
+
+  for target in [spot("B1"), "Edit block"] { tab.click(target) }
+  expect tab.is_checked("Keep upright")
+  tab.type("Maker", "Coralee")
+  for target in ["Save block", "Back to the basket", css(".waiting"), spot("B1")] {
+    tab.click(target)
+  }
+
+  tab.reload()
+  expect wall(tab)[2] == "#3 Coralee" and marked_in(tab) == [3]
+
+  toggle_mark(tab, "B1")
+  expect marked_in(tab).is_empty()
+  tab.click("Undo")
+  expect marked_in(tab) == [3]
+}
+
+test "each new block's form begins unmarked, and has nothing unsaved in it" {
+  tab = open_with(four_solids([2, 3, 4, 5]))
+  tab.click("Add block")
+  expect not tab.is_checked("Keep upright")
+  for field in ["Maker", "Width", "Height"] { tab.type(field, "12") }
+  for target in ["Keep upright", "Save and add another"] { tab.click(target) }
+  expect not tab.is_checked("Keep upright")
+  tab.reload()
+  expect marked_in(tab) == [5] and tab.browser_messages().is_empty()
+}
+
+test "marking a block doesn't turn it, and it can still be turned by hand" {
+  tab = open_with(four_solids([2, 3, 4, 5]))
+  for target in [spot("A1"), "Turn right", "Put down"] { tab.click(target) }
+  toggle_mark(tab, "A1")
+  expect saved_in(tab).layout.turn_of(1) == :right
+  for target in [spot("A1"), "Turn right"] { tab.click(target) }
+  expect saved_in(tab).layout.turn_of(1) == :half and tab.count(css(".flag")) == 0
+}
