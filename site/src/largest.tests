@@ -2,7 +2,7 @@
 import test_tabs { BoundingBox, css, wait }
 import ./pages { open_with }
 import ./rules/block { Block, Pattern }
-import ./rules/helpers { block_by, brought_to, quilt_of, with_border, with_frames }
+import ./rules/helpers { block_by, brought_to, quilt_of, with_border, with_frames, with_marks }
 import ./rules/quilt { Quilt }
 
 with test_tabs
@@ -18,6 +18,8 @@ fn crowded() -> Quilt {
     pattern: Pattern.all[i % 10],
   }))
 }
+
+fn all_marked() -> Quilt { with_marks(crowded(), crowded().blocks.keys()) }
 
 test "a suggestion clears the flags on eight rows of eight" {
   set_time_limit(3m)
@@ -43,9 +45,11 @@ fn lies_within(inner: BoundingBox, outer: BoundingBox) -> Bool {
   inner.y >= outer.y - 1.0 and inner.y + inner.height <= outer.y + outer.height + 1.0
 }
 
-test "at any size, each tag shows its block's number, and no flag covers that" {
+test "at any size, each tag shows its block's number and any arrow, and no flag covers those" {
   set_time_limit(3m)
-  tab = open_with(each(crowded(), with_frames(crowded(), 4), with_border(crowded(), :even(48))))
+  tab = open_with(
+    each(crowded(), with_frames(crowded(), 4), with_border(crowded(), :even(48)), all_marked())
+  )
   for (width, height) in [(1366, 768), (1920, 1080), (820, 1100), (390, 800)] {
     tab.resize(width, height)
     expect tab.texts(css(".tag b")) == List.filled_by(64, i => "#{i + 1}")

@@ -1,7 +1,7 @@
 // Blocks that are marked to keep upright, on every screen.
 import test_tabs { BrowserTab, css }
-import ./pages { marked_in, open_with, saved_in, spot, wall }
-import ./rules/helpers { four_solids }
+import ./pages { marked_in, open_with, saved_in, small_quilt, spot, wall }
+import ./rules/helpers { four_solids, with_marks }
 import ./rules/sample
 
 with test_tabs
@@ -56,4 +56,33 @@ test "marking a block doesn't turn it, and it can still be turned by hand" {
   expect saved_in(tab).layout.turn_of(1) == :right
   for target in [spot("A1"), "Turn right"] { tab.click(target) }
   expect saved_in(tab).layout.turn_of(1) == :half and tab.count(css(".flag")) == 0
+}
+
+test "a marked block's arrow points to its own top, with or without the names" {
+  tab = open_with(with_marks(small_quilt(), [2]))
+  tab.click(spot("A2"))
+  for side in ["top", "right", "bottom", "left"] {
+    expect tab.is_visible(css("#spot-A2 .tag b .arrow.points-{side}"))
+      and tab.count(css(".arrow")) == 1
+    for target in ["Turn right", "Show name tags"] { tab.click(target) }
+  }
+
+  expect tab.name_of(spot("A2")) == "A2: #2 Housetop by June, upright, marked to keep upright"
+}
+
+test "the basket and the table show which blocks are marked" {
+  var quilt = with_marks(small_quilt(), [2, 3])
+  quilt.take_off(2)
+  tab = open_with(quilt)
+  expect tab.count(css(".waiting .arrow")) == 1
+  expect tab.is_visible(css(".basket li:first-child .arrow.points-top"))
+  expect tab.is_visible("#2 Housetop by June, marked to keep upright")
+  tab.click("Blocks & fabrics")
+  expect tab.texts(css("tbody td:first-child")) == [
+    "#1 Housetop",
+    "#2 Housetop Keep upright",
+    "#3 Housetop Keep upright",
+    "#4 Housetop",
+    "#5 Housetop",
+  ]
 }

@@ -1,5 +1,6 @@
 // The blocks that are waiting for a place.
 import icons { Icon }
+import ../drawing/arrow { Arrow, mark_in_words }
 import ../drawing/cloth { Thumbnail }
 import ../records/block_form
 import ../rules/inches
@@ -32,12 +33,15 @@ pub view Basket() {
         <li>
           <button
             class="waiting plain"
-            aria-label="{block.title()} by {block.maker}"
+            aria-label="{block.title()} by {block.maker}{mark_in_words(block)}"
             aria-pressed={hand.chosen?.id == block.id}
             on.pointerdown={drag.begin(block.id, event.handle)}
             on.click={if not drag.caused(event) { hand.toggle_choice(block.id) }}
           >
-            <span class="picture"><Thumbnail block={block}/></span>
+            <span class="picture">
+              <Thumbnail block={block}/>
+              if block.keeps_upright { <Arrow/> }
+            </span>
             <strong>"#{block.id} {block.maker}"</strong>
             <small>{inches.show_size(block.outline.width, block.outline.height)}</small>
           </button>

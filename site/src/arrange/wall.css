@@ -49,7 +49,9 @@
 /* A tag is one line high. A name that doesn't fit beside the number wraps out of sight. */
 .tag { position: absolute; inset: auto 1px 10%; display: flex; flex-wrap: wrap; justify-content: center; height: 1.45em; overflow-y: clip; filter: drop-shadow(0 1px 1px rgb(0 0 0 / 0.4)); color: #2b2018; font-size: clamp(0.58rem, 10cqw, 0.78rem); font-weight: 400; line-height: 1.45; white-space: nowrap; }
 .tag > * { flex: none; padding: 0 0.3em; background: #fffcf4; }
-.tag span { max-width: 100%; margin-left: -1px; padding-left: 1px; overflow: hidden; }
+.tag b { display: flex; align-items: center; gap: 0.35em; }
+.tag b > :global(.arrow) { margin-inline: -0.2em; }
+.tag > span { max-width: 100%; margin-left: -1px; padding-left: 1px; overflow: hidden; }
 .pin { position: absolute; top: 4px; right: 4px; display: grid; place-content: center; width: 1.5rem; height: 1.5rem; border-radius: 50%; background: var(--indigo); box-shadow: 0 0 0 1.5px #fff; color: #fff; font-size: 0.8rem; rotate: 35deg; }
 
 @media (62rem < width <= 76rem) {

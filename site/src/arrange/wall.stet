@@ -1,5 +1,6 @@
 // The design wall: the quilt top, with a button over each of its spots.
 import icons { Icon }
+import ../drawing/arrow { Arrow, mark_in_words }
 import ../drawing/top { QuiltTop }
 import ../rules/inches
 import ../rules/layout { Spot }
@@ -93,8 +94,15 @@ view SpotButton(tile: Tile, shows_name: Bool) {
     on.click={if not drag.caused(event) { hand.press(tile.spot) }}
   >
     if block is some(shown) {
-      if shows_name {
-        <span class="tag"><b>"#{shown.id}"</b> " " <span>{shown.maker}</span></span>
+      // The arrow goes with the number, where no flag covers it.
+      if shows_name or shown.keeps_upright {
+        <span class="tag">
+          <b>
+            if shown.keeps_upright and tile.placed is some(placed) { <Arrow turn={placed.turn}/> }
+            if shows_name { "#{shown.id}" }
+          </b>
+          if shows_name { " " <span>{shown.maker}</span> }
+        </span>
       }
       if tile.placed?.is_pinned == true { <span class="pin"><Icon name={icons.pin}/></span> }
     } else {
@@ -121,5 +129,5 @@ fn describe(tile: Tile) -> Text {
   placed = tile.placed else return "{tile.spot.name()}: empty"
   block = document.quilt.blocks.get(placed.block) else return "{tile.spot.name()}: empty"
   pin = if placed.is_pinned { ", pinned" } else { "" }
-  "{tile.spot.name()}: {block.title()} by {block.maker}, {placed.turn.label}{pin}"
+  "{tile.spot.name()}: {block.title()} by {block.maker}, {placed.turn.label}{mark_in_words(block)}{pin}"
 }

@@ -2,6 +2,7 @@
 import fields
 import icons { Icon }
 import extra/data_table { DataTable }
+import ../drawing/arrow { Arrow }
 import ../drawing/cloth { Swatch, Thumbnail }
 import ../rules/block { Block, BlockId, Side }
 import ../rules/inches
@@ -57,7 +58,11 @@ pub view Register() {
 view Cell(block: Block, line: Line, field: Str) {
   match field {
     "number" => <span class="title">
-      <span class="picture"><Thumbnail block={block}/></span>{block.title()}
+      <span class="picture"><Thumbnail block={block}/></span>
+      <span>
+        {block.title()}
+        if block.keeps_upright { " " <small class="upright"><Arrow/>"Keep upright"</small> }
+      </span>
     </span>
     "maker" => "{line.maker}"
     "width" => "{inches.show(line.width)}"
