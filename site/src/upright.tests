@@ -1,7 +1,8 @@
 // Blocks that are marked to keep upright, on every screen.
 import test_tabs { BrowserTab, css }
-import ./pages { marked_in, open_with, saved_in, small_quilt, spot, wall }
-import ./rules/helpers { four_solids, with_marks }
+import ./pages { marked_in, on_sheet, open_with, saved_in, small_quilt, spot, wall }
+import ./rules/helpers { block_by, four_solids, quilt_of, with_marks }
+import ./rules/quilt { Rules }
 import ./rules/sample
 
 with test_tabs
@@ -85,4 +86,19 @@ test "the basket and the table show which blocks are marked" {
     "#4 Housetop",
     "#5 Housetop",
   ]
+}
+
+fn cautions(tab: BrowserTab) -> List<Text> { on_sheet(tab, ".cautions li") }
+
+test "the sewing order lists the marked blocks that lie turned, in order of number" {
+  var quilt = with_marks(quilt_of(3, 4, List.filled(13, block_by("Ann"))), [2, 3, 9, 10, 13])
+  quilt.rules = Rules { fabrics_apart: false, makers_inside: false, makers_apart: false }
+  spots = quilt.layout.spots()
+  for i in [0, 1, 8, 9] { quilt.turn(spots[i], :left) }
+  quilt.swap(spots[1], spots[9])
+  quilt.toggle_pin(spots[8])
+
+  // #1 is turned but isn't marked, #3 is upright, and #9 is pinned.
+  expect cautions(open_with(quilt))
+    == ["Marked to keep upright, but turned: #2, #9, #10.", "Left in the basket: #13."]
 }

@@ -107,6 +107,19 @@ pub fn Quilt.basket(self) -> List<Block> {
   @blocks.values().filter(block => @layout.spot_of(block.id) is none)
 }
 
+// The blocks that are marked to keep upright but lie turned, in order of number.
+pub fn Quilt.marked_but_turned(self) -> List<BlockId> {
+  claim every id: BlockId {
+    result.has(id) == any _, placed in @layout.placed {
+      placed.block == id and placed.turn != :upright and @block(id).keeps_upright
+    }
+  }
+
+  claim every i in 1..result.size { result[i - 1] < result[i] }
+
+  @blocks.keys().filter(id => @block(id).keeps_upright and @layout.turn_of(id) != :upright).sorted()
+}
+
 // Each maker once, in the order that their blocks came in.
 pub fn Quilt.makers(self) -> List<Text> {
   claim every _, block in @blocks { result.has(block.maker) }

@@ -77,6 +77,7 @@ view Overview() {
 view Cautions() {
   (empty, flagged) = (document.quilt.layout.empty_spots().size, document.flagged.size)
   waiting = document.quilt.basket().map(block => "#{block.id}")
+  turned = document.quilt.marked_but_turned().map(id => "#{id}")
 
   <ul class="cautions">
     if document.top.size_warning() is some(warning) { <li><strong>{warning}</strong></li> }
@@ -86,6 +87,7 @@ view Cautions() {
     if flagged > 0 {
       <li>"The layout still has {flagged.with_noun("flag", "flags")}."</li>
     }
+    if not turned.is_empty() { <li>"Marked to keep upright, but turned: {turned.join(", ")}."</li> }
     if not waiting.is_empty() { <li>"Left in the basket: {waiting.join(", ")}."</li> }
   </ul>
 }
