@@ -23,7 +23,7 @@ fn all_marked() -> Quilt { with_marks(crowded(), crowded().blocks.keys()) }
 
 test "a suggestion clears the flags on eight rows of eight" {
   set_time_limit(3m)
-  tab = open_with(each(crowded(), brought_to(with_frames(crowded(), 4), 1152, 1152)))
+  tab = open_with(each(crowded(), brought_to(with_frames(crowded(), 4), 1152, 1152), all_marked()))
   expect tab.count(css(".flag")) > 10
   tab.click("Suggest a layout")
   wait(2s)

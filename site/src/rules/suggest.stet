@@ -76,6 +76,13 @@ spec fn is_filled(quilt: Quilt) -> Bool {
   has_no_gap or every id, _ in quilt.blocks { quilt.layout.spot_of(id) is not none }
 }
 
+// Every marked block is upright, but for those that a pin holds.
+spec fn is_stood_up(quilt: Quilt) -> Bool {
+  every _, placed in quilt.layout.placed {
+    placed.turn == :upright or placed.is_pinned or not quilt.block(placed.block).keeps_upright
+  }
+}
+
 pub type Search {
   pub readonly start: Quilt,
   pub readonly best: Quilt,
@@ -89,18 +96,23 @@ pub type Search {
   // quilt. All that it changes is where the other blocks lie, and which way up.
   claim respects(@start, @best) and respects(@start, @current)
   claim is_filled(@best) and is_filled(@current)
-  // The score that the page reports is the suggestion's own. Unless there were spots to fill, it's
-  // never worse than the organizer's.
+  // Being upright isn't in the score, since nothing is traded for it.
+  claim is_stood_up(@best) and is_stood_up(@current)
+  // The score that the page reports is the suggestion's own. Unless there were spots to fill or
+  // marked blocks to stand up, it's never worse than the organizer's.
   claim @best_score == score(@best)
-  claim if is_filled(@start) { @best_score <= score(@start) }
+  claim if is_filled(@start) and is_stood_up(@start) { @best_score <= score(@start) }
   // So moving blocks about never loses a size that was reached.
-  claim if is_filled(@start) and not score(@start).misses_size { not @best_score.misses_size }
+  claim if is_filled(@start) and is_stood_up(@start) and not score(@start).misses_size {
+    not @best_score.misses_size
+  }
 
 pub fn Search.new(quilt: Quilt, seed: Int) -> Search {
   claim identical(result.start, quilt)
 
-  full = filled(quilt)
-  first = nearer(head_start(full), head_start(filled(quilt, prefers_small: true)))
+  stood = stood_up(quilt)
+  full = filled(stood)
+  first = nearer(head_start(full), head_start(filled(stood, prefers_small: true)))
   first_trial = trial(first)
   best = if first_trial.score < score(full) { first } else { full }
   Search {
@@ -112,6 +124,19 @@ pub fn Search.new(quilt: Quilt, seed: Int) -> Search {
     free_spots: quilt.layout.spots().filter(spot => not quilt.layout.is_pinned(spot)),
     rng: random.new(seed),
   }
+}
+
+// Stands each marked block upright where it lies, unless it's pinned.
+fn stood_up(start: Quilt) -> Quilt {
+  claim respects(start, result) and is_stood_up(result)
+  claim if is_stood_up(start) { identical(result, start) }
+
+  var quilt = start
+  for spot, placed in start.layout.placed {
+    if start.block(placed.block).keeps_upright { quilt.turn(spot, placed.turn.undone()) }
+  }
+
+  quilt
 }
 
 // Fills the empty spots from the basket, each time for the maker who has fewest on the quilt.
@@ -155,7 +180,7 @@ fn nearer(usual: Quilt, other: Quilt) -> Quilt {
   if trial(other).gap < trial(usual).gap { other } else { usual }
 }
 
-// Turns each unpinned block so that its longer side runs across the quilt, or else down it.
+// Turns each block that may be turned so that its longer side runs across the quilt, or else down.
 fn all_lying(start: Quilt, is_wide: Bool) -> Quilt {
   claim respects(start, result)
   claim if is_filled(start) { is_filled(result) }
@@ -239,16 +264,20 @@ pub fn Search.straighten(edit self) {
 }
 
 // Swaps what's on two spots, which may be the same one, and then turns what has landed on each.
+// A marked block is moved, but isn't turned.
 data Move { here: Spot, there: Spot, turn_here: Turn, turn_there: Turn }
 
 fn Move.make(self, edit quilt: Quilt) {
   claim respects(old quilt, quilt)
   claim if is_filled(old quilt) { is_filled(quilt) }
+  claim if is_stood_up(old quilt) { is_stood_up(quilt) }
 
   quilt.swap(@here, @there)
-  quilt.turn(@here, @turn_here)
-  quilt.turn(@there, @turn_there)
+  if not is_marked(quilt, @here) { quilt.turn(@here, @turn_here) }
+  if not is_marked(quilt, @there) { quilt.turn(@there, @turn_there) }
 }
+
+fn is_marked(quilt: Quilt, spot: Spot) -> Bool { quilt.block_at(spot)?.keeps_upright else false }
 
 fn Move.undone(self) -> Move {
   Move { ..self, turn_here: @turn_there.undone(), turn_there: @turn_here.undone() }

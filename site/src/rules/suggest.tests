@@ -1,7 +1,7 @@
 import ./block { Block }
 import ./helpers {
   AnySize, HalfInches, Sample, Spare, block_by, brought_to, four_solids, framed_quilt, quilt_of,
-  tall_blocks, with_frames, with_spare,
+  tall_blocks, with_frames, with_marks, with_spare,
 }
 import ./quilt { Rules }
 
@@ -9,6 +9,11 @@ fn suggested(quilt: Quilt, steps: Int = 400, seed: Int = 7) -> Quilt {
   var search = Search(quilt, seed)
   for step in 0..steps { search.step(F64(step) / F64(steps)) }
   search.best
+}
+
+// Marks the blocks in order of number, for as long as there are answers.
+fn marked(quilt: Quilt, marks: [Bool]) -> Quilt {
+  with_marks(quilt, quilt.blocks.keys().filter(id => marks.get(id - 1) == true))
 }
 
 test "a suggestion keeps every pin and every placed block, and fills what it can" (
@@ -110,8 +115,9 @@ test "a move can be taken back" (
   turn_here: Turn,
   turn_there: Turn,
   is_one_spot: Bool,
+  marks: List<Bool>,
 ) {
-  var quilt = sample.quilt()
+  var quilt = marked(sample.quilt(), marks)
   for spot in quilt.layout.spots() {
     if quilt.layout.is_pinned(spot) { quilt.toggle_pin(spot) }
   }
@@ -210,4 +216,42 @@ test "with frames and a size, a suggestion keeps every pin and is no worse" (
   expect before.layout.placed.all(
     (spot, it) => not it.is_pinned or after.layout.placed.get(spot) == it
   )
+}
+
+test "a suggestion leaves each marked block upright, or as its pin holds it" (
+  drawn: Sample,
+  marks: List<Bool>,
+  spare: (Spare, Spare)?,
+  seed: u16,
+) {
+  set_time_limit(5m)
+  var before = marked(drawn.quilt(), marks)
+  if spare is some((across, down)) { before = with_spare(before, across, down) }
+  var search = Search(before, seed)
+  for step in 0..10 { search.step(F64(step) / 10.0) }
+  search.straighten()
+  for spot, placed in search.best.layout.placed {
+    if before.layout.is_pinned(spot) {
+      expect before.layout.placed.get(spot) == placed
+    } else if before.block(placed.block).keeps_upright {
+      expect placed.turn == :upright
+    }
+  }
+}
+
+test "a marked block isn't laid on its side to reach the size" {
+  after = suggested(with_marks(brought_to(tall_blocks(2, 2), 28 * 8, 24 * 8), [1]))
+  expect after.layout.turn_of(1) == :upright and score(after).misses_size
+}
+
+test "the size is still reached by turning the others, if the marked blocks allow it" {
+  set_time_limit(120s)
+  var quilt = brought_to(tall_blocks(5, 6), 84 * 8, 60 * 8)
+  for id in [3, 14, 25] {
+    quilt.update_block(Block { ..block_by("Ann", width: 116), id })
+  }
+
+  quilt.turn(Spot { row: 0, column: 2 }, :right)
+  after = suggested(with_marks(quilt, [3, 14, 25]))
+  expect not score(after).misses_size and after.marked_but_turned().is_empty()
 }
