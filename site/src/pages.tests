@@ -1,6 +1,6 @@
 // What the page tests share.
 import json
-import test_tabs { BrowserTab, css, open_blank_tab }
+import test_tabs { BrowserTab, css, open_blank_tab, wait }
 import ./rules/helpers { block_by, quilt_of }
 import ./rules/quilt { Quilt }
 
@@ -67,3 +67,11 @@ pub fn on_sheet(tab: BrowserTab, selector: Str) -> List<Text> {
 }
 
 pub fn finished_size(tab: BrowserTab) -> Text { on_sheet(tab, "dd")[0] }
+
+// Asks for a suggestion, and gives what the page then says. The newest toast comes first.
+pub fn suggest_in(tab: BrowserTab) -> Text {
+  tab.click("Suggest a layout")
+  wait(2s)
+  said = tab.texts(css(".toast")).first() else panic("nothing was said")
+  said.strip_suffix(" ×") else panic("the message has no button to close it")
+}

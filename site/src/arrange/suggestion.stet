@@ -28,19 +28,17 @@ pub action find() {
 
   if search.best == search.start {
     has_pins = search.start.layout.placed.any((_, placed) => placed.is_pinned)
-    advice = if has_pins and (search.best_score.flags > 0 or search.best_score.misses_size) {
-      " Unpinning a block may help."
-    } else {
-      ""
-    }
-
+    has_faults = search.best_score.flags > 0
+      or search.best_score.misses_size
+      or not search.best.marked_but_turned().is_empty()
+    advice = if has_pins and has_faults { " Unpinning a block may help." } else { "" }
     return toasts.show("No better layout turned up.{advice}")
   }
 
   search.straighten()
   if not document.replace_with(search.best, search.start) { return toasts.show(overtaken) }
   hand.choose(none)
-  toasts.show(outcome(search) + size_news(search), kind: :success)
+  toasts.show(outcome(search) + upright_news(search) + size_news(search), kind: :success)
 }
 
 // A fuller wall has more to flag and to even up, so it isn't compared with the emptier one.
@@ -69,6 +67,11 @@ fn comparison(before: Score, after: Score) -> Text {
 
 fn movement(before: Int, after: Int) -> Text {
   if before == after { "stayed at {after}" } else { "went from {before} to {after}" }
+}
+
+fn upright_news(search: Search) -> Text {
+  stood = search.start.marked_but_turned().count(id => search.best.layout.turn_of(id) == :upright)
+  if stood == 0 { "" } else { " Stood {stood.with_noun("block", "blocks")} upright." }
 }
 
 fn size_news(search: Search) -> Text {

@@ -1,6 +1,6 @@
 import json
-import test_tabs { BrowserTab, css, open_tab, wait }
-import ../pages { on_sheet, open_with, saved_in, small_quilt, spot, wall }
+import test_tabs { css, open_tab, wait }
+import ../pages { on_sheet, open_with, saved_in, small_quilt, spot, suggest_in, wall }
 import ../rules/block { Block }
 import ../rules/helpers { block_by, brought_to, four_solids, framed_quilt, quilt_of, tall_blocks }
 import ../rules/layout { Spot }
@@ -63,14 +63,6 @@ test "a suggestion fills an empty wall, and saves nothing new but the layout" {
   expect tab.count(css(".spot.is-empty")) == 0 and tab.texts(css(".waiting strong")) == ["#5 Ruth"]
   tab.click("Take down unpinned blocks")
   expect json.try_decode<Quilt>(tab.stored(:unsent, "quilt") else "") == quilt
-}
-
-// Asks for a suggestion, and gives what the page then says. The newest toast comes first.
-fn suggest_in(tab: BrowserTab) -> Text {
-  tab.click("Suggest a layout")
-  wait(2s)
-  said = tab.texts(css(".toast")).first() else panic("nothing was said")
-  said.strip_suffix(" ×") else panic("the message has no button to close it")
 }
 
 test "a suggestion that fills spots says how many, and what the quilt now has" {
