@@ -86,7 +86,10 @@ pub fn framed_quilt(fabrics: [FabricId] = [2, 3, 4, 5]) -> Quilt {
 }
 
 pub fn with_marks(take quilt: Quilt, ids: [BlockId]) -> Quilt {
-  for id in ids { quilt.update_block(Block { ..quilt.block(id), keeps_upright: true }) }
+  for id in ids {
+    quilt.update_block(Block { ..quilt.block(id), keeps_upright: true })
+  }
+
   quilt
 }
 

@@ -1,9 +1,9 @@
 // Looks for a better arrangement by simulated annealing. The search can be run a little at a time,
 // so that the page stays awake while it works.
 import random
-import ./block { Turn }
+import ./block { BlockId, Turn }
 import ./flags
-import ./layout { Spot, adds_no_pins, is_same_size, keeps_blocks, keeps_pins }
+import ./layout { Placed, Spot, adds_no_pins, is_same_size, keeps_blocks, keeps_pins }
 import ./plan { Plan }
 import ./quilt { Quilt, differs_only_in_layout }
 import ./tiles
@@ -70,6 +70,11 @@ spec fn respects(start: Quilt, other: Quilt) -> Bool {
     and differs_only_in_layout(start, other)
 }
 
+proof fn respect_carries(first: Quilt, second: Quilt, third: Quilt) {
+  require respects(first, second) and respects(second, third)
+  claim respects(first, third)
+}
+
 // No spot is empty while a block waits in the basket.
 spec fn is_filled(quilt: Quilt) -> Bool {
   has_no_gap = every spot: Spot { not quilt.layout.has(spot) or quilt.layout.placed.has(spot) }
@@ -78,9 +83,11 @@ spec fn is_filled(quilt: Quilt) -> Bool {
 
 // Every marked block is upright, but for those that a pin holds.
 spec fn is_stood_up(quilt: Quilt) -> Bool {
-  every _, placed in quilt.layout.placed {
-    placed.turn == :upright or placed.is_pinned or not quilt.block(placed.block).keeps_upright
-  }
+  every _, placed in quilt.layout.placed { is_standing(quilt, placed) }
+}
+
+spec fn is_standing(quilt: Quilt, placed: Placed) -> Bool {
+  placed.turn == :upright or placed.is_pinned or not quilt.block(placed.block).keeps_upright
 }
 
 pub type Search {
@@ -107,12 +114,23 @@ pub type Search {
     not @best_score.misses_size
   }
 
+// A marked block that's upright, or in the basket, is never turned by a suggestion.
+pub proof fn never_tips_over(search: Search, id: BlockId) {
+  require search.start.blocks.get(id)?.keeps_upright == true
+  claim if search.start.layout.turn_of(id) == :upright {
+    search.best.layout.turn_of(id) == :upright
+  }
+}
+
 pub fn Search.new(quilt: Quilt, seed: Int) -> Search {
   claim identical(result.start, quilt)
 
   stood = stood_up(quilt)
   full = filled(stood)
   first = nearer(head_start(full), head_start(filled(stood, prefers_small: true)))
+  proof respect_carries(quilt, stood, full)
+  prove respects(stood, first)
+  proof respect_carries(quilt, stood, first)
   first_trial = trial(first)
   best = if first_trial.score < score(full) { first } else { full }
   Search {
@@ -133,7 +151,17 @@ fn stood_up(start: Quilt) -> Quilt {
 
   var quilt = start
   for spot, placed in start.layout.placed {
-    if start.block(placed.block).keeps_upright { quilt.turn(spot, placed.turn.undone()) }
+    invariant respects(start, quilt)
+    invariant if is_stood_up(start) { identical(quilt, start) }
+    invariant every at, now in quilt.layout.placed {
+      if _rest.has(at) { start.layout.placed.get(at) == now } else { is_standing(quilt, now) }
+    }
+
+    if not placed.is_pinned
+        and placed.turn != :upright
+        and start.block(placed.block).keeps_upright {
+      quilt.turn(spot, placed.turn.undone())
+    }
   }
 
   quilt
@@ -143,6 +171,7 @@ fn stood_up(start: Quilt) -> Quilt {
 fn filled(start: Quilt, prefers_small: Bool = false) -> Quilt {
   claim respects(start, result) and is_filled(result)
   claim if is_filled(start) { identical(result, start) }
+  claim if is_stood_up(start) { is_stood_up(result) }
 
   var quilt = start
   spots = start.layout.spots()
@@ -168,6 +197,7 @@ fn filled(start: Quilt, prefers_small: Bool = false) -> Quilt {
 fn head_start(start: Quilt) -> Quilt {
   claim respects(start, result)
   claim if is_filled(start) { is_filled(result) }
+  claim if is_stood_up(start) { is_stood_up(result) }
 
   (wide, tall) = (all_lying(start, is_wide: true), all_lying(start, is_wide: false))
   nearer(nearer(start, nearer(wide, tall)), nearer(tallest_first(wide), tallest_first(tall)))
@@ -184,6 +214,7 @@ fn nearer(usual: Quilt, other: Quilt) -> Quilt {
 fn all_lying(start: Quilt, is_wide: Bool) -> Quilt {
   claim respects(start, result)
   claim if is_filled(start) { is_filled(result) }
+  claim if is_stood_up(start) { is_stood_up(result) }
 
   var quilt = start
   for spot, placed in start.layout.placed {
@@ -200,6 +231,7 @@ fn all_lying(start: Quilt, is_wide: Bool) -> Quilt {
 fn tallest_first(start: Quilt) -> Quilt {
   claim respects(start, result)
   claim if is_filled(start) { is_filled(result) }
+  claim if is_stood_up(start) { is_stood_up(result) }
 
   var quilt = start
   spots = start.layout.spots().filter(spot => not start.layout.is_pinned(spot))
@@ -272,12 +304,26 @@ fn Move.make(self, edit quilt: Quilt) {
   claim if is_filled(old quilt) { is_filled(quilt) }
   claim if is_stood_up(old quilt) { is_stood_up(quilt) }
 
+  spec before = quilt
   quilt.swap(@here, @there)
-  if not is_marked(quilt, @here) { quilt.turn(@here, @turn_here) }
-  if not is_marked(quilt, @there) { quilt.turn(@there, @turn_there) }
+  prove respects(before, quilt)
+  prove if is_filled(before) { is_filled(quilt) }
+  prove if is_stood_up(before) { is_stood_up(quilt) }
+  spec swapped = quilt
+  turn_unless_marked(edit quilt, @here, @turn_here)
+  proof respect_carries(before, swapped, quilt)
+  spec turned = quilt
+  turn_unless_marked(edit quilt, @there, @turn_there)
+  proof respect_carries(before, turned, quilt)
 }
 
-fn is_marked(quilt: Quilt, spot: Spot) -> Bool { quilt.block_at(spot)?.keeps_upright else false }
+fn turn_unless_marked(edit quilt: Quilt, spot: Spot, turn: Turn) {
+  claim respects(old quilt, quilt)
+  claim if is_filled(old quilt) { is_filled(quilt) }
+  claim if is_stood_up(old quilt) { is_stood_up(quilt) }
+
+  if not (quilt.block_at(spot) else return).keeps_upright { quilt.turn(spot, turn) }
+}
 
 fn Move.undone(self) -> Move {
   Move { ..self, turn_here: @turn_there.undone(), turn_there: @turn_here.undone() }

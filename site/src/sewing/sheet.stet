@@ -87,7 +87,9 @@ view Cautions() {
     if flagged > 0 {
       <li>"The layout still has {flagged.with_noun("flag", "flags")}."</li>
     }
-    if not turned.is_empty() { <li>"Marked to keep upright, but turned: {turned.join(", ")}."</li> }
+    if not turned.is_empty() {
+      <li>"Marked to keep upright, but turned: {turned.join(", ")}."</li>
+    }
     if not waiting.is_empty() { <li>"Left in the basket: {waiting.join(", ")}."</li> }
   </ul>
 }
