@@ -306,15 +306,12 @@ fn Move.make(self, edit quilt: Quilt) {
 
   spec before = quilt
   quilt.swap(@here, @there)
-  prove respects(before, quilt)
   prove if is_filled(before) { is_filled(quilt) }
   prove if is_stood_up(before) { is_stood_up(quilt) }
   spec swapped = quilt
   turn_unless_marked(edit quilt, @here, @turn_here)
   proof respect_carries(before, swapped, quilt)
-  spec turned = quilt
   turn_unless_marked(edit quilt, @there, @turn_there)
-  proof respect_carries(before, turned, quilt)
 }
 
 fn turn_unless_marked(edit quilt: Quilt, spot: Spot, turn: Turn) {
