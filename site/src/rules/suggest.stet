@@ -109,6 +109,8 @@ pub type Search {
   // marked blocks to stand up, it's never worse than the organizer's.
   claim @best_score == score(@best)
   claim if is_filled(@start) and is_stood_up(@start) { @best_score <= score(@start) }
+  // Nor is it worse than just standing those blocks up where they lie.
+  claim if is_filled(@start) { @best_score <= score(stood_up(@start)) }
   // So moving blocks about never loses a size that was reached.
   claim if is_filled(@start) and is_stood_up(@start) and not score(@start).misses_size {
     not @best_score.misses_size
@@ -148,6 +150,7 @@ pub fn Search.new(quilt: Quilt, seed: Int) -> Search {
 fn stood_up(start: Quilt) -> Quilt {
   claim respects(start, result) and is_stood_up(result)
   claim if is_stood_up(start) { identical(result, start) }
+  claim if is_filled(start) { is_filled(result) }
 
   var quilt = start
   for spot, placed in start.layout.placed {
