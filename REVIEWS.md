@@ -51,3 +51,47 @@ All of it was on the built page, in Chromium.
 - Two tabs adding blocks at once, and one pinning a block during the other's search.
 
 Other browsers, a real printer, a killed browser and a tab that runs an older build weren't tried.
+
+## 2027-01-09, a second review, of 234a93f
+
+This looked where the first didn't, and three more bugs turned up. None gives a wrong measurement or loses saved work. The code hasn't changed since the first review, so its four still stand.
+
+### Bugs, worst first
+
+**1. On a phone, a refused block gets no answer that can be seen.**
+- Input: on the sample, on a touch screen of 375 × 667, press Add block, and enter Ida, a width of `12.3` and a height of `12.5`. Scroll down to the buttons, and press Save block.
+- Right: the reason is in sight, `Give inches to the eighth, such as 12 3/8.`, as it is on a larger screen. Otherwise there's no telling whether the block was saved, or what to mend.
+- Seen: the button seems dead. The reason and the outlined field are above the top of the form's window, which doesn't scroll to them, and no message comes up. "Save and add another" does the same, so it can be taken to have saved the block.
+- It also happens at 390 × 664, and at 844 × 390, a phone on its side. At 390 × 844 and 360 × 740 the reason is in sight.
+
+**2. On a narrow phone, the chosen block's buttons run off both sides of the screen.**
+- Input: on the sample, on a touch screen of 320 × 568, tap A1.
+- Right: all seven buttons are on the screen, as they are in a window of that width with a mouse.
+- Seen: Turn left and Put down can't be seen, and the bar doesn't scroll. At 360 × 800, a common size, they hang outside the bar, and if the block is pinned (B2) about half of each icon is off the screen. They fit at 412.
+
+**3. Replacing the quilt is refused because of "another tab" when there's only one.**
+- Input: in a single tab, on a full 8 × 8 of uneven blocks, press Suggest a layout. While it's looking, which took 3 seconds, choose Start a new quilt. Let the search finish behind the question, and press Start it.
+- Right: the new quilt starts, or the message gives the true reason. README.md has this refusal only for a change by another tab.
+- Seen: `The quilt has changed in another tab, so it wasn't replaced.` Open a saved copy does the same.
+
+### For the owner to decide
+
+- **Should a plain patch be the size of the blocks around it?** Fill a 3 × 3 with blocks 12½" wide and 18½" tall, and send B2 to the basket. A patch of 12½" × 18½" would fit with no strips. The page cuts one of 18½" × 18½" and four strips, and the rows go from 36" to 42". This follows README.md's "usual block", which mixes widths with heights, but sits badly with "no needless filler".
+- **Should blocks in the basket change the quilt's size?** The usual block counts them too. A 2 × 2 with three 6½" blocks and one empty spot has rows of 12". Add three 12½" blocks to the basket, place none, and the rows are 18".
+- **Should a suggestion shuffle a layout when neither count improves?** Fill a 3 × 3 with 1" frames and no flags, using eight blocks of 12½" × 12¾" and one of 12¾" × 12½". In six tries it moved seven to nine blocks each time, and said only `Flags stayed at 0, and filler strips stayed at 36.` The quilt came out ¾" smaller one way, which turning the one block would have done. Neither the message nor README.md says that less filler counts as better.
+- **Should typing replace the last maker after "Save and add another"?** The cursor is put at the end of the name, so typing Bo after Ida's block gives "IdaBo".
+
+### What was tried
+
+All of it was on the built page, in Chromium. Apart from the above, these held.
+
+- Killing the browser after a change. Only a turn made at the very moment of the kill was lost.
+- A tab on each of two older builds beside one on this build. The older tab says that it couldn't save, and the marks, frames and border are kept.
+- Storage that's full or blocked, which brings a notice, even over a form. Also a frozen tab, and coming back by Back after another tab's change.
+- The pages of printed sewing orders, looked at as PDFs: Letter, A4, landscape, dark mode, empty spots, and 64 long names.
+- Touch screens from 320 to 1024 wide, scrolling the wall and the basket by finger, quilts of 8 × 2 and 2 × 8, dark mode and high contrast.
+- Keys after the focused button has gone, in Setup's lists and with capitals. A refused resize, and renaming the maker that the table is filtered by.
+- Names that look alike, or have emoji, Arabic or control characters, and a copy that was saved again with a byte order mark and Windows line ends.
+- Repeated suggestions on the sample, and on shuffled two-fabric checkerboards. They cleared every flag at 4 × 5 and 8 × 8, and left 6 of 33 at 6 × 6, which README.md allows.
+
+Other browsers, a real phone, a real printer and a screen reader weren't tried.
