@@ -291,6 +291,14 @@ pub fn plan(quilt: Quilt) -> Plan {
   Plan { rows, width, sewing, border: fitted else Margins {}, missed }
 }
 
+// Once a block is placed, what's in the basket never changes a measurement.
+pub proof fn basket_changes_nothing(quilt: Quilt, other: Quilt) {
+  require identical(other.layout, quilt.layout) and not quilt.layout.placed.is_empty()
+  require (other.sewing, other.frames, other.border) == (quilt.sewing, quilt.frames, quilt.border)
+  require every _, it in quilt.layout.placed { other.block(it.block) == quilt.block(it.block) }
+  claim if plan(quilt) returns top and plan(other) returns other_top { other_top == top }
+}
+
 // Returns the rows, and the length that each finishes at.
 fn framed_rows(quilt: Quilt) -> (List<Row>, Int) {
   claim follows_layout(result.0, quilt)

@@ -1,4 +1,5 @@
-import ./helpers { block_by, empty_quilt, framed_quilt, quilt_of }
+import ./block { Block, Length }
+import ./helpers { Sample, block_by, empty_quilt, framed_quilt, quilt_of }
 
 fn sized(sizes: [(Int, Int)]) -> Quilt {
   quilt_of(2, 2, sizes.map(((width, height)) => block_by("Ruth", width: width, height: height)))
@@ -103,4 +104,22 @@ test "frames go by the placed blocks as they're turned, and an empty spot is one
   // Only an empty wall uses the usual block, which is now 20".
   quilt.clear_unpinned()
   expect (plan(quilt).width, plan(quilt).height()) == (43 * 8, 43 * 8)
+}
+
+test "blocks that lie at one size need no strips, and every patch is that size too" (
+  drawn: Sample,
+  width: Length,
+  height: Length,
+) {
+  var quilt = drawn.quilt()
+  if quilt.layout.placed.is_empty() { return }
+  for _, placed in copy quilt.layout.placed {
+    lying = block_by("Ruth", width: width, height: height)
+    outline = lying.outline.turned(placed.turn.undone())
+    quilt.update_block(Block { ..lying, id: placed.block, outline })
+  }
+
+  for unit in plan(quilt).rows.flat_map(row => row.units) {
+    expect unit == Unit { placed: unit.placed, size: Cut { width, height } }
+  }
 }
