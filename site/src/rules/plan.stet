@@ -1,5 +1,5 @@
 // Works out every piece of the quilt top, at the size that it's cut.
-import ./block { Side }
+import ./block { Outline, Side }
 import ./border { Goal, can_border }
 import ./fillers
 import ./inches
@@ -146,9 +146,9 @@ spec fn could_be_as_tall(row: Row, height: Int, sewing: Sewing) -> Bool {
 }
 
 // A row is no taller than its blocks need, and one with no blocks is as tall as a usual block.
-spec fn has_least_height(row: Row, usual: Int, sewing: Sewing) -> Bool {
+spec fn has_least_height(row: Row, usual: Cut, sewing: Sewing) -> Bool {
   if every unit in row.units { unit.placed is none } {
-    return row.height == usual - 2 * sewing.seam
+    return row.height == usual.height - 2 * sewing.seam
   }
 
   every lower: Int {
@@ -157,8 +157,10 @@ spec fn has_least_height(row: Row, usual: Int, sewing: Sewing) -> Bool {
 }
 
 // A row's length before it's given any filler, with a usual block on each empty spot.
-spec fn bare_length(row: Row, usual: Int, seam: Int) -> Int {
-  row.units.sum(unit => (if unit.placed is none { usual } else { unit.size.width }) - 2 * seam)
+spec fn bare_length(row: Row, usual: Cut, seam: Int) -> Int {
+  row.units.sum(
+    unit => (if unit.placed is none { usual.width } else { unit.size.width }) - 2 * seam
+  )
 }
 
 // Whether the row could be made this much longer, by wider patches, no strip or a whole one.
@@ -169,10 +171,10 @@ spec fn could_gain(row: Row, gain: Int, sewing: Sewing) -> Bool {
 
 // A patch is one piece, and no narrower than a usual block. A row's patches share its whole
 // shortfall, to within an eighth of each other.
-spec fn has_even_patches(row: Row, usual: Int) -> Bool {
+spec fn has_even_patches(row: Row, usual: Cut) -> Bool {
   every patch in row.units {
     if patch.placed is none {
-      patch.below is none and patch.size.width >= usual and every other in row.units {
+      patch.below is none and patch.size.width >= usual.width and every other in row.units {
         other.beside is none
           and (other.placed is not none or other.size.width <= patch.size.width + 1)
       }
@@ -198,7 +200,7 @@ spec fn follows_layout(rows: [Row], quilt: Quilt) -> Bool {
 
 // No row could be lower, and the rows couldn't all be shorter. However the blocks fall, filler
 // makes the quilt at most an inch wider than its longest row.
-spec fn has_no_needless_filler(rows: [Row], width: Int, usual: Int, sewing: Sewing) -> Bool {
+spec fn has_no_needless_filler(rows: [Row], width: Int, usual: Cut, sewing: Sewing) -> Bool {
   (every row in rows {
     has_least_height(row, usual, sewing) and has_even_patches(row, usual)
   })
@@ -236,13 +238,31 @@ spec fn is_longest(length: Int, side: Side, quilt: Quilt) -> Bool {
     }
 }
 
+// What each placed block measures along that side, as it's turned, or each block if none is placed.
+spec fn lengths_along(side: Side, quilt: Quilt) -> [Int] {
+  if quilt.layout.placed.is_empty() {
+    return quilt.blocks.values().map(block => Int(block.outline.length_of(side)))
+  }
+
+  quilt.layout.placed.values()
+    .map(it => Int(quilt.block(it.block).outline.turned(it.turn).length_of(side)))
+}
+
+// At most half of the lengths are shorter, and under half are longer. So of two middle ones, it's
+// the larger.
+spec fn is_middle(length: Int, lengths: [Int]) -> Bool {
+  lengths.has(length)
+    and 2 * lengths.count(other => other < length) <= lengths.size
+    and 2 * lengths.count(other => other > length) < lengths.size
+}
+
 pub fn plan(quilt: Quilt) -> Plan {
   claim result.sewing == quilt.sewing
 
   // No block is ever trimmed.
   claim follows_layout(result.rows, quilt)
   claim if quilt.frames == 0 {
-    has_no_needless_filler(result.rows, result.width, usual_side(quilt), quilt.sewing)
+    has_no_needless_filler(result.rows, result.width, usual_block(quilt), quilt.sewing)
   }
 
   claim if quilt.frames > 0 {
@@ -297,6 +317,36 @@ pub proof fn basket_changes_nothing(quilt: Quilt, other: Quilt) {
   require (other.sewing, other.frames, other.border) == (quilt.sewing, quilt.frames, quilt.border)
   require every _, it in quilt.layout.placed { other.block(it.block) == quilt.block(it.block) }
   claim if plan(quilt) returns top and plan(other) returns other_top { other_top == top }
+
+  prove identical(placed_outlines(other), placed_outlines(quilt))
+
+  usual = usual_block(quilt)
+  prove usual_block(other) == usual
+  size = framed_size(quilt)
+  prove framed_size(other) == size
+  prove every spot: Spot {
+    bare_unit(other, spot, usual) == bare_unit(quilt, spot, usual)
+  }
+
+  prove every spot: Spot { bare_unit(other, spot, size) == bare_unit(quilt, spot, size) }
+  prove every row in 0..quilt.layout.rows {
+    identical(level_row(other, row, usual), level_row(quilt, row, usual))
+  }
+
+  if quilt.frames > 0 {
+    (a, b) = (framed_rows(other), framed_rows(quilt))
+    prove every r in 0..quilt.layout.rows {
+      every c in 0..quilt.layout.columns { a.0[r].units[c] == b.0[r].units[c] }
+    }
+
+    prove every r in 0..quilt.layout.rows { identical(a.0[r], b.0[r]) }
+    prove identical(a, b)
+  } else {
+    (a, b) = (evened_rows(other), evened_rows(quilt))
+    prove a.1 == b.1
+    prove every r in 0..quilt.layout.rows { identical(a.0[r], b.0[r]) }
+    prove identical(a, b)
+  }
 }
 
 // Returns the rows, and the length that each finishes at.
@@ -318,15 +368,16 @@ fn framed_rows(quilt: Quilt) -> (List<Row>, Int) {
 fn framed_size(quilt: Quilt) -> Cut {
   spec both = 2 * max(quilt.frames, quilt.sewing.narrowest_strip)
   claim if quilt.layout.placed.is_empty() {
-    result.width == usual_side(quilt) + both and result.height == result.width
+    result.width == usual_block(quilt).width + both
+      and result.height == usual_block(quilt).height + both
   } else {
     is_longest(result.width - both, :top, quilt) and is_longest(result.height - both, :left, quilt)
   }
 
   frames = 2 * max(Int(quilt.frames), quilt.sewing.narrowest_strip)
-  outlines = quilt.layout.placed.values().map(it => quilt.block(it.block).outline.turned(it.turn))
-  widest = outlines.map(outline => Int(outline.width)).max() else usual_side(quilt)
-  tallest = outlines.map(outline => Int(outline.height)).max() else usual_side(quilt)
+  outlines = placed_outlines(quilt)
+  widest = outlines.map(outline => Int(outline.width)).max() else usual_block(quilt).width
+  tallest = outlines.map(outline => Int(outline.height)).max() else usual_block(quilt).height
   Cut { width: widest + frames, height: tallest + frames }
 }
 
@@ -352,10 +403,10 @@ fn framed_unit(quilt: Quilt, spot: Spot, size: Cut) -> Unit {
 fn evened_rows(quilt: Quilt) -> (List<Row>, Int) {
   claim follows_layout(result.0, quilt)
   claim every row in result.0 { is_rectangle(row, result.1, quilt.sewing) }
-  claim has_no_needless_filler(result.0, result.1, usual_side(quilt), quilt.sewing)
+  claim has_no_needless_filler(result.0, result.1, usual_block(quilt), quilt.sewing)
 
   sewing = quilt.sewing
-  usual = usual_side(quilt)
+  usual = usual_block(quilt)
   short_rows = List.filled_by(quilt.layout.rows, row => level_row(quilt, row, usual))
   lengths = short_rows.map(row => row.length(sewing))
   width = common_width(short_rows, lengths, sewing)
@@ -405,31 +456,46 @@ pub fn Row.added_length(self, sewing: Sewing) -> Int {
   @units.filter_map(unit => unit.beside).sum(strip => finished(strip.width, sewing))
 }
 
-// The middle one of all the blocks' sides, which is what an empty spot starts from.
-fn usual_side(quilt: Quilt) -> Int {
+// What an empty spot starts from. It has the middle one of the placed blocks' widths, and of their
+// heights, as they lie. An empty wall goes by the basket's blocks, upright.
+fn usual_block(quilt: Quilt) -> Cut {
   claim if quilt.blocks.is_empty() {
-    result == 100
+    result == Cut { width: 100, height: 100 }
   } else {
-    any _, block in quilt.blocks {
-      result == block.outline.width or result == block.outline.height
-    }
+    is_middle(result.width, lengths_along(:top, quilt))
+      and is_middle(result.height, lengths_along(:left, quilt))
   }
 
-  var sides = List<Int>()
-  for _, block in quilt.blocks {
-    sides.extend([Int(block.outline.width), block.outline.height])
+  if quilt.blocks.is_empty() { return Cut { width: 100, height: 100 } }
+  outlines = if quilt.layout.placed.is_empty() {
+    quilt.blocks.values().map(block => block.outline)
+  } else {
+    placed_outlines(quilt)
   }
 
-  sides.sort()
-  sides.get(sides.size / 2) else 100
+  Cut {
+    width: middle(outlines.map(outline => Int(outline.width))),
+    height: middle(outlines.map(outline => Int(outline.height))),
+  }
+}
+
+fn middle(lengths: [Int]) -> Int {
+  require not lengths.is_empty()
+  claim is_middle(result, lengths)
+
+  lengths.sorted()[lengths.size / 2]
+}
+
+fn placed_outlines(quilt: Quilt) -> List<Outline> {
+  quilt.layout.placed.values().map(it => quilt.block(it.block).outline.turned(it.turn))
 }
 
 // Makes all that's in a row the same height.
-fn level_row(quilt: Quilt, row: Int, usual: Int) -> Row {
+fn level_row(quilt: Quilt, row: Int, usual: Cut) -> Row {
   claim result.units.size == quilt.layout.columns
   claim has_least_height(result, usual, quilt.sewing)
   claim every unit in result.units {
-    unit.placed is not none or (unit.below is none and unit.size.width == usual)
+    unit.placed is not none or (unit.below is none and unit.size.width == usual.width)
   }
 
   claim every column, unit in result.units {
@@ -440,13 +506,12 @@ fn level_row(quilt: Quilt, row: Int, usual: Int) -> Row {
   }
 
   sewing = quilt.sewing
-  patch = Cut { width: usual, height: usual }
   units =
-    List.filled_by(quilt.layout.columns, column => bare_unit(quilt, Spot { row, column }, patch))
+    List.filled_by(quilt.layout.columns, column => bare_unit(quilt, Spot { row, column }, usual))
   heights =
     units.filter(unit => unit.placed is not none).map(unit => finished(unit.size.height, sewing))
   height = if heights.is_empty() {
-    finished(usual, sewing)
+    finished(usual.height, sewing)
   } else {
     fillers.common_length(heights, sewing.narrowest_strip)
   }
@@ -472,11 +537,11 @@ fn heightened(unit: Unit, height: Int, sewing: Sewing) -> Unit {
 
 // A row that has plain patches needs no strips, since those can be cut wider. Each of them comes
 // in at the `usual` width.
-fn lengthened(row: Row, shortfall: Size, usual: Int, sewing: Sewing) -> Row {
+fn lengthened(row: Row, shortfall: Size, usual: Cut, sewing: Sewing) -> Row {
   proved require row.units.size >= 2
   proved require could_gain(row, shortfall, sewing)
   proved require every unit in row.units {
-    unit.placed is not none or (unit.below is none and unit.size.width == usual)
+    unit.placed is not none or (unit.below is none and unit.size.width == usual.width)
   }
 
   proved require every unit in row.units {

@@ -62,15 +62,23 @@ test "a full row that's an eighth shorter than one with a patch still gets a who
   expect strips(result) == [(none, cut(8, 100)), (none, none), (none, none), (none, none)]
 }
 
-test "an empty row's patches have the middle one of all the sides, the basket's too" {
+test "an empty row's patches go by the placed blocks' middle width and height, not the basket's" {
   var quilt = sized([(200, 30), (90, 98), (110, 92), (94, 96)])
   quilt.take_off(3)
   quilt.take_off(4)
-  expect usual_side(quilt) == 96
-
-  // The first row finishes at 35¼", which the second row's two patches share.
+  expect usual_block(quilt) == Cut { width: 200, height: 98 }
   expect plan(quilt).rows[1].units.map(unit => unit.size)
-    == List.filled(2, Cut { width: 145, height: 96 })
+    == List.filled(2, Cut { width: 200, height: 98 })
+
+  // With a third block placed, the first row is the longest, and finishes at 35¼".
+  quilt.resize(3, 2)
+  quilt.place(3, Spot { row: 2, column: 0 })
+  expect usual_block(quilt) == Cut { width: 110, height: 92 }
+  expect plan(quilt).rows[1].units.map(unit => unit.size)
+    == List.filled(2, Cut { width: 145, height: 92 })
+
+  quilt.clear_unpinned()
+  expect usual_block(quilt) == Cut { width: 110, height: 96 }
 }
 
 test "frames bring each block to the widest by the tallest, plus two frames" {

@@ -51,8 +51,8 @@ test "a turned block is shown and named as it's to lie, and an empty spot is a p
   expect tab.attribute(css("#row-A li:nth-child(2) .patchwork"), "transform")
     == "scale({100.0 / 120.0} {92.0 / 120.0}) translate(-60 -60)"
   expect tab.texts(css(".makers")) == ["Pieced by Ruth, June, Pearl"]
-  expect tab.texts(css("dd"))[0] == `23¾" × 24"`
-  expect tab.texts(css(".cuts li")) == [`Cut 1 at 12½" × 12½" for B2`, `Cut 1 at 1¼" × 12½" for A1`]
+  expect tab.texts(css("dd"))[0] == `23½" × 24"`
+  expect tab.texts(css(".cuts li")) == [`Cut 1 at 12¼" × 12½" for B2`, `Cut 1 at 1" × 12½" for A1`]
   expect tab.texts(css(".yardage strong")) == ["½ yd of Muslin"]
   expect tab.is_visible("Plain patches of filler take 1 empty spot.")
 }
