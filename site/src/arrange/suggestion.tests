@@ -1,6 +1,8 @@
 import json
 import test_tabs { css, open_tab, wait }
-import ../pages { on_sheet, open_with, saved_in, small_quilt, spot, suggest_in, wall }
+import ../pages {
+  finished_size, on_sheet, open_with, saved_in, small_quilt, spot, suggest_in, wall,
+}
 import ../rules/block { Block }
 import ../rules/helpers { block_by, brought_to, four_solids, framed_quilt, quilt_of, tall_blocks }
 import ../rules/layout { Spot }
@@ -192,4 +194,42 @@ test "a message counts frames but not the border, and gives the size only when t
   quilt.sewing.narrowest_strip = 8
   expect suggest_in(open_with(brought_to(quilt, 288, 232)))
     .ends_with(`16 filler strips. It now finishes at 36" × 29".`)
+}
+
+// Three blocks of 12½" with 1" frames, which just make the 28" × 28" that's asked for. In the
+// basket, #4 is Dot's and is ¼" too long, and #5 would fit.
+fn one_spot_to_fill(fifth_maker: Str) -> Quilt {
+  var quilt = quilt_of(2, 2, ["Ann", "Bea", "Cy"].map(maker => block_by(maker)))
+  quilt.add_block(block_by("Dot", width: 96, height: 102))
+  quilt.add_block(block_by(fifth_maker))
+  quilt.frames = 8
+  brought_to(quilt, 28 * 8, 28 * 8)
+}
+
+test "of a maker's blocks, a suggestion places the one that keeps the size" {
+  set_time_limit(120s)
+  tab = open_with(one_spot_to_fill("Dot"))
+  expect tab.count(css(".size-warning")) == 0
+  expect suggest_in(tab).starts_with("Placed 1 block")
+  expect tab.texts(css(".waiting strong")) == ["#4 Dot"]
+  expect finished_size(tab) == `28" × 28"` and tab.count(css(".size-warning")) == 0
+}
+
+test "a maker who has fewer placed comes first, even if that loses the size" {
+  set_time_limit(120s)
+  tab = open_with(one_spot_to_fill("Ann"))
+  expect suggest_in(tab).starts_with("Placed 1 block")
+  expect tab.texts(css(".waiting strong")) == ["#5 Ann"] and tab.count(css(".size-warning")) == 1
+}
+
+test "a suggestion keeps the size when that takes the right block from each of two makers" {
+  set_time_limit(120s)
+  var quilt = one_spot_to_fill("Dot")
+  quilt.update_block(Block { ..block_by("Cy", width: 96, height: 102), id: 3 })
+  quilt.take_off(3)
+  quilt.add_block(block_by("Cy"))
+  tab = open_with(quilt)
+  expect suggest_in(tab).starts_with("Placed 2 blocks")
+  expect tab.texts(css(".waiting strong")) == ["#3 Cy", "#4 Dot"]
+  expect finished_size(tab) == `28" × 28"` and tab.count(css(".size-warning")) == 0
 }
