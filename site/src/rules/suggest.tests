@@ -1,9 +1,9 @@
-import ./block { Block }
+import ./block { Block, Outline }
 import ./helpers {
-  AnySize, HalfInches, Sample, Spare, block_by, brought_to, four_solids, framed_quilt, quilt_of,
-  tall_blocks, with_frames, with_marks, with_spare,
+  AnySize, FewLines, HalfInches, Sample, Spare, block_by, brought_to, four_solids, framed_quilt,
+  quilt_of, tall_blocks, with_frames, with_marks, with_spare,
 }
-import ./quilt { Rules }
+import ./quilt { FrameWidth, Rules }
 
 fn suggested(quilt: Quilt, steps: Int = 400, seed: Int = 7) -> Quilt {
   var search = Search(quilt, seed)
@@ -254,4 +254,82 @@ test "the size is still reached by turning the others, if the marked blocks allo
   quilt.turn(Spot { row: 0, column: 2 }, :right)
   after = suggested(with_marks(quilt, [3, 14, 25]))
   expect not score(after).misses_size and after.marked_but_turned().is_empty()
+}
+
+// These are nearly one size, so that which of them come in decides whether a size is reached.
+type NearSide = Int where 96 <= it <= 104
+data Offer { is_ruths: Bool, width: NearSide, height: NearSide, keeps_upright: Bool }
+
+// Six blocks by two makers for four spots. The first few are placed, and the others wait. The size
+// is one that the last four make, give or take what's spare.
+data Choice {
+  offers: (Offer, Offer, Offer, Offer, Offer, Offer),
+  placed: FewPlaced,
+  frames: FrameWidth,
+  across: Spare,
+  down: Spare,
+}
+
+type FewPlaced = Int where 0 <= it <= 3
+
+fn Choice.quilt(self) -> Quilt {
+  (a, b, c, d, e, f) = @offers
+  blocks = [a, b, c, d, e, f].map(it => Block {
+    ..block_by(if it.is_ruths { "Ruth" } else { "June" }, width: it.width, height: it.height),
+    keeps_upright: it.keeps_upright,
+  })
+
+  var quilt = quilt_of(2, 2, blocks), last_four = quilt_of(2, 2, blocks[2..])
+  (quilt.frames, last_four.frames) = (@frames, @frames)
+  for id in @placed + 1..=4 { quilt.take_off(id) }
+  quilt.choose_border(with_spare(last_four, @across, @down).border?.fit)
+  quilt
+}
+
+test "a suggestion never misses a size that another of a maker's blocks would reach" (
+  drawn: Choice,
+  seed: u16,
+) {
+  set_time_limit(5m)
+  before = drawn.quilt()
+  var search = Search(before, seed)
+  for step in 0..seed % 8 { search.step(F64(step) / 8.0) }
+  search.straighten()
+  after = search.best
+  expect before.layout.placed.all((_, it) => after.layout.spot_of(it.block) is not none)
+  if plan.plan(after).missed is none { return }
+
+  for brought in before.basket() {
+    spot = after.layout.spot_of(brought.id) else continue
+    for other in after.basket().filter(block => block.maker == brought.maker) {
+      for turn in Turn.all.filter(it => it == :upright or not other.keeps_upright) {
+        var by_hand = copy after
+        by_hand.place(other.id, spot)
+        by_hand.turn(spot, turn)
+        expect plan.plan(by_hand).missed is not none
+      }
+    }
+  }
+}
+
+test "with frames, the size is reached even if every maker's first block is too long for it" (
+  rows: FewLines,
+  columns: FewLines,
+  offer: Offer,
+  frames: HalfInches,
+) {
+  set_time_limit(5m)
+  fitting = List.filled_by(rows * columns, i => Block {
+    ..block_by("Maker {i}", width: offer.width, height: offer.height),
+    keeps_upright: offer.keeps_upright,
+  })
+
+  too_long =
+    fitting.map(it => Block { ..it, outline: Outline { ..it.outline, width: 88, height: 105 } })
+  var quilt = with_frames(quilt_of(rows, columns, too_long + fitting), frames)
+  quilt.clear_unpinned()
+  quilt.choose_border(
+    with_spare(with_frames(quilt_of(rows, columns, fitting), frames), 0, 0).border?.fit
+  )
+  expect not score(suggested(quilt, steps: 0)).misses_size
 }
