@@ -35,7 +35,7 @@ pub action find() {
     return toasts.show("No better layout turned up.{advice}")
   }
 
-  search.straighten()
+  search.finish()
   if not document.replace_with(search.best, search.start) { return toasts.show(overtaken) }
   hand.choose(none)
   toasts.show(outcome(search) + upright_news(search) + size_news(search), kind: :success)

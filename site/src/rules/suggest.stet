@@ -1,7 +1,7 @@
 // Looks for a better arrangement by simulated annealing. The search can be run a little at a time,
 // so that the page stays awake while it works.
 import random
-import ./block { BlockId, Turn }
+import ./block { BlockId, Outline, Turn }
 import ./flags
 import ./layout { Placed, Spot, adds_no_pins, is_same_size, keeps_blocks, keeps_pins }
 import ./plan { Plan }
@@ -90,6 +90,32 @@ spec fn is_standing(quilt: Quilt, placed: Placed) -> Bool {
   placed.turn == :upright or placed.is_pinned or not quilt.block(placed.block).keeps_upright
 }
 
+spec fn is_waiting(quilt: Quilt, id: BlockId) -> Bool {
+  quilt.blocks.has(id) and quilt.layout.spot_of(id) is none
+}
+
+// The size is missed whichever block that wasn't on the quilt at the start is exchanged for another
+// of its maker's from the basket, and however that one is turned.
+spec fn no_exchange_reaches_size(start: Quilt, quilt: Quilt) -> Bool {
+  every spot, placed in quilt.layout.placed {
+    start.layout.spot_of(placed.block) is not none or no_exchange_helps(quilt, spot)
+  }
+}
+
+spec fn no_exchange_helps(quilt: Quilt, spot: Spot) -> Bool {
+  every id, other in quilt.blocks {
+    if is_waiting(quilt, id) and quilt.block_at(spot)?.maker == other.maker {
+      still_misses(quilt, spot, id)
+    }
+  }
+}
+
+spec fn still_misses(quilt: Quilt, spot: Spot, id: BlockId) -> Bool {
+  every turn: Turn {
+    plan.plan(exchanged(quilt, spot, id, turn)).missed is not none
+  }
+}
+
 pub type Search {
   pub readonly start: Quilt,
   pub readonly best: Quilt,
@@ -129,7 +155,8 @@ pub fn Search.new(quilt: Quilt, seed: Int) -> Search {
 
   stood = stood_up(quilt)
   full = filled(stood)
-  first = nearer(head_start(full), head_start(filled(stood, prefers_small: true)))
+  (roomy, snug) = (filled(stood, prefers: :roomiest), filled(stood, prefers: :closest))
+  first = nearer(head_start(full), nearer(head_start(snug), head_start(roomy)))
   proof respect_carries(quilt, stood, full)
   prove respects(stood, first)
   proof respect_carries(quilt, stood, first)
@@ -171,7 +198,7 @@ fn stood_up(start: Quilt) -> Quilt {
 }
 
 // Fills the empty spots from the basket, each time for the maker who has fewest on the quilt.
-fn filled(start: Quilt, prefers_small: Bool = false) -> Quilt {
+fn filled(start: Quilt, prefers: Preference = :earliest) -> Quilt {
   claim respects(start, result) and is_filled(result)
   claim if is_filled(start) { identical(result, start) }
   claim if is_stood_up(start) { is_stood_up(result) }
@@ -185,14 +212,31 @@ fn filled(start: Quilt, prefers_small: Bool = false) -> Quilt {
 
     if quilt.layout.placed.has(spot) { continue }
     id = (quilt.basket().min_by(block => {
-      bulk = if prefers_small { block.outline.width + block.outline.height } else { 0 }
-      (quilt.placed_count(block.maker), bulk)
+      turned = if block.keeps_upright { block.outline } else { block.outline.turned(:right) }
+      misfit = min(prefers.misfit(block.outline, start), prefers.misfit(turned, start))
+      (quilt.placed_count(block.maker), misfit)
     }) else break).id
 
     quilt.place(id, spot)
   }
 
   quilt
+}
+
+// Which block comes in, of those whose makers have equally few placed. A size needs either blocks
+// that leave room for a border, or ones that make it exactly.
+type Preference = earliest | roomiest | closest
+
+// Compares a block with one spot's share of the size that's asked for. Lower is better.
+fn Preference.misfit(self, outline: Outline, quilt: Quilt) -> Int {
+  goal = quilt.goal() else return 0
+  across = plan.finished(outline.width, quilt.sewing) - goal.width / quilt.layout.columns
+  down = plan.finished(outline.height, quilt.sewing) - goal.height / quilt.layout.rows
+  match self {
+    :earliest => 0
+    :roomiest => max(across, down)
+    :closest => across.abs() + down.abs()
+  }
 }
 
 // A size may need every block to lie the same way, or the tall ones to share a row, and one move at
@@ -258,6 +302,19 @@ pub fn Search.step(edit self, progress: F64) {
   claim @best_score <= old @best_score
 
   here = @rng.choice(@free_spots) else return
+  if @current_trial.score.misses_size
+      and is_brought_in(@start, @current, here)
+      and @rng.chance(0.25) {
+    if @rng.choice(stand_ins(@current, here)) is some(id) {
+      before = copy @current
+      turn = Turn.all[@rng.below(4)]
+      proof exchange_respects(@start, before, here, id, turn)
+      @current = exchanged(before, here, id, turn)
+      if not @keeps_change(progress) { @current = before }
+      return
+    }
+  }
+
   there = if @rng.chance(0.25) { here } else { @rng.choice(@free_spots) else return }
   move = Move {
     here,
@@ -267,21 +324,71 @@ pub fn Search.step(edit self, progress: F64) {
   }
 
   move.make(edit @current)
+  if not @keeps_change(progress) { move.undone().make(edit @current) }
+}
+
+// Weighs the change that has just been made to `current`. If it isn't kept, the caller takes it
+// back.
+fn Search.keeps_change(edit self, progress: F64) -> Bool {
+  claim identical(@start, old @start) and identical(@current, old @current)
+  claim @best_score <= old @best_score
 
   tried = trial(@current)
   if tried.score < @best_score { (@best, @best_score) = (@current, tried.score) }
   heat = first_heat * (last_heat / first_heat).pow(progress)
   gain = @current_trial.energy(@start, progress) - tried.energy(@start, progress)
-  if @rng.float() < (gain / heat).exp() {
-    @current_trial = tried
-  } else {
-    move.undone().make(edit @current)
+  is_kept = @rng.float() < (gain / heat).exp()
+  if is_kept { @current_trial = tried }
+  is_kept
+}
+
+// Makes the suggestion ready to show. The random steps may have overlooked the one exchange that
+// reaches the size, so this tries them all.
+pub fn Search.finish(edit self) {
+  claim identical(@start, old @start)
+  claim @best_score <= old @best_score
+  claim if @best_score.misses_size { no_exchange_reaches_size(@start, @best) }
+
+  @straighten()
+  if not @best_score.misses_size { return }
+  (spot, id, turn) = exchange_for_size(@start, @best) else return
+  proof exchange_respects(@start, @best, spot, id, turn)
+  reached = exchanged(@best, spot, id, turn)
+  (@best, @best_score) = (reached, score(reached))
+  @straighten()
+}
+
+// Returns the first exchange that reaches the size, as a spot, the block for it and its turn.
+fn exchange_for_size(start: Quilt, quilt: Quilt) -> (Spot, BlockId, Turn)? {
+  claim match result {
+    some((spot, id, turn)) => is_brought_in(start, quilt, spot)
+      and is_waiting(quilt, id)
+      and plan.plan(exchanged(quilt, spot, id, turn)).missed is none
+    none => no_exchange_reaches_size(start, quilt)
   }
+
+  for spot, _ in quilt.layout.placed {
+    invariant every done, _ in quilt.layout.placed {
+      _rest.has(done) or not is_brought_in(start, quilt, done) or no_exchange_helps(quilt, done)
+    }
+
+    if not is_brought_in(start, quilt, spot) { continue }
+    ids = stand_ins(quilt, spot)
+    for i, id in ids {
+      invariant every done in ids[..i] { still_misses(quilt, spot, done) }
+
+      for turn in Turn.all {
+        if plan.plan(exchanged(quilt, spot, id, turn)).missed is none { return (spot, id, turn) }
+      }
+    }
+  }
+
+  none
 }
 
 // The search leaves many turns that make no difference, and each is a chance for a mistake at the
 // sewing machine. This stands every block upright that does as well that way.
-pub fn Search.straighten(edit self) {
+fn Search.straighten(edit self) {
   claim identical(@start, old @start)
   claim @best_score <= old @best_score
 
@@ -327,4 +434,75 @@ fn turn_unless_marked(edit quilt: Quilt, spot: Spot, turn: Turn) {
 
 fn Move.undone(self) -> Move {
   Move { ..self, turn_here: @turn_there.undone(), turn_there: @turn_here.undone() }
+}
+
+// Whether the block on this spot was in the basket at the start.
+fn is_brought_in(start: Quilt, quilt: Quilt, spot: Spot) -> Bool {
+  quilt.layout.placed.get(spot) is some(placed) and start.layout.spot_of(placed.block) is none
+}
+
+// The basket's blocks that have as good a claim to this spot as the block that's on it. They're its
+// maker's, and those of any maker who has fewer placed.
+fn stand_ins(quilt: Quilt, spot: Spot) -> List<BlockId> {
+  claim every id in result { is_waiting(quilt, id) }
+  claim every id, other in quilt.blocks {
+    if is_waiting(quilt, id) and quilt.block_at(spot)?.maker == other.maker { result.has(id) }
+  }
+
+  maker = (quilt.block_at(spot) else return []).maker
+  var counts = Map<Text, Int>()
+  for _, placed in quilt.layout.placed {
+    counts.get_or_insert(quilt.block(placed.block).maker, 0) += 1
+  }
+
+  own_count = counts.get(maker) else 0
+  quilt.blocks.keys().filter(id => {
+    other = quilt.block(id).maker
+    (other == maker or (counts.get(other) else 0) < own_count) and quilt.layout.spot_of(id) is none
+  })
+}
+
+// Lays a block from the basket on a spot, whose own block goes back. A marked one stays upright.
+fn exchanged(quilt: Quilt, spot: Spot, id: BlockId, turn: Turn) -> Quilt {
+  spec is_allowed =
+    is_waiting(quilt, id) and quilt.layout.has(spot) and not quilt.layout.is_pinned(spot)
+  claim differs_only_in_layout(quilt, result) and is_same_size(quilt.layout, result.layout)
+  claim if is_allowed {
+    laid = Placed { block: id, turn: if quilt.block(id).keeps_upright { :upright } else { turn } }
+    every at: Spot {
+      result.layout.placed.get(at)
+        == if at == spot { some(laid) } else { quilt.layout.placed.get(at) }
+    }
+  }
+
+  claim if is_allowed and is_filled(quilt) { is_filled(result) }
+  claim if is_allowed and is_stood_up(quilt) { is_stood_up(result) }
+
+  var changed = quilt
+  changed.place(id, spot)
+  prove if is_allowed and is_filled(quilt) { is_filled(changed) }
+  prove if is_allowed and is_stood_up(quilt) { is_stood_up(changed) }
+  turn_unless_marked(edit changed, spot, turn)
+  changed
+}
+
+// The block that leaves wasn't on the quilt at the start, so it wasn't pinned either.
+proof fn exchange_respects(start: Quilt, quilt: Quilt, spot: Spot, id: BlockId, turn: Turn) {
+  require respects(start, quilt) and is_brought_in(start, quilt, spot) and is_waiting(quilt, id)
+  claim not quilt.layout.is_pinned(spot)
+  claim if exchanged(quilt, spot, id, turn) returns after { respects(start, after) }
+
+  prove not quilt.layout.is_pinned(spot) and quilt.layout.has(spot)
+
+  if exchanged(quilt, spot, id, turn) returns after {
+    prove every at: Spot {
+      at == spot or after.layout.placed.get(at) == quilt.layout.placed.get(at)
+    }
+
+    prove after.layout.placed.has(spot) and not after.layout.is_pinned(spot)
+    prove keeps_pins(start.layout, after.layout)
+    prove adds_no_pins(start.layout, after.layout)
+    prove keeps_blocks(start.layout, after.layout)
+    prove differs_only_in_layout(start, after)
+  }
 }

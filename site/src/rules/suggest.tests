@@ -1,7 +1,7 @@
-import ./block { Block, Outline }
+import ./block { Block }
 import ./helpers {
-  AnySize, FewLines, HalfInches, Sample, Spare, block_by, brought_to, four_solids, framed_quilt,
-  quilt_of, tall_blocks, with_frames, with_marks, with_spare,
+  AnySize, FewLines, HalfInches, Sample, Spare, block_by, brought_to, circle, four_solids,
+  framed_quilt, quilt_of, tall_blocks, with_frames, with_marks, with_spare,
 }
 import ./quilt { FrameWidth, Rules }
 
@@ -140,7 +140,7 @@ test "only the turns that help are kept" {
     quilt_of(2, 2, [block_by("Ruth", edges: [3, 2, 4, 5]), block_by("June", edges: [3, 5, 4, 2])])
   for spot in quilt.layout.spots() { quilt.turn(spot, :right) }
   var search = Search(quilt, 7)
-  search.straighten()
+  search.finish()
 
   // With both upright, their red edges would meet.
   expect (search.best.layout.turn_of(1), search.best.layout.turn_of(2)) == (:upright, :right)
@@ -229,7 +229,7 @@ test "a suggestion leaves each marked block upright, or as its pin holds it" (
   if spare is some((across, down)) { before = with_spare(before, across, down) }
   var search = Search(before, seed)
   for step in 0..10 { search.step(F64(step) / 10.0) }
-  search.straighten()
+  search.finish()
   for spot, placed in search.best.layout.placed {
     if before.layout.is_pinned(spot) {
       expect before.layout.placed.get(spot) == placed
@@ -294,7 +294,7 @@ test "a suggestion never misses a size that another of a maker's blocks would re
   before = drawn.quilt()
   var search = Search(before, seed)
   for step in 0..seed % 8 { search.step(F64(step) / 8.0) }
-  search.straighten()
+  search.finish()
   after = search.best
   expect before.layout.placed.all((_, it) => after.layout.spot_of(it.block) is not none)
   if plan.plan(after).missed is none { return }
@@ -332,4 +332,48 @@ test "with frames, the size is reached even if every maker's first block is too 
     with_spare(with_frames(quilt_of(rows, columns, fitting), frames), 0, 0).border?.fit
   )
   expect not score(suggested(quilt, steps: 0)).misses_size
+}
+
+test "no exchange gives a maker another spot while one who has fewer is kept waiting" (
+  drawn: Choice,
+  seed: u16,
+) {
+  set_time_limit(5m)
+  before = drawn.quilt()
+  var search = Search(before, seed)
+  for step in 0..20 { search.step(F64(step) / 20.0) }
+  search.finish()
+  after = search.best
+  for added in before.basket().filter(block => after.layout.spot_of(block.id) is not none) {
+    expect after.basket()
+      .all(waiting => after.placed_count(added.maker) <= after.placed_count(waiting.maker) + 1)
+  }
+}
+
+test "a size that the blocks have to make exactly gets those that do, and not the smallest" {
+  // Only the 12½" blocks make just 24" × 24". The others are too large, or leave too thin a border.
+  blocks = [104, 99, 100].flat_map(
+    side => circle[..4].map(maker => block_by(maker, width: side, height: side))
+  )
+  var quilt = brought_to(quilt_of(2, 2, blocks), 24 * 8, 24 * 8)
+  quilt.clear_unpinned()
+  expect not score(suggested(quilt, steps: 0)).misses_size
+}
+
+test "a maker's first block comes in if it keeps the size, though a later one is smaller" {
+  var quilt = brought_to(framed_quilt(), 240, 248)
+  quilt.take_off(4)
+  quilt.add_block(block_by("Dot", width: 96, height: 96))
+  expect suggested(quilt).basket().map(block => block.id) == [5]
+}
+
+test "the search exchanges blocks as it goes, for a size that no start or single exchange reaches" {
+  sizes = [(95, 107), (103, 89), (99, 92), (103, 100), (100, 98), (98, 98), (98, 99), (99, 96)]
+  blocks = List.filled_by(8, i => block_by(circle[i % 2], width: sizes[i].0, height: sizes[i].1))
+  var quilt = brought_to(with_frames(with_marks(quilt_of(2, 2, blocks), [1, 3, 5]), 2), 232, 222)
+  quilt.clear_unpinned()
+  var hasty = Search(quilt, 7)
+  hasty.finish()
+  expect hasty.best_score.misses_size
+  expect not score(suggested(quilt, steps: 2000)).misses_size
 }
