@@ -1,8 +1,12 @@
 // A form that's open while another tab changes the fabrics.
 import json
 import test_tabs { BrowserTab, css, open_tab }
-import ../pages { saved_in }
-import ../rules/fabric { Fabric }
+import ../drawing/motifs { Part, fabric_of }
+import ../pages { open_with, saved_in }
+import ../rules/block { FabricId }
+import ../rules/fabric { Color, Fabric }
+import ../rules/helpers { block_by, quilt_of }
+import ../rules/quilt { Quilt }
 import ../rules/sample { sample }
 
 with test_tabs
@@ -16,8 +20,7 @@ fn two_tabs() -> (BrowserTab, BrowserTab) {
   (first, second)
 }
 
-fn enter_block(tab: BrowserTab, maker: Str) {
-  tab.click("Add block")
+fn type_block(tab: BrowserTab, maker: Str) {
   for (field, typed) in [("Maker", maker), ("Width", "12"), ("Height", "12")] {
     tab.type(field, typed)
   }
@@ -30,7 +33,8 @@ test "a new block isn't saved into another quilt, with that quilt's fabrics" {
   var other = sample().emptied("Second")
   other.add_fabric(Fabric { ..other.fabric(2), name: "Lime" })
   (first, second) = two_tabs()
-  enter_block(first, "Ida")
+  first.click("Add block")
+  type_block(first, "Ida")
   first.click("Plum")
 
   second.add_file("copy.json", "application/json", json.encode(other).bytes)
@@ -45,9 +49,11 @@ test "a new block isn't saved into another quilt, with that quilt's fabrics" {
 test "a new block is saved with its own fabrics after another tab has added one" {
   set_time_limit(120s)
   (first, second) = two_tabs()
-  enter_block(first, "Ida")
+  first.click("Add block")
+  type_block(first, "Ida")
   first.click("Plum")
-  enter_block(second, "June")
+  second.click("Add block")
+  type_block(second, "June")
   second.click("Save block")
   first.click("Save block")
 
@@ -68,4 +74,73 @@ test "a fabric that another tab has deleted isn't brought back by saving it" {
   first.click("Save fabric")
   expect saved_in(second).fabrics == sample().fabrics
   expect first.has_text(css(".problem"), "in another tab") and first.value("Name") == "Damson"
+}
+
+// What another tab can do to a fabric. One that's in use isn't deleted.
+type Meddling = rename | recolor | reprint | delete
+
+fn Meddling.done_to(self, take quilt: Quilt, id: FabricId) -> Quilt {
+  fabric = copy quilt.fabric(id)
+  match self {
+    :rename => _ = quilt.store_fabric(id, Fabric { ..fabric, name: "Lime" })
+    :recolor =>
+      _ = quilt.store_fabric(id, Fabric { ..fabric, color: Color { ..fabric.color, red: 0 } })
+    :reprint => _ = quilt.store_fabric(id, Fabric { ..fabric, print: :dots })
+    :delete => quilt.remove_fabric(id)
+  }
+
+  quilt
+}
+
+// A block's form starts with Red, which is fabric 2. Brown is 7, Plum is 8 and Teal is 9.
+fn one_block() -> Quilt { quilt_of(2, 2, [block_by("Ruth")]) }
+
+test "a block is saved with the fabrics that were chosen for it, or not at all" {
+  set_time_limit(5m)
+  (opener, button, id) = each(
+    ("Add block", "Save block", 2),
+    ("Add block", "Save and add another", 2),
+    ("Edit #1 Housetop", "Save block", 1),
+  )
+  (meddling, fabric) = (each(Meddling.all), each(2, 7, 8, 9))
+
+  // The cases take turns at the parts, and at whether the form's tab is asleep.
+  part = Part.all[(Int(meddling) + 4 * id + button.size) % 6]
+  is_heard = (Int(meddling) + id) % 2 == 0
+
+  tab = open_with(one_block())
+  for label in ["Blocks & fabrics", opener] { tab.click(label) }
+  type_block(tab, "Ida")
+  for label in [part.label, "Plum", "Teal"] { tab.click(label) }
+  chosen = tab.texts(css(".part small"))
+  newer = meddling.done_to(one_block(), fabric)
+  tab.store(:unsent, "quilt", json.encode(newer), is_heard: is_heard)
+  tab.click(button)
+
+  after = saved_in(tab)
+  if newer != one_block() and chosen.has(one_block().fabric(fabric).name) {
+    expect after == newer and tab.has_text(css(".toasts"), "in another tab")
+    expect typed_in(tab) == ["Ida", "12", "12"]
+  } else {
+    expect after.block(id).maker == "Ida" and after.fabrics == newer.fabrics
+    expect Part.all.map(it => after.fabric(fabric_of(after.block(id), it)).name) == chosen
+  }
+}
+
+test "a fabric is saved only if it's still as it was when it was opened" {
+  set_time_limit(3m)
+  (meddling, fabric, is_heard) = (each(Meddling.all), each(8, 9), each(true, false))
+  tab = open_with(one_block())
+  for label in ["Blocks & fabrics", "Edit Teal"] { tab.click(label) }
+  tab.type("Name", "Peacock")
+  newer = meddling.done_to(one_block(), fabric)
+  tab.store(:unsent, "quilt", json.encode(newer), is_heard: is_heard)
+  tab.click("Save fabric")
+  if fabric == 9 {
+    expect saved_in(tab) == newer and tab.has_text(css(".problem"), "in another tab")
+    expect tab.value("Name") == "Peacock"
+  } else {
+    expect saved_in(tab).fabric(9).name == "Peacock"
+    expect saved_in(tab).fabrics.get(8) == newer.fabrics.get(8)
+  }
 }
