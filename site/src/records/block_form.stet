@@ -6,14 +6,13 @@ import widgets/dialog
 import widgets/toasts
 import ../drawing/cloth { Thumbnail }
 import ../rules/block { Block, BlockId }
+import ../rules/fabric { Fabric }
 import ../rules/inches
 import ../rules/plan
 import ../rules/quilt { Quilt }
 import ../state/document
 import ./entry { Entry, length_problem, maker_problem }
 import ./painter { Painter, Patterns }
-
-const fabric_is_gone = "One of this block's fabrics has been deleted in another tab."
 
 data Opened { first: Entry, is_new: Bool }
 
@@ -24,7 +23,8 @@ pub fn open_new() {
 }
 
 pub fn open(id: BlockId) {
-  @opened = Opened { first: Entry.of(document.quilt.blocks.get(id) else return), is_new: false }
+  block = document.quilt.blocks.get(id) else return
+  @opened = Opened { first: Entry.of(block, document.quilt), is_new: false }
 }
 
 pub view BlockDialog() {
@@ -50,8 +50,8 @@ view BlockForm(first: Entry, is_new: Bool, on.close) {
 
   fn save() -> Bool {
     @was_tried = true
-    block = @entry.block() else return false
-    if is_new { add(block) } else { correct(first.look, block) }
+    if @entry.block() is none { return false }
+    if is_new { add(@entry) } else { correct(first.look, @entry) }
   }
 
   fn save_and_go_on() {
@@ -120,19 +120,24 @@ view BlockForm(first: Entry, is_new: Bool, on.close) {
   </dialog.AlertDialog>
 }
 
-fn add(block: Block) -> Bool {
-  id = document.change(quilt => quilt.add_block(block)) else {
-    if document.quilt.has_block_numbers() { return refuse(fabric_is_gone) }
-    return refuse("This quilt has no numbers left for a new block.")
+fn add(entry: Entry) -> Bool {
+  match document.change(quilt => entry.save(edit quilt, is_new: true)) {
+    :lost_fabric(fabric) => refuse_for(fabric)
+    :refused => refuse("This quilt has no numbers left for a new block.")
+    :saved(id) => {
+      toasts.show("Block #{id} is in the basket. Pin that number to its top edge.", kind: :success)
+      true
+    }
   }
-
-  toasts.show("Block #{id} is in the basket. Pin that number to its top edge.", kind: :success)
-  true
 }
 
-fn correct(seen: Block, block: Block) -> Bool {
-  is_stored = change_if_same(seen, quilt => quilt.update_block(block)) else return false
-  is_stored or refuse(fabric_is_gone)
+fn correct(seen: Block, entry: Entry) -> Bool {
+  saving = change_if_same(seen, quilt => entry.save(edit quilt, is_new: false)) else return false
+  if saving is :lost_fabric(fabric) { refuse_for(fabric) } else { saving is :saved(_) }
+}
+
+fn refuse_for(lost: Fabric) -> Bool {
+  refuse("{lost.name} was changed or deleted in another tab. Choose this block's fabrics again.")
 }
 
 // A form holds the whole block as it was `seen`, so it would take back another tab's correction.

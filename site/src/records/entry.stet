@@ -1,19 +1,34 @@
 // A block as it's being typed in, and what may be wrong with it.
 import unicode
-import ../drawing/motifs { Part }
-import ../rules/block { Block, Edges, FabricId, Length, Outline, longest_side, shortest_side }
+import ../drawing/motifs { Part, fabric_of }
+import ../rules/block {
+  Block, BlockId, Edges, FabricId, Length, Outline, longest_side, shortest_side,
+}
+import ../rules/fabric { Fabric }
 import ../rules/inches
 import ../rules/quilt { Quilt }
 
-// `look` has the number, the pattern, the fabrics and the mark. Its maker and size are typed here.
-pub data Entry { maker: Text, width: Text, height: Text, look: Block }
+// One for each of a block's parts, in the order of `Part.all`.
+pub type PartFabrics = List<Fabric> where it.size == Part.all.size
 
-pub fn Entry.of(block: Block) -> Entry {
+// `look` has the number, the pattern, the fabrics and the mark. Its maker and size are typed here.
+pub data Entry {
+  maker: Text,
+  width: Text,
+  height: Text,
+  look: Block,
+  // Each part's fabric as it was when it was chosen. Its number isn't enough, since another tab may
+  // change what that stands for.
+  chosen: PartFabrics,
+}
+
+pub fn Entry.of(block: Block, quilt: Quilt) -> Entry {
   Entry {
     maker: block.maker,
     width: inches.mixed_number(block.outline.width),
     height: inches.mixed_number(block.outline.height),
     look: block,
+    chosen: Part.all.map(part => quilt.fabric(fabric_of(block, part))),
   }
 }
 
@@ -32,10 +47,11 @@ pub fn Entry.blank(quilt: Quilt) -> Entry {
   }
 
   look = Block { id: quilt.next_block, maker: "", pattern: :housetop, outline, center, accent }
-  Entry { maker: "", width: "", height: "", look }
+  Entry { ..Entry.of(look, quilt), width: "", height: "" }
 }
 
-pub fn Entry.paint(edit self, part: Part, fabric: FabricId) {
+pub fn Entry.paint(edit self, part: Part, fabric: FabricId, quilt: Quilt) {
+  @chosen[Int(part)] = quilt.fabric(fabric)
   match part {
     :top => @look.outline.edges.top = fabric
     :right => @look.outline.edges.right = fabric
@@ -44,6 +60,42 @@ pub fn Entry.paint(edit self, part: Part, fabric: FabricId) {
     :center => @look.center = fabric
     :accent => @look.accent = fabric
   }
+}
+
+// Whether the quilt still has the fabric that was chosen for this part, under the same number.
+pub fn Entry.is_as_chosen(self, part: Part, quilt: Quilt) -> Bool {
+  quilt.fabrics.get(fabric_of(@look, part)) == @chosen[Int(part)]
+}
+
+pub type Saving = saved(BlockId) | lost_fabric(Fabric) | refused
+
+// Adds the block, or corrects the one that has its number.
+pub fn Entry.save(self, edit quilt: Quilt, is_new: Bool) -> Saving {
+  // A block is saved with the fabrics that were chosen for it, or not at all.
+  claim if result is :saved(id) {
+    quilt.blocks.get(id) is some(block) and every part: Part {
+      quilt.fabrics.get(fabric_of(block, part)) == @chosen[Int(part)]
+    }
+  } else {
+    identical(quilt, old quilt)
+  }
+
+  // Nothing else in the quilt stops a new block, while there are numbers left.
+  spec has_fabrics = every part: Part {
+    (old quilt).fabrics.get(fabric_of(@look, part)) == @chosen[Int(part)]
+  }
+
+  claim if is_new and has_fabrics and @block() is not none and old quilt.has_block_numbers() {
+    result is :saved(_)
+  }
+
+  block = @block() else return :refused
+  for part in Part.all {
+    if not @is_as_chosen(part, quilt) { return :lost_fabric(@chosen[Int(part)]) }
+  }
+
+  if is_new { return :saved(quilt.add_block(block) else return :refused) }
+  if quilt.update_block(block) { :saved(block.id) } else { :refused }
 }
 
 // The block at the size that's typed so far.

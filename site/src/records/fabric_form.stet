@@ -11,7 +11,9 @@ import ../state/document
 const new_fabric = Fabric { name: "", color: Color { red: 122, green: 59, blue: 105 } }
 const no_name = "Give the fabric a name."
 const name_taken = "There's already a fabric by that name."
-const changed_elsewhere = "This fabric was changed in another tab. Cancel, and look at it again."
+
+const changed_elsewhere =
+  "This fabric was changed or deleted in another tab. Cancel, and look at it again."
 
 // `id` is none for a new fabric.
 pub view FabricForm(id: FabricId?, on.save: FabricId, on.close) {
@@ -40,7 +42,7 @@ pub view FabricForm(id: FabricId?, on.save: FabricId, on.close) {
   fn delete(old_id: FabricId) {
     seen = copy @opened_with
     is_deleted = document.change(quilt => {
-      if has_changed(quilt, old_id, seen) { return false }
+      if quilt.fabrics.has(old_id) and has_changed(quilt, old_id, seen) { return false }
       quilt.remove_fabric(old_id)
       true
     })
@@ -106,9 +108,10 @@ fn saved_or_new(id: FabricId?) -> Fabric {
 
 type Outcome = stored(FabricId) | refused(Text)
 
-// A form holds the whole fabric as it was `seen`, so it would take back another tab's correction.
+// A form holds the whole fabric as it was `seen`, so it would take back another tab's correction,
+// or its deletion.
 fn has_changed(quilt: Quilt, id: FabricId?, seen: Fabric) -> Bool {
-  id is some(known) and quilt.fabrics.get(known) is some(now) and now != seen
+  id is some(known) and quilt.fabrics.get(known) != seen
 }
 
 fn store(edit quilt: Quilt, id: FabricId?, seen: Fabric, fabric: Fabric) -> Outcome {

@@ -144,3 +144,32 @@ test "a fabric is saved only if it's still as it was when it was opened" {
     expect saved_in(tab).fabrics.get(8) == newer.fabrics.get(8)
   }
 }
+
+test "a refused block can be saved once each part that lost its fabric has been given one" {
+  tab = open_with(one_block())
+  tab.click("Add block")
+  type_block(tab, "Ida")
+  tab.click("Teal")
+  tab.store(:unsent, "quilt", json.encode(Meddling.rename.done_to(one_block(), 9)))
+  expect tab.attribute("Lime", "aria-pressed") == "false"
+
+  // Lime has Teal's number, but choosing it for one edge doesn't choose it for the others.
+  for label in ["Top edge", "Lime", "Save block"] { tab.click(label) }
+  expect tab.texts(css(".part small"))[..3].join(", ") == "Lime, Choose again, Choose again"
+  expect tab.has_text(css(".toasts"), "Teal was changed or deleted in another tab.")
+  expect saved_in(tab).blocks.size == 1
+
+  for label in ["All four edges", "New fabric"] { tab.click(label) }
+  tab.type("Name", "Teal")
+  for label in ["Save fabric", "Save block"] { tab.click(label) }
+  expect saved_in(tab).block(2).outline.edges.left == 10
+}
+
+test "deleting a fabric that another tab has deleted just closes its form" {
+  tab = open_with(one_block())
+  for label in ["Blocks & fabrics", "Edit Teal"] { tab.click(label) }
+  newer = Meddling.delete.done_to(one_block(), 9)
+  tab.store(:unsent, "quilt", json.encode(newer))
+  tab.click("Delete")
+  expect saved_in(tab) == newer and tab.count(css("dialog")) == 0
+}

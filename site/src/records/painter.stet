@@ -34,7 +34,19 @@ pub view Painter(edit entry: Entry) {
   var is_adding = false
 
   fn paint(fabric: FabricId) {
-    for part in copy @parts { @entry.paint(part, fabric) }
+    for part in copy @parts { @entry.paint(part, fabric, document.quilt) }
+  }
+
+  fn has_fabric(part: Part, id: FabricId) -> Bool {
+    motifs.fabric_of(@entry.look, part) == id and @entry.is_as_chosen(part, document.quilt)
+  }
+
+  fn name_of(part: Part) -> Text {
+    if @entry.is_as_chosen(part, document.quilt) {
+      @entry.chosen[Int(part)].name
+    } else {
+      "Choose again"
+    }
   }
 
   <fieldset>
@@ -59,7 +71,7 @@ pub view Painter(edit entry: Entry) {
         >
           <Swatch fabric={fabric}/>
           <span>
-            {part.label} " " <small>{document.quilt.fabrics.get(fabric)?.name else ""}</small>
+            {part.label} " " <small>{name_of(part)}</small>
           </span>
         </button>
       }
@@ -71,7 +83,7 @@ pub view Painter(edit entry: Entry) {
           class="choice plain"
           aria-label={fabric.name}
           data-tip={fabric.name}
-          aria-pressed={@parts.all(part => motifs.fabric_of(@entry.look, part) == id)}
+          aria-pressed={@parts.all(part => has_fabric(part, id))}
           on.click={paint(id)}
         >
           <Swatch fabric={id}/>

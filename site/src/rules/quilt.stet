@@ -236,14 +236,17 @@ pub fn Quilt.add_fabric(edit self, fabric: Fabric) -> ignorable FabricId? {
   id
 }
 
-// Replaces the fabric that has this id, or adds it if there's no such fabric.
+// Replaces the fabric that has this id, or adds it if no id is given.
 pub fn Quilt.store_fabric(edit self, id: FabricId?, fabric: Fabric) -> FabricId? {
-  if id is some(known) and @fabrics.has(known) {
-    @fabrics[known] = fabric
-    return known
+  // A fabric that has been deleted stays deleted.
+  claim if id is some(known) and not (old @fabrics).has(known) {
+    result is none and identical(self, old self)
   }
 
-  @add_fabric(fabric)
+  known = id else return @add_fabric(fabric)
+  if not @fabrics.has(known) { return none }
+  @fabrics[known] = fabric
+  known
 }
 
 pub fn Quilt.fabric_named(self, name: Str) -> FabricId? {

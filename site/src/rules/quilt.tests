@@ -69,7 +69,8 @@ test "a fabric is changed under its own number, and a deleted one's isn't used a
   feed_sack = Fabric { ..quilt.fabric(2), name: "Feed sack" }
   expect quilt.store_fabric(2, feed_sack) == 2 and quilt.fabric(2) == feed_sack
   quilt.remove_fabric(9)
-  expect quilt.store_fabric(9, Fabric { ..feed_sack, name: "Teal" }) == 10
+  teal = Fabric { ..feed_sack, name: "Teal" }
+  expect quilt.store_fabric(9, teal) is none and quilt.store_fabric(none, teal) == 10
 }
 
 test "a saved quilt is refused if a block is missing, off the layout or outside the limits" {
