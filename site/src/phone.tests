@@ -1,0 +1,58 @@
+// What has to be in sight on a small touch screen.
+import test_tabs { BoundingBox, BrowserTab, css, open_blank_tab }
+
+with test_tabs
+
+fn open_phone(width: Int, height: Int) -> BrowserTab {
+  tab = open_blank_tab()
+  tab.add_touch_screen()
+  tab.resize(width, height)
+  tab.visit("/")
+  tab
+}
+
+fn is_inside(inner: BoundingBox, outer: BoundingBox) -> Bool {
+  inner.x >= outer.x
+    and inner.y >= outer.y
+    and inner.x + inner.width <= outer.x + outer.width
+    and inner.y + inner.height <= outer.y + outer.height
+}
+
+fn scroll_down_and_tap(tab: BrowserTab, button: Str) {
+  tab.scroll_by(css("dialog"), 0.0, 2000.0)
+  tab.tap(button)
+}
+
+// The field has the cursor, and it and the reason are wholly in the form's window, under no
+// message.
+fn points_out(tab: BrowserTab, field: Str, reason: Str) -> Bool {
+  covers = if tab.count(css(".toast")) > 0 { tab.bounding_boxes(css(".toast")) } else { [] }
+  boxes = [tab.bounding_box(field), tab.bounding_boxes(css(".problem", text: reason))[0]]
+  tab.is_focused(field)
+    and tab.count(css("[aria-expanded=true]")) == 0
+    and boxes.all(
+      box => is_inside(box, tab.bounding_box(css("dialog")))
+        and not covers.any(it => it.overlaps(box))
+    )
+}
+
+const not_eighths = "Give inches to the eighth, such as 12 3/8."
+
+test "a refused block shows its width, or its maker, and the reason" {
+  set_time_limit(3m)
+  (width, height) = each((375, 667), (844, 390))
+  tab = open_phone(width, height)
+  tab.tap("Add block")
+  for (field, typed) in [("Maker", "Ida"), ("Width", "12.3"), ("Height", "12.5")] {
+    tab.type(field, typed)
+  }
+
+  for button in ["Save block", "Save and add another"] {
+    scroll_down_and_tap(tab, button)
+    expect points_out(tab, "Width", not_eighths)
+  }
+
+  tab.type("Maker", "")
+  scroll_down_and_tap(tab, "Save block")
+  expect points_out(tab, "Maker", "Say who made it.")
+}
