@@ -56,3 +56,52 @@ test "a refused block shows its width, or its maker, and the reason" {
   scroll_down_and_tap(tab, "Save block")
   expect points_out(tab, "Maker", "Say who made it.")
 }
+
+const screens = [(320, 568), (568, 320), (375, 667), (844, 390), (1280, 800)]
+
+test "whichever of a block's fields is the first that's refused, it's pointed out" {
+  set_time_limit(5m)
+  (width, height) = each(screens)
+  tab = open_phone(width, height)
+  is_new = each(true, false)
+  for label in ["Blocks & fabrics", if is_new { "Add block" } else { "Edit #1 Housetop" }] {
+    tab.click(label)
+  }
+
+  // The note about the last block is still showing, and mustn't cover anything.
+  if is_new {
+    for field in ["Maker", "Width", "Height"] { tab.type(field, "12") }
+    tab.tap("Save and add another")
+  }
+
+  // Each field is refused along with all that follow it.
+  for (field, typed, reason) in [
+    ("Height", "40", `It has to be from 3" to 36".`),
+    ("Width", "12.3", not_eighths),
+    ("Maker", " ", "Say who made it."),
+  ] {
+    if field == "Height" { tab.type("Width", "12") }
+    tab.type(field, typed)
+    tab.press("enter")
+    expect points_out(tab, field, reason)
+    scroll_down_and_tap(tab, "Save block")
+    expect points_out(tab, field, reason)
+    tab.press_in("Keep upright", "enter")
+    expect points_out(tab, field, reason)
+  }
+}
+
+test "a fabric's name that's refused is pointed out" {
+  set_time_limit(5m)
+  (width, height) = each(screens)
+  tab = open_phone(width, height)
+  for label in ["Blocks & fabrics", "Add fabric"] { tab.click(label) }
+  for (typed, reason) in [
+    ("", "Give the fabric a name."),
+    ("cheddar", "There's already a fabric by that name."),
+  ] {
+    tab.type("Name", typed)
+    scroll_down_and_tap(tab, "Save fabric")
+    expect points_out(tab, "Name", reason)
+  }
+}
