@@ -1,5 +1,5 @@
 // What has to be in sight on a small touch screen.
-import test_tabs { BoundingBox, BrowserTab, css, open_blank_tab }
+import test_tabs { BoundingBox, BrowserTab, css, open_blank_tab, role }
 
 with test_tabs
 
@@ -27,8 +27,11 @@ fn scroll_down_and_tap(tab: BrowserTab, button: Str) {
 // message.
 fn points_out(tab: BrowserTab, field: Str, reason: Str) -> Bool {
   covers = if tab.count(css(".toast")) > 0 { tab.bounding_boxes(css(".toast")) } else { [] }
-  boxes = [tab.bounding_box(field), tab.bounding_boxes(css(".problem", text: reason))[0]]
-  tab.is_focused(field)
+  boxes = [
+    tab.bounding_box(role(:field, field)),
+    tab.bounding_boxes(css(".problem", text: reason))[0],
+  ]
+  tab.is_focused(role(:field, field))
     and tab.count(css("[aria-expanded=true]")) == 0
     and boxes.all(
       box => is_inside(box, tab.bounding_box(css("dialog")))
@@ -104,4 +107,11 @@ test "a fabric's name that's refused is pointed out" {
     scroll_down_and_tap(tab, "Save fabric")
     expect points_out(tab, "Name", reason)
   }
+}
+
+test "on a narrow screen, the maker has a line above the width and the height" {
+  tab = open_phone(375, 667)
+  tab.tap("Add block")
+  boxes = ["Maker", "Width", "Height"].map(field => tab.bounding_box(role(:field, field)))
+  expect boxes[0].y < boxes[1].y and boxes[1].y == boxes[2].y
 }

@@ -17,5 +17,5 @@ figcaption { min-height: 2.6em; font-size: 0.85rem; line-height: 1.3; text-align
   figure { flex-direction: row; align-items: center; padding: 0.6rem; }
   .picture { flex: none; width: 6.5rem; }
   .facts { grid-template-columns: repeat(2, minmax(0, 1fr)); }
-  .facts > :first-child { grid-column: 1 / -1; }
+  .facts > :global(:first-child) { grid-column: 1 / -1; }
 }

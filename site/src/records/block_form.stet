@@ -12,6 +12,7 @@ import ../rules/plan
 import ../rules/quilt { Quilt }
 import ../state/document
 import ./entry { Entry, length_problem, maker_problem }
+import ./field { Field, point_out }
 import ./painter { Painter, Patterns }
 
 data Opened { first: Entry, is_new: Bool }
@@ -50,7 +51,11 @@ view BlockForm(first: Entry, is_new: Bool, on.close) {
 
   fn save() -> Bool {
     @was_tried = true
-    if @entry.block() is none { return false }
+    if first_refused(@entry) is some(id) {
+      point_out(id)
+      return false
+    }
+
     if is_new { add(@entry) } else { correct(first.look, @entry) }
   }
 
@@ -82,7 +87,7 @@ view BlockForm(first: Entry, is_new: Bool, on.close) {
       <Preview entry={@entry}/>
       <div class="fields">
         <div class="facts">
-          <Field label="Maker" problem={@maker_trouble}>
+          <Field id="maker" label="Maker" problem={@maker_trouble}>
             <Combobox
               id="maker"
               autofocus
@@ -96,8 +101,13 @@ view BlockForm(first: Entry, is_new: Bool, on.close) {
               view row(maker) { {maker} }
             </Combobox>
           </Field>
-          <LengthField label="Width" typed={edit @entry.width} was_tried={@was_tried}/>
-          <LengthField label="Height" typed={edit @entry.height} was_tried={@was_tried}/>
+          <LengthField id="width" label="Width" typed={edit @entry.width} was_tried={@was_tried}/>
+          <LengthField
+            id="height"
+            label="Height"
+            typed={edit @entry.height}
+            was_tried={@was_tried}
+          />
         </div>
         <label>
           <input type="checkbox" checked={edit @entry.look.keeps_upright}/>
@@ -118,6 +128,14 @@ view BlockForm(first: Entry, is_new: Bool, on.close) {
       </footer>
     </form>
   </dialog.AlertDialog>
+}
+
+// Returns the field's id.
+fn first_refused(entry: Entry) -> Str? {
+  if maker_problem(entry.maker) is not none { return "maker" }
+  if length_problem(entry.width) is not none { return "width" }
+  if length_problem(entry.height) is not none { return "height" }
+  none
 }
 
 fn add(entry: Entry) -> Bool {
@@ -172,11 +190,12 @@ view Preview(entry: Entry) {
   </figure>
 }
 
-view LengthField(label: Str, edit typed: Text, was_tried: Bool) {
+view LengthField(id: HtmlName, label: Str, edit typed: Text, was_tried: Bool) {
   problem = if was_tried { length_problem(@typed) } else { none }
 
-  <Field label={label} problem={problem}>
+  <Field id={id} label={label} problem={problem}>
     <input
+      id={id}
       aria-label={label}
       aria-invalid={problem is not none}
       autocomplete="off"
@@ -184,11 +203,4 @@ view LengthField(label: Str, edit typed: Text, was_tried: Bool) {
       value={edit @typed}
     />
   </Field>
-}
-
-view Field(label: Str, problem: Text?, children: view()) {
-  <div>
-    <label>{label} children()</label>
-    if problem is some(message) { <p class="problem" role="alert">{message}</p> }
-  </div>
 }

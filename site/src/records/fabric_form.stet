@@ -7,6 +7,7 @@ import ../rules/block { FabricId }
 import ../rules/fabric { Color, Fabric, Print }
 import ../rules/quilt { Quilt }
 import ../state/document
+import ./field { Field, point_out }
 
 const new_fabric = Fabric { name: "", color: Color { red: 122, green: 59, blue: 105 } }
 const no_name = "Give the fabric a name."
@@ -27,11 +28,16 @@ pub view FabricForm(id: FabricId?, on.save: FabricId, on.close) {
     await router.ask_before_leaving("Leave without saving this fabric?")
   }
 
+  fn refuse(why: Str) {
+    @problem = why
+    point_out("fabric-name")
+  }
+
   fn save() {
     (target, seen) = (id, copy @opened_with)
     named = Fabric { ..@fabric, name: unicode.trim(@fabric.name) }
     match document.change(quilt => store(edit quilt, target, seen, named)) {
-      :refused(message) => @problem = message
+      :refused(message) => refuse(message)
       :stored(stored) => {
         on.save(stored)
         on.close()
@@ -47,7 +53,7 @@ pub view FabricForm(id: FabricId?, on.save: FabricId, on.close) {
       true
     })
 
-    if is_deleted { on.close() } else { @problem = changed_elsewhere }
+    if is_deleted { on.close() } else { refuse(changed_elsewhere) }
   }
 
   <dialog.AlertDialog aria-labelledby="fabric-title" on.close={on.close()}>
@@ -56,19 +62,16 @@ pub view FabricForm(id: FabricId?, on.save: FabricId, on.close) {
         if id is none { "Add a fabric" } else { "Edit fabric" }
       </h2>
       <Trial fabric={@fabric}/>
-      <div>
-        <label>
-          "Name"
-          <input
-            autofocus
-            maxlength="40"
-            autocomplete="off"
-            aria-invalid={@problem == no_name or @problem == name_taken}
-            value={edit @fabric.name}
-          />
-        </label>
-        if @problem is some(message) { <p class="problem" role="alert">{message}</p> }
-      </div>
+      <Field id="fabric-name" label="Name" problem={@problem}>
+        <input
+          id="fabric-name"
+          autofocus
+          maxlength="40"
+          autocomplete="off"
+          aria-invalid={@problem == no_name or @problem == name_taken}
+          value={edit @fabric.name}
+        />
+      </Field>
       <div class="pair">
         <label>
           "Color"
