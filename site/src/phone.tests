@@ -1,5 +1,6 @@
 // What has to be in sight on a small touch screen.
 import test_tabs { BoundingBox, BrowserTab, css, open_blank_tab, role }
+import ./pages { spot }
 
 with test_tabs
 
@@ -114,4 +115,24 @@ test "on a narrow screen, the maker has a line above the width and the height" {
   tab.tap("Add block")
   boxes = ["Maker", "Width", "Height"].map(field => tab.bounding_box(role(:field, field)))
   expect boxes[0].y < boxes[1].y and boxes[1].y == boxes[2].y
+}
+
+// Those of the chosen block's buttons that are wholly inside their bar and on the screen.
+fn buttons_in_reach(tab: BrowserTab, width: Int, height: Int) -> List<BoundingBox> {
+  screen = BoundingBox { x: 0.0, y: 0.0, width: F64(width), height: F64(height) }
+  bar = tab.bounding_box(css(".tools"))
+  tab.bounding_boxes(css(".tools button"))
+    .filter(it => is_inside(it, bar) and is_inside(it, screen))
+}
+
+test "all seven of the chosen block's buttons are on a narrow screen, and large enough to tap" {
+  set_time_limit(3m)
+  (width, height) = each((320, 568), (360, 800), (390, 844))
+  tab = open_phone(width, height)
+  for name in ["A1", "B2"] {
+    tab.tap(spot(name))
+    expect buttons_in_reach(tab, width, height).count(it => it.width >= 44.0 and it.height >= 44.0)
+      == 7
+    tab.tap("Put down")
+  }
 }
