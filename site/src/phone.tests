@@ -4,9 +4,9 @@ import ./pages { spot }
 
 with test_tabs
 
-fn open_phone(width: Int, height: Int) -> BrowserTab {
+fn open_phone(width: Int, height: Int, has_touch: Bool = true) -> BrowserTab {
   tab = open_blank_tab()
-  tab.add_touch_screen()
+  if has_touch { tab.add_touch_screen() }
   tab.resize(width, height)
   tab.visit("/")
   tab
@@ -135,4 +135,29 @@ test "all seven of the chosen block's buttons are on a narrow screen, and large 
       == 7
     tab.tap("Put down")
   }
+}
+
+test "from 320 wide up, the buttons are in reach, and as large as on a wide screen" {
+  set_time_limit(5m)
+  tab = open_phone(1280, 800, has_touch: each(true, false))
+  tab.click(spot(each("A1", "B2")))
+  sizes = tab.bounding_boxes(css(".tools button")).map(it => (it.width.round(), it.height.round()))
+  for width in List.filled_by(20, i => 320 + 8 * i) + [568, 667, 768, 992, 993, 1216, 1217] {
+    tab.resize(width, 700)
+    buttons = buttons_in_reach(tab, width, 700)
+    expect buttons.map(it => (it.width.round(), it.height.round())) == sizes
+    expect buttons.all(it => buttons.count(other => other.overlaps(it)) == 1)
+  }
+}
+
+test "the bar of buttons covers neither a message nor the end of the page" {
+  set_time_limit(5m)
+  tab = open_phone(each(320, 440, 448), 700, has_touch: each(true, false))
+  tab.click(spot("B2"))
+  tab.press("r")
+  bar = tab.bounding_box(css(".tools"))
+  expect not bar.overlaps(tab.bounding_box(css(".toast")))
+  tab.scroll_by(spot("A1"), 0.0, 5000.0)
+  last = tab.bounding_box("Take down unpinned blocks")
+  expect last.y + last.height <= bar.y
 }
