@@ -30,6 +30,11 @@ h2 small { font: 500 0.85rem var(--font-sans); color: var(--muted-foreground); }
   .toasts.over-wall { --toasts-inset: auto 0.5rem 7rem auto; }
 }
 
+/* On a phone, they take two lines. */
+@media (width < 28rem) {
+  .toasts.over-wall { --toasts-inset: auto 0.5rem 10rem auto; }
+}
+
 /* The toasts move into an open dialog, whose buttons are along its bottom. */
 .app dialog .toasts { --toasts-inset: 0.5rem 0.5rem auto auto; }
 

@@ -16,3 +16,8 @@
   .middle { order: -1; padding: 0.5rem 0.25rem 0; gap: 0.5rem; }
   .supplies > :global(.setup) { order: 1; padding-bottom: 7rem; }
 }
+
+/* On a phone, the chosen block's buttons take two lines. */
+@media (width < 28rem) {
+  .supplies > :global(.setup) { padding-bottom: 10rem; }
+}

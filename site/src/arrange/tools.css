@@ -4,7 +4,7 @@
 .chosen { flex: 1; min-width: 0; line-height: 1.25; }
 .chosen > * { display: block; overflow: hidden; white-space: nowrap; text-overflow: ellipsis; }
 .chosen .prompt { color: var(--primary-text); font-weight: 600; }
-.buttons { display: flex; }
+.buttons, .buttons > div { display: flex; }
 
 /* On a tablet, the block's name and its buttons each get a line. */
 @media (62rem < width <= 76rem) {
@@ -18,4 +18,9 @@
   .tools:not(.has-block) { position: static; order: 1; min-height: 0; padding-top: 0; font-size: 0.85rem; }
   .has-block { box-shadow: 0 2px 16px rgb(60 40 15 / 0.5); }
   .chosen { flex-basis: 14rem; }
+}
+
+/* Seven buttons don't fit across a phone, so they take two lines and keep their sizes. */
+@media (pointer: coarse) and (width < 28rem), (width < 23rem) {
+  .buttons { flex-direction: column; align-items: center; }
 }

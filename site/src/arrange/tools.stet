@@ -3,7 +3,7 @@ import icons { Icon }
 import ../drawing/cloth { Thumbnail }
 import ../icon_button { IconButton }
 import ../records/block_form
-import ../rules/block { Block, BlockId }
+import ../rules/block { Block }
 import ../rules/inches
 import ../state/document
 import ../state/hand
@@ -13,14 +13,24 @@ pub view Tools() {
     if hand.chosen is some(block) {
       <Chosen block={block}/>
       <div class="buttons">
-        if hand.spot is not none { <PlacedButtons id={block.id}/> }
-        <IconButton label="Edit block" icon={icons.pencil} on.click={block_form.open(block.id)}/>
-        <IconButton
-          label="Put down"
-          icon={icons.x}
-          data-tip-keys="Esc"
-          on.click={hand.choose(none)}
-        />
+        if hand.spot is not none { <div><PlacedButtons/></div> }
+        <div>
+          if hand.spot is not none {
+            <IconButton
+              label="Back to the basket"
+              icon={icons.shopping_basket}
+              disabled={hand.is_pinned}
+              on.click={hand.take_off(block.id)}
+            />
+          }
+          <IconButton label="Edit block" icon={icons.pencil} on.click={block_form.open(block.id)}/>
+          <IconButton
+            label="Put down"
+            icon={icons.x}
+            data-tip-keys="Esc"
+            on.click={hand.choose(none)}
+          />
+        </div>
       </div>
     } else {
       <p class="muted">{hint()}</p>
@@ -56,7 +66,7 @@ view Chosen(block: Block) {
   </p>
 }
 
-view PlacedButtons(id: BlockId) {
+view PlacedButtons() {
   <IconButton
     label="Turn left"
     icon={icons.rotate_ccw}
@@ -85,10 +95,4 @@ view PlacedButtons(id: BlockId) {
       if hand.is_pinned { "Unpin" } else { "Pin" }
     </span>
   </button>
-  <IconButton
-    label="Back to the basket"
-    icon={icons.shopping_basket}
-    disabled={hand.is_pinned}
-    on.click={hand.take_off(id)}
-  />
 }
