@@ -161,3 +161,14 @@ test "the bar of buttons covers neither a message nor the end of the page" {
   last = tab.bounding_box("Take down unpinned blocks")
   expect last.y + last.height <= bar.y
 }
+
+test "from 320 wide up, each screen's tab is wholly in sight" {
+  tab = open_phone(320, 568)
+  for width in [320, 340, 360, 368, 390] {
+    tab.resize(width, 568)
+    row = tab.bounding_box(css(".screens"))
+    expect row.x >= 0.0 and row.x + row.width <= F64(width)
+    expect tab.bounding_boxes(role(:tab))
+      .all(it => it.x >= row.x and it.x + it.width <= row.x + row.width)
+  }
+}
