@@ -42,6 +42,10 @@ h1 { margin: 0.2rem 0 0; font: 600 0.68rem var(--font-sans); letter-spacing: 0.1
   .screens { order: 1; width: 100%; justify-content: center; }
 }
 
+@media (width < 22rem) {
+  .screens { gap: 0; justify-content: space-between; }
+}
+
 @media print {
   .app { min-height: 0; background: none; }
   .masthead, main > .alert { display: none; }
