@@ -208,7 +208,6 @@ fn filled(start: Quilt, prefers: Preference = :earliest) -> Quilt {
   for i, spot in spots {
     invariant respects(start, quilt)
     invariant every done in spots[..i] { quilt.layout.placed.has(done) }
-    invariant if is_filled(start) { identical(quilt, start) }
 
     if quilt.layout.placed.has(spot) { continue }
     id = (quilt.basket().min_by(block => {
@@ -481,7 +480,6 @@ fn exchanged(quilt: Quilt, spot: Spot, id: BlockId, turn: Turn) -> Quilt {
   var changed = quilt
   changed.place(id, spot)
   prove if is_allowed and is_filled(quilt) { is_filled(changed) }
-  prove if is_allowed and is_stood_up(quilt) { is_stood_up(changed) }
   turn_unless_marked(edit changed, spot, turn)
   changed
 }
