@@ -1,10 +1,29 @@
 // A quilt with a border, on the wall and in the sewing order.
-import test_tabs { css }
+import test_tabs { css, open_tab }
 import ./pages { finished_size, on_sheet, open_with, spot, wall }
 import ./rules/helpers { brought_to, four_solids, framed_quilt, with_border }
 import ./rules/sample
 
 with test_tabs
+
+// This is README.md's example.
+test "the sample is framed, and then brought to a size" {
+  set_time_limit(120s)
+  tab = open_tab("/")
+  expect tab.count(css(".flag")) == 4 and tab.texts(css(".ruler")) == [`Every row finishes at 60⅝"`]
+  tab.type("Frames", `1"`)
+  expect tab.texts(css(".ruler")) == [`The quilt finishes at 72½" × 58"`]
+  tab.type("Border", "To a size")
+  for (field, typed) in [("Finished width", "80"), ("Finished height", "66")] {
+    tab.type(field, typed)
+    tab.press("enter")
+  }
+
+  expect finished_size(tab) == `80" × 66"`
+  expect on_sheet(tab, ".yardage strong") == ["2⅞ yd of Muslin"]
+  expect on_sheet(tab, ".steps li").last()
+    == `Press toward the border. The whole should measure 80½" × 66½".`
+}
 
 test "the border is drawn to scale in its own fabric, and has its own list and steps" {
   var quilt = brought_to(framed_quilt(), 288, 321)

@@ -1,4 +1,4 @@
-import test_tabs { css }
+import test_tabs { css, open_tab }
 import ./pages { open_with, small_quilt, spot, wall }
 
 with test_tabs
@@ -17,6 +17,17 @@ test "a block is chosen, turned, moved and pinned with keys alone" {
     == "B2: #2 Housetop by June, turned a quarter right, pinned"
   for key in ["ctrl+z", "ctrl+z"] { tab.press(key) }
   expect wall(tab) == ["#1 Ruth", "#2 June", "#3 Pearl", "#4 Ida"]
+}
+
+test "M moves the chosen block to the next spot that's pressed, and E edits it" {
+  tab = open_tab("/")
+  tab.click(spot("A1"))
+  tab.press("m")
+  expect tab.has_text(css(".tools"), "Now choose its spot on the quilt.")
+  tab.click(spot("D5"))
+  expect (wall(tab)[0], wall(tab)[19]) == ("#13 Willa Mae", "#20 Lucille")
+  tab.press("e")
+  expect tab.is_visible("Edit block #20")
 }
 
 test "typing in a field, or on another screen, leaves the chosen block alone" {

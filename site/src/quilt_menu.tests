@@ -1,6 +1,6 @@
 import json
 import test_tabs { BrowserTab, css, open_tab }
-import ./pages { finished_size, marked_in, open_with, saved_in, small_quilt, spot, wall }
+import ./pages { finished_size, marked_in, on_sheet, open_with, saved_in, small_quilt, spot, wall }
 import ./rules/fabric { Fabric }
 import ./rules/helpers { empty_quilt, framed_quilt, with_border, with_marks }
 
@@ -81,6 +81,14 @@ test "a saved copy has the whole quilt, under its name" {
   renamed.title = "Raffle"
   expect tab.downloads().map(file => (file.name, json.try_decode<Quilt>(file.body.utf8_lossy())))
     == [("Raffle.json", some(renamed))]
+}
+
+test "a quilt with no name has a plain one on its sewing order, and on its copy" {
+  tab = open_tab("/")
+  tab.type("Quilt's name", "")
+  expect on_sheet(tab, ".sheet h2") == ["Group quilt"]
+  choose(tab, "Save a copy")
+  expect tab.downloads().map(file => file.name) == ["Quilt.json"]
 }
 
 test "a copy opens, unless it's damaged or uses a block twice" {

@@ -67,6 +67,12 @@ test "a press on another block only chooses it, unless Move was pressed" {
   expect wall(tab) == ["#1 Ruth", "#3 Pearl", "B1", "#4 Ida"]
 }
 
+test "a press on an empty spot, with no block chosen, says what to do" {
+  tab = open_tab("/")
+  for target in ["Take down unpinned blocks", spot("A1")] { tab.click(target) }
+  expect tab.is_visible("Choose a block first, and then its spot.")
+}
+
 test "a pinned block stays, and the page says why" {
   tab = open_with(small_quilt())
   tab.click(spot("A1"))

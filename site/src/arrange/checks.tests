@@ -122,6 +122,15 @@ test "filler against a single edge isn't flagged, as a strip or as a plain patch
   expect listed(tab).is_empty() and tab.count(css(".plain-patch")) == 1
 }
 
+test "a fabric that runs through a plain patch isn't flagged" {
+  fabrics: List<FabricId> = [1, 2, 1, 3, 4, 5]
+  blocks = List.filled_by(6, i => block_by(circle[i], edges: List.filled(4, fabrics[i])))
+  var quilt = quilt_of(2, 3, blocks)
+  quilt.remove_block(2)
+  quilt.rules.makers_inside = false
+  expect open_with(quilt).is_visible("This layout keeps the circle's rules.")
+}
+
 // A block each from the whole circle, in a checkerboard of red and blue.
 fn checkerboard() -> Quilt {
   quilt_of(

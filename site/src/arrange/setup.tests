@@ -1,5 +1,5 @@
 import json
-import test_tabs { BrowserTab, css }
+import test_tabs { BrowserTab, css, open_tab }
 import ../pages { finished_size, on_sheet, open_with, small_quilt, spot, wall }
 import ../rules/helpers { block_by, brought_to, framed_quilt, quilt_of, with_border }
 import ../rules/quilt { Seam, Sewing, StripWidth }
@@ -111,6 +111,22 @@ test "a length that's refused is outlined with its reason, and changes nothing" 
   expect tab.is_disabled("Undo") and tab.texts(css(".ruler strong")) == [`34" × 35"`]
   enter(tab, field, "12")
   expect tab.count(css(".problem")) == 0 and not tab.is_disabled("Undo")
+}
+
+test "a refused length is dropped on leaving Arrange, and a new quilt keeps the frames and border" {
+  set_time_limit(120s)
+  tab = open_tab("/")
+  tab.type("Border", "Even")
+  enter(tab, "Border width", "13")
+  expect tab.texts(css(".problem")) == [`It has to be from 1" to 12".`]
+  expect finished_size(tab) == `66⅝" × 56¾"`
+  expect tab.value("Border width") == "3" and tab.count(css(".problem")) == 0
+
+  tab.type("Frames", `1"`)
+  for label in ["New, open or save", "Start a new quilt", "Start it"] { tab.click(label) }
+  expect tab.value("Frames") == "8" and tab.value("Border width") == "3"
+  expect tab.texts(css(".ruler strong")) == [`76" × 62"`]
+    and tab.is_visible("Nothing is placed yet.")
 }
 
 test "the border is saved, and Undo brings back it and its field" {

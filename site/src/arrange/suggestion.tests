@@ -3,8 +3,10 @@ import test_tabs { css, open_tab, wait }
 import ../pages {
   finished_size, on_sheet, open_with, saved_in, small_quilt, spot, suggest_in, wall,
 }
-import ../rules/block { Block }
-import ../rules/helpers { block_by, brought_to, four_solids, framed_quilt, quilt_of, tall_blocks }
+import ../rules/block { Block, FabricId }
+import ../rules/helpers {
+  block_by, brought_to, circle, four_solids, framed_quilt, quilt_of, tall_blocks,
+}
 import ../rules/layout { Spot }
 import ../rules/quilt { Quilt, Sewing }
 
@@ -131,6 +133,21 @@ test "a count that doesn't change is said to have stayed" {
   )
   before = Score { flags: flags.0, strips: strips.0, filler_area: 9 }
   expect comparison(before, Score { flags: flags.1, strips: strips.1, filler_area: 8 }) == said
+}
+
+test "less filler cloth is better, though neither count changes" {
+  set_time_limit(120s)
+  blocks = List.filled_by(9, i => {
+    (width, height) = if i == 8 { (102, 100) } else { (100, 102) }
+    block_by(circle[i], width: width, height: height, edges: List.filled(4, FabricId(i + 1)))
+  })
+
+  var quilt = quilt_of(3, 3, blocks)
+  (quilt.frames, quilt.rules.makers_inside) = (8, false)
+  tab = open_with(quilt)
+  expect finished_size(tab) == `42¾" × 42¾"`
+  expect suggest_in(tab) == "Flags stayed at 0, and filler strips stayed at 36."
+  expect finished_size(tab) is `42" × 42¾"` | `42¾" × 42"`
 }
 
 test "one of anything is in the singular" {

@@ -1,4 +1,4 @@
-import test_tabs { BrowserTab, css, open_tab }
+import test_tabs { BrowserTab, css, open_tab, role }
 import ../pages { open_with, small_quilt, spot, wall }
 
 with test_tabs
@@ -50,6 +50,27 @@ test "adding another keeps the maker, and a second press doesn't add the same bl
   tab.click("Save and add another")
   tab.click("Save and add another")
   expect tab.is_visible("Add block #7") and tab.value("Maker") == "Willa" and basket(tab).size == 2
+}
+
+test "adding another keeps the pattern and the fabrics, and Undo frees the block's number" {
+  set_time_limit(120s)
+  tab = open_tab("/")
+  tab.click("Add block")
+  fill(tab, "Ida", "12", "12")
+  for label in ["Pinwheel", "Cheddar", "Save and add another"] { tab.click(label) }
+  expect tab.is_visible("Add block #24") and tab.is_focused(role(:field, "Maker"))
+  expect ["Maker", "Width", "Height"].map(field => tab.value(field)) == ["Ida", "", ""]
+  expect tab.attribute("Pinwheel", "aria-pressed") == "true"
+  expect tab.texts(css(".part small"))[..4].all(name => name == "Cheddar")
+  for label in ["Cancel", "Undo", "Add block"] { tab.click(label) }
+  expect tab.is_visible("Add block #23")
+}
+
+test "the makers whose names have what's typed are offered" {
+  tab = open_tab("/")
+  tab.click("Add block")
+  tab.type("Maker", "ll")
+  expect tab.texts(css("dialog [role=option]")) == ["Lucille", "Willa Mae"]
 }
 
 test "correcting a placed block's size changes its row's filler" {

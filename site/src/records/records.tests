@@ -1,5 +1,5 @@
 import json
-import test_tabs { css }
+import test_tabs { css, open_tab }
 import ../pages { open_with, saved_in, small_quilt }
 import ../rules/block { Block }
 import ../rules/fabric { Fabric }
@@ -18,6 +18,15 @@ test "the table gives each block's maker, size and place, and sorts by size" {
   expect tab.texts(css("tbody td:nth-child(3)")) == [`12"`, `12¼"`, `12½"`, `12½"`, `13½"`]
   tab.click("Edit #3 Housetop")
   expect tab.value(css("#maker")) == "Pearl"
+}
+
+test "the table is searched by pattern, and by place" {
+  tab = open_tab("/")
+  tab.click("Blocks & fabrics")
+  tab.type(css("input[type=search]"), "Pine Burr")
+  expect tab.texts(css("tbody td:first-child")) == ["#5 Pine Burr", "#7 Pine Burr"]
+  tab.type(css("input[type=search]"), "Basket")
+  expect tab.texts(css("tbody td:first-child")) == ["#21 Hourglass", "#22 Bars"]
 }
 
 test "each maker's blocks are counted" {
