@@ -100,8 +100,7 @@ fn fabric_flags(quilt: Quilt, meetings: [Meeting]) -> List<Flag> {
 
 // The fabric on this side of a spot, as its block has been turned.
 fn edge_at(quilt: Quilt, spot: Spot, side: Side) -> FabricId? {
-  placed = try quilt.layout.placed.get(spot)
-  quilt.block(placed.block).outline.turned(placed.turn).edges.at(side)
+  quilt.outline_of(try quilt.layout.placed.get(spot)).edges.at(side)
 }
 
 fn neighbor_flags(quilt: Quilt, meetings: [Meeting]) -> List<Flag> {

@@ -487,7 +487,7 @@ fn middle(lengths: [Int]) -> Int {
 }
 
 fn placed_outlines(quilt: Quilt) -> List<Outline> {
-  quilt.layout.placed.values().map(it => quilt.block(it.block).outline.turned(it.turn))
+  quilt.layout.placed.values().map(placed => quilt.outline_of(placed))
 }
 
 // Makes all that's in a row the same height.
@@ -521,7 +521,7 @@ fn level_row(quilt: Quilt, row: Int, usual: Cut) -> Row {
 
 fn bare_unit(quilt: Quilt, spot: Spot, patch: Cut) -> Unit {
   placed = quilt.layout.placed.get(spot) else return Unit { placed: none, size: patch }
-  outline = quilt.block(placed.block).outline.turned(placed.turn)
+  outline = quilt.outline_of(placed)
   Unit { placed, size: Cut { width: outline.width, height: outline.height } }
 }
 

@@ -1,10 +1,10 @@
 // Everything that's saved about one quilt.
 import json { Json }
 import unicode
-import ./block { Block, BlockId, FabricId, Turn }
+import ./block { Block, BlockId, FabricId, Outline, Turn }
 import ./border { Border, Fit, Goal }
 import ./fabric { Fabric }
-import ./layout { Layout, Lines, Spot }
+import ./layout { Layout, Lines, Placed, Spot }
 
 // What the circle has agreed to watch for. Each can be switched off.
 pub data Rules {
@@ -81,6 +81,11 @@ pub fn Quilt.fabric(self, id: FabricId) -> read Fabric {
 
 pub fn Quilt.block_at(self, spot: Spot) -> read Block? {
   @block((try @layout.placed.get(spot)).block)
+}
+
+// A placed block's outline as it lies, once it's turned.
+pub fn Quilt.outline_of(self, placed: Placed) -> Outline {
+  @block(placed.block).outline.turned(placed.turn)
 }
 
 pub fn Quilt.is_on_quilt(self, maker: Str) -> Bool {

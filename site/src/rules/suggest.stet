@@ -264,7 +264,7 @@ fn all_lying(start: Quilt, is_wide: Bool) -> Quilt {
 
   var quilt = start
   for spot, placed in start.layout.placed {
-    outline = start.block(placed.block).outline.turned(placed.turn)
+    outline = start.outline_of(placed)
     if outline.width != outline.height and (outline.width > outline.height) != is_wide {
       Move { here: spot, there: spot, turn_here: :right, turn_there: :upright }.make(edit quilt)
     }
@@ -290,8 +290,7 @@ fn tallest_first(start: Quilt) -> Quilt {
 }
 
 fn height_at(quilt: Quilt, spot: Spot) -> Int {
-  placed = quilt.layout.placed.get(spot) else return 0
-  quilt.block(placed.block).outline.turned(placed.turn).height
+  quilt.outline_of(quilt.layout.placed.get(spot) else return 0).height
 }
 
 // Tries one change. `progress` runs from 0 to 1 over the whole search, and the further along it is,
