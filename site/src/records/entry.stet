@@ -2,7 +2,7 @@
 import unicode
 import ../drawing/motifs { Part, fabric_of }
 import ../rules/block {
-  Block, BlockId, Edges, FabricId, Length, Outline, longest_side, shortest_side,
+  Block, BlockId, Edges, FabricId, Length, Outline, longest_side, shortest_side, standard_side,
 }
 import ../rules/fabric { Fabric }
 import ../rules/inches
@@ -41,8 +41,8 @@ pub fn Entry.blank(quilt: Quilt) -> Entry {
     others.get(2) else quilt.filler,
   ]
   outline = Outline {
-    width: 100,
-    height: 100,
+    width: standard_side,
+    height: standard_side,
     edges: Edges { top: edge, right: edge, bottom: edge, left: edge },
   }
 

@@ -5,6 +5,9 @@ import ./fabric { Fabric }
 pub const shortest_side = 3 * 8
 pub const longest_side = 36 * 8
 
+// The commonest block is cut 12½" square, to finish at a foot. It stands in where no size is known.
+pub const standard_side = 12 * 8 + 4
+
 // A block's side as it's measured, from raw edge to raw edge, in eighths of an inch.
 pub type Length = Int where shortest_side <= it <= longest_side
 pub type BlockId = Int where 1 <= it

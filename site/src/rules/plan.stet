@@ -1,5 +1,5 @@
 // Works out every piece of the quilt top, at the size that it's cut.
-import ./block { Outline, Side }
+import ./block { Outline, Side, standard_side }
 import ./border { Goal, can_border }
 import ./fillers
 import ./inches
@@ -25,6 +25,9 @@ pub data Unit {
 
 // A row's height, and the plan's width, are finished sizes.
 pub data Row { units: List<Unit>, height: Int }
+
+// Rows that have been brought to one length, which is their finished `width`.
+data EvenRows { rows: List<Row>, width: Int }
 
 // Its width and height are those of the joined rows, without the border.
 pub type Plan {
@@ -301,7 +304,12 @@ pub fn plan(quilt: Quilt) -> Plan {
   }
 
   sewing = quilt.sewing
-  (rows, width) = if quilt.has_frames() { framed_rows(quilt) } else { evened_rows(quilt) }
+  EvenRows { rows, width } = if quilt.has_frames() {
+    framed_rows(quilt)
+  } else {
+    evened_rows(quilt)
+  }
+
   fitted = match quilt.border {
     some(it) => it.fit.margins(width, rows.sum(row => row.height), sewing.narrowest_strip)
     none => some(Margins {})
@@ -336,24 +344,23 @@ pub proof fn basket_changes_nothing(quilt: Quilt, other: Quilt) {
   if quilt.frames > 0 {
     (a, b) = (framed_rows(other), framed_rows(quilt))
     prove every r in 0..quilt.layout.rows {
-      every c in 0..quilt.layout.columns { a.0[r].units[c] == b.0[r].units[c] }
+      every c in 0..quilt.layout.columns { a.rows[r].units[c] == b.rows[r].units[c] }
     }
 
-    prove every r in 0..quilt.layout.rows { identical(a.0[r], b.0[r]) }
+    prove every r in 0..quilt.layout.rows { identical(a.rows[r], b.rows[r]) }
     prove identical(a, b)
   } else {
     (a, b) = (evened_rows(other), evened_rows(quilt))
-    prove a.1 == b.1
-    prove every r in 0..quilt.layout.rows { identical(a.0[r], b.0[r]) }
+    prove a.width == b.width
+    prove every r in 0..quilt.layout.rows { identical(a.rows[r], b.rows[r]) }
     prove identical(a, b)
   }
 }
 
-// Returns the rows, and the length that each finishes at.
-fn framed_rows(quilt: Quilt) -> (List<Row>, Int) {
-  claim follows_layout(result.0, quilt)
-  claim every row in result.0 { is_rectangle(row, result.1, quilt.sewing) }
-  claim every row in result.0 {
+fn framed_rows(quilt: Quilt) -> EvenRows {
+  claim follows_layout(result.rows, quilt)
+  claim every row in result.rows { is_rectangle(row, result.width, quilt.sewing) }
+  claim every row in result.rows {
     every unit in row.units {
       fills(unit, framed_size(quilt), max(quilt.frames, quilt.sewing.narrowest_strip))
     }
@@ -361,7 +368,7 @@ fn framed_rows(quilt: Quilt) -> (List<Row>, Int) {
 
   size = framed_size(quilt)
   rows = List.filled_by(quilt.layout.rows, row => framed_row(quilt, row, size))
-  (rows, quilt.layout.columns * finished(size.width, quilt.sewing))
+  EvenRows { rows, width: quilt.layout.columns * finished(size.width, quilt.sewing) }
 }
 
 // What every framed block and plain patch measures.
@@ -399,11 +406,10 @@ fn framed_unit(quilt: Quilt, spot: Spot, size: Cut) -> Unit {
   }
 }
 
-// Returns the rows, and the length that each finishes at.
-fn evened_rows(quilt: Quilt) -> (List<Row>, Int) {
-  claim follows_layout(result.0, quilt)
-  claim every row in result.0 { is_rectangle(row, result.1, quilt.sewing) }
-  claim has_no_needless_filler(result.0, result.1, usual_block(quilt), quilt.sewing)
+fn evened_rows(quilt: Quilt) -> EvenRows {
+  claim follows_layout(result.rows, quilt)
+  claim every row in result.rows { is_rectangle(row, result.width, quilt.sewing) }
+  claim has_no_needless_filler(result.rows, result.width, usual_block(quilt), quilt.sewing)
 
   sewing = quilt.sewing
   usual = usual_block(quilt)
@@ -414,7 +420,7 @@ fn evened_rows(quilt: Quilt) -> (List<Row>, Int) {
     short_rows.size,
     r => lengthened(short_rows[r], width - lengths[r], usual, sewing),
   )
-  (rows, width)
+  EvenRows { rows, width }
 }
 
 // A plain patch can be cut wider by as little as an eighth, so only the rows that have none need
@@ -459,14 +465,15 @@ pub fn Row.added_length(self, sewing: Sewing) -> Int {
 // What an empty spot starts from. It has the middle one of the placed blocks' widths, and of their
 // heights, as they lie. An empty wall goes by the basket's blocks, upright.
 fn usual_block(quilt: Quilt) -> Cut {
+  spec twelve_and_a_half_inches = 100
   claim if quilt.blocks.is_empty() {
-    result == Cut { width: 100, height: 100 }
+    result == Cut { width: twelve_and_a_half_inches, height: twelve_and_a_half_inches }
   } else {
     is_middle(result.width, lengths_along(:top, quilt))
       and is_middle(result.height, lengths_along(:left, quilt))
   }
 
-  if quilt.blocks.is_empty() { return Cut { width: 100, height: 100 } }
+  if quilt.blocks.is_empty() { return Cut { width: standard_side, height: standard_side } }
   outlines = if quilt.layout.placed.is_empty() {
     quilt.blocks.values().map(block => block.outline)
   } else {
