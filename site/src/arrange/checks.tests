@@ -2,7 +2,7 @@ import test_tabs { BrowserTab, css }
 import ../pages { open_with, small_quilt, spot, wide_quilt }
 import ../rules/block { FabricId }
 import ../rules/helpers { Sample, block_by, circle, four_solids, quilt_of }
-import ../rules/plan
+import ../rules/plan/plan
 import ../rules/quilt { Rules }
 import ../rules/tiles
 

@@ -4,7 +4,7 @@ import ../records/entry { length_problem }
 import ../rules/border { Fit, Goal, largest_quilt, narrowest_border, smallest_quilt, widest_border }
 import ../rules/inches
 import ../rules/layout { Lines, fewest_lines, most_lines }
-import ../rules/plan
+import ../rules/plan/plan
 import ../rules/quilt { Quilt }
 import ../state/document
 

@@ -4,7 +4,7 @@ import ../drawing/arrow { Arrow, mark_in_words }
 import ../drawing/top { QuiltTop }
 import ../rules/inches
 import ../rules/layout { Spot }
-import ../rules/plan { Row }
+import ../rules/plan/pieces { Row }
 import ../rules/tiles { Tile }
 import ../state/document
 import ../state/hand

@@ -1,6 +1,6 @@
 // Draws the quilt top to scale. One unit is an eighth of an inch.
 import ../rules/block { Block, Turn }
-import ../rules/plan { Plan }
+import ../rules/plan/plan { Plan }
 import ../rules/quilt { Quilt }
 import ../rules/tiles { Area, Tile }
 import ./cloth { Patchwork }

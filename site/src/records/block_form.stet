@@ -8,7 +8,7 @@ import ../drawing/cloth { Thumbnail }
 import ../rules/block { Block, BlockId }
 import ../rules/fabric { Fabric }
 import ../rules/inches
-import ../rules/plan
+import ../rules/plan/pieces { finished }
 import ../rules/quilt { Quilt }
 import ../state/document
 import ./entry { Entry, length_problem, maker_problem }
@@ -182,7 +182,7 @@ view Preview(entry: Entry) {
     <figcaption>
       if entry.block() is some(block) {
         sewing = document.quilt.sewing
-        "It finishes at {inches.show_size(plan.finished(block.outline.width, sewing), plan.finished(block.outline.height, sewing))}."
+        "It finishes at {inches.show_size(finished(block.outline.width, sewing), finished(block.outline.height, sewing))}."
       } else {
         "Measure in inches, from raw edge to raw edge."
       }

@@ -1,6 +1,6 @@
 import json
 import ./helpers { AnySize, Sample, Spare, brought_to, framed_quilt, with_border, with_spare }
-import ./plan { plan }
+import ./plan/plan { plan }
 import ./quilt { Quilt }
 import ./suggest { score }
 

@@ -2,7 +2,8 @@
 import ./block { FabricId, Side }
 import ./fillers
 import ./layout { Spot }
-import ./plan { Cut, Plan }
+import ./plan/pieces { Cut }
+import ./plan/plan { Plan }
 import ./quilt { Quilt, Seam }
 import ./surround { Strip }
 

@@ -1,6 +1,6 @@
 import ./border { Fit }
 import ./helpers { AnySize, HalfInches, Sample, with_border, with_frames }
-import ./plan { plan }
+import ./plan/plan { plan }
 import ./tiles { Area }
 
 fn batch(count: Size, short_side: Int, long_side: Int) -> Batch {

@@ -1,7 +1,7 @@
 import ./block { Block }
 import ./helpers { HalfInches, Sample, block_by, quilt_of, with_frames }
 import ./picture { Touch, touches }
-import ./plan { plan }
+import ./plan/plan { plan }
 import ./quilt { Rules }
 import ./sample
 import ./tiles { meetings, tiles }

@@ -2,7 +2,7 @@ import ./block { Block, BlockId, Edges, FabricId, Length, Outline, Turn }
 import ./border { Fit, Goal, QuiltSide }
 import ./fabric { Color, Fabric }
 import ./layout { Lines }
-import ./plan { plan }
+import ./plan/plan { plan }
 import ./quilt { FrameWidth, Quilt, Rules, Sewing }
 
 const gray = Color { red: 128, green: 128, blue: 128 }

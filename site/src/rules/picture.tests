@@ -1,7 +1,7 @@
 // A slow model of which blocks meet. It paints the top in squares of an eighth of an inch, and
 // then looks rightward and downward from every square of every block.
 import ./layout { Spot }
-import ./plan { plan }
+import ./plan/plan { plan }
 import ./quilt { Quilt }
 import ./tiles { Area, border_strips, tiles }
 

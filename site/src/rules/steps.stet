@@ -3,7 +3,9 @@ import ./block { BlockId }
 import ./cutting
 import ./inches
 import ./layout { row_name }
-import ./plan { Cut, Plan, Unit, sewn_width, with_seams }
+import ./plan/pieces { Cut, Unit, with_seams }
+import ./plan/plan { Plan }
+import ./plan/promises { sewn_width }
 import ./surround { Pair, Strip, Surround, sews_true }
 
 // One of the things that are joined side by side to make a row.

@@ -6,7 +6,7 @@ import ./helpers {
   with_frames, with_spare,
 }
 import ./layout { Spot }
-import ./plan { plan }
+import ./plan/plan { plan }
 import ./quilt { Quilt }
 import ./sample
 import ./tiles

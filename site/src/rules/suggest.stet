@@ -4,7 +4,8 @@ import random
 import ./block { BlockId, Outline, Turn }
 import ./flags
 import ./layout { Placed, Spot, adds_no_pins, is_same_size, keeps_blocks, keeps_pins }
-import ./plan { Plan }
+import ./plan/pieces { finished }
+import ./plan/plan { Plan }
 import ./quilt { Quilt, differs_only_in_layout }
 import ./tiles
 
@@ -229,8 +230,8 @@ type Preference = earliest | roomiest | closest
 // Compares a block with one spot's share of the size that's asked for. Lower is better.
 fn Preference.misfit(self, outline: Outline, quilt: Quilt) -> Int {
   goal = quilt.goal() else return 0
-  across = plan.finished(outline.width, quilt.sewing) - goal.width / quilt.layout.columns
-  down = plan.finished(outline.height, quilt.sewing) - goal.height / quilt.layout.rows
+  across = finished(outline.width, quilt.sewing) - goal.width / quilt.layout.columns
+  down = finished(outline.height, quilt.sewing) - goal.height / quilt.layout.rows
   match self {
     :earliest => 0
     :roomiest => max(across, down)

@@ -1,7 +1,7 @@
 // The strips that are sewn round a rectangle, at the sizes that they're cut.
 import ./block { Side }
 import ./margins { Margins }
-import ./plan { Cut, with_seams }
+import ./plan/pieces { Cut, with_seams }
 import ./quilt { Sewing }
 
 // `length` runs along the edge that the strip is sewn to.

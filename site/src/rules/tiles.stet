@@ -3,7 +3,8 @@
 import ./block { BlockId, Side }
 import ./layout { Placed, Spot }
 import ./margins { Margins }
-import ./plan { Cut, Plan, Row, Unit, finished }
+import ./plan/pieces { Cut, Row, Unit, finished }
+import ./plan/plan { Plan }
 import ./quilt { Sewing }
 
 // This is measured from the top left corner of the finished top.

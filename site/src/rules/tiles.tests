@@ -1,6 +1,6 @@
 import ./helpers { AnySize, HalfInches, Sample, brought_to, with_border, with_frames }
 import ./picture { Touch, touches }
-import ./plan { plan }
+import ./plan/plan { plan }
 import ./quilt { Quilt }
 
 test "each block lies on its spot at its finished size, in reading order" (sample: Sample) {

@@ -1,7 +1,7 @@
 // One row's pieces as they're laid out before sewing, at their cut sizes and a little apart.
 import ../drawing/cloth { Patchwork }
 import ../rules/layout { Placed, Spot }
-import ../rules/plan { Cut, Row, Unit }
+import ../rules/plan/pieces { Cut, Row, Unit }
 import ../rules/surround { Surround }
 import ../state/document
 

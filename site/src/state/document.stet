@@ -3,7 +3,7 @@ import storage
 import extra/undo
 import ../rules/flags
 import ../rules/listing
-import ../rules/plan
+import ../rules/plan/plan
 import ../rules/quilt { Quilt }
 import ../rules/sample
 import ../rules/tiles

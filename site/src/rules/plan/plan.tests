@@ -1,5 +1,5 @@
-import ./block { Block, Length }
-import ./helpers { Sample, block_by, empty_quilt, framed_quilt, quilt_of }
+import ../block { Block, Length }
+import ../helpers { Sample, block_by, empty_quilt, framed_quilt, quilt_of }
 
 fn sized(sizes: [(Int, Int)]) -> Quilt {
   quilt_of(2, 2, sizes.map(((width, height)) => block_by("Ruth", width: width, height: height)))

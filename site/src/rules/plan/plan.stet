@@ -1,33 +1,18 @@
 // Works out every piece of the quilt top, at the size that it's cut.
-import ./block { Outline, Side, standard_side }
-import ./border { Goal, can_border }
-import ./fillers
-import ./inches
-import ./layout { Placed, Spot }
-import ./margins { Margins, is_centered }
-import ./quilt { Quilt, Sewing }
-import ./surround { Surround, sews_true, surround }
-
-// A size from raw edge to raw edge, with a seam allowance on all four sides.
-pub data Cut { width: Int, height: Int }
-
-// What goes on one spot. If the spot has no block, `size` is that of a plain patch of filler.
-pub data Unit {
-  placed: Placed?,
-  size: Cut,
-  // A strip that makes a short block as tall as its row.
-  below: Cut? = none,
-  // A strip to the right, which makes a short row as long as the others.
-  beside: Cut? = none,
-  // Four strips round a block, in place of those two.
-  frame: Margins? = none,
+import ../block { Outline, standard_side }
+import ../border { Goal, can_border }
+import ../fillers
+import ../inches
+import ../layout { Spot }
+import ../margins { Margins, is_centered }
+import ../quilt { Quilt, Sewing }
+import ../surround { Surround, sews_true, surround }
+import ./pieces { Cut, EvenRows, Row, Unit, bare_unit, finished, with_seams }
+import ./promises {
+  bare_length, could_gain, fills, follows_layout, has_even_patches, has_least_height,
+  has_no_needless_filler, is_longest, is_middle, is_rectangle, is_square_in_row, is_untrimmed,
+  lengths_along, sewn_width,
 }
-
-// A row's height, and the plan's width, are finished sizes.
-pub data Row { units: List<Unit>, height: Int }
-
-// Rows that have been brought to one length, which is their finished `width`.
-data EvenRows { rows: List<Row>, width: Int }
 
 // Its width and height are those of the joined rows, without the border.
 pub type Plan {
@@ -56,11 +41,6 @@ pub type Plan {
     }
   }
 
-// What shows of a cut length, once both of its ends are in seams.
-pub fn finished(cut: Int, sewing: Sewing) -> Int { cut - 2 * sewing.seam }
-
-pub fn with_seams(finished_length: Int, sewing: Sewing) -> Int { finished_length + 2 * sewing.seam }
-
 pub fn Plan.height(self) -> Int { @rows.sum(row => row.height) }
 
 // The quilt's finished size, with its border.
@@ -82,181 +62,6 @@ pub fn Plan.size_warning(self) -> Text? {
   goal = try @missed
   (made, asked) = (inches.show_size(@width, @height()), inches.show_size(goal.width, goal.height))
   "The blocks make {made}, so a border can't bring the quilt to {asked}."
-}
-
-pub fn Unit.finished_width(self, sewing: Sewing) -> Int {
-  finished(@size.width, sewing)
-    + (if @frame is some(frame) { frame.across() } else { 0 })
-    + if @beside is some(strip) { finished(strip.width, sewing) } else { 0 }
-}
-
-pub fn Unit.framing(self, sewing: Sewing) -> Surround? { surround(@size, try @frame, sewing) }
-
-// The spec functions here say what a plan has to be. They do their own arithmetic, so that a slip
-// in the code's can't hide in them.
-pub spec fn sewn_width(unit: Unit, seam: Int) -> Int {
-  framing = if unit.frame is some(frame) { frame.left + frame.right } else { 0 }
-  unit.size.width
-    - 2 * seam
-    + framing
-    + if unit.beside is some(strip) { strip.width - 2 * seam } else { 0 }
-}
-
-// The unit is a rectangle as tall as its row, and none of its strips is too thin to sew.
-spec fn is_square_in_row(unit: Unit, height: Int, sewing: Sewing) -> Bool {
-  lost = 2 * sewing.seam
-  if unit.frame is some(frame) {
-    return unit.below is none
-      and unit.beside is none
-      and frame.top + unit.size.height - lost + frame.bottom == height
-      and shows_at_least(frame, sewing.narrowest_strip)
-  }
-
-  is_tall_enough = match unit.below {
-    some(strip) => unit.size.height - lost + strip.height - lost == height
-      and strip.width == unit.size.width
-      and strip.height - lost >= sewing.narrowest_strip
-    none => unit.size.height - lost == height
-  }
-
-  is_tall_enough
-    and if unit.beside is some(strip) {
-      strip.height - lost == height and strip.width - lost >= sewing.narrowest_strip
-    }
-}
-
-spec fn shows_at_least(frame: Margins, least: Int) -> Bool {
-  frame.left >= least and frame.right >= least and frame.top >= least and frame.bottom >= least
-}
-
-// The unit has the block that the layout puts there, at its whole size.
-spec fn is_untrimmed(unit: Unit, quilt: Quilt, spot: Spot) -> Bool {
-  unit.placed == quilt.layout.placed.get(spot)
-    and if unit.placed is some(placed) {
-      outline = quilt.block(placed.block).outline
-      is_on_side = placed.turn is :right | :left
-      unit.size.width == (if is_on_side { outline.height } else { outline.width })
-        and unit.size.height == (if is_on_side { outline.width } else { outline.height })
-    }
-}
-
-// Whether each of the row's blocks could be brought to this height, with no strip or a whole one.
-spec fn could_be_as_tall(row: Row, height: Int, sewing: Sewing) -> Bool {
-  every unit in row.units {
-    shortfall = height - (unit.size.height - 2 * sewing.seam)
-    unit.placed is none or shortfall == 0 or shortfall >= sewing.narrowest_strip
-  }
-}
-
-// A row is no taller than its blocks need, and one with no blocks is as tall as a usual block.
-spec fn has_least_height(row: Row, usual: Cut, sewing: Sewing) -> Bool {
-  if every unit in row.units { unit.placed is none } {
-    return row.height == usual.height - 2 * sewing.seam
-  }
-
-  every lower: Int {
-    lower >= row.height or not could_be_as_tall(row, lower, sewing)
-  }
-}
-
-// A row's length before it's given any filler, with a usual block on each empty spot.
-spec fn bare_length(row: Row, usual: Cut, seam: Int) -> Int {
-  row.units.sum(
-    unit => (if unit.placed is none { usual.width } else { unit.size.width }) - 2 * seam
-  )
-}
-
-// Whether the row could be made this much longer, by wider patches, no strip or a whole one.
-spec fn could_gain(row: Row, gain: Int, sewing: Sewing) -> Bool {
-  if any unit in row.units { unit.placed is none } { return gain >= 0 }
-  gain == 0 or gain >= sewing.narrowest_strip
-}
-
-// A patch is one piece, and no narrower than a usual block. A row's patches share its whole
-// shortfall, to within an eighth of each other.
-spec fn has_even_patches(row: Row, usual: Cut) -> Bool {
-  every patch in row.units {
-    if patch.placed is none {
-      patch.below is none and patch.size.width >= usual.width and every other in row.units {
-        other.beside is none
-          and (other.placed is not none or other.size.width <= patch.size.width + 1)
-      }
-    }
-  }
-}
-
-// What a Plan asks of each of its rows.
-spec fn is_rectangle(row: Row, width: Int, sewing: Sewing) -> Bool {
-  row.units.sum(unit => sewn_width(unit, sewing.seam)) == width and every unit in row.units {
-    is_square_in_row(unit, row.height, sewing)
-      and (unit.placed is not none or (unit.below is none and unit.frame is none))
-  }
-}
-
-// The rows have the layout's blocks, whole and on their spots.
-spec fn follows_layout(rows: [Row], quilt: Quilt) -> Bool {
-  rows.size == quilt.layout.rows and every r, row in rows {
-    row.units.size == quilt.layout.columns
-      and every c, unit in row.units { is_untrimmed(unit, quilt, Spot { row: r, column: c }) }
-  }
-}
-
-// No row could be lower, and the rows couldn't all be shorter. However the blocks fall, filler
-// makes the quilt at most an inch wider than its longest row.
-spec fn has_no_needless_filler(rows: [Row], width: Int, usual: Cut, sewing: Sewing) -> Bool {
-  (every row in rows {
-    has_least_height(row, usual, sewing) and has_even_patches(row, usual)
-  })
-    and (every row in rows {
-      every unit in row.units { unit.frame is none }
-    })
-    and (any row in rows { width <= bare_length(row, usual, sewing.seam) + 8 })
-    and every shorter: Int {
-      shorter >= width or any row in rows {
-        not could_gain(row, shorter - bare_length(row, usual, sewing.seam), sewing)
-      }
-    }
-}
-
-// The unit is cut to this size as one plain patch, or comes to it as a block in the middle of a
-// frame.
-spec fn fills(unit: Unit, size: Cut, least: Int) -> Bool {
-  unit.below is none and unit.beside is none and match unit.frame {
-    none => unit.placed is none and unit.size == size
-    some(frame) => unit.placed is not none
-      and is_centered(frame)
-      and shows_at_least(frame, least)
-      and frame.left + unit.size.width + frame.right == size.width
-      and frame.top + unit.size.height + frame.bottom == size.height
-  }
-}
-
-// Whether this is the most that any placed block measures along that side, as it's turned.
-spec fn is_longest(length: Int, side: Side, quilt: Quilt) -> Bool {
-  (every _, it in quilt.layout.placed {
-    quilt.block(it.block).outline.turned(it.turn).length_of(side) <= length
-  })
-    and any _, it in quilt.layout.placed {
-      quilt.block(it.block).outline.turned(it.turn).length_of(side) == length
-    }
-}
-
-// What each placed block measures along that side, as it's turned, or each block if none is placed.
-spec fn lengths_along(side: Side, quilt: Quilt) -> [Int] {
-  if quilt.layout.placed.is_empty() {
-    return quilt.blocks.values().map(block => Int(block.outline.length_of(side)))
-  }
-
-  quilt.layout.placed.values()
-    .map(it => Int(quilt.block(it.block).outline.turned(it.turn).length_of(side)))
-}
-
-// At most half of the lengths are shorter, and under half are longer. So of two middle ones, it's
-// the larger.
-spec fn is_middle(length: Int, lengths: [Int]) -> Bool {
-  lengths.has(length)
-    and 2 * lengths.count(other => other < length) <= lengths.size
-    and 2 * lengths.count(other => other > length) < lengths.size
 }
 
 pub fn plan(quilt: Quilt) -> Plan {
@@ -447,21 +252,6 @@ fn common_width(rows: [Row], lengths: [Int], sewing: Sewing) -> Int {
   fillers.common_length(full, sewing.narrowest_strip, at_least: longest)
 }
 
-fn Row.has_patch(self) -> Bool { @units.any(unit => unit.placed is none) }
-
-pub fn Row.length(self, sewing: Sewing) -> Int {
-  claim result == @units.sum(unit => sewn_width(unit, sewing.seam))
-
-  var total = 0
-  for unit in @units { total += unit.finished_width(sewing) }
-  total
-}
-
-// How much longer the strips between its blocks make a row.
-pub fn Row.added_length(self, sewing: Sewing) -> Int {
-  @units.filter_map(unit => unit.beside).sum(strip => finished(strip.width, sewing))
-}
-
 // What an empty spot starts from. It has the middle one of the placed blocks' widths, and of their
 // heights, as they lie. An empty wall goes by the basket's blocks, upright.
 fn usual_block(quilt: Quilt) -> Cut {
@@ -524,12 +314,6 @@ fn level_row(quilt: Quilt, row: Int, usual: Cut) -> Row {
   }
 
   Row { units: units.map(unit => heightened(unit, height, sewing)), height }
-}
-
-fn bare_unit(quilt: Quilt, spot: Spot, patch: Cut) -> Unit {
-  placed = quilt.layout.placed.get(spot) else return Unit { placed: none, size: patch }
-  outline = quilt.outline_of(placed)
-  Unit { placed, size: Cut { width: outline.width, height: outline.height } }
 }
 
 fn heightened(unit: Unit, height: Int, sewing: Sewing) -> Unit {
