@@ -68,6 +68,13 @@ internal spec fn follows_layout(rows: [Row], quilt: Quilt) -> Bool {
   }
 }
 
+// The two have the same blocks on the same spots, and are sewn, framed and bordered alike.
+internal spec fn differs_only_in_basket(quilt: Quilt, other: Quilt) -> Bool {
+  identical(other.layout, quilt.layout)
+    and (other.sewing, other.frames, other.border) == (quilt.sewing, quilt.frames, quilt.border)
+    and every _, it in quilt.layout.placed { other.block(it.block) == quilt.block(it.block) }
+}
+
 // These are for filler strips.
 
 // Whether each of the row's blocks could be brought to this height, with no strip or a whole one.
