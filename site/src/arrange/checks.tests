@@ -1,7 +1,7 @@
 import test_tabs { BrowserTab, css }
 import ../pages { open_with, small_quilt, spot, wide_quilt }
 import ../rules/block { FabricId }
-import ../rules/helpers { Sample, block_by, circle, four_solids, quilt_of }
+import ../rules/helpers { AnyLayout, block_by, circle, four_solids, quilt_of }
 import ../rules/plan/plan
 import ../rules/quilt { Rules }
 import ../rules/tiles
@@ -76,7 +76,9 @@ test "there's no all-clear while a maker who's owed an inside spot is in the bas
   expect tab.count(css(".flags p")) == 0
 }
 
-test "the rule on inside spots is said to be kept just when every maker has one" (drawn: Sample) {
+test "the rule on inside spots is said to be kept just when every maker has one" (
+  drawn: AnyLayout,
+) {
   var quilt = drawn.quilt()
   quilt.rules = Rules { fabrics_apart: false, makers_apart: false }
 

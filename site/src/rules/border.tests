@@ -1,5 +1,5 @@
 import json
-import ./helpers { AnySize, Sample, Spare, brought_to, framed_quilt, with_border, with_spare }
+import ./helpers { AnyLayout, AnySize, Spare, brought_to, framed_quilt, with_border, with_spare }
 import ./plan/plan { plan }
 import ./quilt { Quilt }
 import ./suggest { score }
@@ -35,7 +35,7 @@ test "a quilt is the size that's asked for or has a warning, and its rows are as
 }
 
 test "a border adds no flag or filler strip, and puts no block inside" (
-  drawn: Sample,
+  drawn: AnyLayout,
   width: BorderWidth,
 ) {
   var quilt = with_border(drawn.quilt(), :even(width))

@@ -1,5 +1,5 @@
 import ./border { Fit }
-import ./helpers { AnySize, HalfInches, Sample, with_border, with_frames }
+import ./helpers { AnyLayout, AnySize, HalfInches, with_border, with_frames }
 import ./plan/plan { plan }
 import ./tiles { Area }
 
@@ -29,8 +29,8 @@ test "yardage is rounded up" {
   expect eighths_of_a_yard([batch(1, 21, 100)]) == 2
 }
 
-test "the pieces that are cut, and the blocks, make exactly the finished top" (sample: Sample) {
-  quilt = sample.quilt()
+test "the pieces that are cut, and the blocks, make exactly the finished top" (drawn: AnyLayout) {
+  quilt = drawn.quilt()
   top = plan(quilt)
   lost = 2 * quilt.sewing.seam
   to_cut = batches(filler_pieces(top))

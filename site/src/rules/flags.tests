@@ -1,5 +1,5 @@
 import ./block { Block }
-import ./helpers { HalfInches, Sample, block_by, quilt_of, with_frames }
+import ./helpers { AnyLayout, HalfInches, block_by, quilt_of, with_frames }
 import ./picture { Touch, touches }
 import ./plan/plan { plan }
 import ./quilt { Rules }
@@ -57,7 +57,7 @@ test "a maker is flagged until one block is inside, or if a full quilt has none 
   expect found(quilt) == ["Ruth at the edges"]
 }
 
-test "with every rule off, nothing is flagged" (drawn: Sample) {
+test "with every rule off, nothing is flagged" (drawn: AnyLayout) {
   var quilt = drawn.quilt()
   quilt.rules = Rules { fabrics_apart: false, makers_inside: false, makers_apart: false }
   expect found(quilt).is_empty()
@@ -145,12 +145,14 @@ fn expect_flags_to_match_picture(take quilt: Quilt) {
   }
 }
 
-test "whatever the switches and the filler, the flags are what the picture shows" (drawn: Sample) {
+test "whatever the switches and the filler, the flags are what the picture shows" (
+  drawn: AnyLayout,
+) {
   set_time_limit(120s)
   expect_flags_to_match_picture(drawn.quilt())
 }
 
-test "with frames too, the flags are what the picture shows" (drawn: Sample, width: HalfInches) {
+test "with frames too, the flags are what the picture shows" (drawn: AnyLayout, width: HalfInches) {
   set_time_limit(5m)
   expect_flags_to_match_picture(with_frames(drawn.quilt(), width))
 }

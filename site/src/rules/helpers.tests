@@ -149,8 +149,9 @@ pub data Recipe {
   lie: Lie,
 }
 
-// A packed quilt ignores its blocks' `lie`, so that plenty of generated quilts are full.
-pub data Sample {
+// A small quilt, with any makers, fabrics, turns, pins and gaps. A packed one ignores its blocks'
+// `lie`, so that plenty of generated quilts are full.
+pub data AnyLayout {
   rows: FewLines,
   columns: FewLines,
   recipes: List<Recipe>,
@@ -159,7 +160,7 @@ pub data Sample {
   rules: Rules,
 }
 
-pub fn Sample.quilt(self) -> Quilt {
+pub fn AnyLayout.quilt(self) -> Quilt {
   var quilt = empty_quilt(@rows, @columns), next = 0
   (quilt.sewing, quilt.rules) = (@sewing, @rules)
   for recipe in @recipes {

@@ -1,4 +1,4 @@
-import ./helpers { Sample, block_by, quilt_of }
+import ./helpers { AnyLayout, block_by, quilt_of }
 import ./quilt { Rules }
 
 fn found(take quilt: Quilt) -> List<Flag> {
@@ -23,7 +23,7 @@ fn can_be_lessened(take quilt: Quilt) -> Bool {
 }
 
 test "flags share an entry just when there are several, and no move can lessen them" (
-  drawn: Sample,
+  drawn: AnyLayout,
 ) {
   set_time_limit(120s)
   quilt = drawn.quilt()

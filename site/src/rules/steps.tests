@@ -2,7 +2,7 @@ import ./block { Side }
 import ./border { Fit }
 import ./cutting { Use }
 import ./helpers {
-  AnySize, HalfInches, Sample, Spare, block_by, brought_to, framed_quilt, quilt_of, with_border,
+  AnyLayout, AnySize, HalfInches, Spare, block_by, brought_to, framed_quilt, quilt_of, with_border,
   with_frames, with_spare,
 }
 import ./layout { Spot }
@@ -258,7 +258,9 @@ fn expect_to_sew_true(quilt: Quilt) {
   }
 }
 
-test "sewing by the printed words gives even rows, and uses up the cutting list" (drawn: Sample) {
+test "sewing by the printed words gives even rows, and uses up the cutting list" (
+  drawn: AnyLayout,
+) {
   expect_to_sew_true(drawn.quilt())
 }
 

@@ -1,6 +1,6 @@
 import ./block { Block }
 import ./helpers {
-  AnySize, FewLines, HalfInches, Sample, Spare, block_by, brought_to, circle, four_solids,
+  AnyLayout, AnySize, FewLines, HalfInches, Spare, block_by, brought_to, circle, four_solids,
   framed_quilt, quilt_of, tall_blocks, with_frames, with_marks, with_spare,
 }
 import ./quilt { FrameWidth, Rules }
@@ -17,10 +17,10 @@ fn marked(quilt: Quilt, marks: [Bool]) -> Quilt {
 }
 
 test "a suggestion keeps every pin and every placed block, and fills what it can" (
-  sample: Sample,
+  drawn: AnyLayout,
   seed: u16,
 ) {
-  before = sample.quilt()
+  before = drawn.quilt()
   after = suggested(before, steps: 30, seed: seed)
   for spot, placed in before.layout.placed {
     expect after.layout.spot_of(placed.block) is not none
@@ -35,8 +35,8 @@ test "a suggestion keeps every pin and every placed block, and fills what it can
   if after.layout.placed.size == before.layout.placed.size { expect score(after) <= score(before) }
 }
 
-test "no maker gets another spot while one who has fewer is kept waiting" (sample: Sample) {
-  before = sample.quilt()
+test "no maker gets another spot while one who has fewer is kept waiting" (drawn: AnyLayout) {
+  before = drawn.quilt()
   after = suggested(before, steps: 0)
   for added in before.basket() {
     if after.layout.spot_of(added.id) is none { continue }
@@ -111,13 +111,13 @@ test "a quilt that's all pinned is left as it is" {
 }
 
 test "a move can be taken back" (
-  sample: Sample,
+  drawn: AnyLayout,
   turn_here: Turn,
   turn_there: Turn,
   is_one_spot: Bool,
   marks: List<Bool>,
 ) {
-  var quilt = marked(sample.quilt(), marks)
+  var quilt = marked(drawn.quilt(), marks)
   for spot in quilt.layout.spots() {
     if quilt.layout.is_pinned(spot) { quilt.toggle_pin(spot) }
   }
@@ -204,7 +204,7 @@ test "of two blocks with as good a claim to a spot, the smaller is taken if the 
 }
 
 test "with frames and a size, a suggestion keeps every pin and is no worse" (
-  drawn: Sample,
+  drawn: AnyLayout,
   width: HalfInches,
   across: Spare,
   down: Spare,
@@ -219,7 +219,7 @@ test "with frames and a size, a suggestion keeps every pin and is no worse" (
 }
 
 test "a suggestion leaves each marked block upright, or as its pin holds it" (
-  drawn: Sample,
+  drawn: AnyLayout,
   marks: List<Bool>,
   spare: (Spare, Spare)?,
   seed: u16,

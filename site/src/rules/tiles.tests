@@ -1,10 +1,10 @@
-import ./helpers { AnySize, HalfInches, Sample, brought_to, with_border, with_frames }
+import ./helpers { AnyLayout, AnySize, HalfInches, brought_to, with_border, with_frames }
 import ./picture { Touch, touches }
 import ./plan/plan { plan }
 import ./quilt { Quilt }
 
-test "each block lies on its spot at its finished size, in reading order" (sample: Sample) {
-  quilt = sample.quilt()
+test "each block lies on its spot at its finished size, in reading order" (drawn: AnyLayout) {
+  quilt = drawn.quilt()
   lost = 2 * quilt.sewing.seam
   laid = tiles(plan(quilt))
   expect laid.map(tile => tile.spot) == quilt.layout.spots()
@@ -31,14 +31,14 @@ fn expect_meetings_to_match_picture(quilt: Quilt) {
   expect met == touches(quilt).sorted_by(it => (it.first.name(), it.second.name()))
 }
 
-test "the pieces cover the top once, and blocks meet where its picture shows" (sample: Sample) {
+test "the pieces cover the top once, and blocks meet where its picture shows" (drawn: AnyLayout) {
   set_time_limit(120s)
-  expect_meetings_to_match_picture(sample.quilt())
+  expect_meetings_to_match_picture(drawn.quilt())
 }
 
-test "framed blocks meet where the picture shows" (sample: Sample, width: HalfInches) {
+test "framed blocks meet where the picture shows" (drawn: AnyLayout, width: HalfInches) {
   set_time_limit(5m)
-  expect_meetings_to_match_picture(with_frames(sample.quilt(), width))
+  expect_meetings_to_match_picture(with_frames(drawn.quilt(), width))
 }
 
 test "framed blocks lie on a grid, and meet just their four neighbors" (
@@ -65,9 +65,9 @@ test "framed blocks lie on a grid, and meet just their four neighbors" (
 }
 
 test "a border covers the rest of the top, and blocks still meet where the picture shows" (
-  sample: Sample,
+  drawn: AnyLayout,
 ) {
   set_time_limit(120s)
-  expect_meetings_to_match_picture(with_border(sample.quilt(), :even(9)))
-  expect_meetings_to_match_picture(brought_to(sample.quilt(), 171, 160))
+  expect_meetings_to_match_picture(with_border(drawn.quilt(), :even(9)))
+  expect_meetings_to_match_picture(brought_to(drawn.quilt(), 171, 160))
 }

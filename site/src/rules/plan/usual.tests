@@ -1,5 +1,5 @@
 import ../block { Block, Length }
-import ../helpers { Sample, block_by, empty_quilt }
+import ../helpers { AnyLayout, block_by, empty_quilt }
 import ../layout { Spot }
 import ./pieces { Unit }
 import ./plan { plan }
@@ -30,7 +30,7 @@ test "an empty row's patches go by the placed blocks' middle width and height, n
 }
 
 test "blocks that lie at one size need no strips, and every patch is that size too" (
-  drawn: Sample,
+  drawn: AnyLayout,
   width: Length,
   height: Length,
 ) {
