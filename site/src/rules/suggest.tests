@@ -5,9 +5,18 @@ import ./helpers {
 }
 import ./quilt { FrameWidth, Rules }
 
-fn suggested(quilt: Quilt, steps: Int = 400, seed: Int = 7) -> Quilt {
+// A search that has taken its steps. Tests of its start or its steps stop here, since `finish`
+// could make up for a fault in those.
+fn searched(quilt: Quilt, steps: Int = 400, seed: Int = 7) -> Search {
   var search = Search(quilt, seed)
   for step in 0..steps { search.step(F64(step) / F64(steps)) }
+  search
+}
+
+// What the page suggests, in fewer steps.
+fn suggested(quilt: Quilt, steps: Int = 400, seed: Int = 7) -> Quilt {
+  var search = searched(quilt, steps: steps, seed: seed)
+  search.finish()
   search.best
 }
 
@@ -139,11 +148,10 @@ test "only the turns that help are kept" {
   var quilt =
     quilt_of(2, 2, [block_by("Ruth", edges: [3, 2, 4, 5]), block_by("June", edges: [3, 5, 4, 2])])
   for spot in quilt.layout.spots() { quilt.turn(spot, :right) }
-  var search = Search(quilt, 7)
-  search.finish()
+  after = suggested(quilt, steps: 0)
 
   // With both upright, their red edges would meet.
-  expect (search.best.layout.turn_of(1), search.best.layout.turn_of(2)) == (:upright, :right)
+  expect (after.layout.turn_of(1), after.layout.turn_of(2)) == (:upright, :right)
 }
 
 test "a quilt of any size gets a suggestion that's no worse" (drawn: AnySize) {
@@ -200,7 +208,7 @@ test "of two blocks with as good a claim to a spot, the smaller is taken if the 
   quilt.take_off(4)
   quilt.add_block(block_by("Eva"))
   expect suggested(quilt).basket().map(block => block.id) == [5]
-  expect suggested(brought_to(quilt, 240, 240)).basket().map(block => block.id) == [4]
+  expect searched(brought_to(quilt, 240, 240)).best.basket().map(block => block.id) == [4]
 }
 
 test "with frames and a size, a suggestion keeps every pin and is no worse" (
@@ -227,10 +235,7 @@ test "a suggestion leaves each marked block upright, or as its pin holds it" (
   set_time_limit(5m)
   var before = marked(drawn.quilt(), marks)
   if spare is some((across, down)) { before = with_spare(before, across, down) }
-  var search = Search(before, seed)
-  for step in 0..10 { search.step(F64(step) / 10.0) }
-  search.finish()
-  for spot, placed in search.best.layout.placed {
+  for spot, placed in suggested(before, steps: 10, seed: seed).layout.placed {
     if before.layout.is_pinned(spot) {
       expect before.layout.placed.get(spot) == placed
     } else if before.block(placed.block).keeps_upright {
@@ -292,10 +297,7 @@ test "a suggestion never misses a size that another of a maker's blocks would re
 ) {
   set_time_limit(5m)
   before = drawn.quilt()
-  var search = Search(before, seed)
-  for step in 0..seed % 8 { search.step(F64(step) / 8.0) }
-  search.finish()
-  after = search.best
+  after = suggested(before, steps: seed % 8, seed: seed)
   expect before.layout.placed.all((_, it) => after.layout.spot_of(it.block) is not none)
   if plan.plan(after).missed is none { return }
 
@@ -331,7 +333,7 @@ test "with frames, the size is reached even if every maker's first block is too 
   quilt.choose_border(
     with_spare(with_frames(quilt_of(rows, columns, fitting), frames), 0, 0).border?.fit
   )
-  expect not score(suggested(quilt, steps: 0)).misses_size
+  expect not score(searched(quilt, steps: 0).best).misses_size
 }
 
 test "no exchange gives a maker another spot while one who has fewer is kept waiting" (
@@ -340,10 +342,7 @@ test "no exchange gives a maker another spot while one who has fewer is kept wai
 ) {
   set_time_limit(5m)
   before = drawn.quilt()
-  var search = Search(before, seed)
-  for step in 0..20 { search.step(F64(step) / 20.0) }
-  search.finish()
-  after = search.best
+  after = suggested(before, steps: 20, seed: seed)
   for added in before.basket().filter(block => after.layout.spot_of(block.id) is not none) {
     expect after.basket()
       .all(waiting => after.placed_count(added.maker) <= after.placed_count(waiting.maker) + 1)
@@ -357,7 +356,7 @@ test "a size that the blocks have to make exactly gets those that do, and not th
   )
   var quilt = brought_to(quilt_of(2, 2, blocks), 24 * 8, 24 * 8)
   quilt.clear_unpinned()
-  expect not score(suggested(quilt, steps: 0)).misses_size
+  expect not score(searched(quilt, steps: 0).best).misses_size
 }
 
 test "a maker's first block comes in if it keeps the size, though a later one is smaller" {
@@ -372,8 +371,6 @@ test "the search exchanges blocks as it goes, for a size that no start or single
   blocks = List.filled_by(8, i => block_by(circle[i % 2], width: sizes[i].0, height: sizes[i].1))
   var quilt = brought_to(with_frames(with_marks(quilt_of(2, 2, blocks), [1, 3, 5]), 2), 232, 222)
   quilt.clear_unpinned()
-  var hasty = Search(quilt, 7)
-  hasty.finish()
-  expect hasty.best_score.misses_size
-  expect not score(suggested(quilt, steps: 2000)).misses_size
+  expect score(suggested(quilt, steps: 0)).misses_size
+  expect not score(searched(quilt, steps: 2000).best).misses_size
 }
