@@ -92,8 +92,11 @@ pub fn Quilt.is_on_quilt(self, maker: Str) -> Bool {
   @layout.placed.any((_, placed) => @block(placed.block).maker == maker)
 }
 
-pub fn Quilt.placed_count(self, maker: Str) -> Int {
-  @layout.placed.count((_, placed) => @block(placed.block).maker == maker)
+// How many blocks each maker has on the quilt. A maker who has none isn't listed.
+pub fn Quilt.placed_counts(self) -> Map<Text, Int> {
+  var counts = Map<Text, Int>()
+  for _, placed in @layout.placed { counts.get_or_insert(@block(placed.block).maker, 0) += 1 }
+  counts
 }
 
 // These are in reading order.

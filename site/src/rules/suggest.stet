@@ -211,10 +211,11 @@ fn filled(start: Quilt, prefers: Preference = :earliest) -> Quilt {
     invariant every done in spots[..i] { quilt.layout.placed.has(done) }
 
     if quilt.layout.placed.has(spot) { continue }
+    counts = quilt.placed_counts()
     id = (quilt.basket().min_by(block => {
       turned = if block.keeps_upright { block.outline } else { block.outline.turned(:right) }
       misfit = min(prefers.misfit(block.outline, start), prefers.misfit(turned, start))
-      (quilt.placed_count(block.maker), misfit)
+      (counts.get(block.maker) else 0, misfit)
     }) else break).id
 
     quilt.place(id, spot)
@@ -449,11 +450,7 @@ fn stand_ins(quilt: Quilt, spot: Spot) -> List<BlockId> {
   }
 
   maker = (quilt.block_at(spot) else return []).maker
-  var counts = Map<Text, Int>()
-  for _, placed in quilt.layout.placed {
-    counts.get_or_insert(quilt.block(placed.block).maker, 0) += 1
-  }
-
+  counts = quilt.placed_counts()
   own_count = counts.get(maker) else 0
   quilt.blocks.keys().filter(id => {
     other = quilt.block(id).maker

@@ -345,7 +345,7 @@ test "no exchange gives a maker another spot while one who has fewer is kept wai
   after = suggested(before, steps: 20, seed: seed)
   for added in before.basket().filter(block => after.layout.spot_of(block.id) is not none) {
     expect after.basket()
-      .all(waiting => after.placed_count(added.maker) <= after.placed_count(waiting.maker) + 1)
+      .all(waiting => after.spots_of(added.maker).size <= after.spots_of(waiting.maker).size + 1)
   }
 }
 
