@@ -91,6 +91,14 @@ spec fn is_standing(quilt: Quilt, placed: Placed) -> Bool {
   placed.turn == :upright or placed.is_pinned or not quilt.block(placed.block).keeps_upright
 }
 
+// What each part of a suggestion promises. It respects the quilt that it's given, and undoes
+// neither the filling nor the standing up.
+spec fn only_rearranges(before: Quilt, after: Quilt) -> Bool {
+  respects(before, after)
+    and (if is_filled(before) { is_filled(after) } else { true })
+    and if is_stood_up(before) { is_stood_up(after) }
+}
+
 spec fn is_waiting(quilt: Quilt, id: BlockId) -> Bool {
   quilt.blocks.has(id) and quilt.layout.spot_of(id) is none
 }
@@ -176,9 +184,8 @@ pub fn Search.new(quilt: Quilt, seed: Int) -> Search {
 
 // Stands each marked block upright where it lies, unless it's pinned.
 fn stood_up(start: Quilt) -> Quilt {
-  claim respects(start, result) and is_stood_up(result)
+  claim only_rearranges(start, result) and is_stood_up(result)
   claim if is_stood_up(start) { identical(result, start) }
-  claim if is_filled(start) { is_filled(result) }
 
   var quilt = start
   for spot, placed in start.layout.placed {
@@ -200,9 +207,8 @@ fn stood_up(start: Quilt) -> Quilt {
 
 // Fills the empty spots from the basket, each time for the maker who has fewest on the quilt.
 fn filled(start: Quilt, prefers: Preference = :earliest) -> Quilt {
-  claim respects(start, result) and is_filled(result)
+  claim only_rearranges(start, result) and is_filled(result)
   claim if is_filled(start) { identical(result, start) }
-  claim if is_stood_up(start) { is_stood_up(result) }
 
   var quilt = start
   spots = start.layout.spots()
@@ -243,9 +249,7 @@ fn Preference.misfit(self, outline: Outline, quilt: Quilt) -> Int {
 // A size may need every block to lie the same way, or the tall ones to share a row, and one move at
 // a time would seldom find that.
 fn head_start(start: Quilt) -> Quilt {
-  claim respects(start, result)
-  claim if is_filled(start) { is_filled(result) }
-  claim if is_stood_up(start) { is_stood_up(result) }
+  claim only_rearranges(start, result)
 
   (wide, tall) = (all_lying(start, is_wide: true), all_lying(start, is_wide: false))
   nearer(nearer(start, nearer(wide, tall)), nearer(tallest_first(wide), tallest_first(tall)))
@@ -260,9 +264,7 @@ fn nearer(usual: Quilt, other: Quilt) -> Quilt {
 
 // Turns each block that may be turned so that its longer side runs across the quilt, or else down.
 fn all_lying(start: Quilt, is_wide: Bool) -> Quilt {
-  claim respects(start, result)
-  claim if is_filled(start) { is_filled(result) }
-  claim if is_stood_up(start) { is_stood_up(result) }
+  claim only_rearranges(start, result)
 
   var quilt = start
   for spot, placed in start.layout.placed {
@@ -277,9 +279,7 @@ fn all_lying(start: Quilt, is_wide: Bool) -> Quilt {
 
 // Sorts the unpinned blocks by height, in reading order.
 fn tallest_first(start: Quilt) -> Quilt {
-  claim respects(start, result)
-  claim if is_filled(start) { is_filled(result) }
-  claim if is_stood_up(start) { is_stood_up(result) }
+  claim only_rearranges(start, result)
 
   var quilt = start
   spots = start.layout.spots().filter(spot => not start.layout.is_pinned(spot))
@@ -410,9 +410,7 @@ fn Search.straighten(edit self) {
 data Move { here: Spot, there: Spot, turn_here: Turn, turn_there: Turn }
 
 fn Move.make(self, edit quilt: Quilt) {
-  claim respects(old quilt, quilt)
-  claim if is_filled(old quilt) { is_filled(quilt) }
-  claim if is_stood_up(old quilt) { is_stood_up(quilt) }
+  claim only_rearranges(old quilt, quilt)
 
   spec before = quilt
   quilt.swap(@here, @there)
@@ -425,9 +423,7 @@ fn Move.make(self, edit quilt: Quilt) {
 }
 
 fn turn_unless_marked(edit quilt: Quilt, spot: Spot, turn: Turn) {
-  claim respects(old quilt, quilt)
-  claim if is_filled(old quilt) { is_filled(quilt) }
-  claim if is_stood_up(old quilt) { is_stood_up(quilt) }
+  claim only_rearranges(old quilt, quilt)
 
   if not (quilt.block_at(spot) else return).keeps_upright { quilt.turn(spot, turn) }
 }
