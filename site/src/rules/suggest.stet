@@ -91,6 +91,11 @@ spec fn is_standing(quilt: Quilt, placed: Placed) -> Bool {
   placed.turn == :upright or placed.is_pinned or not quilt.block(placed.block).keeps_upright
 }
 
+// What holds of every layout that the search tries.
+spec fn keeps_promises(start: Quilt, quilt: Quilt) -> Bool {
+  respects(start, quilt) and is_filled(quilt) and is_stood_up(quilt)
+}
+
 // What each part of a suggestion promises. It respects the quilt that it's given, and undoes
 // neither the filling nor the standing up.
 spec fn only_rearranges(before: Quilt, after: Quilt) -> Bool {
@@ -121,7 +126,7 @@ spec fn no_exchange_helps(quilt: Quilt, spot: Spot) -> Bool {
 
 spec fn still_misses(quilt: Quilt, spot: Spot, id: BlockId) -> Bool {
   every turn: Turn {
-    plan.plan(exchanged(quilt, spot, id, turn)).missed is not none
+    plan.plan(exchanged(quilt, Exchange { spot, block: id, turn })).missed is not none
   }
 }
 
@@ -164,10 +169,8 @@ pub fn Search.new(quilt: Quilt, seed: Int) -> Search {
 
   stood = stood_up(quilt)
   full = filled(stood)
-  (roomy, snug) = (filled(stood, prefers: :roomiest), filled(stood, prefers: :closest))
-  first = nearer(head_start(full), nearer(head_start(snug), head_start(roomy)))
+  first = head_start(stood)
   proof respect_carries(quilt, stood, full)
-  prove respects(stood, first)
   proof respect_carries(quilt, stood, first)
   first_trial = trial(first)
   best = if first_trial.score < score(full) { first } else { full }
@@ -231,8 +234,8 @@ fn filled(start: Quilt, prefers: Preference = :earliest) -> Quilt {
 }
 
 // Which block comes in, of those whose makers have equally few placed. A size needs either blocks
-// that leave room for a border, or ones that make it exactly.
-type Preference = earliest | roomiest | closest
+// that make it exactly, or ones that leave room for a border.
+type Preference = earliest | closest | roomiest
 
 // Compares a block with one spot's share of the size that's asked for. Lower is better.
 fn Preference.misfit(self, outline: Outline, quilt: Quilt) -> Int {
@@ -241,25 +244,39 @@ fn Preference.misfit(self, outline: Outline, quilt: Quilt) -> Int {
   down = finished(outline.height, quilt.sewing) - goal.height / quilt.layout.rows
   match self {
     :earliest => 0
-    :roomiest => max(across, down)
     :closest => across.abs() + down.abs()
+    :roomiest => max(across, down)
   }
+}
+
+// The layout that the search begins from, which is the nearest of several to the size that's asked
+// for. The plainest are tried first, and win a tie. So unless it helps with a size, the blocks stay
+// as they lie, and the basket's come in the order that they were added.
+fn head_start(start: Quilt) -> Quilt {
+  claim only_rearranges(start, result) and is_filled(result)
+
+  nearest_to_size(Preference.all.map(preference => filled_and_sorted(start, preference)))
 }
 
 // A size may need every block to lie the same way, or the tall ones to share a row, and one move at
 // a time would seldom find that.
-fn head_start(start: Quilt) -> Quilt {
-  claim only_rearranges(start, result)
+fn filled_and_sorted(start: Quilt, preference: Preference) -> Quilt {
+  claim only_rearranges(start, result) and is_filled(result)
 
-  (wide, tall) = (all_lying(start, is_wide: true), all_lying(start, is_wide: false))
-  nearer(nearer(start, nearer(wide, tall)), nearer(tallest_first(wide), tallest_first(tall)))
+  full = filled(start, prefers: preference)
+  (wide, tall) = (all_lying(full, is_wide: true), all_lying(full, is_wide: false))
+  spec unsorted = full
+  sorted = nearest_to_size([full, wide, tall, tallest_first(wide), tallest_first(tall)])
+  prove only_rearranges(unsorted, sorted)
+  proof respect_carries(start, unsorted, sorted)
+  sorted
 }
 
-// This is `usual`, unless the other is nearer to a size that's asked for.
-fn nearer(usual: Quilt, other: Quilt) -> Quilt {
-  claim identical(result, usual) or identical(result, other)
+// Of several that are equally near, it's the first.
+fn nearest_to_size(quilts: [Quilt]) -> Quilt {
+  claim any quilt in quilts { identical(result, quilt) }
 
-  if trial(other).gap < trial(usual).gap { other } else { usual }
+  quilts.min_by(quilt => gap(plan.plan(quilt))) else panic("there are none to choose from")
 }
 
 // Turns each block that may be turned so that its longer side runs across the quilt, or else down.
@@ -270,7 +287,7 @@ fn all_lying(start: Quilt, is_wide: Bool) -> Quilt {
   for spot, placed in start.layout.placed {
     outline = start.outline_of(placed)
     if outline.width != outline.height and (outline.width > outline.height) != is_wide {
-      Move { here: spot, there: spot, turn_here: :right, turn_there: :upright }.make(edit quilt)
+      turn_unless_marked(edit quilt, spot, :right)
     }
   }
 
@@ -285,7 +302,7 @@ fn tallest_first(start: Quilt) -> Quilt {
   spots = start.layout.spots().filter(spot => not start.layout.is_pinned(spot))
   for i, here in spots {
     there = spots[i..].max_by(spot => height_at(quilt, spot)) else break
-    Move { here, there, turn_here: :upright, turn_there: :upright }.make(edit quilt)
+    Swap { here, there }.make(edit quilt)
   }
 
   quilt
@@ -301,31 +318,29 @@ pub fn Search.step(edit self, progress: F64) {
   claim identical(@start, old @start)
   claim @best_score <= old @best_score
 
-  here = @rng.choice(@free_spots) else return
-  if @current_trial.score.misses_size
-      and is_brought_in(@start, @current, here)
-      and @rng.chance(0.25) {
-    if @rng.choice(stand_ins(@current, here)) is some(id) {
-      before = copy @current
-      turn = Turn.all[@rng.below(4)]
-      proof exchange_respects(@start, before, here, id, turn)
-      @current = exchanged(before, here, id, turn)
-      if not @keeps_change(progress) { @current = before }
-      return
-    }
-  }
-
-  there = if @rng.chance(0.25) { here } else { @rng.choice(@free_spots) else return }
-  move = Move {
-    here,
-    there,
-    turn_here: Turn.all[@rng.below(4)],
-    turn_there: Turn.all[@rng.below(4)],
-  }
-
-  move.make(edit @current)
-  if not @keeps_change(progress) { move.undone().make(edit @current) }
+  change = @random_change() else return
+  undo = change.make(edit @current)
+  if not @keeps_change(progress) { undo.make(edit @current) }
 }
+
+// Returns none if every spot is pinned. Exchanges are only tried while the size is missed.
+fn Search.random_change(edit self) -> Change? {
+  claim identical(self, Search { ..old self, rng: @rng })
+  claim if result is some(change) { change.is_allowed(@start, @current) }
+
+  here = try @rng.choice(@free_spots)
+  may_exchange = @current_trial.score.misses_size and is_brought_in(@start, @current, here)
+  if may_exchange and @rng.chance(0.25) and @rng.choice(stand_ins(@current, here)) is some(block) {
+    return Change.exchange(Exchange { spot: here, block, turn: random_turn(edit @rng) })
+  }
+
+  there = if @rng.chance(0.25) { here } else { try @rng.choice(@free_spots) }
+  (turn_here, turn_there) = (random_turn(edit @rng), random_turn(edit @rng))
+  if there == here { return Change.turn(here, turn_here.then(turn_there)) }
+  Change.swap(Swap { here, there, turn_here, turn_there })
+}
+
+fn random_turn(edit rng: random.Rng) -> Turn { Turn.all[rng.below(4)] }
 
 // Weighs the change that has just been made to `current`. If it isn't kept, the caller takes it
 // back.
@@ -351,19 +366,18 @@ pub fn Search.finish(edit self) {
 
   @straighten()
   if not @best_score.misses_size { return }
-  (spot, id, turn) = exchange_for_size(@start, @best) else return
-  proof exchange_respects(@start, @best, spot, id, turn)
-  reached = exchanged(@best, spot, id, turn)
+  exchange = exchange_for_size(@start, @best) else return
+  proof exchange_respects(@start, @best, exchange)
+  reached = exchanged(@best, exchange)
   (@best, @best_score) = (reached, score(reached))
   @straighten()
 }
 
-// Returns the first exchange that reaches the size, as a spot, the block for it and its turn.
-fn exchange_for_size(start: Quilt, quilt: Quilt) -> (Spot, BlockId, Turn)? {
+// Returns the first exchange that reaches the size.
+fn exchange_for_size(start: Quilt, quilt: Quilt) -> Exchange? {
   claim match result {
-    some((spot, id, turn)) => is_brought_in(start, quilt, spot)
-      and is_waiting(quilt, id)
-      and plan.plan(exchanged(quilt, spot, id, turn)).missed is none
+    some(exchange) =>
+      exchange.is_allowed(start, quilt) and plan.plan(exchanged(quilt, exchange)).missed is none
     none => no_exchange_reaches_size(start, quilt)
   }
 
@@ -378,7 +392,8 @@ fn exchange_for_size(start: Quilt, quilt: Quilt) -> (Spot, BlockId, Turn)? {
       invariant every done in ids[..i] { still_misses(quilt, spot, done) }
 
       for turn in Turn.all {
-        if plan.plan(exchanged(quilt, spot, id, turn)).missed is none { return (spot, id, turn) }
+        exchange = Exchange { spot, block: id, turn }
+        if plan.plan(exchanged(copy quilt, exchange)).missed is none { return exchange }
       }
     }
   }
@@ -397,19 +412,60 @@ fn Search.straighten(edit self) {
 
     turn = (@best.layout.placed.get(spot) else continue).turn
     var straightened = copy @best
-    Move { here: spot, there: spot, turn_here: turn.undone(), turn_there: :upright }.make(
-      edit straightened
-    )
+    turn_unless_marked(edit straightened, spot, turn.undone())
     tried = score(straightened)
     if tried <= @best_score { (@best, @best_score) = (straightened, tried) }
   }
 }
 
-// Swaps what's on two spots, which may be the same one, and then turns what has landed on each.
-// A marked block is moved, but isn't turned.
-data Move { here: Spot, there: Spot, turn_here: Turn, turn_there: Turn }
+// A marked block may be moved by any of these, but is never turned.
+type Change = turn(Spot, Turn) | swap(Swap) | exchange(Exchange)
 
-fn Move.make(self, edit quilt: Quilt) {
+// A pin refuses a turn or a swap by itself, so only an exchange has to be chosen with care.
+spec fn Change.is_allowed(self, start: Quilt, quilt: Quilt) -> Bool {
+  if self is :exchange(exchange) { exchange.is_allowed(start, quilt) }
+}
+
+// Returns the change that takes this one back.
+fn Change.make(self, edit quilt: Quilt) -> ignorable Change {
+  claim every start: Quilt {
+    if keeps_promises(start, old quilt) and @is_allowed(start, old quilt) {
+      keeps_promises(start, quilt) and result.is_allowed(start, quilt)
+    }
+  }
+
+  match self {
+    :turn(spot, turn) => {
+      turn_unless_marked(edit quilt, spot, turn)
+      :turn(spot, turn.undone())
+    }
+    :swap(swap) => {
+      swap.make(edit quilt)
+      :swap(swap.undone())
+    }
+    :exchange(exchange) => {
+      undo = exchange.undone(quilt)
+      spec before = quilt
+      quilt = exchanged(quilt, exchange)
+      prove every start: Quilt {
+        if keeps_promises(start, before) and exchange.is_allowed(start, before) {
+          respects(start, quilt)
+        }
+      } by {
+        if keeps_promises(start, before) and exchange.is_allowed(start, before) {
+          exchange_respects(start, before, exchange)
+        }
+      }
+
+      :exchange(undo)
+    }
+  }
+}
+
+// Swaps what's on two spots, and then turns what has landed on each.
+data Swap { here: Spot, there: Spot, turn_here: Turn = :upright, turn_there: Turn = :upright }
+
+fn Swap.make(self, edit quilt: Quilt) {
   claim only_rearranges(old quilt, quilt)
 
   spec before = quilt
@@ -428,8 +484,22 @@ fn turn_unless_marked(edit quilt: Quilt, spot: Spot, turn: Turn) {
   if not (quilt.block_at(spot) else return).keeps_upright { quilt.turn(spot, turn) }
 }
 
-fn Move.undone(self) -> Move {
-  Move { ..self, turn_here: @turn_there.undone(), turn_there: @turn_here.undone() }
+fn Swap.undone(self) -> Swap {
+  Swap { ..self, turn_here: @turn_there.undone(), turn_there: @turn_here.undone() }
+}
+
+// Lays a block from the basket on a spot, whose own block goes back. A marked one stays upright.
+data Exchange { spot: Spot, block: BlockId, turn: Turn }
+
+// A block that was on the quilt at the start never leaves it.
+spec fn Exchange.is_allowed(self, start: Quilt, quilt: Quilt) -> Bool {
+  is_brought_in(start, quilt, @spot) and is_waiting(quilt, @block)
+}
+
+// The exchange that brings back the block that's on the spot `before` this one is made.
+fn Exchange.undone(self, before: Quilt) -> Exchange {
+  leaving = before.layout.placed.get(@spot) else panic("the spot is empty")
+  Exchange { spot: @spot, block: leaving.block, turn: leaving.turn }
 }
 
 // Whether the block on this spot was in the basket at the start.
@@ -454,38 +524,41 @@ fn stand_ins(quilt: Quilt, spot: Spot) -> List<BlockId> {
   })
 }
 
-// Lays a block from the basket on a spot, whose own block goes back. A marked one stays upright.
-fn exchanged(quilt: Quilt, spot: Spot, id: BlockId, turn: Turn) -> Quilt {
-  spec is_allowed =
-    is_waiting(quilt, id) and quilt.layout.has(spot) and not quilt.layout.is_pinned(spot)
-  claim differs_only_in_layout(quilt, result) and is_same_size(quilt.layout, result.layout)
-  claim if is_allowed {
-    laid = Placed { block: id, turn: if quilt.block(id).keeps_upright { :upright } else { turn } }
+fn exchanged(take quilt: Quilt, exchange: Exchange) -> Quilt {
+  spec before = old quilt
+  spec spot = exchange.spot
+  spec is_possible = is_waiting(before, exchange.block)
+    and before.layout.has(spot)
+    and not before.layout.is_pinned(spot)
+  claim differs_only_in_layout(before, result) and is_same_size(before.layout, result.layout)
+  claim if is_possible {
+    turn = if before.block(exchange.block).keeps_upright { Turn.upright } else { exchange.turn }
+    laid = Placed { block: exchange.block, turn }
     every at: Spot {
       result.layout.placed.get(at)
-        == if at == spot { some(laid) } else { quilt.layout.placed.get(at) }
+        == if at == spot { some(laid) } else { before.layout.placed.get(at) }
     }
   }
 
-  claim if is_allowed and is_filled(quilt) { is_filled(result) }
-  claim if is_allowed and is_stood_up(quilt) { is_stood_up(result) }
+  claim if is_possible and is_filled(before) { is_filled(result) }
+  claim if is_possible and is_stood_up(before) { is_stood_up(result) }
 
-  var changed = quilt
-  changed.place(id, spot)
-  prove if is_allowed and is_filled(quilt) { is_filled(changed) }
-  turn_unless_marked(edit changed, spot, turn)
-  changed
+  quilt.place(exchange.block, exchange.spot)
+  prove if is_possible and is_filled(before) { is_filled(quilt) }
+  turn_unless_marked(edit quilt, exchange.spot, exchange.turn)
+  quilt
 }
 
 // The block that leaves wasn't on the quilt at the start, so it wasn't pinned either.
-proof fn exchange_respects(start: Quilt, quilt: Quilt, spot: Spot, id: BlockId, turn: Turn) {
-  require respects(start, quilt) and is_brought_in(start, quilt, spot) and is_waiting(quilt, id)
-  claim not quilt.layout.is_pinned(spot)
-  claim if exchanged(quilt, spot, id, turn) returns after { respects(start, after) }
+proof fn exchange_respects(start: Quilt, quilt: Quilt, exchange: Exchange) {
+  require respects(start, quilt) and exchange.is_allowed(start, quilt)
+  claim not quilt.layout.is_pinned(exchange.spot)
+  claim if exchanged(quilt, exchange) returns after { respects(start, after) }
 
+  spot = exchange.spot
   prove not quilt.layout.is_pinned(spot) and quilt.layout.has(spot)
 
-  if exchanged(quilt, spot, id, turn) returns after {
+  if exchanged(quilt, exchange) returns after {
     prove every at: Spot {
       at == spot or after.layout.placed.get(at) == quilt.layout.placed.get(at)
     }

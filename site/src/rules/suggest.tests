@@ -119,7 +119,7 @@ test "a quilt that's all pinned is left as it is" {
   expect suggested(quilt) == quilt
 }
 
-test "a move can be taken back" (
+test "a turn or a swap can be taken back" (
   drawn: AnyLayout,
   turn_here: Turn,
   turn_there: Turn,
@@ -132,15 +132,25 @@ test "a move can be taken back" (
   }
 
   before = copy quilt
-  move = Move {
-    here: Spot { row: 0, column: 0 },
-    there: Spot { row: 0, column: if is_one_spot { 0 } else { 1 } },
-    turn_here,
-    turn_there,
+  (here, there) = (Spot { row: 0, column: 0 }, Spot { row: 0, column: 1 })
+  change = if is_one_spot {
+    Change.turn(here, turn_here)
+  } else {
+    Change.swap(Swap { here, there, turn_here, turn_there })
   }
 
-  move.make(edit quilt)
-  move.undone().make(edit quilt)
+  change.make(edit quilt).make(edit quilt)
+  expect quilt == before
+}
+
+test "an exchange can be taken back" {
+  spot = Spot { row: 0, column: 1 }
+  var quilt = with_marks(quilt_of(2, 2, List.filled(6, block_by("Ruth"))), [6])
+  quilt.turn(spot, each(Turn.all))
+  (before, block) = (copy quilt, each(5, 6))
+  undo = Change.exchange(Exchange { spot, block, turn: each(Turn.all) }).make(edit quilt)
+  expect quilt.layout.spot_of(block) == spot and quilt.marked_but_turned().is_empty()
+  undo.make(edit quilt)
   expect quilt == before
 }
 
