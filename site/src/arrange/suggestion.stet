@@ -2,7 +2,8 @@
 import icons { Icon }
 import widgets/toasts
 import ../rules/inches
-import ../rules/suggest { Score, Search }
+import ../rules/suggest/score { Score, score }
+import ../rules/suggest/search { Search }
 import ../state/document
 import ../state/hand
 
@@ -52,7 +53,7 @@ fn outcome(search: Search) -> Text {
     return "Placed {blocks} from the basket. The quilt has {flags} and {strips}."
   }
 
-  comparison(suggest.score(search.start), after)
+  comparison(score(search.start), after)
 }
 
 fn comparison(before: Score, after: Score) -> Text {
@@ -76,7 +77,7 @@ fn upright_news(search: Search) -> Text {
 
 fn size_news(search: Search) -> Text {
   goal = search.best.goal() else return ""
-  if search.best_score.misses_size or not suggest.score(search.start).misses_size { return "" }
+  if search.best_score.misses_size or not score(search.start).misses_size { return "" }
   " It now finishes at {inches.show_size(goal.width, goal.height)}."
 }
 

@@ -2,7 +2,7 @@ import json
 import ./helpers { AnyLayout, AnySize, Spare, brought_to, framed_quilt, with_border, with_spare }
 import ./plan/plan { plan }
 import ./quilt { Quilt }
-import ./suggest { score }
+import ./suggest/score { score }
 
 // The blocks make 28" × 29", which is 224 × 232.
 fn border_for(width: QuiltSide, height: QuiltSide) -> Margins {
