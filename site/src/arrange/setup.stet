@@ -1,6 +1,6 @@
 // The quilt's size in blocks, and how it's to be sewn.
 import widgets/toasts
-import ../records/entry { length_problem }
+import ../field { LengthField }
 import ../rules/border { Fit, Goal, largest_quilt, narrowest_border, smallest_quilt, widest_border }
 import ../rules/inches
 import ../rules/layout { Lines, fewest_lines, most_lines }
@@ -144,7 +144,8 @@ view BorderSetup() {
   </label>
   if quilt.border is some(chosen) {
     match chosen.fit {
-      :even(width) => <LengthField
+      :even(width) => <BorderLength
+        id="border-width"
         label="Border width"
         length={width}
         least={narrowest_border}
@@ -152,14 +153,16 @@ view BorderSetup() {
         on.enter={document.change(it => it.choose_border(:even(value)))}
       />
       :to_size(goal) => {
-        <LengthField
+        <BorderLength
+          id="finished-width"
           label="Finished width"
           length={goal.width}
           least={smallest_quilt}
           most={largest_quilt}
           on.enter={ask_for(width: value)}
         />
-        <LengthField
+        <BorderLength
+          id="finished-height"
           label="Finished height"
           length={goal.height}
           least={smallest_quilt}
@@ -180,7 +183,9 @@ view BorderSetup() {
   }
 }
 
-view LengthField(label: Str, length: Int, least: Int, most: Int, on.enter: Int) {
+// One of the border's lengths, which is taken on Enter or on leaving its field, unless it's
+// refused.
+view BorderLength(id: HtmlName, label: Str, length: Int, least: Int, most: Int, on.enter: Int) {
   var typed = inches.mixed_number(length)
   var problem: Text? = none
 
@@ -192,20 +197,11 @@ view LengthField(label: Str, length: Int, least: Int, most: Int, on.enter: Int) 
   }
 
   fn enter() {
-    @problem = length_problem(@typed, least: least, most: most)
+    @problem = inches.length_problem(@typed, least, most)
     if @problem is none and inches.parse(@typed) is some(entered) { on.enter(entered) }
   }
 
-  <div>
-    <label class="length">
-      {label}
-      <input
-        aria-invalid={@problem is not none}
-        autocomplete="off"
-        value={edit @typed}
-        on.change={enter()}
-      />
-    </label>
-    if @problem is some(message) { <p class="problem" role="alert">{message}</p> }
+  <div class="length">
+    <LengthField id={id} label={label} typed={edit @typed} problem={@problem} on.change={enter()}/>
   </div>
 }

@@ -5,15 +5,17 @@ import widgets/combobox { Combobox }
 import widgets/dialog
 import widgets/toasts
 import ../drawing/cloth { Thumbnail }
+import ../field { Field, LengthField, point_out }
 import ../rules/block { Block, BlockId }
 import ../rules/fabric { Fabric }
 import ../rules/inches
 import ../rules/plan/pieces { finished }
 import ../rules/quilt { Quilt }
 import ../state/document
-import ./entry { Entry, length_problem, maker_problem }
-import ./field { Field, point_out }
+import ./entry { Entry, EntryField }
 import ./painter { Painter, Patterns }
+
+const example_length = "e.g. 12 3/8"
 
 data Opened { first: Entry, is_new: Bool }
 
@@ -40,7 +42,6 @@ view BlockForm(first: Entry, is_new: Bool, on.close) {
 
   // Problems aren't pointed out until the first try at saving.
   var was_tried = false
-  live maker_trouble = if @was_tried { maker_problem(@entry.maker) } else { none }
   live makers = document.quilt.makers().filter(maker => text_search.contains(maker, @entry.maker))
 
   task guard_entry {
@@ -49,10 +50,14 @@ view BlockForm(first: Entry, is_new: Bool, on.close) {
     await router.ask_before_leaving("Leave without saving this block?")
   }
 
+  fn problem(field: EntryField) -> Text? {
+    if @was_tried { @entry.problem(field) } else { none }
+  }
+
   fn save() -> Bool {
     @was_tried = true
-    if first_refused(@entry) is some(id) {
-      point_out(id)
+    if @entry.first_refused() is some(field) {
+      point_out(field.name)
       return false
     }
 
@@ -87,12 +92,12 @@ view BlockForm(first: Entry, is_new: Bool, on.close) {
       <Preview entry={@entry}/>
       <div class="fields">
         <div class="facts">
-          <Field id="maker" label="Maker" problem={@maker_trouble}>
+          <Field id="maker" label="Maker" problem={problem(:maker)}>
             <Combobox
               id="maker"
               autofocus
               maxlength="40"
-              aria-invalid={@maker_trouble is not none}
+              aria-invalid={problem(:maker) is not none}
               text={@entry.maker}
               options={@makers}
               on.input={@entry.maker = value}
@@ -101,12 +106,19 @@ view BlockForm(first: Entry, is_new: Bool, on.close) {
               view row(maker) { {maker} }
             </Combobox>
           </Field>
-          <LengthField id="width" label="Width" typed={edit @entry.width} was_tried={@was_tried}/>
+          <LengthField
+            id="width"
+            label="Width"
+            typed={edit @entry.width}
+            problem={problem(:width)}
+            placeholder={example_length}
+          />
           <LengthField
             id="height"
             label="Height"
             typed={edit @entry.height}
-            was_tried={@was_tried}
+            problem={problem(:height)}
+            placeholder={example_length}
           />
         </div>
         <label>
@@ -128,14 +140,6 @@ view BlockForm(first: Entry, is_new: Bool, on.close) {
       </footer>
     </form>
   </dialog.AlertDialog>
-}
-
-// Returns the field's id.
-fn first_refused(entry: Entry) -> Str? {
-  if maker_problem(entry.maker) is not none { return "maker" }
-  if length_problem(entry.width) is not none { return "width" }
-  if length_problem(entry.height) is not none { return "height" }
-  none
 }
 
 fn add(entry: Entry) -> Bool {
@@ -188,19 +192,4 @@ view Preview(entry: Entry) {
       }
     </figcaption>
   </figure>
-}
-
-view LengthField(id: HtmlName, label: Str, edit typed: Text, was_tried: Bool) {
-  problem = if was_tried { length_problem(@typed) } else { none }
-
-  <Field id={id} label={label} problem={problem}>
-    <input
-      id={id}
-      aria-label={label}
-      aria-invalid={problem is not none}
-      autocomplete="off"
-      placeholder="e.g. 12 3/8"
-      value={edit @typed}
-    />
-  </Field>
 }

@@ -109,24 +109,24 @@ pub fn Entry.preview(self) -> Block {
   Block { ..@look, maker: unicode.trim(@maker), outline }
 }
 
-pub fn Entry.block(self) -> Block? {
-  if maker_problem(@maker) is not none
-      or read_length(@width) is none
-      or read_length(@height) is none {
-    return none
-  }
+// The fields that are typed in, in the form's order. Each has its name as its id.
+pub type EntryField = maker | width | height
 
-  @preview()
+pub fn Entry.problem(self, field: EntryField) -> Text? {
+  match field {
+    :maker => if unicode.trim(@maker).is_empty() { "Say who made it." } else { none }
+    :width => inches.length_problem(@width, shortest_side, longest_side)
+    :height => inches.length_problem(@height, shortest_side, longest_side)
+  }
+}
+
+// An entry is valid just when this is none.
+pub fn Entry.first_refused(self) -> EntryField? {
+  EntryField.all.first_where(field => @problem(field) is not none)
+}
+
+pub fn Entry.block(self) -> Block? {
+  if @first_refused() is none { @preview() } else { none }
 }
 
 fn read_length(typed: Str) -> Length? { Length.of(try inches.parse(typed)) }
-
-pub fn maker_problem(typed: Str) -> Text? {
-  if unicode.trim(typed).is_empty() { "Say who made it." } else { none }
-}
-
-pub fn length_problem(typed: Str, least: Int = shortest_side, most: Int = longest_side) -> Text? {
-  length = inches.parse(typed) else return "Give inches to the eighth, such as 12 3/8."
-  if least <= length <= most { return none }
-  "It has to be from {inches.show(least)} to {inches.show(most)}."
-}

@@ -3,11 +3,11 @@ import router
 import unicode
 import widgets/dialog
 import ../drawing/cloth { Trial }
+import ../field { Field, point_out }
 import ../rules/block { FabricId }
 import ../rules/fabric { Color, Fabric, Print }
 import ../rules/quilt { Quilt }
 import ../state/document
-import ./field { Field, point_out }
 
 const new_fabric = Fabric { name: "", color: Color { red: 122, green: 59, blue: 105 } }
 const no_name = "Give the fabric a name."

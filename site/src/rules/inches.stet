@@ -26,6 +26,13 @@ pub fn parse(typed: Str) -> Int? {
   }
 }
 
+// Why what's typed won't do as a length within these limits, or none if it will.
+pub fn length_problem(typed: Str, least: Int, most: Int) -> Text? {
+  length = parse(typed) else return "Give inches to the eighth, such as 12 3/8."
+  if least <= length <= most { return none }
+  "It has to be from {show(least)} to {show(most)}."
+}
+
 fn without_unit(text: Str) -> Str {
   for unit in ["\u{2033}", "\"", "”", "inches", "in"] {
     if text.strip_suffix(unit) is some(rest) { return rest }
