@@ -6,14 +6,14 @@ import widgets/dialog
 import widgets/toasts
 import ../drawing/cloth { Thumbnail }
 import ../field { Field, LengthField, point_out }
-import ../rules/block { Block, BlockId }
-import ../rules/fabric { Fabric }
+import ../rules/block { BlockId }
 import ../rules/inches
 import ../rules/plan/pieces { finished }
-import ../rules/quilt { Quilt }
 import ../state/document
 import ./entry { Entry, EntryField }
 import ./painter { Painter, Patterns }
+import ./saving { Refusal }
+import ./seen { Seen, change_if_same }
 
 const example_length = "e.g. 12 3/8"
 
@@ -39,6 +39,7 @@ pub view BlockDialog() {
 view BlockForm(first: Entry, is_new: Bool, on.close) {
   var entry = first
   var untouched = first
+  live seen = if is_new { Seen.nothing } else { Seen.block(first.look) }
 
   // Problems aren't pointed out until the first try at saving.
   var was_tried = false
@@ -56,12 +57,24 @@ view BlockForm(first: Entry, is_new: Bool, on.close) {
 
   fn save() -> Bool {
     @was_tried = true
-    if @entry.first_refused() is some(field) {
-      point_out(field.name)
+    if @entry.first_refused() is some(mistake) {
+      point_out(mistake.field.name)
       return false
     }
 
-    if is_new { add(@entry) } else { correct(first.look, @entry) }
+    (typed, is_adding) = (copy @entry, is_new)
+    saving = change_if_same(@seen, quilt => typed.save(edit quilt, is_new: is_adding))
+    match saving {
+      :refused(why) => refuse(why)
+      :saved(id) => if is_new {
+        toasts.show(
+          "Block #{id} is in the basket. Pin that number to its top edge.",
+          kind: :success,
+        )
+      }
+    }
+
+    saving is :saved(_)
   }
 
   fn save_and_go_on() {
@@ -74,8 +87,13 @@ view BlockForm(first: Entry, is_new: Bool, on.close) {
   }
 
   fn delete() {
-    seen = copy first.look
-    if change_if_same(seen, quilt => quilt.remove_block(seen.id)) is none { return }
+    id = first.look.id
+    saving = change_if_same<BlockId>(@seen, quilt => {
+      quilt.remove_block(id)
+      :saved(id)
+    })
+
+    if saving is :refused(why) { return refuse(why) }
     toasts.show("Deleted {first.look.title()}. Undo brings it back.")
     on.close()
   }
@@ -142,43 +160,7 @@ view BlockForm(first: Entry, is_new: Bool, on.close) {
   </dialog.AlertDialog>
 }
 
-fn add(entry: Entry) -> Bool {
-  match document.change(quilt => entry.save(edit quilt, is_new: true)) {
-    :lost_fabric(fabric) => refuse_for(fabric)
-    :refused => refuse("This quilt has no numbers left for a new block.")
-    :saved(id) => {
-      toasts.show("Block #{id} is in the basket. Pin that number to its top edge.", kind: :success)
-      true
-    }
-  }
-}
-
-fn correct(seen: Block, entry: Entry) -> Bool {
-  saving = change_if_same(seen, quilt => entry.save(edit quilt, is_new: false)) else return false
-  if saving is :lost_fabric(fabric) { refuse_for(fabric) } else { saving is :saved(_) }
-}
-
-fn refuse_for(lost: Fabric) -> Bool {
-  refuse("{lost.name} was changed or deleted in another tab. Choose this block's fabrics again.")
-}
-
-// A form holds the whole block as it was `seen`, so it would take back another tab's correction.
-fn change_if_same<R: Owned>(seen: Block, make_change: pure fn(edit Quilt) -> R) -> R? {
-  answer = document.change(quilt => {
-    if quilt.blocks.get(seen.id) == seen { some(make_change(edit quilt)) } else { none }
-  })
-
-  if answer is none {
-    refuse("This block was changed or deleted in another tab. Cancel, and look at it again.")
-  }
-
-  answer
-}
-
-fn refuse(why: Str) -> ignorable Bool {
-  toasts.show(why, kind: :error)
-  false
-}
+fn refuse(why: Refusal) { toasts.show(why.message("block"), kind: :error) }
 
 view Preview(entry: Entry) {
   <figure>

@@ -7,6 +7,7 @@ import ../rules/block {
 import ../rules/fabric { Fabric }
 import ../rules/inches
 import ../rules/quilt { Quilt }
+import ./saving { Saving }
 
 // One for each of a block's parts, in the order of `Part.all`.
 pub type PartFabrics = List<Fabric> where it.size == Part.all.size
@@ -67,10 +68,8 @@ pub fn Entry.is_as_chosen(self, part: Part, quilt: Quilt) -> Bool {
   quilt.fabrics.get(fabric_of(@look, part)) == @chosen[Int(part)]
 }
 
-pub type Saving = saved(BlockId) | lost_fabric(Fabric) | refused
-
 // Adds the block, or corrects the one that has its number.
-pub fn Entry.save(self, edit quilt: Quilt, is_new: Bool) -> Saving {
+pub fn Entry.save(self, edit quilt: Quilt, is_new: Bool) -> Saving<BlockId> {
   // A block is saved with the fabrics that were chosen for it, or not at all.
   claim if result is :saved(id) {
     quilt.blocks.get(id) is some(block) and every part: Part {
@@ -89,13 +88,18 @@ pub fn Entry.save(self, edit quilt: Quilt, is_new: Bool) -> Saving {
     result is :saved(_)
   }
 
-  block = @block() else return :refused
+  if @first_refused() is some(mistake) { return :refused(:mistyped(mistake.reason)) }
   for part in Part.all {
-    if not @is_as_chosen(part, quilt) { return :lost_fabric(@chosen[Int(part)]) }
+    if not @is_as_chosen(part, quilt) { return :refused(:lost_fabric(@chosen[Int(part)])) }
   }
 
-  if is_new { return :saved(quilt.add_block(block) else return :refused) }
-  if quilt.update_block(block) { :saved(block.id) } else { :refused }
+  // Its fabrics are all there, which leaves each of these just one way to refuse it.
+  block = @preview()
+  if is_new {
+    return :saved(quilt.add_block(block) else return :refused(:no_numbers_left))
+  }
+
+  if quilt.update_block(block) { :saved(block.id) } else { :refused(:changed_elsewhere) }
 }
 
 // The block at the size that's typed so far.
@@ -120,9 +124,15 @@ pub fn Entry.problem(self, field: EntryField) -> Text? {
   }
 }
 
+pub data Mistake { field: EntryField, reason: Text }
+
 // An entry is valid just when this is none.
-pub fn Entry.first_refused(self) -> EntryField? {
-  EntryField.all.first_where(field => @problem(field) is not none)
+pub fn Entry.first_refused(self) -> Mistake? {
+  for field in EntryField.all {
+    if @problem(field) is some(reason) { return Mistake { field, reason } }
+  }
+
+  none
 }
 
 pub fn Entry.block(self) -> Block? {

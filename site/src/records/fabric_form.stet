@@ -8,19 +8,17 @@ import ../rules/block { FabricId }
 import ../rules/fabric { Color, Fabric, Print }
 import ../rules/quilt { Quilt }
 import ../state/document
+import ./saving { Refusal, Saving }
+import ./seen { Seen, change_if_same }
 
 const new_fabric = Fabric { name: "", color: Color { red: 122, green: 59, blue: 105 } }
-const no_name = "Give the fabric a name."
-const name_taken = "There's already a fabric by that name."
-
-const changed_elsewhere =
-  "This fabric was changed or deleted in another tab. Cancel, and look at it again."
 
 // `id` is none for a new fabric.
 pub view FabricForm(id: FabricId?, on.save: FabricId, on.close) {
   var opened_with = saved_or_new(id)
   var fabric = saved_or_new(id)
-  var problem: Text? = none
+  var refusal: Refusal? = none
+  live seen = if id is some(known) { Seen.fabric(known, @opened_with) } else { Seen.nothing }
 
   task guard_entry {
     run while @fabric != @opened_with
@@ -28,17 +26,16 @@ pub view FabricForm(id: FabricId?, on.save: FabricId, on.close) {
     await router.ask_before_leaving("Leave without saving this fabric?")
   }
 
-  fn refuse(why: Str) {
-    @problem = why
+  fn refuse(why: Refusal) {
+    @refusal = why
     point_out("fabric-name")
   }
 
   fn save() {
-    (target, seen) = (id, copy @opened_with)
-    named = Fabric { ..@fabric, name: unicode.trim(@fabric.name) }
-    match document.change(quilt => store(edit quilt, target, seen, named)) {
-      :refused(message) => refuse(message)
-      :stored(stored) => {
+    (target, named) = (id, Fabric { ..@fabric, name: unicode.trim(@fabric.name) })
+    match change_if_same(@seen, quilt => store(edit quilt, target, named)) {
+      :refused(why) => refuse(why)
+      :saved(stored) => {
         on.save(stored)
         on.close()
       }
@@ -46,14 +43,14 @@ pub view FabricForm(id: FabricId?, on.save: FabricId, on.close) {
   }
 
   fn delete(old_id: FabricId) {
-    seen = copy @opened_with
-    is_deleted = document.change(quilt => {
-      if quilt.fabrics.has(old_id) and has_changed(quilt, old_id, seen) { return false }
+    saving = change_if_same<FabricId>(@seen, quilt => {
       quilt.remove_fabric(old_id)
-      true
+      :saved(old_id)
     })
 
-    if is_deleted { on.close() } else { refuse(changed_elsewhere) }
+    // If another tab has deleted it too, there's nothing to complain of.
+    if saving is :refused(why) and document.quilt.fabrics.has(old_id) { return refuse(why) }
+    on.close()
   }
 
   <dialog.AlertDialog aria-labelledby="fabric-title" on.close={on.close()}>
@@ -62,13 +59,13 @@ pub view FabricForm(id: FabricId?, on.save: FabricId, on.close) {
         if id is none { "Add a fabric" } else { "Edit fabric" }
       </h2>
       <Trial fabric={@fabric}/>
-      <Field id="fabric-name" label="Name" problem={@problem}>
+      <Field id="fabric-name" label="Name" problem={@refusal?.message("fabric")}>
         <input
           id="fabric-name"
           autofocus
           maxlength="40"
           autocomplete="off"
-          aria-invalid={@problem == no_name or @problem == name_taken}
+          aria-invalid={@refusal is some(:mistyped(_))}
           value={edit @fabric.name}
         />
       </Field>
@@ -109,22 +106,14 @@ fn saved_or_new(id: FabricId?) -> Fabric {
   document.quilt.fabrics.get(id else return new_fabric) else new_fabric
 }
 
-type Outcome = stored(FabricId) | refused(Text)
-
-// A form holds the whole fabric as it was `seen`, so it would take back another tab's correction,
-// or its deletion.
-fn has_changed(quilt: Quilt, id: FabricId?, seen: Fabric) -> Bool {
-  id is some(known) and quilt.fabrics.get(known) != seen
-}
-
-fn store(edit quilt: Quilt, id: FabricId?, seen: Fabric, fabric: Fabric) -> Outcome {
-  if has_changed(quilt, id, seen) { return :refused(changed_elsewhere) }
-  if fabric.name.is_empty() { return :refused(no_name) }
+fn store(edit quilt: Quilt, id: FabricId?, fabric: Fabric) -> Saving<FabricId> {
+  if fabric.name.is_empty() { return :refused(:mistyped("Give the fabric a name.")) }
 
   // One fabric that was entered twice would never be flagged for meeting itself.
-  if quilt.fabric_named(fabric.name) is some(other) and id != other { return :refused(name_taken) }
+  if quilt.fabric_named(fabric.name) is some(other) and id != other {
+    return :refused(:mistyped("There's already a fabric by that name."))
+  }
 
-  stored = quilt.store_fabric(id, fabric)
-    else return :refused("This quilt has no numbers left for a new fabric.")
-  :stored(stored)
+  if quilt.store_fabric(id, fabric) is some(stored) { return :saved(stored) }
+  :refused(if id is none { :no_numbers_left } else { :changed_elsewhere })
 }

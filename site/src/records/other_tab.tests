@@ -73,7 +73,11 @@ test "a fabric that another tab has deleted isn't brought back by saving it" {
   for label in ["Blocks & fabrics", "Edit Plum", "Delete"] { second.click(label) }
   first.click("Save fabric")
   expect saved_in(second).fabrics == sample().fabrics
-  expect first.has_text(css(".problem"), "in another tab") and first.value("Name") == "Damson"
+  expect first.texts(css(".problem"))
+    == ["This fabric was changed or deleted in another tab. Cancel, and look at it again."]
+
+  // Nothing is wrong with the name itself, so it isn't outlined.
+  expect first.value("Name") == "Damson" and first.count(css("[aria-invalid=true]")) == 0
 }
 
 // What another tab can do to a fabric. One that's in use isn't deleted.
@@ -169,7 +173,7 @@ test "deleting a fabric that another tab has deleted just closes its form" {
   tab = open_with(one_block())
   for label in ["Blocks & fabrics", "Edit Teal"] { tab.click(label) }
   newer = Meddling.delete.done_to(one_block(), 9)
-  tab.store(:unsent, "quilt", json.encode(newer))
+  tab.store(:unsent, "quilt", json.encode(newer), is_heard: each(true, false))
   tab.click("Delete")
   expect saved_in(tab) == newer and tab.count(css("dialog")) == 0
 }
