@@ -1,4 +1,5 @@
 import test_tabs { TabStorageArea, css, open_tab }
+import ./pages { fill_block }
 
 test "a first visit shows the sample quilt" with test_tabs {
   tab = open_tab("/")
@@ -59,7 +60,7 @@ test "leaving asks nothing when a form has nothing new in it" with test_tabs {
 
   tab.reload()
   tab.click("Add block")
-  for field in ["Maker", "Width", "Height"] { tab.type(field, "12") }
+  fill_block(tab, "Ida")
   tab.click("Save and add another")
   tab.reload()
   expect tab.browser_messages().is_empty()

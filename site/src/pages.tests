@@ -58,6 +58,15 @@ pub fn spot(name: Str) -> Text { css("#spot-{name}") }
 // The tag on each spot in reading order, or the spot's name if it's empty.
 pub fn wall(tab: BrowserTab) -> List<Text> { tab.texts(css(".spot")) }
 
+// Types in the open block's form.
+pub fn fill_block(tab: BrowserTab, maker: Str, width: Str = "12", height: Str = "12") {
+  tab.type("Maker", maker)
+  tab.type("Width", width)
+  tab.type("Height", height)
+}
+
+pub const not_eighths = "Give inches to the eighth, such as 12 3/8."
+
 // What the sewing order has for a selector. The tab is left on the wall.
 pub fn on_sheet(tab: BrowserTab, selector: Str) -> List<Text> {
   tab.click("Sewing order")

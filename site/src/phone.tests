@@ -1,6 +1,6 @@
 // What has to be in sight on a small touch screen.
 import test_tabs { BoundingBox, BrowserTab, css, open_blank_tab, role }
-import ./pages { spot }
+import ./pages { fill_block, not_eighths, spot }
 
 with test_tabs
 
@@ -40,17 +40,12 @@ fn points_out(tab: BrowserTab, field: Str, reason: Str) -> Bool {
     )
 }
 
-const not_eighths = "Give inches to the eighth, such as 12 3/8."
-
 test "a refused block shows its width, or its maker, and the reason" {
   set_time_limit(3m)
   (width, height) = each((375, 667), (844, 390))
   tab = open_phone(width, height)
   tab.tap("Add block")
-  for (field, typed) in [("Maker", "Ida"), ("Width", "12.3"), ("Height", "12.5")] {
-    tab.type(field, typed)
-  }
-
+  fill_block(tab, "Ida", width: "12.3", height: "12.5")
   for button in ["Save block", "Save and add another"] {
     scroll_down_and_tap(tab, button)
     expect points_out(tab, "Width", not_eighths)
@@ -74,7 +69,7 @@ test "whichever of a block's fields is the first that's refused, it's pointed ou
 
   // The note about the last block is still showing, and mustn't cover anything.
   if is_new {
-    for field in ["Maker", "Width", "Height"] { tab.type(field, "12") }
+    fill_block(tab, "Ida")
     tab.tap("Save and add another")
   }
 

@@ -1,6 +1,8 @@
 import json
 import test_tabs { BrowserTab, css, open_tab }
-import ./pages { finished_size, marked_in, on_sheet, open_with, saved_in, small_quilt, spot, wall }
+import ./pages {
+  fill_block, finished_size, marked_in, on_sheet, open_with, saved_in, small_quilt, spot, wall,
+}
 import ./rules/fabric { Fabric }
 import ./rules/helpers { empty_quilt, framed_quilt, with_border, with_marks }
 
@@ -23,10 +25,7 @@ test "the untouched sample gives way to a new quilt, whose first block is number
   expect tab.count(css(".spot.is-empty")) == 20 and tab.is_disabled("Suggest a layout")
   expect tab.has_text(css(".tools"), "Begin with Add block")
   tab.click("Add block")
-  for (field, typed) in [("Maker", "Willa"), ("Width", "12"), ("Height", "12")] {
-    tab.type(field, typed)
-  }
-
+  fill_block(tab, "Willa")
   tab.click("Save block")
   tab.click("#1 Housetop by Willa")
   tab.click(spot("A1"))
@@ -109,10 +108,7 @@ test "a copy that has run out of block numbers refuses a new block, and says why
   open_copy(tab, saved.replace(`"next_block":6`, `"next_block":9223372036854775806`))
   tab.click("Add block")
   for _ in 0..2 {
-    for (field, typed) in [("Maker", "Willa"), ("Width", "12"), ("Height", "12")] {
-      tab.type(field, typed)
-    }
-
+    fill_block(tab, "Willa")
     tab.click("Save and add another")
   }
 

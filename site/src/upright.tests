@@ -1,6 +1,8 @@
 // Blocks that are marked to keep upright, on every screen.
 import test_tabs { BrowserTab, css, wait }
-import ./pages { marked_in, on_sheet, open_with, saved_in, small_quilt, spot, suggest_in, wall }
+import ./pages {
+  fill_block, marked_in, on_sheet, open_with, saved_in, small_quilt, spot, suggest_in, wall,
+}
 import ./rules/block { BlockId, FabricId, Length, Turn }
 import ./rules/helpers { block_by, brought_to, circle, quilt_of, with_marks }
 import ./rules/layout { Spot }
@@ -55,7 +57,7 @@ test "each new block's form begins unmarked, and has nothing unsaved in it" {
   tab = open_with(solids([2, 3, 4, 5]))
   tab.click("Add block")
   expect not tab.is_checked("Keep upright")
-  for field in ["Maker", "Width", "Height"] { tab.type(field, "12") }
+  fill_block(tab, "Ida")
   for target in ["Keep upright", "Save and add another"] { tab.click(target) }
   expect not tab.is_checked("Keep upright")
   tab.reload()

@@ -1,6 +1,6 @@
 import json
 import test_tabs { BrowserTab, css, open_tab }
-import ../pages { finished_size, on_sheet, open_with, small_quilt, spot, wall }
+import ../pages { finished_size, not_eighths, on_sheet, open_with, small_quilt, spot, wall }
 import ../rules/helpers { block_by, brought_to, framed_quilt, quilt_of, with_border }
 import ../rules/quilt { Seam, Sewing, StripWidth }
 
@@ -86,8 +86,6 @@ test "a border is given a size, a fabric or a width" {
     `Sew a 3½" × 34½" strip to the top of the quilt, and another to the bottom.`,
   ]
 }
-
-const not_eighths = "Give inches to the eighth, such as 12 3/8."
 
 test "a length that's refused is outlined with its reason, and changes nothing" {
   set_time_limit(3m)

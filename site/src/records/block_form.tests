@@ -1,20 +1,14 @@
 import test_tabs { BrowserTab, css, open_tab, role }
-import ../pages { open_with, small_quilt, spot, wall }
+import ../pages { fill_block, not_eighths, open_with, small_quilt, spot, wall }
 
 with test_tabs
-
-fn fill(tab: BrowserTab, maker: Str, width: Str, height: Str) {
-  tab.type("Maker", maker)
-  tab.type("Width", width)
-  tab.type("Height", height)
-}
 
 fn basket(tab: BrowserTab) -> List<Text> { tab.texts(css(".waiting")) }
 
 test "a block is recorded with its maker, size, pattern and colors" {
   tab = open_with(small_quilt())
   tab.click("Add block")
-  fill(tab, " june ", "12 3/8", "11.75")
+  fill_block(tab, " june ", width: "12 3/8", height: "11.75")
   expect tab.texts(css("figcaption")) == [`It finishes at 11⅞" × 11¼".`]
   for choice in ["Pine Burr", "Teal", "Left edge", "Gold", "Accent", "Plum"] { tab.click(choice) }
   tab.click("Save block")
@@ -30,13 +24,10 @@ test "a half-filled form says what's wrong, and saves nothing" {
   tab = open_with(small_quilt())
   tab.click("Add block")
   expect tab.count(css(".problem")) == 0
-  fill(tab, " ", "12.3", "40")
+  fill_block(tab, " ", width: "12.3", height: "40")
   tab.click("Save block")
-  expect tab.texts(css(".problem")) == [
-    "Say who made it.",
-    "Give inches to the eighth, such as 12 3/8.",
-    `It has to be from 3" to 36".`,
-  ]
+  expect tab.texts(css(".problem"))
+    == ["Say who made it.", not_eighths, `It has to be from 3" to 36".`]
   tab.click("Cancel")
   expect basket(tab).size == 1 and tab.is_disabled("Undo")
   tab.click("Add block")
@@ -46,7 +37,7 @@ test "a half-filled form says what's wrong, and saves nothing" {
 test "adding another keeps the maker, and a second press doesn't add the same block twice" {
   tab = open_with(small_quilt())
   tab.click("Add block")
-  fill(tab, "Willa", "12", "12")
+  fill_block(tab, "Willa")
   tab.click("Save and add another")
   tab.click("Save and add another")
   expect tab.is_visible("Add block #7") and tab.value("Maker") == "Willa" and basket(tab).size == 2
@@ -56,7 +47,7 @@ test "adding another keeps the pattern and the fabrics, and Undo frees the block
   set_time_limit(120s)
   tab = open_tab("/")
   tab.click("Add block")
-  fill(tab, "Ida", "12", "12")
+  fill_block(tab, "Ida")
   for label in ["Pinwheel", "Cheddar", "Save and add another"] { tab.click(label) }
   expect tab.is_visible("Add block #24") and tab.is_focused(role(:field, "Maker"))
   expect ["Maker", "Width", "Height"].map(field => tab.value(field)) == ["Ida", "", ""]
@@ -129,7 +120,7 @@ test "the note about the last block doesn't cover the form's buttons" {
   (width, height) = each((1366, 768), (1280, 800), (820, 1100), (390, 800))
   tab.resize(width, height)
   for label in [each("Arrange", "Blocks & fabrics"), "Add block"] { tab.click(label) }
-  fill(tab, "Willa", "12", "12")
+  fill_block(tab, "Willa")
   tab.click("Save and add another")
   note = tab.bounding_box(css(".toasts > *"))
   expect tab.bounding_boxes(css("dialog footer button")).all(box => not box.overlaps(note))
@@ -140,7 +131,7 @@ test "each field that's refused is outlined, and no other" {
   tab.click("Add block")
   expect tab.count(css("[aria-invalid=true]")) == 0
   wrong = each("Maker", "Width", "Height")
-  fill(tab, "Willa", "12", "12")
+  fill_block(tab, "Willa")
   tab.type(wrong, "")
   tab.click("Save block")
   expect tab.attribute(wrong, "aria-invalid") == "true"

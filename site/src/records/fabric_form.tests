@@ -1,15 +1,12 @@
 import test_tabs { css }
-import ../pages { open_with, small_quilt }
+import ../pages { fill_block, open_with, small_quilt }
 
 with test_tabs
 
 test "a fabric that's added while a block is being recorded goes on the chosen part" {
   tab = open_with(small_quilt())
   tab.click("Add block")
-  for (field, typed) in [("Maker", "Willa"), ("Width", "12"), ("Height", "12")] {
-    tab.type(field, typed)
-  }
-
+  fill_block(tab, "Willa")
   tab.click("Center")
   tab.click("New fabric")
   tab.type("Name", "Feed sack")

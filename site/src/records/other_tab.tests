@@ -2,7 +2,7 @@
 import json
 import test_tabs { BrowserTab, css, open_tab }
 import ../drawing/motifs { Part, fabric_of }
-import ../pages { open_with, saved_in }
+import ../pages { fill_block, open_with, saved_in }
 import ../rules/block { FabricId }
 import ../rules/fabric { Color, Fabric }
 import ../rules/helpers { block_by, quilt_of }
@@ -20,12 +20,6 @@ fn two_tabs() -> (BrowserTab, BrowserTab) {
   (first, second)
 }
 
-fn type_block(tab: BrowserTab, maker: Str) {
-  for (field, typed) in [("Maker", maker), ("Width", "12"), ("Height", "12")] {
-    tab.type(field, typed)
-  }
-}
-
 fn typed_in(tab: BrowserTab) -> List<Text> { ["Maker", "Width", "Height"].map(it => tab.value(it)) }
 
 test "a new block isn't saved into another quilt, with that quilt's fabrics" {
@@ -34,7 +28,7 @@ test "a new block isn't saved into another quilt, with that quilt's fabrics" {
   other.add_fabric(Fabric { ..other.fabric(2), name: "Lime" })
   (first, second) = two_tabs()
   first.click("Add block")
-  type_block(first, "Ida")
+  fill_block(first, "Ida")
   first.click("Plum")
 
   second.add_file("copy.json", "application/json", json.encode(other).bytes)
@@ -50,10 +44,10 @@ test "a new block is saved with its own fabrics after another tab has added one"
   set_time_limit(120s)
   (first, second) = two_tabs()
   first.click("Add block")
-  type_block(first, "Ida")
+  fill_block(first, "Ida")
   first.click("Plum")
   second.click("Add block")
-  type_block(second, "June")
+  fill_block(second, "June")
   second.click("Save block")
   first.click("Save block")
 
@@ -114,7 +108,7 @@ test "a block is saved with the fabrics that were chosen for it, or not at all" 
 
   tab = open_with(one_block())
   for label in ["Blocks & fabrics", opener] { tab.click(label) }
-  type_block(tab, "Ida")
+  fill_block(tab, "Ida")
   for label in [part.label, "Plum", "Teal"] { tab.click(label) }
   chosen = tab.texts(css(".part small"))
   newer = meddling.done_to(one_block(), fabric)
@@ -152,7 +146,7 @@ test "a fabric is saved only if it's still as it was when it was opened" {
 test "a refused block can be saved once each part that lost its fabric has been given one" {
   tab = open_with(one_block())
   tab.click("Add block")
-  type_block(tab, "Ida")
+  fill_block(tab, "Ida")
   tab.click("Teal")
   tab.store(:unsent, "quilt", json.encode(Meddling.rename.done_to(one_block(), 9)))
   expect tab.attribute("Lime", "aria-pressed") == "false"

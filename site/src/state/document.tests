@@ -1,6 +1,6 @@
 import json
 import test_tabs { BrowserTab, css, open_blank_tab, open_tab, wait }
-import ../pages { open_with, saved_in, small_quilt, spot, wall }
+import ../pages { fill_block, open_with, saved_in, small_quilt, spot, wall }
 import ../rules/fabric { Fabric }
 import ../rules/helpers { block_by }
 import ../rules/layout { Spot }
@@ -31,7 +31,7 @@ fn Deed.carry_out(self, tab: BrowserTab) {
     }
     :add_block => {
       tab.click("Add block")
-      for field in ["Maker", "Width", "Height"] { tab.type(field, "12") }
+      fill_block(tab, "Ida")
       tab.click("Save block")
     }
     :add_fabric => {
