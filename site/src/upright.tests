@@ -3,23 +3,13 @@ import test_tabs { BrowserTab, css, wait }
 import ./pages {
   fill_block, marked_in, on_sheet, open_with, saved_in, small_quilt, spot, suggest_in, wall,
 }
-import ./rules/block { BlockId, FabricId, Length, Turn }
-import ./rules/helpers { block_by, brought_to, circle, quilt_of, with_marks }
+import ./rules/block { BlockId, Turn }
+import ./rules/helpers { block_by, brought_to, circle, four_solids, quilt_of, with_marks }
 import ./rules/layout { Spot }
 import ./rules/quilt { Quilt, Rules }
 import ./rules/sample
 
 with test_tabs
-
-// Four blocks by four makers, with one fabric all round each. Nobody is owed an inside spot, and
-// the other switches are on.
-fn solids(fabrics: [FabricId], height: Length = 100) -> Quilt {
-  blocks =
-    List.filled_by(4, i => block_by(circle[i], height: height, edges: List.filled(4, fabrics[i])))
-  var quilt = quilt_of(2, 2, blocks)
-  quilt.rules.makers_inside = false
-  quilt
-}
 
 // Chooses the block on a spot, and ticks or clears its checkbox. It's put down afterward.
 fn toggle_mark(tab: BrowserTab, name: Str) {
@@ -33,7 +23,7 @@ test "no block in the sample is marked" {
 }
 
 test "a mark outlasts a correction, the basket and a reload, and can be undone" {
-  tab = open_with(solids([2, 3, 4, 5]))
+  tab = open_with(four_solids([2, 3, 4, 5]))
   toggle_mark(tab, "B1")
   expect marked_in(tab) == [3]
 
@@ -54,7 +44,7 @@ test "a mark outlasts a correction, the basket and a reload, and can be undone" 
 }
 
 test "each new block's form begins unmarked, and has nothing unsaved in it" {
-  tab = open_with(solids([2, 3, 4, 5]))
+  tab = open_with(four_solids([2, 3, 4, 5]))
   tab.click("Add block")
   expect not tab.is_checked("Keep upright")
   fill_block(tab, "Ida")
@@ -65,7 +55,7 @@ test "each new block's form begins unmarked, and has nothing unsaved in it" {
 }
 
 test "marking a block doesn't turn it, and it can still be turned by hand" {
-  tab = open_with(solids([2, 3, 4, 5]))
+  tab = open_with(four_solids([2, 3, 4, 5]))
   for target in [spot("A1"), "Turn right", "Put down"] { tab.click(target) }
   toggle_mark(tab, "A1")
   expect saved_in(tab).layout.turn_of(1) == :right
@@ -140,7 +130,7 @@ fn red_topped() -> Quilt {
 
 test "a suggestion stands up the marked blocks though nothing else improves, in one step" {
   set_time_limit(120s)
-  tab = open_with(with_turns(solids([2, 3, 4, 5]), [:half, :right, :upright, :upright]))
+  tab = open_with(with_turns(four_solids([2, 3, 4, 5]), [:half, :right, :upright, :upright]))
   for name in ["A1", "A2"] { toggle_mark(tab, name) }
   expect tab.is_visible(css("#spot-A1 .points-bottom"))
     and tab.is_visible(css("#spot-A2 .points-right"))
@@ -157,7 +147,7 @@ test "a suggestion stands up the marked blocks though nothing else improves, in 
 
 test "marked blocks are still moved" {
   set_time_limit(120s)
-  tab = open_with(with_marks(solids([2, 2, 4, 5]), [1, 2, 3, 4]))
+  tab = open_with(with_marks(four_solids([2, 2, 4, 5]), [1, 2, 3, 4]))
   expect suggest_in(tab) == "Flags went from 1 to 0, and filler strips stayed at 0."
   (one, two) = (saved_in(tab).spots_of("Ann")[0], saved_in(tab).spots_of("Bea")[0])
   expect one.row != two.row and one.column != two.column and are_all_upright(tab)
@@ -185,7 +175,9 @@ test "being upright comes before the flags, and a block from the basket isn't co
 
 // Blocks of 12½" × 14½" make 28" × 24" on their sides, and 24" × 28" upright.
 fn lying_tall() -> Quilt {
-  with_turns(solids([2, 3, 4, 5], height: 116), [:right, :right, :right, :right])
+  with_turns(four_solids([2, 3, 4, 5], sizes: List.filled(4, (100, 116))), [
+    :right, :right, :right, :right,
+  ])
 }
 
 test "being upright comes before the size" {
@@ -212,7 +204,7 @@ test "the blocks that were stood up are counted after those placed, and before t
 
 test "a pin holds a marked block turned, and it isn't counted" {
   set_time_limit(120s)
-  var quilt = with_turns(solids([2, 3, 4, 5]), [:half, :right, :upright, :upright])
+  var quilt = with_turns(four_solids([2, 3, 4, 5]), [:half, :right, :upright, :upright])
   quilt.toggle_pin(Spot { row: 0, column: 0 })
   tab = open_with(with_marks(quilt, [1, 2]))
   expect suggest_in(tab)

@@ -1,7 +1,7 @@
 import test_tabs { BrowserTab, css }
 import ../pages { open_with, small_quilt, spot, wide_quilt }
 import ../rules/block { FabricId }
-import ../rules/helpers { AnyLayout, block_by, circle, four_solids, quilt_of }
+import ../rules/helpers { AnyLayout, block_by, circle, quilt_of, uneven_solids }
 import ../rules/plan/plan
 import ../rules/quilt { Rules }
 import ../rules/tiles
@@ -96,14 +96,14 @@ test "the rule on inside spots is said to be kept just when every maker has one"
 const strip_switch = "Even with a filler strip between"
 
 test "a muslin strip below a muslin edge doesn't excuse the muslin under it" {
-  tab = open_with(four_solids([2, 1, 3, 1], height: 92))
+  tab = open_with(uneven_solids([2, 1, 3, 1], height: 92))
   expect listed(tab) == [`1 Muslin meets itself A2 and B2, for 12", across a strip`]
   tab.click(strip_switch)
   expect listed(tab) == [`1 Muslin meets itself A2 and B2, for 12", across a strip`]
 }
 
 test "a strip of another fabric excuses two muslin edges, if the circle lets it" {
-  tab = open_with(four_solids([2, 1, 3, 1], height: 92))
+  tab = open_with(uneven_solids([2, 1, 3, 1], height: 92))
   tab.type("Filler", "Gold")
   expect listed(tab).is_empty()
   tab.click(strip_switch)
@@ -111,12 +111,12 @@ test "a strip of another fabric excuses two muslin edges, if the circle lets it"
 }
 
 test "a muslin strip within a row doesn't excuse the muslin on both sides of it" {
-  tab = open_with(four_solids([1, 1, 2, 3], width: 92))
+  tab = open_with(uneven_solids([1, 1, 2, 3], width: 92))
   expect listed(tab) == [`1 Muslin meets itself A1 and A2, for 12", across a strip`]
 }
 
 test "filler against a single edge isn't flagged, as a strip or as a plain patch" {
-  tab = open_with(four_solids([2, 1, 3, 5], height: 92))
+  tab = open_with(uneven_solids([2, 1, 3, 5], height: 92))
   if each(false, true) { tab.click(strip_switch) }
   expect listed(tab).is_empty() and tab.count(css(".strip")) == 1
   tab.click(spot("B2"))

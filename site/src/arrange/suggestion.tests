@@ -5,7 +5,7 @@ import ../pages {
 }
 import ../rules/block { Block, FabricId }
 import ../rules/helpers {
-  block_by, brought_to, circle, four_solids, framed_quilt, quilt_of, tall_blocks,
+  block_by, brought_to, circle, four_solids, framed_quilt, quilt_of, tall_blocks, uneven_solids,
 }
 import ../rules/layout { Spot }
 import ../rules/quilt { Quilt, Sewing }
@@ -96,8 +96,11 @@ test "a message has the wall's own numbers, and compares only walls of the same 
   (taken_off, placed) = each((0, ""), (1, "1 block"), (2, "2 blocks"), (4, "4 blocks"))
 
   // The first can't be rid of its flags, and the last has more blocks than spots.
-  var quilt =
-    each(four_solids([1, 2, 1, 1], width: 92, height: 92), four_solids([2, 2, 3, 4]), small_quilt())
+  var quilt = each(
+    uneven_solids([1, 2, 1, 1], width: 92, height: 92),
+    four_solids([2, 2, 3, 4]),
+    small_quilt(),
+  )
   quilt.rules.across_strips = true
   for id in 1..=taken_off { quilt.take_off(id) }
   tab = open_with(quilt)
@@ -152,7 +155,7 @@ test "less filler cloth is better, though neither count changes" {
 
 test "one of anything is in the singular" {
   set_time_limit(120s)
-  var quilt = four_solids([2, 1, 3, 1], height: 92)
+  var quilt = uneven_solids([2, 1, 3, 1], height: 92)
   for pinned in quilt.layout.spots() { quilt.toggle_pin(pinned) }
   quilt.toggle_pin(Spot { row: 0, column: 0 })
   quilt.take_off(1)

@@ -47,23 +47,25 @@ pub fn quilt_of(rows: Lines, columns: Lines, blocks: [Block]) -> Quilt {
 
 pub const circle: List<Text> = ["Ann", "Bea", "Cora", "Dot", "Eva", "Fay", "Gail", "Hope", "Ida"]
 
-// Two rows of two, by four makers, with one fabric all round each block. A2 has the given size. A
-// strip may excuse a match, and nobody is owed an inside spot.
-pub fn four_solids(fabrics: [FabricId], width: Length = 100, height: Length = 100) -> Quilt {
-  var quilt = quilt_of(
-    2,
-    2,
-    List.filled_by(
-      4,
-      i => block_by(
-        circle[i],
-        width: if i == 1 { width } else { 100 },
-        height: if i == 1 { height } else { 100 },
-        edges: List.filled(4, fabrics[i]),
-      ),
-    ),
-  )
-  quilt.rules = Rules { across_strips: false, makers_inside: false }
+const squares: List<(Length, Length)> = List.filled(4, (100, 100))
+
+// Two rows of two, by four makers, with one fabric all round each block. Nobody is owed an inside
+// spot, and the other switches are on.
+pub fn four_solids(fabrics: [FabricId], sizes: [(Length, Length)] = squares) -> Quilt {
+  blocks = List.filled_by(4, i => {
+    (width, height) = sizes[i]
+    block_by(circle[i], width: width, height: height, edges: List.filled(4, fabrics[i]))
+  })
+
+  var quilt = quilt_of(2, 2, blocks)
+  quilt.rules.makers_inside = false
+  quilt
+}
+
+// A2 has the given size, so that the quilt needs a strip, and a strip may excuse a match.
+pub fn uneven_solids(fabrics: [FabricId], width: Length = 100, height: Length = 100) -> Quilt {
+  var quilt = four_solids(fabrics, sizes: [(100, 100), (width, height), (100, 100), (100, 100)])
+  quilt.rules.across_strips = false
   quilt
 }
 
@@ -73,16 +75,7 @@ pub fn four_solids(fabrics: [FabricId], width: Length = 100, height: Length = 10
 //     #1 12½ × 12½    #2 12 × 12½
 //     #3 12⅜ × 12¼    #4 12½ × 13
 pub fn framed_quilt(fabrics: [FabricId] = [2, 3, 4, 5]) -> Quilt {
-  sizes = [(100, 100), (96, 100), (99, 98), (100, 104)]
-  blocks = List.filled_by(4, i => {
-    (width, height) = sizes[i]
-    block_by(circle[i], width: width, height: height, edges: List.filled(4, fabrics[i]))
-  })
-
-  var quilt = quilt_of(2, 2, blocks)
-  quilt.rules.makers_inside = false
-  quilt.frames = 8
-  quilt
+  with_frames(four_solids(fabrics, sizes: [(100, 100), (96, 100), (99, 98), (100, 104)]), 2)
 }
 
 pub fn with_marks(take quilt: Quilt, ids: [BlockId]) -> Quilt {

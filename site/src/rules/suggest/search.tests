@@ -1,6 +1,6 @@
 import ../block { Block }
 import ../helpers {
-  AnyLayout, AnySize, HalfInches, Spare, block_by, brought_to, four_solids, quilt_of, tall_blocks,
+  AnyLayout, AnySize, HalfInches, Spare, block_by, brought_to, quilt_of, tall_blocks, uneven_solids,
   with_frames, with_marks, with_spare,
 }
 import ../quilt { Rules }
@@ -62,7 +62,7 @@ test "a quilt of any size gets a suggestion that's no worse" (drawn: AnySize) {
 }
 
 test "a suggestion counts a match across a strip of the same fabric, and parts it" {
-  quilt = four_solids([2, 1, 3, 1], height: 92)
+  quilt = uneven_solids([2, 1, 3, 1], height: 92)
   expect (score(quilt).flags, score(suggested(quilt)).flags) == (1, 0)
 }
 
