@@ -1,6 +1,6 @@
 // The largest quilt that the page takes, with the most uneven blocks.
-import test_tabs { BoundingBox, css, wait }
-import ./pages { open_with }
+import test_tabs { css, wait }
+import ./pages { is_inside, open_with }
 import ./rules/block { Block, Pattern }
 import ./rules/helpers { block_by, brought_to, quilt_of, with_border, with_frames, with_marks }
 import ./rules/quilt { Quilt }
@@ -41,10 +41,6 @@ test "the smallest and the largest blocks still make even rows" {
   expect tab.texts(css(".yardage strong")) == ["2 yd of Muslin"]
 }
 
-fn lies_within(inner: BoundingBox, outer: BoundingBox) -> Bool {
-  inner.y >= outer.y - 1.0 and inner.y + inner.height <= outer.y + outer.height + 1.0
-}
-
 test "at any size, each tag shows its block's number and any arrow, and no flag covers those" {
   set_time_limit(3m)
   tab = open_with(
@@ -57,7 +53,7 @@ test "at any size, each tag shows its block's number and any arrow, and no flag 
     (tags, marks) = (tab.bounding_boxes(css(".tag")), tab.bounding_boxes(css(".mark .flag-number")))
     expect marks.size > 10
     for i, number in tab.bounding_boxes(css(".tag b")) {
-      expect lies_within(number, tags[i]) and not marks.any(mark => mark.overlaps(number))
+      expect is_inside(number, tags[i], slack: 1.0) and not marks.any(mark => mark.overlaps(number))
     }
   }
 }
@@ -68,12 +64,11 @@ test "a tag has the name too where it fits" {
   quilt.update_block(Block { ..quilt.block(2), maker: "Bernadette Higginbotham" })
   tab = open_with(quilt)
   tab.resize(1366, 768)
-  expect ["A1", "A2"].map(
-    name => lies_within(
-      tab.bounding_box(css("#spot-{name} .tag span")),
-      tab.bounding_box(css("#spot-{name} .tag")),
-    )
-  ) == [true, false]
+  (tags, names) = (tab.bounding_boxes(css(".tag")), tab.bounding_boxes(css(".tag > span")))
+  expect is_inside(names[0], tags[0], slack: 1.0)
+
+  // A name that doesn't fit wraps to below its tag, out of sight.
+  expect names[1].y >= tags[1].y + tags[1].height - 1.0
 }
 
 test "every mark on the wall has a flag on it, as its entry in the list does" {

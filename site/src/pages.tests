@@ -1,12 +1,14 @@
 // What the page tests share.
 import json
-import test_tabs { BrowserTab, css, open_blank_tab, wait }
+import test_tabs { BoundingBox, BrowserTab, css, open_blank_tab, wait }
 import ./rules/helpers { block_by, quilt_of }
 import ./rules/quilt { Quilt }
 
-pub fn open_with(quilt: Quilt, has_touch: Bool = false) -> BrowserTab {
+// `screen` is the window's width and height, if they matter.
+pub fn open_with(quilt: Quilt, screen: (Int, Int)? = none, has_touch: Bool = false) -> BrowserTab {
   tab = open_blank_tab()
   if has_touch { tab.add_touch_screen() }
+  if screen is some((width, height)) { tab.resize(width, height) }
   tab.visit("/")
   tab.store(:unsent, "quilt", json.encode(quilt))
   tab.reload()
@@ -57,6 +59,14 @@ pub fn spot(name: Str) -> Text { css("#spot-{name}") }
 
 // The tag on each spot in reading order, or the spot's name if it's empty.
 pub fn wall(tab: BrowserTab) -> List<Text> { tab.texts(css(".spot")) }
+
+// The inner box may stick out by `slack` pixels.
+pub fn is_inside(inner: BoundingBox, outer: BoundingBox, slack: F64 = 0.0) -> Bool {
+  inner.x >= outer.x - slack
+    and inner.y >= outer.y - slack
+    and inner.x + inner.width <= outer.x + outer.width + slack
+    and inner.y + inner.height <= outer.y + outer.height + slack
+}
 
 // Types in the open block's form.
 pub fn fill_block(tab: BrowserTab, maker: Str, width: Str = "12", height: Str = "12") {

@@ -1,23 +1,9 @@
 // What has to be in sight on a small touch screen.
-import test_tabs { BoundingBox, BrowserTab, css, open_blank_tab, role }
-import ./pages { fill_block, not_eighths, spot }
+import test_tabs { BoundingBox, BrowserTab, css, role }
+import ./pages { fill_block, is_inside, not_eighths, open_with, spot }
+import ./rules/sample { sample }
 
 with test_tabs
-
-fn open_phone(width: Int, height: Int, has_touch: Bool = true) -> BrowserTab {
-  tab = open_blank_tab()
-  if has_touch { tab.add_touch_screen() }
-  tab.resize(width, height)
-  tab.visit("/")
-  tab
-}
-
-fn is_inside(inner: BoundingBox, outer: BoundingBox) -> Bool {
-  inner.x >= outer.x
-    and inner.y >= outer.y
-    and inner.x + inner.width <= outer.x + outer.width
-    and inner.y + inner.height <= outer.y + outer.height
-}
 
 fn scroll_down_and_tap(tab: BrowserTab, button: Str) {
   tab.scroll_by(css("dialog"), 0.0, 2000.0)
@@ -42,8 +28,7 @@ fn points_out(tab: BrowserTab, field: Str, reason: Str) -> Bool {
 
 test "a refused block shows its width, or its maker, and the reason" {
   set_time_limit(3m)
-  (width, height) = each((375, 667), (844, 390))
-  tab = open_phone(width, height)
+  tab = open_with(sample(), screen: each((375, 667), (844, 390)), has_touch: true)
   tab.tap("Add block")
   fill_block(tab, "Ida", width: "12.3", height: "12.5")
   for button in ["Save block", "Save and add another"] {
@@ -60,8 +45,7 @@ const screens = [(320, 568), (568, 320), (375, 667), (844, 390), (1280, 800)]
 
 test "whichever of a block's fields is the first that's refused, it's pointed out" {
   set_time_limit(5m)
-  (width, height) = each(screens)
-  tab = open_phone(width, height)
+  tab = open_with(sample(), screen: each(screens), has_touch: true)
   is_new = each(true, false)
   for label in ["Blocks & fabrics", if is_new { "Add block" } else { "Edit #1 Housetop" }] {
     tab.click(label)
@@ -92,8 +76,7 @@ test "whichever of a block's fields is the first that's refused, it's pointed ou
 
 test "a fabric's name that's refused is pointed out" {
   set_time_limit(5m)
-  (width, height) = each(screens)
-  tab = open_phone(width, height)
+  tab = open_with(sample(), screen: each(screens), has_touch: true)
   for label in ["Blocks & fabrics", "Add fabric"] { tab.click(label) }
   for (typed, reason) in [
     ("", "Give the fabric a name."),
@@ -106,7 +89,7 @@ test "a fabric's name that's refused is pointed out" {
 }
 
 test "on a narrow screen, the maker has a line above the width and the height" {
-  tab = open_phone(375, 667)
+  tab = open_with(sample(), screen: (375, 667), has_touch: true)
   tab.tap("Add block")
   boxes = ["Maker", "Width", "Height"].map(field => tab.bounding_box(role(:field, field)))
   expect boxes[0].y < boxes[1].y and boxes[1].y == boxes[2].y
@@ -123,7 +106,7 @@ fn buttons_in_reach(tab: BrowserTab, width: Int, height: Int) -> List<BoundingBo
 test "all seven of the chosen block's buttons are on a narrow screen, and large enough to tap" {
   set_time_limit(3m)
   (width, height) = each((320, 568), (360, 800), (390, 844))
-  tab = open_phone(width, height)
+  tab = open_with(sample(), screen: (width, height), has_touch: true)
   for name in ["A1", "B2"] {
     tab.tap(spot(name))
     expect buttons_in_reach(tab, width, height).count(it => it.width >= 44.0 and it.height >= 44.0)
@@ -134,7 +117,7 @@ test "all seven of the chosen block's buttons are on a narrow screen, and large 
 
 test "from 320 wide up, the buttons are in reach, and as large as on a wide screen" {
   set_time_limit(5m)
-  tab = open_phone(1280, 800, has_touch: each(true, false))
+  tab = open_with(sample(), screen: (1280, 800), has_touch: each(true, false))
   tab.click(spot(each("A1", "B2")))
   sizes = tab.bounding_boxes(css(".tools button")).map(it => (it.width.round(), it.height.round()))
   for width in List.filled_by(20, i => 320 + 8 * i) + [568, 667, 768, 992, 993, 1216, 1217] {
@@ -147,7 +130,7 @@ test "from 320 wide up, the buttons are in reach, and as large as on a wide scre
 
 test "the bar of buttons covers neither a message nor the end of the page" {
   set_time_limit(5m)
-  tab = open_phone(each(320, 440, 448), 700, has_touch: each(true, false))
+  tab = open_with(sample(), screen: (each(320, 440, 448), 700), has_touch: each(true, false))
   tab.click(spot("B2"))
   tab.press("r")
   bar = tab.bounding_box(css(".tools"))
@@ -158,7 +141,7 @@ test "the bar of buttons covers neither a message nor the end of the page" {
 }
 
 test "from 320 wide up, each screen's tab is wholly in sight" {
-  tab = open_phone(320, 568)
+  tab = open_with(sample(), screen: (320, 568), has_touch: true)
   for width in [320, 340, 360, 368, 390] {
     tab.resize(width, 568)
     row = tab.bounding_box(css(".screens"))
