@@ -98,19 +98,6 @@ test "a change can be undone and redone, and is there after a reload" {
   expect wall(tab)[0] == "A1"
 }
 
-test "two tabs share one quilt, and neither can undo the other's work" {
-  set_time_limit(120s)
-  first = open_with(small_quilt())
-  second = open_tab("/")
-  first.click(spot("A1"))
-  first.click("Turn right")
-  second.click(spot("A1"))
-  second.click("Back to the basket")
-  expect first.is_disabled("Undo") and wall(first)[0] == "A1"
-  first.click(spot("B2"))
-  expect wall(second) == ["A1", "#2 June", "#3 Pearl", "#1 Ruth"]
-}
-
 test "each spot's button lies over its block" {
   tab = open_with(wide_quilt())
   expect tab.attribute(spot("B4"), "style") == "left: 75%; top: 50%; width: 25%; height: 50%;"

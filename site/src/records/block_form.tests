@@ -83,37 +83,6 @@ test "a deleted block leaves the quilt, until Undo" {
   expect wall(tab)[0] == "#1 Ruth"
 }
 
-test "a block that another tab has deleted isn't brought back by saving it" {
-  set_time_limit(120s)
-  first = open_with(small_quilt())
-  second = open_tab("/")
-  for tab in [first, second] {
-    tab.click(spot("A1"))
-    tab.click("Edit block")
-  }
-
-  second.click("Delete")
-  first.click("Save block")
-  expect first.has_text(css(".toasts"), "deleted in another tab") and wall(second)[0] == "A1"
-}
-
-test "saving a form doesn't take back a size that another tab has corrected since it opened" {
-  set_time_limit(120s)
-  first = open_with(small_quilt())
-  second = open_tab("/")
-  for tab in [first, second] {
-    tab.click(spot("A1"))
-    tab.click("Edit block")
-  }
-
-  second.type("Width", "13")
-  second.click("Save block")
-  first.click("Pine Burr")
-  first.click("Save block")
-  expect second.texts(css(".chosen small")) == [`13" × 12½", upright`]
-  expect first.has_text(css(".toasts"), "changed or deleted in another tab")
-}
-
 test "the note about the last block doesn't cover the form's buttons" {
   set_time_limit(5m)
   tab = open_with(small_quilt())

@@ -1,9 +1,9 @@
-// A form that's open while another tab changes the fabrics.
+// A block's or a fabric's form that's open while another tab changes the quilt.
 import json
 import test_tabs { BrowserTab, css, open_tab }
 import ../drawing/motifs { Part, fabric_of }
-import ../pages { fill_block, open_with, saved_in }
-import ../rules/block { FabricId }
+import ../pages { fill_block, open_with, saved_in, small_quilt, spot, wall }
+import ../rules/block { Block, FabricId }
 import ../rules/fabric { Color, Fabric }
 import ../rules/helpers { block_by, quilt_of }
 import ../rules/quilt { Quilt }
@@ -21,6 +21,37 @@ fn two_tabs() -> (BrowserTab, BrowserTab) {
 }
 
 fn typed_in(tab: BrowserTab) -> List<Text> { ["Maker", "Width", "Height"].map(it => tab.value(it)) }
+
+test "a block that another tab has deleted isn't brought back by saving it" {
+  set_time_limit(120s)
+  first = open_with(small_quilt())
+  second = open_tab("/")
+  for tab in [first, second] {
+    tab.click(spot("A1"))
+    tab.click("Edit block")
+  }
+
+  second.click("Delete")
+  first.click("Save block")
+  expect first.has_text(css(".toasts"), "deleted in another tab") and wall(second)[0] == "A1"
+}
+
+test "saving a form doesn't take back a size that another tab has corrected since it opened" {
+  set_time_limit(120s)
+  first = open_with(small_quilt())
+  second = open_tab("/")
+  for tab in [first, second] {
+    tab.click(spot("A1"))
+    tab.click("Edit block")
+  }
+
+  second.type("Width", "13")
+  second.click("Save block")
+  first.click("Pine Burr")
+  first.click("Save block")
+  expect second.texts(css(".chosen small")) == [`13" × 12½", upright`]
+  expect first.has_text(css(".toasts"), "changed or deleted in another tab")
+}
 
 test "a new block isn't saved into another quilt, with that quilt's fabrics" {
   set_time_limit(120s)
@@ -170,4 +201,31 @@ test "deleting a fabric that another tab has deleted just closes its form" {
   tab.store(:unsent, "quilt", json.encode(newer), is_heard: each(true, false))
   tab.click("Delete")
   expect saved_in(tab) == newer and tab.count(css("dialog")) == 0
+}
+
+test "a form saves or deletes its record just when that's still as the form found it" {
+  set_time_limit(3m)
+  (opener, button) = each(
+    ("Edit #1 Housetop", "Save block"),
+    ("Edit #1 Housetop", "Delete"),
+    ("Edit Teal", "Save fabric"),
+    ("Edit Teal", "Delete"),
+  )
+  is_same_record = each(true, false)
+  var quilt = small_quilt()
+  quilt.remove_block(4)
+  tab = open_with(quilt)
+  for label in ["Blocks & fabrics", opener] { tab.click(label) }
+  tab.type(css("dialog [autofocus], #maker"), "Typed here")
+  tab.press("tab")
+
+  // Another tab changes a block and a fabric. Teal is fabric 9.
+  (block, fabric) = if is_same_record { (1, 9) } else { (2, 8) }
+  quilt.update_block(Block { ..quilt.block(block), pattern: :bars })
+  _ = quilt.store_fabric(fabric, Fabric { ..quilt.fabric(fabric), print: :dots })
+  tab.store(:unsent, "quilt", json.encode(quilt))
+  tab.click(button)
+  expect (saved_in(tab) == quilt) == is_same_record
+  expect tab.screen().contains("in another tab") == is_same_record
+  expect tab.count(css("dialog")) == if is_same_record { 1 } else { 0 }
 }

@@ -1,8 +1,5 @@
-import json
 import test_tabs { css, open_tab }
-import ../pages { open_with, saved_in, small_quilt }
-import ../rules/block { Block }
-import ../rules/fabric { Fabric }
+import ../pages { open_with, small_quilt }
 import ../rules/helpers { block_by, empty_quilt, quilt_of }
 
 with test_tabs
@@ -40,31 +37,4 @@ test "a quilt with no blocks says so" {
   tab = open_with(empty_quilt(2, 2))
   tab.click("Blocks & fabrics")
   expect tab.is_visible("No blocks have been brought in yet.")
-}
-
-test "a form saves or deletes its record just when that's still as the form found it" {
-  set_time_limit(3m)
-  (opener, button) = each(
-    ("Edit #1 Housetop", "Save block"),
-    ("Edit #1 Housetop", "Delete"),
-    ("Edit Teal", "Save fabric"),
-    ("Edit Teal", "Delete"),
-  )
-  is_same_record = each(true, false)
-  var quilt = small_quilt()
-  quilt.remove_block(4)
-  tab = open_with(quilt)
-  for label in ["Blocks & fabrics", opener] { tab.click(label) }
-  tab.type(css("dialog [autofocus], #maker"), "Typed here")
-  tab.press("tab")
-
-  // Another tab changes a block and a fabric. Teal is fabric 9.
-  (block, fabric) = if is_same_record { (1, 9) } else { (2, 8) }
-  quilt.update_block(Block { ..quilt.block(block), pattern: :bars })
-  _ = quilt.store_fabric(fabric, Fabric { ..quilt.fabric(fabric), print: :dots })
-  tab.store(:unsent, "quilt", json.encode(quilt))
-  tab.click(button)
-  expect (saved_in(tab) == quilt) == is_same_record
-  expect tab.screen().contains("in another tab") == is_same_record
-  expect tab.count(css("dialog")) == if is_same_record { 1 } else { 0 }
 }

@@ -103,3 +103,16 @@ test "a quilt that an earlier version saved still opens, and keeps its changes" 
   tab.reload()
   expect wall(tab) == ["A1", "A2", "B1", "B2"] and tab.count(css(".waiting")) == 5
 }
+
+test "two tabs share one quilt, and neither can undo the other's work" {
+  set_time_limit(120s)
+  first = open_with(small_quilt())
+  second = open_tab("/")
+  first.click(spot("A1"))
+  first.click("Turn right")
+  second.click(spot("A1"))
+  second.click("Back to the basket")
+  expect first.is_disabled("Undo") and wall(first)[0] == "A1"
+  first.click(spot("B2"))
+  expect wall(second) == ["A1", "#2 June", "#3 Pearl", "#1 Ruth"]
+}
