@@ -1,16 +1,9 @@
-import test_tabs { TabStorageArea, css, open_tab }
+import test_tabs { css, open_tab }
 import ./pages { fill_block }
 
 test "a first visit shows the sample quilt" with test_tabs {
   tab = open_tab("/")
   expect tab.count(css(".top .sewn")) == 20
-}
-
-test "a saved quilt that can't be read is reported" with test_tabs {
-  tab = open_tab("/")
-  tab.store(each(TabStorageArea.local, :unsent), "quilt", "\{")
-  tab.reload()
-  expect tab.has_text(css(".alert"), "couldn't be read")
 }
 
 test "a name that's still being typed is there after a reload" with test_tabs {

@@ -7,9 +7,9 @@ const cut_off = `{"title": "My quilt", "blo`
 const odd_text = " Zoë’s 12½\"\r\n\t"
 const switch = "Keep a maker's blocks apart"
 
-fn open_on(text: Str, area: TabStorageArea = :unsent) -> BrowserTab {
+fn open_on(text: Str, area: TabStorageArea = :unsent, is_heard: Bool = false) -> BrowserTab {
   tab = open_tab("/")
-  tab.store(area, "quilt", text, is_heard: false)
+  tab.store(area, "quilt", text, is_heard: is_heard)
   tab.reload()
   tab
 }
@@ -24,7 +24,8 @@ fn download(tab: BrowserTab) -> Text {
 }
 
 test "an unreadable save can be downloaded, and is warned of until it's dismissed" {
-  tab = open_on(cut_off, area: each(TabStorageArea.local, :unsent))
+  set_time_limit(120s)
+  tab = open_on(cut_off, area: each(TabStorageArea.local, :unsent), is_heard: each(false, true))
   expect is_warning(tab)
   tab.click(switch)
   expect is_warning(tab)
