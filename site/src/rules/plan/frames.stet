@@ -61,11 +61,8 @@ internal proof fn frames_ignore_basket(quilt: Quilt, other: Quilt) {
   require differs_only_in_basket(quilt, other) and not quilt.layout.placed.is_empty()
   claim if framed_rows(other) returns a and framed_rows(quilt) returns b { identical(a, b) }
 
-  prove identical(placed_outlines(other), placed_outlines(quilt))
-
   size = framed_size(quilt)
   prove framed_size(other) == size
-  prove every spot: Spot { bare_unit(other, spot, size) == bare_unit(quilt, spot, size) }
   (a, b) = (framed_rows(other), framed_rows(quilt))
   prove every r in 0..quilt.layout.rows {
     every c in 0..quilt.layout.columns { a.rows[r].units[c] == b.rows[r].units[c] }

@@ -92,7 +92,6 @@ fn filled_and_sorted(start: Quilt, preference: Preference) -> Quilt {
   (wide, tall) = (all_lying(full, is_wide: true), all_lying(full, is_wide: false))
   spec unsorted = full
   sorted = nearest_to_size([full, wide, tall, tallest_first(wide), tallest_first(tall)])
-  prove only_rearranges(unsorted, sorted)
   proof respect_carries(start, unsorted, sorted)
   sorted
 }
